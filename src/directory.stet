@@ -1,0 +1,27 @@
+// Who works where today, and on what terms each publisher reads.
+
+// A publisher's rule about how many editors may have the same book at once.
+pub table Rule      | words: Str {
+  no_limit          | "no limit"
+  one_per_division  | "one per division"
+  one_per_publisher | "one per publisher"
+  exclusive_only    | "exclusive only"  // Nobody else may have it, even at another publisher.
+}
+
+pub data Post { publisher: Text, division: Text, rule: Rule }
+
+pub fn Post.label(self) -> Text { "{@division} ({@publisher})" }
+
+pub type Days = Int where it >= 1
+
+pub data Editor {
+  id: Text,  // This stays the same when she changes jobs.
+  name: Text,
+  post: Post?,  // A former editor has none.
+  email: Text? = none,
+  genres: List<Text> = [],
+  reply_days: Days? = none,
+}
+
+// The editors are keyed by id, and are in the file's order.
+pub data Directory { agent: Text, editors: Map<Text, Editor> }

@@ -1,0 +1,68 @@
+const example: [u8] = embed "../example/publishers.txt"
+const start = "agent: M\npublisher: P\nrule: no limit\ndivision: D\n"
+
+fn mistake_in(text: Str) -> Text {
+  _ = parse(text) catch e { return "{e.line}: {e.message}" }
+  "no mistake"
+}
+
+test "the example is read" {
+  found = parse(example.utf8_lossy())
+  expect found.agent == "Maya Okafor"
+  expect found.editors.keys() == ["ann", "ben", "cleo", "dev", "eva", "finn", "gus", "hana"]
+  expect found.editors["ann"] == Editor {
+    id: "ann",
+    name: "Ann Lee",
+    post: Post { publisher: "Harbor House", division: "Tern Books", rule: :one_per_division },
+    email: "ann@tern.example",
+    genres: ["literary", "crime"],
+    reply_days: 28,
+  }
+
+  expect found.editors["eva"].post
+    == Post { publisher: "Northlight", division: "Polar", rule: :one_per_publisher }
+  expect found.editors["hana"].post is none
+}
+
+test "case, a byte-order mark and Windows line endings don't matter" {
+  found = parse("\u{feff}Agent: M\r\nFormer Editors:\r\nEditor: ZOË\r\nName: Zoë: Jr\r\n")
+  expect found.editors["zoë"].name == "Zoë: Jr"
+}
+
+test "a mistake is reported with its line" {
+  expect mistake_in("") == "1: add `agent: YOUR NAME`, which signs the letters"
+  expect mistake_in("agent: M\nagent: N") == "2: the agent is named twice"
+  expect mistake_in("\nagent") == "2: expected a line such as `division: Tern Books`"
+  expect mistake_in("publisher: P" + each("", "\ndivision: D", "\neditor: a"))
+    == "1: P needs a `rule:` line next"
+  expect mistake_in("publisher: P\nrule: some").starts_with("2: a rule is one of: no limit, one")
+  expect mistake_in("division: D") == "1: a division goes below a publisher"
+  expect mistake_in("editor: a") == "1: an editor goes below a division, or below `former editors:`"
+  expect mistake_in("former editors: a") == "1: list former editors on the lines below"
+  expect mistake_in("{start}rule: no limit") == "5: a rule goes right below its publisher"
+  expect mistake_in("{start}name: A") == "5: `name:` goes below an editor"
+  expect mistake_in("{start}edtor: a") == "5: `edtor:` isn't a known kind of line"
+  expect mistake_in("{start}editor: a") == "5: a needs a `name:` line"
+  expect mistake_in("{start}editor: a\nname: A\nname: B") == "7: a has two `name:` lines"
+}
+
+test "a reply time is a positive number of days or weeks" {
+  time = each("0 days", "-1 weeks", "6", "2 months", "9223372036854775807 weeks")
+  expect mistake_in("{start}editor: a\nname: A\nreplies in: {time}")
+    == "7: expected a time such as `10 days` or `6 weeks`"
+}
+
+test "nothing can be listed twice, however it's capitalized" {
+  expect mistake_in("{start}publisher: p") == "5: p is listed twice"
+  expect mistake_in("{start}division: d") == "5: d is listed twice"
+  expect mistake_in("{start}publisher: Q\nrule: no limit\ndivision: D") == "no mistake"
+  again = each("editor: A\nname: Other", "editor: b\nname: ANN")
+  expect mistake_in("{start}editor: a\nname: Ann\n{again}").contains("repeats an id or a name")
+}
+
+test "a damaged file is read or refused, without a panic" (position: u16, new_byte: u8?) {
+  var input = copy example
+  index = Int(position) % input.size
+  if new_byte is some(byte) { input[index] = byte } else { input.truncate(index) }
+  _ = mistake_in(input.utf8_lossy())
+}
