@@ -1,0 +1,124 @@
+// A book's history, and what follows from it. Every change is an event that `Book.record` accepts,
+// so replaying the entries rebuilds the rest.
+import time { Date }
+import ./directory { Post }
+
+pub type RoundSize = Int where it >= 1
+
+pub data Details { title: Text, author: Text, genres: List<Text>, round_size: RoundSize }
+
+// Editors are named by their ids.
+pub type Event =
+  | submitted(editor: Text, post: Post)
+  | declined(editor: Text)
+  | invited(editor: Text)  // She passed on this version, and asked to see a revision.
+  | withdrawn(editor: Text)
+  | revised
+
+pub data Entry { on: Date, event: Event, note: Text? = none }
+
+// When something happened. Entries are numbered from 1, and the number orders those of one day.
+pub data Stamp { on: Date, number: Int }
+
+fn Stamp.is_after(self, other: Stamp) -> Bool {
+  @on > other.on or (@on == other.on and @number > other.number)
+}
+
+pub type Status = reading | declined | invited | withdrawn
+
+pub data Submission {
+  post: Post,  // where the editor worked when it was sent
+  sent: Stamp,
+  status: Status,
+  changed: Stamp,  // when it got that status
+}
+
+pub type Refusal =
+  | never_sent(editor: Text)
+  | has_declined(editor: Text)
+  | wrong_status(editor: Text, status: Status)
+  | too_early(editor: Text, earliest: Date)
+
+pub type Book {
+  pub details: Details,
+  pub readonly entries: List<Entry> = [],
+  pub readonly submissions: Map<Text, Submission> = Map(),  // the latest one to each editor
+  revisions: List<Stamp> = [],
+}
+  // A book never goes back to an editor who declined it, unless she has invited a revision since.
+  claim every at, entry in @entries {
+    if entry.event is :submitted(editor, _) { not decline_stands(@entries[..at], editor) }
+  }
+
+pub spec fn decline_stands(entries: [Entry], editor: Text) -> Bool {
+  any at in 0..entries.size {
+    entries[at].event == :declined(editor)
+      and every later in at + 1..entries.size { entries[later].event != :invited(editor) }
+  }
+}
+
+pub fn Book.new(take details: Details) -> Book { Book { details } }
+
+// Whether she has declined the book, and hasn't invited a revision since.
+pub fn Book.is_declined_by(self, editor: Text) -> Bool {
+  claim result == decline_stands(@entries, editor)
+
+  for at, entry in reverse @entries {
+    invariant every later in at..@entries.size {
+      @entries[later].event != :declined(editor) and @entries[later].event != :invited(editor)
+    }
+
+    if entry.event is :declined(who) and who == editor { return true }
+    if entry.event is :invited(who) and who == editor { return false }
+  }
+
+  false
+}
+
+pub fn Book.is_revised_since(self, stamp: Stamp) -> Bool {
+  @revisions.any(revision => revision.is_after(stamp))
+}
+
+// Adds an entry, or refuses one that can't follow the others and leaves the book as it was.
+pub fn Book.record(edit self, take entry: Entry) {
+  claim if succeeds { @entries == old @entries + [old entry] } else { identical(self, old self) }
+
+  stamp = Stamp { on: entry.on, number: @entries.size + 1 }
+  match entry.event {
+    :submitted(editor, post) => {
+      if @is_declined_by(editor) { fail Refusal.has_declined(editor) }
+      if @submissions.get(editor) is some(previous) { previous.check_move(editor, :reading, stamp) }
+      @submissions[editor] = Submission { post, sent: stamp, status: :reading, changed: stamp }
+    }
+    :declined(editor) => @submissions[editor] = @moved_to(editor, :declined, stamp)
+    :invited(editor) => @submissions[editor] = @moved_to(editor, :invited, stamp)
+    :withdrawn(editor) => @submissions[editor] = @moved_to(editor, :withdrawn, stamp)
+    :revised => @revisions.push(stamp)
+  }
+
+  @entries.push(entry)
+}
+
+// Editors answer late and change their minds, so a reply can follow anything but itself.
+table can_follow(was: Status, now: Status) -> Bool {
+  :reading   | :reading   => false
+  :declined  | :declined  => false
+  :invited   | :invited   => false
+  :declined  | :withdrawn => false
+  :withdrawn | :withdrawn => false
+  _          | _          => true
+}
+
+fn Submission.check_move(self, editor: Text, status: Status, stamp: Stamp) {
+  if not can_follow(@status, status) { fail Refusal.wrong_status(editor, @status) }
+
+  // This keeps each editor's entries in the order in which they happened.
+  if stamp.on < @changed.on { fail Refusal.too_early(editor, @changed.on) }
+}
+
+// Returns her submission as it would be with a new status.
+fn Book.moved_to(self, editor: Text, status: Status, stamp: Stamp) -> Submission {
+  submission = @submissions.get(editor) else fail Refusal.never_sent(editor)
+  submission.check_move(editor, status, stamp)
+  Submission { ..submission, status, changed: stamp }
+}

@@ -1,0 +1,43 @@
+import ./fixtures { book_with, day, to }
+
+test "a decline stands until the same editor invites a revision" {
+  var novel = book_with([(1, to("ann")), (1, to("dev")), (2, :declined("ann")), (3, :revised)])
+  novel.record(Entry { on: day(3), event: :invited("dev") })
+  expect novel.record(Entry { on: day(4), event: to("ann") }) fails :has_declined("ann")
+
+  novel.record(Entry { on: day(5), event: :invited("ann") })
+  novel.record(Entry { on: day(6), event: to("ann") })
+  expect novel.submissions["ann"].status == :reading
+
+  // One invitation doesn't cover a later decline.
+  novel.record(Entry { on: day(7), event: :declined("ann") })
+  expect novel.record(Entry { on: day(8), event: to("ann") }) fails :has_declined("ann")
+}
+
+test "a decline that comes after a withdrawal is remembered" {
+  novel = book_with([(1, to("ann")), (2, :withdrawn("ann")), (3, :declined("ann"))])
+  expect novel.is_declined_by("ann")
+}
+
+test "an entry has to fit the history" {
+  expect book_with([(1, :declined("ann"))]) fails :never_sent("ann")
+  expect book_with([(1, to("ann")), (2, to("ann"))]) fails :wrong_status("ann", :reading)
+  expect book_with([(2, to("ann")), (1, :declined("ann"))]) fails Refusal.too_early(_, _)
+  expect book_with([
+    (1, to("ann")),
+    (1, :declined("ann")),
+    (1, :withdrawn("ann")),
+  ]) fails :wrong_status("ann", :declined)
+}
+
+fn is_revised_for_ann(events: [(Int, Event)]) -> Bool {
+  novel = book_with(events)
+  novel.is_revised_since(novel.submissions["ann"].changed)
+}
+
+test "a revision counts by its date, and within a day by the order of the entries" {
+  expect is_revised_for_ann([(9, :revised), (1, to("ann")), (2, :invited("ann"))])
+  expect not is_revised_for_ann([(1, to("ann")), (5, :invited("ann")), (4, :revised)])
+  expect is_revised_for_ann([(1, to("ann")), (1, :invited("ann")), (1, :revised)])
+  expect not is_revised_for_ann([(1, :revised), (1, to("ann")), (1, :invited("ann"))])
+}
