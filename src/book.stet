@@ -24,7 +24,12 @@ fn Stamp.is_after(self, other: Stamp) -> Bool {
   @on > other.on or (@on == other.on and @number > other.number)
 }
 
-pub type Status = reading | declined | invited | withdrawn
+pub table Status | words: Str {
+  reading        | "is reading it"
+  declined       | "has declined it"
+  invited        | "has invited a revision"
+  withdrawn      | "has had it withdrawn"
+}
 
 pub data Submission {
   post: Post,  // where the editor worked when it was sent
@@ -38,6 +43,15 @@ pub type Refusal =
   | has_declined(editor: Text)
   | wrong_status(editor: Text, status: Status)
   | too_early(editor: Text, earliest: Date)
+
+pub fn Refusal.message(self) -> Text {
+  match self {
+    :never_sent(editor) => "it hasn't been sent to {editor}"
+    :has_declined(editor) => "{editor} has declined it, and hasn't invited a revision since"
+    :wrong_status(editor, status) => "{editor} {status.words}"
+    :too_early(editor, earliest) => "that's before the entry for {editor} on {earliest}"
+  }
+}
 
 pub type Book {
   pub details: Details,

@@ -1,5 +1,8 @@
 // The command line. The comments on these types are its help.
 import cli
+import time { Date }
+import unicode
+import ./book { RoundSize }
 
 // Keeps track of which editors have seen each book. Run it in the folder that has publishers.txt.
 pub data Options { command: Command }
@@ -7,4 +10,35 @@ pub data Options { command: Command }
 pub Options is cli.Cli { command as "COMMAND" }
 
 pub type Command =
-  | editors  // list the editors
+  | add(book: Phrase, NewBook)                      // add a book, under a short name
+  | submit(book: Text, editors: Editors, Occasion)  // record that you sent it to these editors
+  | declined(book: Text, editor: Text, Occasion)    // record that an editor declined it
+  | invited(book: Text, editor: Text, Occasion)     // record that she'd like to see a revision
+  | revised(book: Text, Occasion)                   // record that the author has revised it
+  | withdraw(book: Text, editor: Text, Occasion)    // record that you took it back from an editor
+  | history(book: Text)                             // list all that's recorded about a book
+  | editors                                         // list the editors
+
+pub type Editors = List<Text> where it.size > 0
+
+pub type Phrase = Text where is_phrase(it), "has to be one line of text"
+
+fn is_phrase(text: Str) -> Bool {
+  not unicode.trim(text).is_empty() and not text.char_list().any(c => c.is_unsafe_to_print())
+}
+
+pub data NewBook {
+  title: Phrase,
+  author: Phrase,
+  genres: Phrase?,            // such as "literary, crime", to match what editors want
+  round_size: RoundSize = 3,  // how many editors should be reading it at a time
+}
+
+pub NewBook is cli.Cli
+
+pub data Occasion {
+  on: Date?,      // when it happened, as YYYY-MM-DD, if that wasn't today
+  note: Phrase?,  // anything to keep in the history
+}
+
+pub Occasion is cli.Cli { on as "--on DATE" }

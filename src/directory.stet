@@ -1,4 +1,5 @@
 // Who works where today, and on what terms each publisher reads.
+import unicode
 
 // A publisher's rule about how many editors may have the same book at once.
 pub table Rule      | words: Str {
@@ -25,3 +26,9 @@ pub data Editor {
 
 // The editors are keyed by id, and are in the file's order.
 pub data Directory { agent: Text, editors: Map<Text, Editor> }
+
+pub data UnknownEditor { id: Text }
+
+pub fn Directory.editor(self, id: Str) -> read Editor fails UnknownEditor {
+  @editors.get(unicode.name_key(id)) else fail UnknownEditor { id }
+}

@@ -1,10 +1,27 @@
 // These tests run the real main on a simulated machine.
-import server/scenarios { CommandResult, run_command, write_file }
+import server/scenarios { CommandResult, read_file, run_command, write_file }
+import ./fixtures { day, example_file }
 
-const example: [u8] = embed "../example/publishers.txt"
-
+// Runs a scene on 2026-01-01, with the example's publishers and a book called salt.
 fn with_tool(scene: fn()) {
-  scenarios.run(main, autostart: false, files: [("publishers.txt", example)], scene)
+  scenarios.run(main, autostart: false, files: [("publishers.txt", example_file)], () => {
+    go_to_day(1)
+    _ = rounds("add salt --title Salt --author Ida --genres Literary")
+    scene()
+  })
+}
+
+fn go_to_day(number: Int) {
+  scenarios.move_clock(day(number).start_of_day() + 12h - Clock.now())
+}
+
+// Runs a command that has to be refused and to change nothing, and returns the reason.
+fn refusal(arguments: Str) -> Text {
+  before = read_file("records.json")
+  outcome = run_command(arguments)
+  expect outcome.exit_code == 1 and outcome.stdout == ""
+  expect read_file("records.json") == before
+  outcome.stderr.trim_prefix("rounds: ").trim_end()
 }
 
 // Runs a command that has to succeed, and returns what it prints.
@@ -41,5 +58,76 @@ test "a reader that goes away ends the tool with 141" with scenarios {
     process = scenarios.start_command("editors")
     process.close_output()
     expect process.wait_for_exit(1m) == 141
+  })
+}
+
+test "submissions, replies and revisions are remembered" with scenarios {
+  with_tool(() => {
+    _ = rounds("submit Salt ANN dev")
+    go_to_day(9)
+    expect rounds("declined salt ann --on 2026-01-05 --note 'too quiet'")
+      == "#3 2026-01-05 ann declined: too quiet\n"
+    _ = rounds("invited salt dev")
+    _ = rounds("revised salt")
+    _ = rounds("submit salt dev")
+    _ = rounds("withdraw salt dev")
+    expect rounds("history salt") == """
+      Salt, by Ida
+      #1 2026-01-01 sent to ann at Tern Books (Harbor House)
+      #2 2026-01-01 sent to dev at Aurora (Northlight)
+      #3 2026-01-05 ann declined: too quiet
+      #4 2026-01-09 dev invited a revision
+      #5 2026-01-09 revised
+      #6 2026-01-09 sent to dev at Aurora (Northlight)
+      #7 2026-01-09 withdrawn from dev
+
+      """
+  })
+}
+
+test "a refused command records nothing" with scenarios {
+  with_tool(() => {
+    _ = rounds("submit salt ann")
+    _ = rounds("declined salt ann")
+    expect refusal("submit salt dev ann")
+      == "ann has declined it, and hasn't invited a revision since"
+    expect refusal("submit salt hana") == "hana is a former editor"
+    expect refusal("submit salt zed") == "there's no editor called zed in publishers.txt"
+    expect refusal("submit pepper dev") == "there's no book called pepper"
+    expect refusal("submit salt dev --on 2026-01-02") == "2026-01-02 is in the future"
+    expect refusal("declined salt dev") == "it hasn't been sent to dev"
+    expect refusal("add SALT --title T --author A") == "there's already a book called salt"
+    expect refusal("add two --title salt --author IDA") == "that book is already here, as salt"
+    expect run_command("add two --title ' ' --author A").exit_code == 2
+    expect run_command("add two --title T --author A --round-size 0").exit_code == 2
+  })
+}
+
+test "today is the local date" with scenarios {
+  with_tool(() => {
+    expect rounds("TZ=NZDT-13 revised salt") == "#1 2026-01-02 revised\n"
+  })
+}
+
+test "damaged records are reported and left alone" with scenarios {
+  with_tool(() => {
+    _ = rounds("submit salt ann")
+    _ = rounds("declined salt ann")
+    saved = read_file("records.json") else panic("it was saved")
+    damaged =
+      each("", saved.first_bytes(90), saved.replace(`"declined": "ann"`, `"declined": "ben"`))
+    write_file("records.json", damaged)
+    outcome = run_command("revised salt")
+    expect outcome.exit_code == 2 and outcome.stderr.starts_with("rounds: records.json is damaged")
+    expect read_file("records.json") == damaged
+  })
+}
+
+test "an editor who has seen a book can't vanish from the publishers file" with scenarios {
+  with_tool(() => {
+    _ = rounds("submit salt ann")
+    write_file("publishers.txt", example_file.replace("editor: ann", "editor: annie"))
+    outcome = run_command("submit salt annie")
+    expect outcome.exit_code == 2 and outcome.stderr.contains("ann, who isn't in publishers.txt")
   })
 }

@@ -1,5 +1,6 @@
 // What the commands print.
 import unicode
+import ./book { Book, Details, Entry, Event }
 import ./directory { Directory, Editor }
 
 fn workplace(editor: Editor) -> Text { editor.post.map(post => post.label()) else "former editor" }
@@ -9,4 +10,27 @@ pub fn editors(directory: Directory) -> Text {
     directory.editors.map((id, editor) => [id, editor.name, workplace(editor)]),
     [],
   )
+}
+
+pub fn heading(details: Details) -> Text { "{details.title}, by {details.author}" }
+
+fn describe(event: Event) -> Text {
+  match event {
+    :submitted(editor, post) => "sent to {editor} at {post.label()}"
+    :declined(editor) => "{editor} declined"
+    :invited(editor) => "{editor} invited a revision"
+    :withdrawn(editor) => "withdrawn from {editor}"
+    :revised => "revised"
+  }
+}
+
+pub fn entry_line(number: Int, entry: Entry) -> Text {
+  note = entry.note.map(text => ": {text}") else ""
+  "#{number} {entry.on} {describe(entry.event)}{note}\n"
+}
+
+pub fn history(book: Book) -> Text {
+  var output = "{heading(book.details)}\n"
+  for at, entry in book.entries { output += entry_line(at + 1, entry) }
+  output
 }
