@@ -2,23 +2,30 @@
 // the caller mustn't save them.
 import time { Date }
 import unicode
+import ./agenda
 import ./book { Book, Details, Entry, Event }
-import ./commands { Command, NewBook, Occasion }
+import ./commands { Command, NewBook, Occasion, Sending }
 import ./directory { Directory, Editor }
 import ./publishers_file
 import ./records { Records }
 import ./reports
+import ./rounds
 
 pub data Refused { message: Text }
 
 // Returns what to print.
 pub fn perform(edit records: Records, directory: Directory, today: Date, command: Command) -> Text {
   match command {
+    :run(name) => {
+      ids = if name is some(given) { [unicode.name_key(given)] } else { records.books.keys() }
+      if ids.is_empty() { return "There are no books yet. Start with `rounds add`.\n" }
+      ids.map(id => agenda.report(id, records.book(id), directory)).join("\n")
+    }
     :add(name, details) => add(edit records, name, details)
-    :submit(name, editors, occasion) => {
+    :submit(name, editors, sending) => {
       var output = ""
       for editor in editors {
-        output += submit(edit records.book(name), directory.editor(editor), occasion, today)
+        output += submit(edit records.book(name), directory.editor(editor), sending, today)
       }
 
       output
@@ -31,7 +38,8 @@ pub fn perform(edit records: Records, directory: Directory, today: Date, command
     :withdraw(name, editor, occasion) =>
       record(edit records.book(name), :withdrawn(directory.editor(editor).id), occasion, today)
     :history(name) => reports.history(records.book(name))
-    :editors => reports.editors(directory)
+    :editors(none) => reports.editors(directory)
+    :editors(some(name)) => reports.editors_for(records.book(name), directory)
   }
 }
 
@@ -61,8 +69,19 @@ fn add(edit records: Records, name: Str, given: NewBook) -> Text {
   "Added {reports.heading(details)}.\n"
 }
 
-fn submit(edit book: Book, editor: Editor, occasion: Occasion, today: Date) -> Text {
+fn submit(edit book: Book, editor: Editor, sending: Sending, today: Date) -> Text {
   post = editor.post else fail Refused { message: "{editor.id} is a former editor" }
+  if not sending.anyway and rounds.obstacle(book, editor) is some(obstacle) {
+    advice = if obstacle.can_be_overruled() {
+      ". To record it all the same, add --anyway"
+    } else {
+      ""
+    }
+
+    fail Refused { message: "{editor.id} {obstacle.reason()}{advice}" }
+  }
+
+  occasion = Occasion { on: sending.on, note: sending.note }
   record(edit book, :submitted(editor.id, post), occasion, today)
 }
 

@@ -93,6 +93,10 @@ pub fn Book.is_revised_since(self, stamp: Stamp) -> Bool {
   @revisions.any(revision => revision.is_after(stamp))
 }
 
+pub fn Book.reader_count(self) -> Size {
+  @submissions.count((_, submission) => submission.status == :reading)
+}
+
 // Adds an entry, or refuses one that can't follow the others and leaves the book as it was.
 pub fn Book.record(edit self, take entry: Entry) {
   claim if succeeds { @entries == old @entries + [old entry] } else { identical(self, old self) }

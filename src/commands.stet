@@ -10,14 +10,15 @@ pub data Options { command: Command }
 pub Options is cli.Cli { command as "COMMAND" }
 
 pub type Command =
-  | add(book: Phrase, NewBook)                      // add a book, under a short name
-  | submit(book: Text, editors: Editors, Occasion)  // record that you sent it to these editors
-  | declined(book: Text, editor: Text, Occasion)    // record that an editor declined it
-  | invited(book: Text, editor: Text, Occasion)     // record that she'd like to see a revision
-  | revised(book: Text, Occasion)                   // record that the author has revised it
-  | withdraw(book: Text, editor: Text, Occasion)    // record that you took it back from an editor
-  | history(book: Text)                             // list all that's recorded about a book
-  | editors                                         // list the editors
+  | run(book: Text?)                               // say what to do next about every book, or one
+  | add(book: Phrase, NewBook)                     // add a book, under a short name
+  | submit(book: Text, editors: Editors, Sending)  // record that you sent it to these editors
+  | declined(book: Text, editor: Text, Occasion)   // record that an editor declined it
+  | invited(book: Text, editor: Text, Occasion)    // record that she'd like to see a revision
+  | revised(book: Text, Occasion)                  // record that the author has revised it
+  | withdraw(book: Text, editor: Text, Occasion)   // record that you took it back from an editor
+  | history(book: Text)                            // list all that's recorded about a book
+  | editors(book: Text?)                           // list the editors, and who may be sent a book
 
 pub type Editors = List<Text> where it.size > 0
 
@@ -42,3 +43,11 @@ pub data Occasion {
 }
 
 pub Occasion is cli.Cli { on as "--on DATE" }
+
+pub data Sending {
+  on: Date?,      // when you sent it, as YYYY-MM-DD, if that wasn't today
+  note: Phrase?,  // anything to keep in the history
+  anyway: Bool,   // record it even though it breaks a rule, unless she has declined it
+}
+
+pub Sending is cli.Cli { on as "--on DATE" }

@@ -131,3 +131,43 @@ test "an editor who has seen a book can't vanish from the publishers file" with 
     expect outcome.exit_code == 2 and outcome.stderr.contains("ann, who isn't in publishers.txt")
   })
 }
+
+test "a run proposes the next round, and `editors` explains it" with scenarios {
+  with_tool(() => {
+    _ = rounds("submit salt ann dev finn")
+    _ = rounds("declined salt dev")
+    _ = rounds("invited salt finn")
+    expect rounds("run") == """
+      salt: Salt, by Ida
+      Out with:
+        ann  Ann Lee  sent 2026-01-01
+      Waiting for a revision:
+        finn  Finn Doyle  invited 2026-01-01
+      Next round:
+        cleo  Cleo Marsh  Gull Press (Harbor House)  wants this genre
+        eva   Eva Brandt  Polar (Northlight)         hasn't seen it
+
+      """
+    expect rounds("editors salt") == """
+      Who may be sent Salt?
+      ann   Ann Lee     Tern Books (Harbor House)  no: is reading it
+      ben   Ben Ortiz   Tern Books (Harbor House)  no: can't have it while ann does, by a publisher's rule
+      cleo  Cleo Marsh  Gull Press (Harbor House)  yes: wants this genre
+      dev   Dev Rao     Aurora (Northlight)        no: has declined it, and hasn't invited a revision since
+      eva   Eva Brandt  Polar (Northlight)         yes: hasn't seen it
+      finn  Finn Doyle  Quill (Quill & Co)         no: is waiting for a revision
+      gus   Gus Webb    Quill (Quill & Co)         yes: wants other genres
+      hana  Hana Sato   former editor              no: is a former editor
+
+      """
+  })
+}
+
+test "--anyway overrules a publisher's rule, but not a decline" with scenarios {
+  with_tool(() => {
+    expect refusal("submit salt dev eva").ends_with("rule. To record it all the same, add --anyway")
+    _ = rounds("submit salt dev eva --anyway")
+    _ = rounds("declined salt dev")
+    expect refusal("submit salt dev --anyway").starts_with("dev has declined it")
+  })
+}

@@ -2,14 +2,30 @@
 import unicode
 import ./book { Book, Details, Entry, Event }
 import ./directory { Directory, Editor }
+import ./rounds
 
-fn workplace(editor: Editor) -> Text { editor.post.map(post => post.label()) else "former editor" }
+pub fn workplace(editor: Editor) -> Text {
+  editor.post.map(post => post.label()) else "former editor"
+}
 
 pub fn editors(directory: Directory) -> Text {
   unicode.format_table(
     directory.editors.map((id, editor) => [id, editor.name, workplace(editor)]),
     [],
   )
+}
+
+pub fn editors_for(book: Book, directory: Directory) -> Text {
+  rows: List<List<Text>> = directory.editors.map((id, editor) => {
+    verdict = match rounds.obstacle(book, editor) {
+      some(obstacle) => "no: {obstacle.reason()}"
+      none => "yes: {rounds.fit(book, editor).words}"
+    }
+
+    [id, editor.name, workplace(editor), verdict]
+  })
+
+  "Who may be sent {book.details.title}?\n{unicode.format_table(rows, [])}"
 }
 
 pub fn heading(details: Details) -> Text { "{details.title}, by {details.author}" }

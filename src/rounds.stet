@@ -1,0 +1,146 @@
+// Whom the agent may approach with a book, and whom to propose next.
+import ./book { Book, Status, decline_stands }
+import ./directory { Directory, Editor, Post }
+
+// Whether a rule forbids editors in these two posts to have a book at once. Two posts at one
+// publisher differ in their rule if it has changed since a submission, and then both rules hold.
+fn clash(a: Post, b: Post) -> Bool {
+  claim result == not (allows(a, b) and allows(b, a))
+
+  forbids(a, b) or forbids(b, a)
+}
+
+fn forbids(post: Post, other: Post) -> Bool {
+  match post.rule {
+    :no_limit => false
+    :one_per_division => post.publisher == other.publisher and post.division == other.division
+    :one_per_publisher => post.publisher == other.publisher
+    :exclusive_only => true
+  }
+}
+
+spec fn allows(post: Post, other: Post) -> Bool {
+  post.rule != :exclusive_only
+    and if post.publisher == other.publisher {
+      post.rule == :no_limit or (post.rule == :one_per_division and post.division != other.division)
+    } else {
+      true
+    }
+}
+
+// Finds someone who has the book now, and keeps it from an editor in this post.
+fn find_rival(book: Book, post: Post) -> Text? {
+  claim (result is none) == has_room(book, post)
+
+  for editor, submission in book.submissions {
+    if submission.status == :reading and clash(post, submission.post) { return editor }
+  }
+
+  none
+}
+
+spec fn has_room(book: Book, post: Post) -> Bool {
+  every _, submission in book.submissions {
+    if submission.status == :reading {
+      allows(post, submission.post) and allows(submission.post, post)
+    }
+  }
+}
+
+pub type Obstacle =
+  | former_editor
+  | declined
+  | has_it(Status)
+  | awaits_revision
+  | publisher_rule(rival: Text)
+
+pub fn Obstacle.reason(self) -> Text {
+  match self {
+    :former_editor => "is a former editor"
+    :declined => "has declined it, and hasn't invited a revision since"
+    :has_it(status) => status.words
+    :awaits_revision => "is waiting for a revision"
+    :publisher_rule(rival) => "can't have it while {rival} does, by a publisher's rule"
+  }
+}
+
+// A submission that was a mistake still has to be remembered. The book itself refuses the others.
+pub fn Obstacle.can_be_overruled(self) -> Bool {
+  match self {
+    :former_editor | :declined | :has_it(_) => false
+    :awaits_revision | :publisher_rule(_) => true
+  }
+}
+
+// Returns why she mustn't be approached, or none if she may be.
+pub fn obstacle(book: Book, editor: Editor) -> Obstacle? {
+  claim if result is none { may_approach(book, editor) }
+
+  post = editor.post else return :former_editor
+  if book.submissions.get(editor.id) is some(submission) {
+    if submission.status == :reading { return :has_it(submission.status) }
+    if submission.status == :invited and not book.is_revised_since(submission.changed) {
+      return :awaits_revision
+    }
+  }
+
+  if book.is_declined_by(editor.id) { return :declined }
+  if find_rival(book, post) is some(rival) { return :publisher_rule(rival) }
+  none
+}
+
+spec fn may_approach(book: Book, editor: Editor) -> Bool {
+  not decline_stands(book.entries, editor.id) and editor.post is some(post) and has_room(book, post)
+}
+
+// How well an editor suits a book, with the best first.
+pub table Fit  | is_proposed: Bool | words: Str {
+  invited      | true              | "invited a revision"
+  wants_genre  | true              | "wants this genre"
+  open_to_it   | true              | "hasn't seen it"
+  other_genres | false             | "wants other genres"
+  seen         | false             | "has seen it before"
+}
+
+pub fn fit(book: Book, editor: Editor) -> Fit {
+  if book.submissions.get(editor.id) is some(submission) {
+    return if submission.status == :invited { :invited } else { :seen }
+  }
+
+  genres = book.details.genres
+  if genres.is_empty() or editor.genres.is_empty() { return :open_to_it }
+  if genres.any(genre => editor.genres.has(genre)) { :wants_genre } else { :other_genres }
+}
+
+// Proposes editors to bring the number of readers up to the book's round size.
+pub fn next_round(book: Book, directory: Directory) -> List<Editor> {
+  claim every editor in result { may_approach(book, editor) }
+  claim can_read_together(result)
+  claim result.is_empty() or result.size + book.reader_count() <= book.details.round_size
+
+  vacancies = book.details.round_size - book.reader_count()
+  var round = List<Editor>()
+  for editor in candidates(book, directory) {
+    if round.size >= vacancies { break }
+    post = editor.post else continue
+    if round.any(other => other.post is some(taken) and clash(post, taken)) { continue }
+    if obstacle(book, editor) is none { round.push(editor) }
+  }
+
+  round
+}
+
+spec fn can_read_together(round: [Editor]) -> Bool {
+  every i in 0..round.size {
+    every j in 0..round.size {
+      if i != j and round[i].post is some(a) and round[j].post is some(b) { allows(a, b) }
+    }
+  }
+}
+
+// The sort is stable, so editors who fit equally well stay in the file's order.
+fn candidates(book: Book, directory: Directory) -> List<Editor> {
+  var suited = directory.editors.values().filter(editor => fit(book, editor).is_proposed)
+  suited.sort_by_int(editor => Int(fit(book, editor)))
+  suited
+}

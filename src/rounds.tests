@@ -1,0 +1,43 @@
+import ./book { Event }
+import ./directory { Rule }
+import ./fixtures { book_with, example, to }
+
+fn round_after(events: [(Int, Event)], editors: Directory = example()) -> List<Text> {
+  next_round(book_with(events), editors).map(editor => editor.id)
+}
+
+// The example, with another rule for one publisher.
+fn with_rule(publisher: Str, rule: Rule) -> Directory {
+  var changed = example()
+  for id, editor in example().editors {
+    if editor.post is some(post) and post.publisher == publisher {
+      changed.editors[id].post = Post { ..post, rule }
+    }
+  }
+
+  changed
+}
+
+test "a first round starts with those who want the genre, and keeps each kind of rule" {
+  expect round_after([]) == ["ann", "cleo", "dev"]
+  expect round_after([], with_rule("Harbor House", :no_limit)) == ["ann", "cleo", "ben"]
+  expect round_after([], with_rule("Harbor House", :one_per_publisher)) == ["ann", "dev", "finn"]
+  expect round_after([], with_rule("Harbor House", :exclusive_only)) == ["ann"]
+  expect round_after([], with_rule("Northlight", :exclusive_only)) == ["ann", "cleo", "finn"]
+}
+
+test "those who are reading fill places in the round, and keep their colleagues out" {
+  expect round_after([(1, to("ben")), (1, to("eva"))]) == ["cleo"]
+  expect round_after([(1, to("ben")), (1, to("eva")), (1, to("cleo")), (1, to("gus"))]).is_empty()
+}
+
+test "a decline or a withdrawal makes room for a colleague, and not for the same editor" {
+  ending = each(Event.declined("ann"), Event.withdrawn("ann"))
+  expect round_after([(1, to("ann")), (2, ending), (3, :revised)]) == ["cleo", "ben", "dev"]
+}
+
+test "an editor who invited a revision comes first, once there is one" {
+  expect round_after([(1, to("finn")), (2, :invited("finn"))]) == ["ann", "cleo", "dev"]
+  expect round_after([(1, to("finn")), (2, :invited("finn")), (3, :revised)])
+    == ["finn", "ann", "cleo"]
+}
