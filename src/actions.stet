@@ -4,7 +4,7 @@ import time { Date }
 import unicode
 import ./agenda
 import ./book { Book, Details, Entry, Event }
-import ./commands { Command, NewBook, Occasion, Sending }
+import ./commands { Command, NewBook, Occasion, Promise, Sending }
 import ./directory { Directory, Editor }
 import ./publishers_file
 import ./records { Records }
@@ -13,13 +13,15 @@ import ./rounds
 
 pub data Refused { message: Text }
 
+const anyway_advice = ". To record it all the same, add --anyway"
+
 // Returns what to print.
 pub fn perform(edit records: Records, directory: Directory, today: Date, command: Command) -> Text {
   match command {
     :run(name) => {
       ids = if name is some(given) { [unicode.name_key(given)] } else { records.books.keys() }
       if ids.is_empty() { return "There are no books yet. Start with `rounds add`.\n" }
-      ids.map(id => agenda.report(id, records.book(id), directory)).join("\n")
+      ids.map(id => agenda.report(id, records.book(id), directory, today)).join("\n")
     }
     :add(name, details) => add(edit records, name, details)
     :submit(name, editors, sending) => {
@@ -37,9 +39,11 @@ pub fn perform(edit records: Records, directory: Directory, today: Date, command
     :revised(name, occasion) => record(edit records.book(name), :revised, occasion, today)
     :withdraw(name, editor, occasion) =>
       record(edit records.book(name), :withdrawn(directory.editor(editor).id), occasion, today)
+    :exclusive(name, editor, until, promise) =>
+      grant_exclusive(edit records.book(name), directory.editor(editor).id, until, promise, today)
     :history(name) => reports.history(records.book(name))
     :editors(none) => reports.editors(directory)
-    :editors(some(name)) => reports.editors_for(records.book(name), directory)
+    :editors(some(name)) => reports.editors_for(records.book(name), directory, today)
   }
 }
 
@@ -71,18 +75,36 @@ fn add(edit records: Records, name: Str, given: NewBook) -> Text {
 
 fn submit(edit book: Book, editor: Editor, sending: Sending, today: Date) -> Text {
   post = editor.post else fail Refused { message: "{editor.id} is a former editor" }
-  if not sending.anyway and rounds.obstacle(book, editor) is some(obstacle) {
-    advice = if obstacle.can_be_overruled() {
-      ". To record it all the same, add --anyway"
-    } else {
-      ""
-    }
-
+  if not sending.anyway and rounds.obstacle(book, editor, sending.on else today) is some(obstacle) {
+    advice = if obstacle.can_be_overruled() { anyway_advice } else { "" }
     fail Refused { message: "{editor.id} {obstacle.reason()}{advice}" }
   }
 
   occasion = Occasion { on: sending.on, note: sending.note }
-  record(edit book, :submitted(editor.id, post), occasion, today)
+  output = record(edit book, :submitted(editor.id, post), occasion, today)
+  until = sending.exclusive_until else return output
+  promise = Promise { on: sending.on, note: none, anyway: sending.anyway }
+  output + grant_exclusive(edit book, editor.id, until, promise, today)
+}
+
+fn grant_exclusive(
+  edit book: Book,
+  editor: Text,
+  until: Date,
+  promise: Promise,
+  today: Date,
+) -> Text {
+  if not promise.anyway
+      and rounds.other_holder(book, editor, promise.on else today) is some(other) {
+    fail Refused { message: "it can't be exclusive while {other} has it{anyway_advice}" }
+  }
+
+  record(
+    edit book,
+    :exclusive(editor, until),
+    Occasion { on: promise.on, note: promise.note },
+    today,
+  )
 }
 
 fn record(edit book: Book, event: Event, occasion: Occasion, today: Date) -> Text {

@@ -1,11 +1,12 @@
 // What a run prints about one book.
+import time { Date }
 import unicode
 import ./book { Book }
 import ./directory { Directory }
 import ./reports
 import ./rounds
 
-pub fn report(id: Str, book: Book, directory: Directory) -> Text {
+pub fn report(id: Str, book: Book, directory: Directory, today: Date) -> Text {
   var out = List<List<Text>>(), waiting = List<List<Text>>()
   for editor, submission in book.submissions {
     name = directory.editor(editor).name
@@ -19,22 +20,30 @@ pub fn report(id: Str, book: Book, directory: Directory) -> Text {
   "{id}: {reports.heading(book.details)}\n"
     + section("Out with", out)
     + section("Waiting for a revision", waiting)
-    + next_round(book, directory)
+    + next_round(book, directory, today)
 }
 
-fn next_round(book: Book, directory: Directory) -> Text {
-  round = rounds.next_round(book, directory)
-  if round.is_empty() {
-    is_full = book.reader_count() >= book.details.round_size
-    return "No new round: {if is_full { "this one is full" } else { "nobody suitable is free" }}.\n"
-  }
-
+fn next_round(book: Book, directory: Directory, today: Date) -> Text {
+  round = rounds.next_round(book, directory, today)
+  if round.is_empty() { return "No new round: {why_no_round(book, today)}.\n" }
   section("Next round", round.map(editor => [
     editor.id,
     editor.name,
     reports.workplace(editor),
     rounds.fit(book, editor).words,
   ]))
+}
+
+fn why_no_round(book: Book, today: Date) -> Text {
+  if book.exclusives_on(today).max_by(period => period.until) is some(period) {
+    return "{period.editor} has an exclusive until {period.until}"
+  }
+
+  if book.reader_count() >= book.details.round_size {
+    "this one is full"
+  } else {
+    "nobody suitable is free"
+  }
 }
 
 // A section with no rows is left out.

@@ -13,6 +13,7 @@ pub type Event =
   | declined(editor: Text)
   | invited(editor: Text)  // She passed on this version, and asked to see a revision.
   | withdrawn(editor: Text)
+  | exclusive(editor: Text, until: Date)  // This replaces any earlier promise to her.
   | revised
 
 pub data Entry { on: Date, event: Event, note: Text? = none }
@@ -57,12 +58,23 @@ pub type Book {
   pub details: Details,
   pub readonly entries: List<Entry> = [],
   pub readonly submissions: Map<Text, Submission> = Map(),  // the latest one to each editor
+  pub readonly exclusives: Map<Text, Date> = Map(),  // each one's last day, which may have passed
   revisions: List<Stamp> = [],
 }
   // A book never goes back to an editor who declined it, unless she has invited a revision since.
   claim every at, entry in @entries {
     if entry.event is :submitted(editor, _) { not decline_stands(@entries[..at], editor) }
   }
+  claim every editor: Text { @exclusives.get(editor) == promised_until(@entries, editor) }
+
+// The last day of the exclusive period that she was promised, unless she has declined the book or
+// had it withdrawn since.
+pub spec fn promised_until(entries: [Entry], editor: Text) -> Date? {
+  last = entries.last() else return none
+  if last.event is :exclusive(who, until) and who == editor { return until }
+  if last.event == :declined(editor) or last.event == :withdrawn(editor) { return none }
+  promised_until(entries[..entries.size - 1], editor)
+}
 
 pub spec fn decline_stands(entries: [Entry], editor: Text) -> Bool {
   any at in 0..entries.size {
@@ -93,6 +105,18 @@ pub fn Book.is_revised_since(self, stamp: Stamp) -> Bool {
   @revisions.any(revision => revision.is_after(stamp))
 }
 
+pub data Exclusive { editor: Text, until: Date }
+
+// The exclusive periods that aren't over by this day. A period's start isn't looked at, so a clock
+// that's been set back can't lift one.
+pub fn Book.exclusives_on(self, day: Date) -> List<Exclusive> {
+  @exclusives.filter_map((editor, until) => if day <= until {
+    Exclusive { editor, until }
+  } else {
+    none
+  })
+}
+
 pub fn Book.reader_count(self) -> Size {
   @submissions.count((_, submission) => submission.status == :reading)
 }
@@ -108,9 +132,27 @@ pub fn Book.record(edit self, take entry: Entry) {
       if @submissions.get(editor) is some(previous) { previous.check_move(editor, :reading, stamp) }
       @submissions[editor] = Submission { post, sent: stamp, status: :reading, changed: stamp }
     }
-    :declined(editor) => @submissions[editor] = @moved_to(editor, :declined, stamp)
+    :declined(editor) => {
+      @submissions[editor] = @moved_to(editor, :declined, stamp)
+      _ = @exclusives.swap_remove(editor)
+    }
     :invited(editor) => @submissions[editor] = @moved_to(editor, :invited, stamp)
-    :withdrawn(editor) => @submissions[editor] = @moved_to(editor, :withdrawn, stamp)
+    :withdrawn(editor) => {
+      @submissions[editor] = @moved_to(editor, :withdrawn, stamp)
+      _ = @exclusives.swap_remove(editor)
+    }
+    :exclusive(editor, until) => {
+      submission = @submission_to(editor)
+      if submission.status is :declined | :withdrawn {
+        fail Refusal.wrong_status(editor, submission.status)
+      }
+
+      if min(stamp.on, until) < submission.sent.on {
+        fail Refusal.too_early(editor, submission.sent.on)
+      }
+
+      @exclusives[editor] = until
+    }
     :revised => @revisions.push(stamp)
   }
 
@@ -134,9 +176,13 @@ fn Submission.check_move(self, editor: Text, status: Status, stamp: Stamp) {
   if stamp.on < @changed.on { fail Refusal.too_early(editor, @changed.on) }
 }
 
+fn Book.submission_to(self, editor: Text) -> read Submission fails Refusal {
+  @submissions.get(editor) else fail Refusal.never_sent(editor)
+}
+
 // Returns her submission as it would be with a new status.
 fn Book.moved_to(self, editor: Text, status: Status, stamp: Stamp) -> Submission {
-  submission = @submissions.get(editor) else fail Refusal.never_sent(editor)
+  submission = @submission_to(editor)
   submission.check_move(editor, status, stamp)
   Submission { ..submission, status, changed: stamp }
 }

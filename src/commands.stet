@@ -17,8 +17,10 @@ pub type Command =
   | invited(book: Text, editor: Text, Occasion)    // record that she'd like to see a revision
   | revised(book: Text, Occasion)                  // record that the author has revised it
   | withdraw(book: Text, editor: Text, Occasion)   // record that you took it back from an editor
-  | history(book: Text)                            // list all that's recorded about a book
-  | editors(book: Text?)                           // list the editors, and who may be sent a book
+  // promise her an exclusive, or move its end
+  | exclusive(book: Text, editor: Text, until: Date, Promise)
+  | history(book: Text)   // list all that's recorded about a book
+  | editors(book: Text?)  // list the editors, and who may be sent a book
 
 pub type Editors = List<Text> where it.size > 0
 
@@ -45,9 +47,20 @@ pub data Occasion {
 pub Occasion is cli.Cli { on as "--on DATE" }
 
 pub data Sending {
-  on: Date?,      // when you sent it, as YYYY-MM-DD, if that wasn't today
-  note: Phrase?,  // anything to keep in the history
-  anyway: Bool,   // record it even though it breaks a rule, unless she has declined it
+  on: Date?,               // when you sent it, as YYYY-MM-DD, if that wasn't today
+  note: Phrase?,           // anything to keep in the history
+  exclusive_until: Date?,  // the last day on which nobody else may be sent it
+  anyway: Bool,            // record it even though it breaks a rule, unless she has declined it
 }
 
-pub Sending is cli.Cli { on as "--on DATE" }
+pub Sending is cli.Cli {
+  on as "--on DATE", exclusive_until as "--exclusive-until DATE"
+}
+
+pub data Promise {
+  on: Date?,      // when you promised it, as YYYY-MM-DD, if that wasn't today
+  note: Phrase?,  // anything to keep in the history
+  anyway: Bool,   // record it even though someone else has the book
+}
+
+pub Promise is cli.Cli { on as "--on DATE" }

@@ -171,3 +171,28 @@ test "--anyway overrules a publisher's rule, but not a decline" with scenarios {
     expect refusal("submit salt dev --anyway").starts_with("dev has declined it")
   })
 }
+
+test "an exclusive holds back the next round, and can be extended" with scenarios {
+  with_tool(() => {
+    _ = rounds("submit salt ann --exclusive-until 2026-01-10")
+    expect refusal("submit salt dev").starts_with("dev can't have it while ann has an exclusive")
+    _ = rounds("exclusive salt ann 2026-01-12")
+    go_to_day(12)
+    expect rounds("run salt").ends_with("No new round: ann has an exclusive until 2026-01-12.\n")
+    go_to_day(13)
+    expect rounds("run salt").contains("Next round:")
+  })
+}
+
+test "an exclusive is only promised to a sole reader" with scenarios {
+  with_tool(() => {
+    expect refusal("submit salt ann dev --exclusive-until 2026-01-10").starts_with("dev can't")
+    expect refusal("submit salt ann --exclusive-until 2025-01-10")
+      == "that's before the entry for ann on 2026-01-01"
+    _ = rounds("submit salt ann dev")
+    expect refusal("exclusive salt ann 2026-01-10").starts_with("it can't be exclusive while dev")
+    _ = rounds("declined salt dev")
+    expect refusal("exclusive salt dev 2026-01-10 --anyway") == "dev has declined it"
+    _ = rounds("exclusive salt ann 2026-01-10")
+  })
+}

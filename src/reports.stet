@@ -1,4 +1,5 @@
 // What the commands print.
+import time { Date }
 import unicode
 import ./book { Book, Details, Entry, Event }
 import ./directory { Directory, Editor }
@@ -15,9 +16,9 @@ pub fn editors(directory: Directory) -> Text {
   )
 }
 
-pub fn editors_for(book: Book, directory: Directory) -> Text {
+pub fn editors_for(book: Book, directory: Directory, today: Date) -> Text {
   rows: List<List<Text>> = directory.editors.map((id, editor) => {
-    verdict = match rounds.obstacle(book, editor) {
+    verdict = match rounds.obstacle(book, editor, today) {
       some(obstacle) => "no: {obstacle.reason()}"
       none => "yes: {rounds.fit(book, editor).words}"
     }
@@ -36,6 +37,7 @@ fn describe(event: Event) -> Text {
     :declined(editor) => "{editor} declined"
     :invited(editor) => "{editor} invited a revision"
     :withdrawn(editor) => "withdrawn from {editor}"
+    :exclusive(editor, until) => "exclusive to {editor} until {until}"
     :revised => "revised"
   }
 }

@@ -1,5 +1,6 @@
 // Whom the agent may approach with a book, and whom to propose next.
-import ./book { Book, Status, decline_stands }
+import time { Date }
+import ./book { Book, Exclusive, Status, decline_stands, promised_until }
 import ./directory { Directory, Editor, Post }
 
 // Whether a rule forbids editors in these two posts to have a book at once. Two posts at one
@@ -52,6 +53,7 @@ pub type Obstacle =
   | declined
   | has_it(Status)
   | awaits_revision
+  | exclusive(Exclusive)
   | publisher_rule(rival: Text)
 
 pub fn Obstacle.reason(self) -> Text {
@@ -60,6 +62,8 @@ pub fn Obstacle.reason(self) -> Text {
     :declined => "has declined it, and hasn't invited a revision since"
     :has_it(status) => status.words
     :awaits_revision => "is waiting for a revision"
+    :exclusive(period) =>
+      "can't have it while {period.editor} has an exclusive, until {period.until}"
     :publisher_rule(rival) => "can't have it while {rival} does, by a publisher's rule"
   }
 }
@@ -68,12 +72,12 @@ pub fn Obstacle.reason(self) -> Text {
 pub fn Obstacle.can_be_overruled(self) -> Bool {
   match self {
     :former_editor | :declined | :has_it(_) => false
-    :awaits_revision | :publisher_rule(_) => true
+    :awaits_revision | :exclusive(_) | :publisher_rule(_) => true
   }
 }
 
 // Returns why she mustn't be approached, or none if she may be.
-pub fn obstacle(book: Book, editor: Editor) -> Obstacle? {
+pub fn obstacle(book: Book, editor: Editor, day: Date) -> Obstacle? {
   claim if result is none { may_approach(book, editor) }
 
   post = editor.post else return :former_editor
@@ -85,12 +89,25 @@ pub fn obstacle(book: Book, editor: Editor) -> Obstacle? {
   }
 
   if book.is_declined_by(editor.id) { return :declined }
+  for period in book.exclusives_on(day) {
+    if period.editor != editor.id { return :exclusive(period) }
+  }
+
   if find_rival(book, post) is some(rival) { return :publisher_rule(rival) }
   none
 }
 
 spec fn may_approach(book: Book, editor: Editor) -> Bool {
   not decline_stands(book.entries, editor.id) and editor.post is some(post) and has_room(book, post)
+}
+
+// Finds someone else who has the book or a promise of it, so that this editor can't have it alone.
+pub fn other_holder(book: Book, editor: Text, day: Date) -> Text? {
+  for other, submission in book.submissions {
+    if other != editor and submission.status == :reading { return other }
+  }
+
+  book.exclusives_on(day).first_where(period => period.editor != editor)?.editor
 }
 
 // How well an editor suits a book, with the best first.
@@ -113,10 +130,17 @@ pub fn fit(book: Book, editor: Editor) -> Fit {
 }
 
 // Proposes editors to bring the number of readers up to the book's round size.
-pub fn next_round(book: Book, directory: Directory) -> List<Editor> {
+pub fn next_round(book: Book, directory: Directory, today: Date) -> List<Editor> {
+  // No new submission is proposed during an exclusive period.
+  claim every holder: Text {
+    if promised_until(book.entries, holder) is some(until) and today <= until { result.is_empty() }
+  }
+
   claim every editor in result { may_approach(book, editor) }
   claim can_read_together(result)
   claim result.is_empty() or result.size + book.reader_count() <= book.details.round_size
+
+  if not book.exclusives_on(today).is_empty() { return [] }
 
   vacancies = book.details.round_size - book.reader_count()
   var round = List<Editor>()
@@ -124,7 +148,7 @@ pub fn next_round(book: Book, directory: Directory) -> List<Editor> {
     if round.size >= vacancies { break }
     post = editor.post else continue
     if round.any(other => other.post is some(taken) and clash(post, taken)) { continue }
-    if obstacle(book, editor) is none { round.push(editor) }
+    if obstacle(book, editor, today) is none { round.push(editor) }
   }
 
   round

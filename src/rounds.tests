@@ -1,9 +1,13 @@
 import ./book { Event }
 import ./directory { Rule }
-import ./fixtures { book_with, example, to }
+import ./fixtures { book_with, day, example, to }
 
 fn round_after(events: [(Int, Event)], editors: Directory = example()) -> List<Text> {
-  next_round(book_with(events), editors).map(editor => editor.id)
+  next_round(book_with(events), editors, day(10)).map(editor => editor.id)
+}
+
+fn has_round_on(number: Int, events: [(Int, Event)]) -> Bool {
+  not next_round(book_with(events), example(), day(number)).is_empty()
 }
 
 // The example, with another rule for one publisher.
@@ -40,4 +44,23 @@ test "an editor who invited a revision comes first, once there is one" {
   expect round_after([(1, to("finn")), (2, :invited("finn"))]) == ["ann", "cleo", "dev"]
   expect round_after([(1, to("finn")), (2, :invited("finn")), (3, :revised)])
     == ["finn", "ann", "cleo"]
+}
+
+test "an exclusive period includes its last day" {
+  events = [(5, to("ann")), (5, :exclusive("ann", day(20)))]
+  expect not has_round_on(each(1, 5, 20), events)
+  expect has_round_on(21, events)
+}
+
+test "an exclusive ends early if its holder declines or has the book withdrawn" {
+  ending = each(Event.declined("ann"), Event.withdrawn("ann"))
+  expect has_round_on(2, [(1, to("ann")), (1, :exclusive("ann", day(20))), (2, ending)])
+}
+
+test "an exclusive outlasts an invitation, a resubmission and another editor's decline" {
+  var events: List<(Int, Event)> = [(1, to("dev")), (1, to("ann")), (1, :exclusive("ann", day(20)))]
+  for event in [Event.declined("dev"), :invited("ann"), :revised, to("ann")] {
+    events.push((2, event))
+    expect not has_round_on(10, events)
+  }
 }
