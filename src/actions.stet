@@ -5,7 +5,7 @@ import unicode
 import ./agenda
 import ./book { Book, Details, Entry, Event }
 import ./commands { Command, NewBook, Occasion, Promise, Sending }
-import ./directory { Directory, Editor }
+import ./directory { Directory, Editor, Post }
 import ./publishers_file
 import ./records { Records }
 import ./reports
@@ -27,7 +27,7 @@ pub fn perform(edit records: Records, directory: Directory, today: Date, command
     :submit(name, editors, sending) => {
       var output = ""
       for editor in editors {
-        output += submit(edit records.book(name), directory.editor(editor), sending, today)
+        output += submit(edit records.book(name), directory, editor, sending, today)
       }
 
       output
@@ -41,6 +41,10 @@ pub fn perform(edit records: Records, directory: Directory, today: Date, command
       record(edit records.book(name), :withdrawn(directory.editor(editor).id), occasion, today)
     :exclusive(name, editor, until, promise) =>
       grant_exclusive(edit records.book(name), directory.editor(editor).id, until, promise, today)
+    :follow(name, id, occasion) => {
+      editor = directory.editor(id)
+      record(edit records.book(name), :followed(editor.id, current_post(editor)), occasion, today)
+    }
     :history(name) => reports.history(records.book(name))
     :editors(none) => reports.editors(directory)
     :editors(some(name)) => reports.editors_for(records.book(name), directory, today)
@@ -73,9 +77,11 @@ fn add(edit records: Records, name: Str, given: NewBook) -> Text {
   "Added {reports.heading(details)}.\n"
 }
 
-fn submit(edit book: Book, editor: Editor, sending: Sending, today: Date) -> Text {
-  post = editor.post else fail Refused { message: "{editor.id} is a former editor" }
-  if not sending.anyway and rounds.obstacle(book, editor, sending.on else today) is some(obstacle) {
+fn submit(edit book: Book, directory: Directory, id: Str, sending: Sending, today: Date) -> Text {
+  editor = directory.editor(id)
+  post = current_post(editor)
+  if not sending.anyway
+      and rounds.obstacle(book, directory, editor, sending.on else today) is some(obstacle) {
     advice = if obstacle.can_be_overruled() { anyway_advice } else { "" }
     fail Refused { message: "{editor.id} {obstacle.reason()}{advice}" }
   }
@@ -85,6 +91,10 @@ fn submit(edit book: Book, editor: Editor, sending: Sending, today: Date) -> Tex
   until = sending.exclusive_until else return output
   promise = Promise { on: sending.on, note: none, anyway: sending.anyway }
   output + grant_exclusive(edit book, editor.id, until, promise, today)
+}
+
+fn current_post(editor: Editor) -> Post {
+  editor.post else fail Refused { message: "{editor.id} is a former editor" }
 }
 
 fn grant_exclusive(

@@ -20,7 +20,27 @@ pub fn report(id: Str, book: Book, directory: Directory, today: Date) -> Text {
   "{id}: {reports.heading(book.details)}\n"
     + section("Out with", out)
     + section("Waiting for a revision", waiting)
+    + job_changes(id, book, directory)
     + next_round(book, directory, today)
+}
+
+fn job_changes(id: Str, book: Book, directory: Directory) -> Text {
+  var rows = List<List<Text>>()
+  for editor_id, submission in book.submissions {
+    editor = directory.editor(editor_id)
+    if submission.status != :reading or editor.works_at(submission.post) { continue }
+    left = "{editor.name} has left {submission.post.label()}"
+    if editor.post is some(post) {
+      rows.push(["{left} for {post.label()}."])
+      rows.push(["  If the book went too: rounds follow {id} {editor_id}"])
+      rows.push(["  If not: rounds withdraw {id} {editor_id}"])
+    } else {
+      rows.push(["{left}, and gets no letters. Ask who has the book now."])
+      rows.push(["  To free the place: rounds withdraw {id} {editor_id}"])
+    }
+  }
+
+  section("Changed jobs", rows)
 }
 
 fn next_round(book: Book, directory: Directory, today: Date) -> Text {

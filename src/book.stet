@@ -14,6 +14,7 @@ pub type Event =
   | invited(editor: Text)  // She passed on this version, and asked to see a revision.
   | withdrawn(editor: Text)
   | exclusive(editor: Text, until: Date)  // This replaces any earlier promise to her.
+  | followed(editor: Text, post: Post)    // She took the book to her new job.
   | revised
 
 pub data Entry { on: Date, event: Event, note: Text? = none }
@@ -33,7 +34,7 @@ pub table Status | words: Str {
 }
 
 pub data Submission {
-  post: Post,  // where the editor worked when it was sent
+  post: Post,  // where it was sent, or where it has followed her since
   sent: Stamp,
   status: Status,
   changed: Stamp,  // when it got that status
@@ -152,6 +153,12 @@ pub fn Book.record(edit self, take entry: Entry) {
       }
 
       @exclusives[editor] = until
+    }
+    :followed(editor, post) => {
+      submission = @submission_to(editor)
+      if submission.status != :reading { fail Refusal.wrong_status(editor, submission.status) }
+      if stamp.on < submission.sent.on { fail Refusal.too_early(editor, submission.sent.on) }
+      @submissions[editor].post = post
     }
     :revised => @revisions.push(stamp)
   }

@@ -19,8 +19,9 @@ pub type Command =
   | withdraw(book: Text, editor: Text, Occasion)   // record that you took it back from an editor
   // promise her an exclusive, or move its end
   | exclusive(book: Text, editor: Text, until: Date, Promise)
-  | history(book: Text)   // list all that's recorded about a book
-  | editors(book: Text?)  // list the editors, and who may be sent a book
+  | follow(book: Text, editor: Text, Occasion)  // record that she took it to her new job
+  | history(book: Text)                         // list all that's recorded about a book
+  | editors(book: Text?)                        // list the editors, and who may be sent a book
 
 pub type Editors = List<Text> where it.size > 0
 

@@ -24,6 +24,11 @@ pub data Editor {
   reply_days: Days? = none,
 }
 
+// Whether she's still in this division. A change to its publisher's rule isn't a change of job.
+pub fn Editor.works_at(self, post: Post) -> Bool {
+  @post is some(now) and now.publisher == post.publisher and now.division == post.division
+}
+
 // The editors are keyed by id, and are in the file's order.
 pub data Directory { agent: Text, editors: Map<Text, Editor> }
 

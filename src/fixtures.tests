@@ -24,3 +24,10 @@ pub fn book_with(events: [(Int, Event)]) -> Book {
   for (number, event) in events { novel.record(Entry { on: day(number), event }) }
   novel
 }
+
+// The example, after one editor has moved to another's division. Hana has none.
+pub fn example_after_move(editor: Str, joins: Str) -> Directory {
+  var changed = example()
+  changed.editors[editor].post = example().editors[joins].post
+  changed
+}

@@ -196,3 +196,27 @@ test "an exclusive is only promised to a sole reader" with scenarios {
     _ = rounds("exclusive salt ann 2026-01-10")
   })
 }
+
+// Rewrites the publishers file so that it has only Ann, below these lines.
+fn move_ann(headings: Str) {
+  write_file("publishers.txt", "agent: Maya\n{headings}\neditor: ann\nname: Ann Lee\n")
+}
+
+test "a change of job is pointed out until it's settled" with scenarios {
+  with_tool(() => {
+    _ = rounds("submit salt ann")
+    move_ann("former editors:")
+    expect rounds("run").contains("Ann Lee has left Tern Books (Harbor House), and gets no letters")
+    expect refusal("follow salt ann") == "ann is a former editor"
+
+    move_ann("publisher: Oak\nrule: no limit\ndivision: Acorn")
+    expect rounds("run").contains("""
+      Changed jobs:
+        Ann Lee has left Tern Books (Harbor House) for Acorn (Oak).
+          If the book went too: rounds follow salt ann
+          If not: rounds withdraw salt ann
+      """)
+    expect rounds("follow salt ann") == "#2 2026-01-01 followed ann to Acorn (Oak)\n"
+    expect not rounds("run").contains("Changed jobs")
+  })
+}

@@ -18,7 +18,7 @@ pub fn editors(directory: Directory) -> Text {
 
 pub fn editors_for(book: Book, directory: Directory, today: Date) -> Text {
   rows: List<List<Text>> = directory.editors.map((id, editor) => {
-    verdict = match rounds.obstacle(book, editor, today) {
+    verdict = match rounds.obstacle(book, directory, editor, today) {
       some(obstacle) => "no: {obstacle.reason()}"
       none => "yes: {rounds.fit(book, editor).words}"
     }
@@ -38,6 +38,7 @@ fn describe(event: Event) -> Text {
     :invited(editor) => "{editor} invited a revision"
     :withdrawn(editor) => "withdrawn from {editor}"
     :exclusive(editor, until) => "exclusive to {editor} until {until}"
+    :followed(editor, post) => "followed {editor} to {post.label()}"
     :revised => "revised"
   }
 }

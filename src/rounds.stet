@@ -6,7 +6,7 @@ import ./directory { Directory, Editor, Post }
 // Whether a rule forbids editors in these two posts to have a book at once. Two posts at one
 // publisher differ in their rule if it has changed since a submission, and then both rules hold.
 fn clash(a: Post, b: Post) -> Bool {
-  claim result == not (allows(a, b) and allows(b, a))
+  claim result == not can_share(a, b)
 
   forbids(a, b) or forbids(b, a)
 }
@@ -20,6 +20,8 @@ fn forbids(post: Post, other: Post) -> Bool {
   }
 }
 
+spec fn can_share(a: Post, b: Post) -> Bool { allows(a, b) and allows(b, a) }
+
 spec fn allows(post: Post, other: Post) -> Bool {
   post.rule != :exclusive_only
     and if post.publisher == other.publisher {
@@ -29,21 +31,29 @@ spec fn allows(post: Post, other: Post) -> Bool {
     }
 }
 
-// Finds someone who has the book now, and keeps it from an editor in this post.
-fn find_rival(book: Book, post: Post) -> Text? {
-  claim (result is none) == has_room(book, post)
+// Finds someone who has the book now, and keeps it from an editor in this post. If she has changed
+// jobs, the book may be at either place, so it counts at both.
+fn find_rival(book: Book, directory: Directory, post: Post) -> Text? {
+  claim (result is none) == has_room(book, directory, post)
 
   for editor, submission in book.submissions {
-    if submission.status == :reading and clash(post, submission.post) { return editor }
+    if submission.status != :reading { continue }
+    if clash(post, submission.post) { return editor }
+    if directory.editors.get(editor)?.post is some(now) and clash(post, now) { return editor }
   }
 
   none
 }
 
-spec fn has_room(book: Book, post: Post) -> Bool {
-  every _, submission in book.submissions {
+spec fn has_room(book: Book, directory: Directory, post: Post) -> Bool {
+  every editor, submission in book.submissions {
     if submission.status == :reading {
-      allows(post, submission.post) and allows(submission.post, post)
+      can_share(post, submission.post)
+        and if directory.editors.get(editor)?.post is some(now) {
+          can_share(post, now)
+        } else {
+          true
+        }
     }
   }
 }
@@ -77,8 +87,8 @@ pub fn Obstacle.can_be_overruled(self) -> Bool {
 }
 
 // Returns why she mustn't be approached, or none if she may be.
-pub fn obstacle(book: Book, editor: Editor, day: Date) -> Obstacle? {
-  claim if result is none { may_approach(book, editor) }
+pub fn obstacle(book: Book, directory: Directory, editor: Editor, day: Date) -> Obstacle? {
+  claim if result is none { may_approach(book, directory, editor) }
 
   post = editor.post else return :former_editor
   if book.submissions.get(editor.id) is some(submission) {
@@ -93,12 +103,14 @@ pub fn obstacle(book: Book, editor: Editor, day: Date) -> Obstacle? {
     if period.editor != editor.id { return :exclusive(period) }
   }
 
-  if find_rival(book, post) is some(rival) { return :publisher_rule(rival) }
+  if find_rival(book, directory, post) is some(rival) { return :publisher_rule(rival) }
   none
 }
 
-spec fn may_approach(book: Book, editor: Editor) -> Bool {
-  not decline_stands(book.entries, editor.id) and editor.post is some(post) and has_room(book, post)
+spec fn may_approach(book: Book, directory: Directory, editor: Editor) -> Bool {
+  not decline_stands(book.entries, editor.id)
+    and editor.post is some(post)
+    and has_room(book, directory, post)
 }
 
 // Finds someone else who has the book or a promise of it, so that this editor can't have it alone.
@@ -136,7 +148,7 @@ pub fn next_round(book: Book, directory: Directory, today: Date) -> List<Editor>
     if promised_until(book.entries, holder) is some(until) and today <= until { result.is_empty() }
   }
 
-  claim every editor in result { may_approach(book, editor) }
+  claim every editor in result { may_approach(book, directory, editor) }
   claim can_read_together(result)
   claim result.is_empty() or result.size + book.reader_count() <= book.details.round_size
 
@@ -148,7 +160,7 @@ pub fn next_round(book: Book, directory: Directory, today: Date) -> List<Editor>
     if round.size >= vacancies { break }
     post = editor.post else continue
     if round.any(other => other.post is some(taken) and clash(post, taken)) { continue }
-    if obstacle(book, editor, today) is none { round.push(editor) }
+    if obstacle(book, directory, editor, today) is none { round.push(editor) }
   }
 
   round

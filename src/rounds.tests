@@ -1,6 +1,6 @@
 import ./book { Event }
 import ./directory { Rule }
-import ./fixtures { book_with, day, example, to }
+import ./fixtures { book_with, day, example, example_after_move, to }
 
 fn round_after(events: [(Int, Event)], editors: Directory = example()) -> List<Text> {
   next_round(book_with(events), editors, day(10)).map(editor => editor.id)
@@ -63,4 +63,17 @@ test "an exclusive outlasts an invitation, a resubmission and another editor's d
     events.push((2, event))
     expect not has_round_on(10, events)
   }
+}
+
+test "a decline goes with an editor to her new job" {
+  expect round_after([(1, to("ann")), (2, :declined("ann"))], example_after_move("ann", "finn"))
+    == ["cleo", "ben", "dev"]
+}
+
+test "a reader who has moved holds both places, until the book follows her" {
+  moved = example_after_move("ann", "dev")
+  expect round_after([(1, to("ann"))], moved) == ["cleo", "finn"]
+
+  post = moved.editors["ann"].post else panic("she has a job")
+  expect round_after([(1, to("ann")), (2, :followed("ann", post))], moved) == ["cleo", "ben"]
 }
