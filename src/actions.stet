@@ -4,7 +4,7 @@ import time { Date }
 import unicode
 import ./agenda
 import ./book { Book, Details, Entry, Event }
-import ./commands { Command, NewBook, Occasion, Promise, Sending }
+import ./commands { Command, NewBook, Occasion, Promise, Sending, Terms }
 import ./directory { Directory, Editor, Post }
 import ./publishers_file
 import ./records { Records }
@@ -36,6 +36,10 @@ pub fn perform(edit records: Records, directory: Directory, today: Date, command
       record(edit records.book(name), :declined(directory.editor(editor).id), occasion, today)
     :invited(name, editor, occasion) =>
       record(edit records.book(name), :invited(directory.editor(editor).id), occasion, today)
+    :offered(name, editor, terms) =>
+      record_offer(edit records.book(name), directory.editor(editor).id, terms, today)
+    :accept(name, editor, occasion) =>
+      record(edit records.book(name), :accepted(directory.editor(editor).id), occasion, today)
     :revised(name, occasion) => record(edit records.book(name), :revised, occasion, today)
     :withdraw(name, editor, occasion) =>
       record(edit records.book(name), :withdrawn(directory.editor(editor).id), occasion, today)
@@ -115,6 +119,15 @@ fn grant_exclusive(
     Occasion { on: promise.on, note: promise.note },
     today,
   )
+}
+
+fn record_offer(edit book: Book, editor: Text, terms: Terms, today: Date) -> Text {
+  if terms.answer_by is some(deadline) and deadline < (terms.on else today) {
+    fail Refused { message: "--answer-by is before the offer" }
+  }
+
+  occasion = Occasion { on: terms.on, note: terms.note }
+  record(edit book, :offered(editor, terms.answer_by), occasion, today)
 }
 
 fn record(edit book: Book, event: Event, occasion: Occasion, today: Date) -> Text {

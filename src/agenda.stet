@@ -7,17 +7,20 @@ import ./reports
 import ./rounds
 
 pub fn report(id: Str, book: Book, directory: Directory, today: Date) -> Text {
-  var out = List<List<Text>>(), waiting = List<List<Text>>()
+  var offers = List<List<Text>>(), out = List<List<Text>>(), waiting = List<List<Text>>()
   for editor, submission in book.submissions {
     name = directory.editor(editor).name
     match submission.status {
       :reading => out.push([editor, name, "sent {submission.sent.on}"])
+      :offered => offers.push([editor, name, "offered {submission.changed.on}"])
+      :accepted => offers.push([editor, name, "accepted {submission.changed.on}"])
       :invited => waiting.push([editor, name, "invited {submission.changed.on}"])
       :declined | :withdrawn => {}
     }
   }
 
   "{id}: {reports.heading(book.details)}\n"
+    + section("Offers", offers)
     + section("Out with", out)
     + section("Waiting for a revision", waiting)
     + job_changes(id, book, directory)
@@ -55,6 +58,8 @@ fn next_round(book: Book, directory: Directory, today: Date) -> Text {
 }
 
 fn why_no_round(book: Book, today: Date) -> Text {
+  if book.is_sold() { return "it's sold" }
+  if book.has_offer() { return "an offer is open" }
   if book.exclusives_on(today).max_by(period => period.until) is some(period) {
     return "{period.editor} has an exclusive until {period.until}"
   }

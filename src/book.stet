@@ -12,7 +12,9 @@ pub type Event =
   | submitted(editor: Text, post: Post)
   | declined(editor: Text)
   | invited(editor: Text)  // She passed on this version, and asked to see a revision.
-  | withdrawn(editor: Text)
+  | offered(editor: Text, answer_by: Date?)
+  | accepted(editor: Text)
+  | withdrawn(editor: Text)               // This also turns down her offer.
   | exclusive(editor: Text, until: Date)  // This replaces any earlier promise to her.
   | followed(editor: Text, post: Post)    // She took the book to her new job.
   | revised
@@ -26,18 +28,25 @@ fn Stamp.is_after(self, other: Stamp) -> Bool {
   @on > other.on or (@on == other.on and @number > other.number)
 }
 
-pub table Status | words: Str {
-  reading        | "is reading it"
-  declined       | "has declined it"
-  invited        | "has invited a revision"
-  withdrawn      | "has had it withdrawn"
+// While a submission is open, it counts against its publisher's rule.
+pub table Status | is_open: Bool | words: Str {
+  reading        | true          | "is reading it"
+  offered        | true          | "has made an offer"
+  accepted       | true          | "has bought it"
+  declined       | false         | "has declined it"
+  invited        | false         | "has invited a revision"
+  withdrawn      | false         | "has had it withdrawn"
 }
+
+// An offer is known by the number of the entry that recorded it.
+pub data Offer { number: Int, answer_by: Date? }
 
 pub data Submission {
   post: Post,  // where it was sent, or where it has followed her since
   sent: Stamp,
   status: Status,
-  changed: Stamp,  // when it got that status
+  changed: Stamp,        // when it got that status
+  offer: Offer? = none,  // hers, while it stands or once it's accepted
 }
 
 pub type Refusal =
@@ -118,6 +127,14 @@ pub fn Book.exclusives_on(self, day: Date) -> List<Exclusive> {
   })
 }
 
+pub fn Book.has_offer(self) -> Bool {
+  @submissions.any((_, submission) => submission.offer is not none)
+}
+
+pub fn Book.is_sold(self) -> Bool {
+  @submissions.any((_, submission) => submission.status == :accepted)
+}
+
 pub fn Book.reader_count(self) -> Size {
   @submissions.count((_, submission) => submission.status == :reading)
 }
@@ -138,6 +155,11 @@ pub fn Book.record(edit self, take entry: Entry) {
       _ = @exclusives.swap_remove(editor)
     }
     :invited(editor) => @submissions[editor] = @moved_to(editor, :invited, stamp)
+    :offered(editor, answer_by) => {
+      offer = Offer { number: stamp.number, answer_by }
+      @submissions[editor] = Submission { ..@moved_to(editor, :offered, stamp), offer }
+    }
+    :accepted(editor) => @submissions[editor] = @moved_to(editor, :accepted, stamp)
     :withdrawn(editor) => {
       @submissions[editor] = @moved_to(editor, :withdrawn, stamp)
       _ = @exclusives.swap_remove(editor)
@@ -166,14 +188,16 @@ pub fn Book.record(edit self, take entry: Entry) {
   @entries.push(entry)
 }
 
-// Editors answer late and change their minds, so a reply can follow anything but itself.
+// Editors answer late and change their minds, so a reply can follow almost anything but itself.
 table can_follow(was: Status, now: Status) -> Bool {
-  :reading   | :reading   => false
-  :declined  | :declined  => false
-  :invited   | :invited   => false
-  :declined  | :withdrawn => false
-  :withdrawn | :withdrawn => false
-  _          | _          => true
+  :offered                          | :accepted  => true
+  _                                 | :accepted  => false
+  :reading or :offered or :accepted | :reading   => false
+  :offered or :accepted             | :offered   => false
+  :declined                         | :declined  => false
+  :invited                          | :invited   => false
+  :declined or :withdrawn           | :withdrawn => false
+  _                                 | _          => true
 }
 
 fn Submission.check_move(self, editor: Text, status: Status, stamp: Stamp) {
@@ -191,5 +215,6 @@ fn Book.submission_to(self, editor: Text) -> read Submission fails Refusal {
 fn Book.moved_to(self, editor: Text, status: Status, stamp: Stamp) -> Submission {
   submission = @submission_to(editor)
   submission.check_move(editor, status, stamp)
-  Submission { ..submission, status, changed: stamp }
+  offer = if status == :accepted { submission.offer } else { none }
+  Submission { ..submission, status, changed: stamp, offer }
 }

@@ -41,3 +41,23 @@ test "a revision counts by its date, and within a day by the order of the entrie
   expect is_revised_for_ann([(1, to("ann")), (1, :invited("ann")), (1, :revised)])
   expect not is_revised_for_ann([(1, :revised), (1, to("ann")), (1, :invited("ann"))])
 }
+
+test "an offer is accepted only while it stands" {
+  var novel = book_with([(1, to("ann"))])
+  expect novel.record(Entry { on: day(2), event: :accepted("ann") }) fails :wrong_status(
+    "ann",
+    :reading,
+  )
+
+  novel.record(Entry { on: day(2), event: :offered("ann", none) })
+  again = each(to("ann"), Event.offered("ann", none))
+  expect novel.record(Entry { on: day(2), event: again }) fails :wrong_status("ann", :offered)
+
+  novel.record(Entry { on: day(3), event: :accepted("ann") })
+  expect novel.is_sold() and novel.submissions["ann"].offer == Offer { number: 2, answer_by: none }
+}
+
+test "an offer ends when either side takes it back" {
+  ending = each(Event.withdrawn("ann"), Event.declined("ann"), Event.invited("ann"))
+  expect not book_with([(1, to("ann")), (2, :offered("ann", none)), (3, ending)]).has_offer()
+}

@@ -15,8 +15,10 @@ pub type Command =
   | submit(book: Text, editors: Editors, Sending)  // record that you sent it to these editors
   | declined(book: Text, editor: Text, Occasion)   // record that an editor declined it
   | invited(book: Text, editor: Text, Occasion)    // record that she'd like to see a revision
+  | offered(book: Text, editor: Text, Terms)       // record her offer
+  | accept(book: Text, editor: Text, Occasion)     // record that you accepted her offer
   | revised(book: Text, Occasion)                  // record that the author has revised it
-  | withdraw(book: Text, editor: Text, Occasion)   // record that you took it back from an editor
+  | withdraw(book: Text, editor: Text, Occasion)   // take it back from her, or turn down her offer
   // promise her an exclusive, or move its end
   | exclusive(book: Text, editor: Text, until: Date, Promise)
   | follow(book: Text, editor: Text, Occasion)  // record that she took it to her new job
@@ -65,3 +67,11 @@ pub data Promise {
 }
 
 pub Promise is cli.Cli { on as "--on DATE" }
+
+pub data Terms {
+  on: Date?,         // when she made it, as YYYY-MM-DD, if that wasn't today
+  note: Phrase?,     // anything to keep in the history, which no letter repeats
+  answer_by: Date?,  // when you need to hear from the other editors
+}
+
+pub Terms is cli.Cli { on as "--on DATE", answer_by as "--answer-by DATE" }

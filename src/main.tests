@@ -220,3 +220,21 @@ test "a change of job is pointed out until it's settled" with scenarios {
     expect not rounds("run").contains("Changed jobs")
   })
 }
+
+test "no round is proposed while there's an offer" with scenarios {
+  with_tool(() => {
+    _ = rounds("submit salt ann dev")
+    expect refusal("offered salt ann --answer-by 2025-12-31") == "--answer-by is before the offer"
+    _ = rounds("offered salt ann")
+    expect rounds("run").contains("No new round: an offer is open.")
+    expect refusal("submit salt ben").starts_with("ben can't have it while ann does")
+
+    _ = rounds("withdraw salt ann")
+    expect rounds("run").contains("Next round:")
+
+    _ = rounds("offered salt dev")
+    _ = rounds("accept salt dev")
+    expect rounds("run").contains("No new round: it's sold.")
+    expect refusal("submit salt finn").starts_with("finn can't have it, since it's sold")
+  })
+}

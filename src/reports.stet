@@ -36,6 +36,9 @@ fn describe(event: Event) -> Text {
     :submitted(editor, post) => "sent to {editor} at {post.label()}"
     :declined(editor) => "{editor} declined"
     :invited(editor) => "{editor} invited a revision"
+    :offered(editor, none) => "{editor} made an offer"
+    :offered(editor, some(deadline)) => "{editor} made an offer, and others have until {deadline}"
+    :accepted(editor) => "accepted the offer from {editor}"
     :withdrawn(editor) => "withdrawn from {editor}"
     :exclusive(editor, until) => "exclusive to {editor} until {until}"
     :followed(editor, post) => "followed {editor} to {post.label()}"

@@ -37,7 +37,7 @@ fn find_rival(book: Book, directory: Directory, post: Post) -> Text? {
   claim (result is none) == has_room(book, directory, post)
 
   for editor, submission in book.submissions {
-    if submission.status != :reading { continue }
+    if not submission.status.is_open { continue }
     if clash(post, submission.post) { return editor }
     if directory.editors.get(editor)?.post is some(now) and clash(post, now) { return editor }
   }
@@ -47,7 +47,7 @@ fn find_rival(book: Book, directory: Directory, post: Post) -> Text? {
 
 spec fn has_room(book: Book, directory: Directory, post: Post) -> Bool {
   every editor, submission in book.submissions {
-    if submission.status == :reading {
+    if submission.status.is_open {
       can_share(post, submission.post)
         and if directory.editors.get(editor)?.post is some(now) {
           can_share(post, now)
@@ -62,6 +62,7 @@ pub type Obstacle =
   | former_editor
   | declined
   | has_it(Status)
+  | sold
   | awaits_revision
   | exclusive(Exclusive)
   | publisher_rule(rival: Text)
@@ -71,6 +72,7 @@ pub fn Obstacle.reason(self) -> Text {
     :former_editor => "is a former editor"
     :declined => "has declined it, and hasn't invited a revision since"
     :has_it(status) => status.words
+    :sold => "can't have it, since it's sold"
     :awaits_revision => "is waiting for a revision"
     :exclusive(period) =>
       "can't have it while {period.editor} has an exclusive, until {period.until}"
@@ -82,7 +84,7 @@ pub fn Obstacle.reason(self) -> Text {
 pub fn Obstacle.can_be_overruled(self) -> Bool {
   match self {
     :former_editor | :declined | :has_it(_) => false
-    :awaits_revision | :exclusive(_) | :publisher_rule(_) => true
+    :sold | :awaits_revision | :exclusive(_) | :publisher_rule(_) => true
   }
 }
 
@@ -92,13 +94,14 @@ pub fn obstacle(book: Book, directory: Directory, editor: Editor, day: Date) -> 
 
   post = editor.post else return :former_editor
   if book.submissions.get(editor.id) is some(submission) {
-    if submission.status == :reading { return :has_it(submission.status) }
+    if submission.status.is_open { return :has_it(submission.status) }
     if submission.status == :invited and not book.is_revised_since(submission.changed) {
       return :awaits_revision
     }
   }
 
   if book.is_declined_by(editor.id) { return :declined }
+  if book.is_sold() { return :sold }
   for period in book.exclusives_on(day) {
     if period.editor != editor.id { return :exclusive(period) }
   }
@@ -116,7 +119,7 @@ spec fn may_approach(book: Book, directory: Directory, editor: Editor) -> Bool {
 // Finds someone else who has the book or a promise of it, so that this editor can't have it alone.
 pub fn other_holder(book: Book, editor: Text, day: Date) -> Text? {
   for other, submission in book.submissions {
-    if other != editor and submission.status == :reading { return other }
+    if other != editor and submission.status.is_open { return other }
   }
 
   book.exclusives_on(day).first_where(period => period.editor != editor)?.editor
@@ -152,7 +155,7 @@ pub fn next_round(book: Book, directory: Directory, today: Date) -> List<Editor>
   claim can_read_together(result)
   claim result.is_empty() or result.size + book.reader_count() <= book.details.round_size
 
-  if not book.exclusives_on(today).is_empty() { return [] }
+  if book.has_offer() or not book.exclusives_on(today).is_empty() { return [] }
 
   vacancies = book.details.round_size - book.reader_count()
   var round = List<Editor>()
