@@ -8,6 +8,7 @@ import ./commands { Command, NewBook, Occasion, Promise, Sending, Terms }
 import ./directory { Directory, Editor, Post }
 import ./publishers_file
 import ./records { Records }
+import ./reply_times { ReplyTimes }
 import ./reports
 import ./rounds
 
@@ -50,7 +51,7 @@ pub fn perform(edit records: Records, directory: Directory, today: Date, command
       record(edit records.book(name), :followed(editor.id, current_post(editor)), occasion, today)
     }
     :history(name) => reports.history(records.book(name))
-    :editors(none) => reports.editors(directory)
+    :editors(none) => reports.editors(directory, ReplyTimes(records))
     :editors(some(name)) => reports.editors_for(records.book(name), directory, today)
   }
 }

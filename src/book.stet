@@ -49,6 +49,9 @@ pub data Submission {
   offer: Offer? = none,  // hers, while it stands or once it's accepted
 }
 
+// How long an editor took to give her first answer to a submission.
+pub data Reply { editor: Text, days: Int }
+
 pub type Refusal =
   | never_sent(editor: Text)
   | has_declined(editor: Text)
@@ -69,6 +72,7 @@ pub type Book {
   pub readonly entries: List<Entry> = [],
   pub readonly submissions: Map<Text, Submission> = Map(),  // the latest one to each editor
   pub readonly exclusives: Map<Text, Date> = Map(),  // each one's last day, which may have passed
+  pub readonly replies: List<Reply> = [],
   revisions: List<Stamp> = [],
 }
   // A book never goes back to an editor who declined it, unless she has invited a revision since.
@@ -144,6 +148,7 @@ pub fn Book.record(edit self, take entry: Entry) {
   claim if succeeds { @entries == old @entries + [old entry] } else { identical(self, old self) }
 
   stamp = Stamp { on: entry.on, number: @entries.size + 1 }
+  reply = @first_reply(entry)
   match entry.event {
     :submitted(editor, post) => {
       if @is_declined_by(editor) { fail Refusal.has_declined(editor) }
@@ -185,7 +190,19 @@ pub fn Book.record(edit self, take entry: Entry) {
     :revised => @revisions.push(stamp)
   }
 
+  if reply is some(first) { @replies.push(first) }
   @entries.push(entry)
+}
+
+fn Book.first_reply(self, entry: Entry) -> Reply? {
+  editor = match entry.event {
+    :declined(who) | :invited(who) | :offered(who, _) => who
+    else => return none
+  }
+
+  submission = try @submissions.get(editor)
+  if submission.status != :reading { return none }
+  Reply { editor, days: time.days_between(submission.sent.on, entry.on) }
 }
 
 // Editors answer late and change their minds, so a reply can follow almost anything but itself.

@@ -34,7 +34,8 @@ fn rounds(arguments: Str) -> Text {
 
 test "the editors are listed" with scenarios {
   with_tool(() => {
-    expect rounds("editors").starts_with("ann   Ann Lee     Tern Books (Harbor House)")
+    expect rounds("editors").lines()[0]
+      == "ann   Ann Lee     Tern Books (Harbor House)  usually takes 28 days"
     expect rounds("--help").contains("usage")
   })
 }

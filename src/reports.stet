@@ -3,17 +3,25 @@ import time { Date }
 import unicode
 import ./book { Book, Details, Entry, Event }
 import ./directory { Directory, Editor }
+import ./reply_times { ReplyTimes }
 import ./rounds
 
 pub fn workplace(editor: Editor) -> Text {
   editor.post.map(post => post.label()) else "former editor"
 }
 
-pub fn editors(directory: Directory) -> Text {
-  unicode.format_table(
-    directory.editors.map((id, editor) => [id, editor.name, workplace(editor)]),
-    [],
-  )
+pub fn usual_time(editor: Editor, times: ReplyTimes) -> Text {
+  "usually takes {times.usual_days(editor).with_noun("day", "days")}"
+}
+
+pub fn editors(directory: Directory, times: ReplyTimes) -> Text {
+  rows: List<List<Text>> = directory.editors.map((id, editor) => [
+    id,
+    editor.name,
+    workplace(editor),
+    usual_time(editor, times),
+  ])
+  unicode.format_table(rows, [])
 }
 
 pub fn editors_for(book: Book, directory: Directory, today: Date) -> Text {
