@@ -6,11 +6,13 @@ import ./agenda
 import ./book { Book, Details, Entry, Event }
 import ./commands { Command, NewBook, Occasion, Promise, Sending, Terms }
 import ./directory { Directory, Editor, Post }
+import ./letters { Context }
 import ./publishers_file
 import ./records { Records }
 import ./reply_times { ReplyTimes }
 import ./reports
 import ./rounds
+import ./wording
 
 pub data Refused { message: Text }
 
@@ -19,10 +21,16 @@ const anyway_advice = ". To record it all the same, add --anyway"
 // Returns what to print.
 pub fn perform(edit records: Records, directory: Directory, today: Date, command: Command) -> Text {
   match command {
-    :run(name) => {
-      ids = if name is some(given) { [unicode.name_key(given)] } else { records.books.keys() }
-      if ids.is_empty() { return "There are no books yet. Start with `rounds add`.\n" }
-      ids.map(id => agenda.report(id, records.book(id), directory, today)).join("\n")
+    :run(name) => run(edit records, Context { directory, times: ReplyTimes(records), today }, name)
+    :letters(name) =>
+      unsent_letters(records, Context { directory, times: ReplyTimes(records), today }, name)
+    :sent(name, numbers, occasion) => {
+      var output = ""
+      for number in numbers {
+        output += record(edit records.book(name), :letter_sent(number), occasion, today)
+      }
+
+      output
     }
     :add(name, details) => add(edit records, name, details)
     :submit(name, editors, sending) => {
@@ -53,6 +61,42 @@ pub fn perform(edit records: Records, directory: Directory, today: Date, command
     :history(name) => reports.history(records.book(name))
     :editors(none) => reports.editors(directory, ReplyTimes(records))
     :editors(some(name)) => reports.editors_for(records.book(name), directory, today)
+  }
+}
+
+// The book that was named, or else all of them.
+fn chosen_books(records: Records, name: Text?) -> List<Text> {
+  if name is some(given) { [unicode.name_key(given)] } else { records.books.keys() }
+}
+
+fn run(edit records: Records, context: Context, name: Text?) -> Text {
+  var sections = List<Text>()
+  for id in chosen_books(records, name) {
+    edit book = records.book(id)
+    drafted = letters.draft_due(edit book, context)
+    sections.push(agenda.report(id, book, context, drafted))
+  }
+
+  if sections.is_empty() {
+    "There are no books yet. Start with `rounds add`.\n"
+  } else {
+    sections.join("\n")
+  }
+}
+
+fn unsent_letters(records: Records, context: Context, name: Text?) -> Text {
+  var sections = List<Text>()
+  for id in chosen_books(records, name) {
+    book = records.book(id)
+    for letter in letters.unsent(book, context) {
+      sections.push(wording.text(id, book, context, letter))
+    }
+  }
+
+  if sections.is_empty() {
+    "No drafts are waiting. `rounds run` drafts any that are due.\n"
+  } else {
+    sections.join("\n")
   }
 }
 
@@ -135,6 +179,6 @@ fn record(edit book: Book, event: Event, occasion: Occasion, today: Date) -> Tex
   on = occasion.on else today
   if on > today { fail Refused { message: "{on} is in the future" } }
   entry = Entry { on, event, note: occasion.note }
-  book.record(entry) catch refusal { fail Refused { message: refusal.message() } }
+  book.record(entry)
   reports.entry_line(book.entries.size, entry)
 }

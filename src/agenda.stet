@@ -1,36 +1,63 @@
 // What a run prints about one book.
 import time { Date }
 import unicode
-import ./book { Book }
-import ./directory { Directory }
+import ./book { Book, Letter, Submission }
+import ./directory { Directory, Editor }
+import ./letters { Context }
 import ./reports
 import ./rounds
+import ./wording
 
-pub fn report(id: Str, book: Book, directory: Directory, today: Date) -> Text {
+// The letters that this run has drafted are printed in full.
+pub fn report(id: Str, book: Book, context: Context, drafted: [Letter]) -> Text {
+  "{id}: {reports.heading(book.details)}\n"
+    + standing(book, context)
+    + job_changes(id, book, context.directory)
+    + next_round(book, context.directory, context.today)
+    + letters_to_send(id, book, context, drafted)
+    + drafted.map(letter => "\n" + wording.text(id, book, context, letter)).join("")
+}
+
+fn standing(book: Book, context: Context) -> Text {
   var offers = List<List<Text>>(), out = List<List<Text>>(), waiting = List<List<Text>>()
-  for editor, submission in book.submissions {
-    name = directory.editor(editor).name
+  for id, submission in book.submissions {
+    editor = context.directory.editors[id]
+    since = submission.changed.on
     match submission.status {
-      :reading => out.push([editor, name, "sent {submission.sent.on}"])
-      :offered => offers.push([editor, name, "offered {submission.changed.on}"])
-      :accepted => offers.push([editor, name, "accepted {submission.changed.on}"])
-      :invited => waiting.push([editor, name, "invited {submission.changed.on}"])
+      :reading => out.push([id, editor.name, progress(book, context, editor, submission)])
+      :offered => offers.push([id, editor.name, "offered {since}"])
+      :accepted => offers.push([id, editor.name, "accepted {since}"])
+      :invited => waiting.push([id, editor.name, "invited {since}"])
       :declined | :withdrawn => {}
     }
   }
 
-  "{id}: {reports.heading(book.details)}\n"
-    + section("Offers", offers)
-    + section("Out with", out)
-    + section("Waiting for a revision", waiting)
-    + job_changes(id, book, directory)
-    + next_round(book, directory, today)
+  section("Offers", offers) + section("Out with", out) + section("Invited a revision", waiting)
+}
+
+fn progress(book: Book, context: Context, editor: Editor, submission: Submission) -> Text {
+  waited = time.days_between(submission.sent.on, context.today).with_noun("day", "days")
+  reminder = book.drafts.get(:reminder(editor.id, submission.sent.number))
+  reminded = if reminder?.sent is some(date) { ", reminded {date}" } else { "" }
+  "has had it {waited}, {reports.usual_time(editor, context.times)}{reminded}"
+}
+
+// Older drafts are listed until they're sent, so that none is lost with the output of a run.
+fn letters_to_send(id: Str, book: Book, context: Context, drafted: [Letter]) -> Text {
+  section(
+    "Letters to send (then: rounds sent {id} NUMBER)",
+    letters.unsent(book, context).map(letter => [
+      "#{book.drafts[letter].number}",
+      reports.describe_letter(letter),
+      if drafted.has(letter) { "new, below" } else { "see: rounds letters {id}" },
+    ]),
+  )
 }
 
 fn job_changes(id: Str, book: Book, directory: Directory) -> Text {
   var rows = List<List<Text>>()
   for editor_id, submission in book.submissions {
-    editor = directory.editor(editor_id)
+    editor = directory.editors[editor_id]
     if submission.status != :reading or editor.works_at(submission.post) { continue }
     left = "{editor.name} has left {submission.post.label()}"
     if editor.post is some(post) {

@@ -7,6 +7,15 @@ pub type RoundSize = Int where it >= 1
 
 pub data Details { title: Text, author: Text, genres: List<Text>, round_size: RoundSize }
 
+// A letter is known by its editor and its cause, which is the number of an entry.
+pub type Letter = | reminder(editor: Text, submission: Int)
+
+pub fn Letter.editor(self) -> Text {
+  match self {
+    :reminder(editor, _) => editor
+  }
+}
+
 // Editors are named by their ids.
 pub type Event =
   | submitted(editor: Text, post: Post)
@@ -18,6 +27,8 @@ pub type Event =
   | exclusive(editor: Text, until: Date)  // This replaces any earlier promise to her.
   | followed(editor: Text, post: Post)    // She took the book to her new job.
   | revised
+  | drafted(Letter)
+  | letter_sent(draft: Int)
 
 pub data Entry { on: Date, event: Event, note: Text? = none }
 
@@ -52,11 +63,16 @@ pub data Submission {
 // How long an editor took to give her first answer to a submission.
 pub data Reply { editor: Text, days: Int }
 
+pub data Draft { number: Int, sent: Date? = none }
+
 pub type Refusal =
   | never_sent(editor: Text)
   | has_declined(editor: Text)
   | wrong_status(editor: Text, status: Status)
   | too_early(editor: Text, earliest: Date)
+  | drafted_twice
+  | not_a_letter(number: Int)
+  | already_sent(number: Int)
 
 pub fn Refusal.message(self) -> Text {
   match self {
@@ -64,6 +80,9 @@ pub fn Refusal.message(self) -> Text {
     :has_declined(editor) => "{editor} has declined it, and hasn't invited a revision since"
     :wrong_status(editor, status) => "{editor} {status.words}"
     :too_early(editor, earliest) => "that's before the entry for {editor} on {earliest}"
+    :drafted_twice => "that letter has been drafted already"
+    :not_a_letter(number) => "#{number} isn't a letter"
+    :already_sent(number) => "letter #{number} has been sent already"
   }
 }
 
@@ -72,6 +91,7 @@ pub type Book {
   pub readonly entries: List<Entry> = [],
   pub readonly submissions: Map<Text, Submission> = Map(),  // the latest one to each editor
   pub readonly exclusives: Map<Text, Date> = Map(),  // each one's last day, which may have passed
+  pub readonly drafts: Map<Letter, Draft> = Map(),
   pub readonly replies: List<Reply> = [],
   revisions: List<Stamp> = [],
 }
@@ -80,6 +100,15 @@ pub type Book {
     if entry.event is :submitted(editor, _) { not decline_stands(@entries[..at], editor) }
   }
   claim every editor: Text { @exclusives.get(editor) == promised_until(@entries, editor) }
+
+  // No letter is drafted twice.
+  claim every letter: Letter {
+    times_drafted(@entries, letter) == if @drafts.has(letter) { 1 } else { 0 }
+  }
+
+pub spec fn times_drafted(entries: [Entry], letter: Letter) -> Int {
+  entries.count(entry => entry.event == :drafted(letter))
+}
 
 // The last day of the exclusive period that she was promised, unless she has declined the book or
 // had it withdrawn since.
@@ -188,10 +217,27 @@ pub fn Book.record(edit self, take entry: Entry) {
       @submissions[editor].post = post
     }
     :revised => @revisions.push(stamp)
+    :drafted(letter) => {
+      if @drafts.has(letter) { fail Refusal.drafted_twice }
+      @drafts[letter] = Draft { number: stamp.number }
+    }
+    :letter_sent(number) => {
+      letter = @letter_numbered(number) else fail Refusal.not_a_letter(number)
+      if @drafts[letter].sent is not none { fail Refusal.already_sent(number) }
+      @drafts[letter].sent = stamp.on
+    }
   }
 
   if reply is some(first) { @replies.push(first) }
   @entries.push(entry)
+}
+
+fn Book.letter_numbered(self, number: Int) -> Letter? {
+  for letter, draft in @drafts {
+    if draft.number == number { return letter }
+  }
+
+  none
 }
 
 fn Book.first_reply(self, entry: Entry) -> Reply? {

@@ -10,15 +10,17 @@ pub data Options { command: Command }
 pub Options is cli.Cli { command as "COMMAND" }
 
 pub type Command =
-  | run(book: Text?)                               // say what to do next about every book, or one
-  | add(book: Phrase, NewBook)                     // add a book, under a short name
+  | run(book: Text?)  // propose the next round, and draft the letters due
+  | letters(book: Text?)  // show the drafts that you have yet to send
+  | sent(book: Text, letters: Numbers, Occasion)  // record that you sent these letters
+  | add(book: Phrase, NewBook)  // add a book, under a short name
   | submit(book: Text, editors: Editors, Sending)  // record that you sent it to these editors
-  | declined(book: Text, editor: Text, Occasion)   // record that an editor declined it
-  | invited(book: Text, editor: Text, Occasion)    // record that she'd like to see a revision
-  | offered(book: Text, editor: Text, Terms)       // record her offer
-  | accept(book: Text, editor: Text, Occasion)     // record that you accepted her offer
-  | revised(book: Text, Occasion)                  // record that the author has revised it
-  | withdraw(book: Text, editor: Text, Occasion)   // take it back from her, or turn down her offer
+  | declined(book: Text, editor: Text, Occasion)  // record that an editor declined it
+  | invited(book: Text, editor: Text, Occasion)  // record that she'd like to see a revision
+  | offered(book: Text, editor: Text, Terms)  // record her offer
+  | accept(book: Text, editor: Text, Occasion)  // record that you accepted her offer
+  | revised(book: Text, Occasion)  // record that the author has revised it
+  | withdraw(book: Text, editor: Text, Occasion)  // take it back from her, or turn down her offer
   // promise her an exclusive, or move its end
   | exclusive(book: Text, editor: Text, until: Date, Promise)
   | follow(book: Text, editor: Text, Occasion)  // record that she took it to her new job
@@ -26,6 +28,8 @@ pub type Command =
   | editors(book: Text?)                        // list the editors, and who may be sent a book
 
 pub type Editors = List<Text> where it.size > 0
+
+pub type Numbers = List<Int> where it.size > 0
 
 pub type Phrase = Text where is_phrase(it), "has to be one line of text"
 

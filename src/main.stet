@@ -5,6 +5,7 @@ import system
 import time { Date }
 import zone
 import ./actions
+import ./book { Refusal }
 import ./commands { Command, Options }
 import ./directory { Directory, UnknownEditor }
 import ./publishers_file
@@ -65,6 +66,7 @@ fn main() -> u8 {
   output = run(options.command) catch e {
     return match e {
       actions.Refused(problem) => report_error(1, problem.message)
+      Refusal(refusal) => report_error(1, refusal.message())
       UnknownBook(book) => report_error(1, "there's no book called {book.name}")
       UnknownEditor(editor) =>
         report_error(1, "there's no editor called {editor.id} in publishers.txt")

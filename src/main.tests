@@ -141,8 +141,8 @@ test "a run proposes the next round, and `editors` explains it" with scenarios {
     expect rounds("run") == """
       salt: Salt, by Ida
       Out with:
-        ann  Ann Lee  sent 2026-01-01
-      Waiting for a revision:
+        ann  Ann Lee  has had it 0 days, usually takes 28 days
+      Invited a revision:
         finn  Finn Doyle  invited 2026-01-01
       Next round:
         cleo  Cleo Marsh  Gull Press (Harbor House)  wants this genre
@@ -237,5 +237,46 @@ test "no round is proposed while there's an offer" with scenarios {
     _ = rounds("accept salt dev")
     expect rounds("run").contains("No new round: it's sold.")
     expect refusal("submit salt finn").starts_with("finn can't have it, since it's sold")
+  })
+}
+
+test "a reminder is printed once, and listed until it's sent" with scenarios {
+  with_tool(() => {
+    _ = rounds("submit salt dev")
+    go_to_day(12)
+    letter = """
+      --- salt, letter #2 ---
+      To: Dev Rao <dev@northlight.example>
+      Subject: Following up on Salt
+
+      Dear Dev Rao,
+
+      I sent you Salt, by Ida, on January 1, 2026. Have you had a chance to read it? I'd be glad to hear what you think.
+
+      Best wishes,
+      Maya Okafor
+
+      """
+    expect rounds("run").ends_with("  #2  a reminder to dev  new, below\n\n{letter}")
+    expect rounds("run").ends_with("  #2  a reminder to dev  see: rounds letters salt\n")
+    expect rounds("letters") == letter
+
+    expect refusal("sent salt 2 1") == "#1 isn't a letter"
+    _ = rounds("sent salt 2")
+    expect refusal("sent salt 2") == "letter #2 has been sent already"
+    expect rounds("letters salt").starts_with("No drafts are waiting.")
+    later = rounds("run")
+    expect later.contains("has had it 11 days, usually takes 10 days, reminded 2026-01-12")
+    expect not later.contains("Letters to send")
+  })
+}
+
+test "a reminder that her reply has overtaken is dropped" with scenarios {
+  with_tool(() => {
+    _ = rounds("submit salt dev")
+    go_to_day(12)
+    _ = rounds("run")
+    _ = rounds("declined salt dev")
+    expect rounds("letters").starts_with("No drafts are waiting.")
   })
 }

@@ -1,7 +1,7 @@
 // What the commands print.
 import time { Date }
 import unicode
-import ./book { Book, Details, Entry, Event }
+import ./book { Book, Details, Entry, Event, Letter }
 import ./directory { Directory, Editor }
 import ./reply_times { ReplyTimes }
 import ./rounds
@@ -39,6 +39,12 @@ pub fn editors_for(book: Book, directory: Directory, today: Date) -> Text {
 
 pub fn heading(details: Details) -> Text { "{details.title}, by {details.author}" }
 
+pub fn describe_letter(letter: Letter) -> Text {
+  match letter {
+    :reminder(editor, _) => "a reminder to {editor}"
+  }
+}
+
 fn describe(event: Event) -> Text {
   match event {
     :submitted(editor, post) => "sent to {editor} at {post.label()}"
@@ -51,6 +57,8 @@ fn describe(event: Event) -> Text {
     :exclusive(editor, until) => "exclusive to {editor} until {until}"
     :followed(editor, post) => "followed {editor} to {post.label()}"
     :revised => "revised"
+    :drafted(letter) => "drafted {describe_letter(letter)}"
+    :letter_sent(number) => "sent letter #{number}"
   }
 }
 
