@@ -173,6 +173,7 @@ fn record_offer(edit book: Book, editor: Text, terms: Terms, today: Date) -> Tex
 
   occasion = Occasion { on: terms.on, note: terms.note }
   record(edit book, :offered(editor, terms.answer_by), occasion, today)
+    + "`rounds run` will draft a notice for each editor who is still reading.\n"
 }
 
 fn record(edit book: Book, event: Event, occasion: Occasion, today: Date) -> Text {

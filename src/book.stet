@@ -8,11 +8,11 @@ pub type RoundSize = Int where it >= 1
 pub data Details { title: Text, author: Text, genres: List<Text>, round_size: RoundSize }
 
 // A letter is known by its editor and its cause, which is the number of an entry.
-pub type Letter = | reminder(editor: Text, submission: Int)
+pub type Letter = reminder(editor: Text, submission: Int) | notice(editor: Text, offer: Int)
 
 pub fn Letter.editor(self) -> Text {
   match self {
-    :reminder(editor, _) => editor
+    :reminder(editor, _) | :notice(editor, _) => editor
   }
 }
 

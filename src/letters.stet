@@ -1,6 +1,6 @@
 // Which letters are called for, and drafting each of them once.
 import time { Date }
-import ./book { Book, Entry, Letter, Submission }
+import ./book { Book, Entry, Letter, Submission, times_drafted }
 import ./directory { Directory }
 import ./reply_times { ReplyTimes }
 
@@ -11,14 +11,67 @@ pub data Context { directory: Directory, times: ReplyTimes, today: Date }
 pub fn called_for(book: Book, context: Context) -> List<Letter> {
   claim every letter: Letter { result.has(letter) == is_called_for(book, context, letter) }
 
-  // Nobody is chased while there's an offer.
-  if book.has_offer() { return [] }
+  // Nobody is chased while there's an offer, since its notice does that job.
+  if book.has_offer() { notices(book, context.directory) } else { reminders(book, context) }
+}
+
+spec fn is_called_for(book: Book, context: Context, letter: Letter) -> Bool {
+  match letter {
+    :notice(id, offer) =>
+      is_still_reading(book, context.directory, id) and offer_stands(book, offer)
+    :reminder(id, number) => is_overdue(book, context, id, number)
+      and every _, submission in book.submissions { submission.offer is none }
+  }
+}
+
+fn notices(book: Book, directory: Directory) -> List<Letter> {
+  claim every letter: Letter {
+    result.has(letter)
+      == (letter is :notice(id, offer)
+        and is_still_reading(book, directory, id)
+        and offer_stands(book, offer))
+  }
+
+  offers = book.submissions.values().filter_map(submission => submission.offer?.number)
+  var letters = List<Letter>()
+  for editor, submission in book.submissions {
+    invariant every letter: Letter {
+      letters.has(letter)
+        == (letter is :notice(id, offer)
+          and not _rest.has(id)
+          and is_still_reading(book, directory, id)
+          and offers.has(offer))
+    }
+
+    if submission.status == :reading and directory.editors.get(editor)?.post is not none {
+      letters += offers.map(offer => Letter.notice(editor, offer))
+    }
+  }
+
+  letters
+}
+
+spec fn is_still_reading(book: Book, directory: Directory, id: Text) -> Bool {
+  book.submissions.get(id)?.status == :reading and directory.editors.get(id)?.post is not none
+}
+
+spec fn offer_stands(book: Book, number: Int) -> Bool {
+  any _, submission in book.submissions { submission.offer?.number == number }
+}
+
+fn reminders(book: Book, context: Context) -> List<Letter> {
+  claim every letter: Letter {
+    result.has(letter)
+      == (letter is :reminder(id, number) and is_overdue(book, context, id, number))
+  }
 
   var letters = List<Letter>()
   for editor, submission in book.submissions {
     invariant every letter: Letter {
       letters.has(letter)
-        == (is_called_for(book, context, letter) and not _rest.has(letter.editor()))
+        == (letter is :reminder(id, number)
+          and not _rest.has(id)
+          and is_overdue(book, context, id, number))
     }
 
     if is_late(book, context, editor, submission) {
@@ -36,26 +89,40 @@ fn is_late(book: Book, context: Context, id: Text, submission: Submission) -> Bo
   time.days_between(submission.sent.on, context.today) > context.times.usual_days(editor)
 }
 
-spec fn is_called_for(book: Book, context: Context, letter: Letter) -> Bool {
-  match letter {
-    :reminder(id, number) => book.submissions.get(id) is some(submission)
-      and submission.sent.number == number
-      and submission.status == :reading
-      and context.directory.editors.get(id) is some(editor)
-      and editor.works_at(submission.post)
-      and context.today.day_number()
-        > submission.sent.on.day_number() + context.times.usual_days(editor)
-      and not (book.exclusives.get(id) is some(until) and context.today <= until)
-      and not book.has_offer()
-  }
+spec fn is_overdue(book: Book, context: Context, id: Text, number: Int) -> Bool {
+  book.submissions.get(id) is some(submission)
+    and submission.sent.number == number
+    and submission.status == :reading
+    and context.directory.editors.get(id) is some(editor)
+    and editor.post?.publisher == submission.post.publisher
+    and editor.post?.division == submission.post.division
+    and context.today.day_number()
+      > submission.sent.on.day_number() + context.times.usual_days(editor)
+    and not (book.exclusives.get(id) is some(until) and context.today <= until)
 }
 
 // Records a draft of each letter that's newly due, and returns those letters.
 pub fn draft_due(edit book: Book, context: Context) -> List<Letter> {
   claim succeeds
+  claim every letter: Letter {
+    book.drafts.has(letter)
+      == ((old book).drafts.has(letter) or is_called_for(old book, context, letter))
+  }
 
+  // An offer produces exactly one notice for every other editor still reading.
+  claim every id: Text, offer: Int {
+    if offer_stands(old book, offer) and is_still_reading(old book, context.directory, id) {
+      times_drafted(book.entries, :notice(id, offer)) == 1
+    }
+  }
+
+  due = called_for(book, context)
   var drafted = List<Letter>()
-  for letter in called_for(book, context) {
+  for at, letter in due {
+    invariant every other: Letter {
+      book.drafts.has(other) == ((old book).drafts.has(other) or due[..at].has(other))
+    }
+
     if book.drafts.has(letter) { continue }
     book.record(Entry { on: context.today, event: :drafted(letter) })
     drafted.push(letter)

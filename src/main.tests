@@ -280,3 +280,34 @@ test "a reminder that her reply has overtaken is dropped" with scenarios {
     expect rounds("letters").starts_with("No drafts are waiting.")
   })
 }
+
+test "an offer notice gives the facts as they are when it's shown" with scenarios {
+  with_tool(() => {
+    _ = rounds("submit salt ann dev")
+    _ = rounds("offered salt ann --answer-by 2026-01-15 --note 'a secret sum'")
+    expect rounds("run").ends_with("""
+      Letters to send (then: rounds sent salt NUMBER):
+        #4  a notice to dev of offer #3  new, below
+
+      --- salt, letter #4 ---
+      To: Dev Rao <dev@northlight.example>
+      Subject: An offer for Salt
+
+      Dear Dev Rao,
+
+      I sent you Salt, by Ida, on January 1, 2026. We have now received an offer for it. If you're interested, please let me know by January 15, 2026.
+
+      Best wishes,
+      Maya Okafor
+
+      """)
+    expect not rounds("run").contains("Dear")
+
+    go_to_day(16)
+    write_file("publishers.txt", example_file.replace("dev@northlight", "dev@elsewhere"))
+    expect rounds("letters").contains("<dev@elsewhere.example>")
+    expect rounds("letters").contains("let me know as soon as you can.")
+    _ = rounds("accept salt ann")
+    expect rounds("letters").contains("we have accepted an offer for it.")
+  })
+}

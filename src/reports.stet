@@ -42,6 +42,7 @@ pub fn heading(details: Details) -> Text { "{details.title}, by {details.author}
 pub fn describe_letter(letter: Letter) -> Text {
   match letter {
     :reminder(editor, _) => "a reminder to {editor}"
+    :notice(editor, offer) => "a notice to {editor} of offer #{offer}"
   }
 }
 

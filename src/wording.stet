@@ -4,17 +4,17 @@ import time { Date }
 import ./book { Book, Letter }
 import ./letters { Context }
 
+const reminder = "Have you had a chance to read it? I'd be glad to hear what you think."
+
 // The letter has to be a draft that's still called for.
 pub fn text(id: Str, book: Book, context: Context, letter: Letter) -> Text {
   editor = context.directory.editors[letter.editor()]
   title = book.details.title
-  author = book.details.author
   sent = long_date(book.submissions[editor.id].sent.on)
-  (subject, body) = match letter {
-    :reminder(_, _) => (
-      "Following up on {title}",
-      "I sent you {title}, by {author}, on {sent}. Have you had a chance to read it? I'd be glad to hear what you think.",
-    )
+  opening = "I sent you {title}, by {book.details.author}, on {sent}."
+  (subject, news) = match letter {
+    :reminder(_, _) => ("Following up on {title}", reminder)
+    :notice(_, offer) => ("An offer for {title}", notice(book, offer, context.today))
   }
 
   address = editor.email.map(email => " <{email}>") else ""
@@ -25,12 +25,29 @@ pub fn text(id: Str, book: Book, context: Context, letter: Letter) -> Text {
 
     Dear {editor.name},
 
-    {body}
+    {opening} {news}
 
     Best wishes,
     {context.directory.agent}
 
     """
+}
+
+// It doesn't say who made the offer, or on what terms.
+fn notice(book: Book, number: Int, today: Date) -> Text {
+  submission = book.submissions.values().first_where(other => other.offer?.number == number)
+    else panic("a notice is only called for while its offer stands")
+  if submission.status == :accepted {
+    return "I'm writing to let you know that we have accepted an offer for it. Thank you for your time."
+  }
+
+  when = if submission.offer?.answer_by is some(deadline) and today <= deadline {
+    "by {long_date(deadline)}"
+  } else {
+    "as soon as you can"
+  }
+
+  "We have now received an offer for it. If you're interested, please let me know {when}."
 }
 
 fn long_date(date: Date) -> Text { "{time.month_names[date.month - 1]} {date.day}, {date.year}" }
