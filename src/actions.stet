@@ -58,6 +58,7 @@ pub fn perform(edit records: Records, directory: Directory, today: Date, command
       editor = directory.editor(id)
       record(edit records.book(name), :followed(editor.id, current_post(editor)), occasion, today)
     }
+    :strike(name, number) => strike(edit records.book(name), number)
     :history(name) => reports.history(records.book(name))
     :editors(none) => reports.editors(directory, ReplyTimes(records))
     :editors(some(name)) => reports.editors_for(records.book(name), directory, today)
@@ -174,6 +175,26 @@ fn record_offer(edit book: Book, editor: Text, terms: Terms, today: Date) -> Tex
   occasion = Occasion { on: terms.on, note: terms.note }
   record(edit book, :offered(editor, terms.answer_by), occasion, today)
     + "`rounds run` will draft a notice for each editor who is still reading.\n"
+}
+
+fn strike(edit book: Book, number: Int) -> Text {
+  if not (1 <= number <= book.entries.size) {
+    fail Refused { message: "there's no entry #{number}" }
+  }
+
+  mistake = book.entries[number - 1]
+  if mistake.event is :struck(_) { fail Refused { message: "#{number} is already struck out" } }
+
+  // The draft may have been sent, and forgetting it would get it drafted again.
+  if mistake.event is :drafted(_) { fail Refused { message: "a draft can't be struck out" } }
+
+  var entries = copy book.entries
+  entries[number - 1].event = :struck(reports.describe(mistake.event))
+  book = Book.replay(book.details, entries) catch bad {
+    fail Refused { message: "#{bad.number} depends on #{number}, so strike that out first" }
+  }
+
+  reports.entry_line(number, entries[number - 1])
 }
 
 fn record(edit book: Book, event: Event, occasion: Occasion, today: Date) -> Text {

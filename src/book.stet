@@ -29,6 +29,7 @@ pub type Event =
   | revised
   | drafted(Letter)
   | letter_sent(draft: Int)
+  | struck(said: Text)  // This stands in for a mistake, so that later entries keep their numbers.
 
 pub data Entry { on: Date, event: Event, note: Text? = none }
 
@@ -128,6 +129,21 @@ pub spec fn decline_stands(entries: [Entry], editor: Text) -> Bool {
 
 pub fn Book.new(take details: Details) -> Book { Book { details } }
 
+pub data BadEntry { number: Int, refusal: Refusal }
+
+pub fn Book.replay(details: Details, entries: [Entry]) -> Book {
+  claim if succeeds { result.entries == entries }
+
+  var book = Book(details)
+  for at, entry in entries {
+    invariant book.entries == entries[..at]
+
+    book.record(entry) catch refusal { fail BadEntry { number: at + 1, refusal } }
+  }
+
+  book
+}
+
 // Whether she has declined the book, and hasn't invited a revision since.
 pub fn Book.is_declined_by(self, editor: Text) -> Bool {
   claim result == decline_stands(@entries, editor)
@@ -217,6 +233,7 @@ pub fn Book.record(edit self, take entry: Entry) {
       @submissions[editor].post = post
     }
     :revised => @revisions.push(stamp)
+    :struck(_) => {}
     :drafted(letter) => {
       if @drafts.has(letter) { fail Refusal.drafted_twice }
       @drafts[letter] = Draft { number: stamp.number }

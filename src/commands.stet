@@ -24,8 +24,9 @@ pub type Command =
   // promise her an exclusive, or move its end
   | exclusive(book: Text, editor: Text, until: Date, Promise)
   | follow(book: Text, editor: Text, Occasion)  // record that she took it to her new job
-  | history(book: Text)                         // list all that's recorded about a book
-  | editors(book: Text?)                        // list the editors, and who may be sent a book
+  | history(book: Text)  // list all that's recorded about a book
+  | strike(book: Text, entry: Int)  // strike out a mistake, by its number in the history
+  | editors(book: Text?)  // list the editors, and who may be sent a book
 
 pub type Editors = List<Text> where it.size > 0
 

@@ -311,3 +311,41 @@ test "an offer notice gives the facts as they are when it's shown" with scenario
     expect rounds("letters").contains("we have accepted an offer for it.")
   })
 }
+
+test "a mistake can be struck out, unless a later entry depends on it" with scenarios {
+  with_tool(() => {
+    _ = rounds("submit salt ann dev")
+    _ = rounds("declined salt ann")
+    _ = rounds("invited salt ann")
+    _ = rounds("submit salt ann --anyway")
+    expect refusal("strike salt 4") == "#5 depends on #4, so strike that out first"
+    expect rounds("strike salt 5")
+      == "#5 2026-01-01 [struck out: sent to ann at Tern Books (Harbor House)]\n"
+    expect refusal("strike salt 5") == "#5 is already struck out"
+    _ = rounds("strike salt 4")
+    expect refusal("submit salt ann").starts_with("ann has declined it")
+    _ = rounds("strike salt 3")
+    expect refusal("submit salt ann") == "ann is reading it"
+    expect refusal("strike salt {each(0, 6, Int.min_value())}").starts_with("there's no entry")
+  })
+}
+
+test "striking out other entries never gets a notice drafted again" with scenarios {
+  with_tool(() => {
+    _ = rounds("submit salt ann dev")
+    _ = rounds("offered salt ann")
+    _ = rounds("run")
+    _ = rounds("sent salt 4")
+    expect refusal("strike salt 4") == "a draft can't be struck out"
+
+    _ = rounds("strike salt 2")
+    _ = rounds("submit salt dev")
+    expect not rounds("run").contains("notice")
+
+    _ = rounds("strike salt 5")
+    expect rounds("run").ends_with("#4  a notice to dev of offer #3  see: rounds letters salt\n")
+
+    _ = rounds("strike salt 3")
+    expect not rounds("run").contains("notice")
+  })
+}

@@ -32,14 +32,9 @@ pub fn decode(contents: [u8]) -> Records {
   saved = json.decode_saved<SavedRecords>(contents) catch e { fail Damaged { message: "{e}" } }
   var records = Records {}
   for id, history in saved.books {
-    var book = Book(history.details)
-    for at, entry in history.entries {
-      book.record(entry) catch refusal {
-        fail Damaged { message: "entry {at + 1} of {id}: {refusal.message()}" }
-      }
+    records.books[id] = Book.replay(history.details, history.entries) catch bad {
+      fail Damaged { message: "entry {bad.number} of {id}: {bad.refusal.message()}" }
     }
-
-    records.books[id] = book
   }
 
   records

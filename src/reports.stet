@@ -46,7 +46,7 @@ pub fn describe_letter(letter: Letter) -> Text {
   }
 }
 
-fn describe(event: Event) -> Text {
+pub fn describe(event: Event) -> Text {
   match event {
     :submitted(editor, post) => "sent to {editor} at {post.label()}"
     :declined(editor) => "{editor} declined"
@@ -58,6 +58,7 @@ fn describe(event: Event) -> Text {
     :exclusive(editor, until) => "exclusive to {editor} until {until}"
     :followed(editor, post) => "followed {editor} to {post.label()}"
     :revised => "revised"
+    :struck(said) => "[struck out: {said}]"
     :drafted(letter) => "drafted {describe_letter(letter)}"
     :letter_sent(number) => "sent letter #{number}"
   }
