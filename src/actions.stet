@@ -4,7 +4,7 @@ import time { Date }
 import unicode
 import ./agenda
 import ./book { Book, Details, Entry, Event }
-import ./commands { Command, NewBook, Occasion, Promise, Sending, Terms }
+import ./commands { Amendment, Command, NewBook, Occasion, Promise, Sending, Terms }
 import ./directory { Directory, Editor, Post }
 import ./letters { Context }
 import ./publishers_file
@@ -33,6 +33,7 @@ pub fn perform(edit records: Records, directory: Directory, today: Date, command
       output
     }
     :add(name, details) => add(edit records, name, details)
+    :amend(name, changes) => amend(edit records, name, changes)
     :submit(name, editors, sending) => {
       var output = ""
       for editor in editors {
@@ -71,13 +72,19 @@ fn chosen_books(records: Records, name: Text?) -> List<Text> {
 }
 
 fn run(edit records: Records, context: Context, name: Text?) -> Text {
-  var sections = List<Text>()
+  var sections = List<Text>(), finished = List<Text>()
   for id in chosen_books(records, name) {
     edit book = records.book(id)
+    if name is none and book.is_finished() {
+      finished.push(id)
+      continue
+    }
+
     drafted = letters.draft_due(edit book, context)
     sections.push(agenda.report(id, book, context, drafted))
   }
 
+  if not finished.is_empty() { sections.push("Sold or shelved: {finished.join(", ")}\n") }
   if sections.is_empty() {
     "There are no books yet. Start with `rounds add`.\n"
   } else {
@@ -107,14 +114,6 @@ fn add(edit records: Records, name: Str, given: NewBook) -> Text {
     fail Refused { message: "there's already a book called {id}" }
   }
 
-  // A second copy of a book would know nothing of who has declined the first.
-  for other, book in records.books {
-    if unicode.name_key(book.details.title) == unicode.name_key(given.title)
-        and unicode.name_key(book.details.author) == unicode.name_key(given.author) {
-      fail Refused { message: "that book is already here, as {other}" }
-    }
-  }
-
   genres = publishers_file.parse_genres(given.genres else "")
   details = Details {
     title: given.title,
@@ -123,8 +122,33 @@ fn add(edit records: Records, name: Str, given: NewBook) -> Text {
     round_size: given.round_size,
   }
 
+  refuse_duplicate(records, id, details)
   records.books[id] = Book(details)
-  "Added {reports.heading(details)}.\n"
+  reports.particulars(details)
+}
+
+fn amend(edit records: Records, name: Str, changes: Amendment) -> Text {
+  var details = records.book(name).details
+  if changes.title is some(title) { details.title = title }
+  if changes.author is some(author) { details.author = author }
+  if changes.genres is some(genres) { details.genres = publishers_file.parse_genres(genres) }
+  if changes.round_size is some(size) { details.round_size = size }
+  refuse_duplicate(records, unicode.name_key(name), details)
+  records.book(name).details = details
+  reports.particulars(details)
+}
+
+// A second copy of a book would know nothing of who has declined the first.
+fn refuse_duplicate(records: Records, id: Str, details: Details) {
+  title = unicode.name_key(details.title)
+  author = unicode.name_key(details.author)
+  for other, book in records.books {
+    if other != id
+        and unicode.name_key(book.details.title) == title
+        and unicode.name_key(book.details.author) == author {
+      fail Refused { message: "that book is already here, as {other}" }
+    }
+  }
 }
 
 fn submit(edit book: Book, directory: Directory, id: Str, sending: Sending, today: Date) -> Text {

@@ -86,6 +86,7 @@ fn next_round(book: Book, directory: Directory, today: Date) -> Text {
 
 fn why_no_round(book: Book, today: Date) -> Text {
   if book.is_sold() { return "it's sold" }
+  if book.details.round_size == 0 { return "it's shelved" }
   if book.has_offer() { return "an offer is open" }
   if book.exclusives_on(today).max_by(period => period.until) is some(period) {
     return "{period.editor} has an exclusive until {period.until}"

@@ -3,7 +3,8 @@
 import time { Date }
 import ./directory { Post }
 
-pub type RoundSize = Int where it >= 1
+// A book whose round size is 0 is shelved.
+pub type RoundSize = Int where it >= 0
 
 pub data Details { title: Text, author: Text, genres: List<Text>, round_size: RoundSize }
 
@@ -131,7 +132,7 @@ pub fn Book.new(take details: Details) -> Book { Book { details } }
 
 pub data BadEntry { number: Int, refusal: Refusal }
 
-pub fn Book.replay(details: Details, entries: [Entry]) -> Book {
+pub fn Book.replay(take details: Details, entries: [Entry]) -> Book {
   claim if succeeds { result.entries == entries }
 
   var book = Book(details)
@@ -182,6 +183,12 @@ pub fn Book.has_offer(self) -> Bool {
 
 pub fn Book.is_sold(self) -> Bool {
   @submissions.any((_, submission) => submission.status == :accepted)
+}
+
+// Whether it's sold or shelved, and no reader or offer is left to deal with.
+pub fn Book.is_finished(self) -> Bool {
+  (@is_sold() or @details.round_size == 0)
+    and not @submissions.any((_, submission) => submission.status is :reading | :offered)
 }
 
 pub fn Book.reader_count(self) -> Size {

@@ -14,6 +14,7 @@ pub type Command =
   | letters(book: Text?)  // show the drafts that you have yet to send
   | sent(book: Text, letters: Numbers, Occasion)  // record that you sent these letters
   | add(book: Phrase, NewBook)  // add a book, under a short name
+  | amend(book: Text, Amendment)  // change its details, or shelve it
   | submit(book: Text, editors: Editors, Sending)  // record that you sent it to these editors
   | declined(book: Text, editor: Text, Occasion)  // record that an editor declined it
   | invited(book: Text, editor: Text, Occasion)  // record that she'd like to see a revision
@@ -46,6 +47,15 @@ pub data NewBook {
 }
 
 pub NewBook is cli.Cli
+
+pub data Amendment {
+  title: Phrase?,
+  author: Phrase?,
+  genres: Phrase?,         // these replace the old ones
+  round_size: RoundSize?,  // 0 shelves the book
+}
+
+pub Amendment is cli.Cli
 
 pub data Occasion {
   on: Date?,      // when it happened, as YYYY-MM-DD, if that wasn't today

@@ -73,7 +73,7 @@ test "submissions, replies and revisions are remembered" with scenarios {
     _ = rounds("submit salt dev")
     _ = rounds("withdraw salt dev")
     expect rounds("history salt") == """
-      Salt, by Ida
+      Salt, by Ida (literary; 3 editors at a time)
       #1 2026-01-01 sent to ann at Tern Books (Harbor House)
       #2 2026-01-01 sent to dev at Aurora (Northlight)
       #3 2026-01-05 ann declined: too quiet
@@ -100,7 +100,7 @@ test "a refused command records nothing" with scenarios {
     expect refusal("add SALT --title T --author A") == "there's already a book called salt"
     expect refusal("add two --title salt --author IDA") == "that book is already here, as salt"
     expect run_command("add two --title ' ' --author A").exit_code == 2
-    expect run_command("add two --title T --author A --round-size 0").exit_code == 2
+    expect run_command("add two --title T --author A --round-size -1").exit_code == 2
   })
 }
 
@@ -235,7 +235,7 @@ test "no round is proposed while there's an offer" with scenarios {
 
     _ = rounds("offered salt dev")
     _ = rounds("accept salt dev")
-    expect rounds("run").contains("No new round: it's sold.")
+    expect rounds("run salt").contains("No new round: it's sold.")
     expect refusal("submit salt finn").starts_with("finn can't have it, since it's sold")
   })
 }
@@ -347,5 +347,37 @@ test "striking out other entries never gets a notice drafted again" with scenari
 
     _ = rounds("strike salt 3")
     expect not rounds("run").contains("notice")
+  })
+}
+
+test "a book's details can be changed" with scenarios {
+  with_tool(() => {
+    expect rounds("amend salt --title Brine --genres Cookery, --round-size 1")
+      == "Brine, by Ida (cookery; 1 editor at a time)\n"
+    expect rounds("run")
+      .ends_with("Next round:\n  gus  Gus Webb  Quill (Quill & Co)  wants this genre\n")
+    _ = rounds("add two --title Two --author Ida")
+    expect refusal("amend two --title brine") == "that book is already here, as salt"
+  })
+}
+
+test "a shelved book leaves the run once nobody is reading it" with scenarios {
+  with_tool(() => {
+    _ = rounds("submit salt dev")
+    _ = rounds("amend salt --round-size 0")
+    expect rounds("run").ends_with("No new round: it's shelved.\n")
+    _ = rounds("withdraw salt dev")
+    expect rounds("run") == "Sold or shelved: salt\n"
+  })
+}
+
+test "a sold book stays in the run while others are reading it" with scenarios {
+  with_tool(() => {
+    _ = rounds("submit salt ann dev")
+    _ = rounds("offered salt ann")
+    _ = rounds("accept salt ann")
+    expect rounds("run").contains("a notice to dev")
+    _ = rounds("withdraw salt dev")
+    expect rounds("run") == "Sold or shelved: salt\n"
   })
 }

@@ -39,6 +39,17 @@ pub fn editors_for(book: Book, directory: Directory, today: Date) -> Text {
 
 pub fn heading(details: Details) -> Text { "{details.title}, by {details.author}" }
 
+pub fn particulars(details: Details) -> Text {
+  genres = if details.genres.is_empty() { "any genre" } else { details.genres.join(", ") }
+  pace = if details.round_size == 0 {
+    "shelved"
+  } else {
+    "{details.round_size.with_noun("editor", "editors")} at a time"
+  }
+
+  "{heading(details)} ({genres}; {pace})\n"
+}
+
 pub fn describe_letter(letter: Letter) -> Text {
   match letter {
     :reminder(editor, _) => "a reminder to {editor}"
@@ -70,7 +81,7 @@ pub fn entry_line(number: Int, entry: Entry) -> Text {
 }
 
 pub fn history(book: Book) -> Text {
-  var output = "{heading(book.details)}\n"
+  var output = particulars(book.details)
   for at, entry in book.entries { output += entry_line(at + 1, entry) }
   output
 }
