@@ -214,7 +214,7 @@ fn strike(edit book: Book, number: Int) -> Text {
 
   var entries = copy book.entries
   entries[number - 1].event = :struck(reports.describe(mistake.event))
-  book = Book.replay(book.details, entries) catch bad {
+  book = Book.replay(copy book.details, entries) catch bad {
     fail Refused { message: "#{bad.number} depends on #{number}, so strike that out first" }
   }
 

@@ -1,0 +1,239 @@
+// Compares what the commands do and print with a model that's written from the rules alone. The
+// records are saved and loaded again between commands.
+import cli
+import ./directory { Rule }
+import ./fixtures { day }
+
+table Person | usual_days: Int {
+  ann        | 5
+  ben        | 10
+  cleo       | 20
+  dev        | 10
+  eva        | 5
+}
+
+table Desk | publisher: Str | rule: Rule {
+  tern     | "Harbor"       | :one_per_division
+  gull     | "Harbor"       | :one_per_division
+  aurora   | "North"        | :one_per_publisher
+  polar    | "North"        | :one_per_publisher
+  quill    | "Quill"        | :no_limit
+  solo     | "Solo"         | :exclusive_only
+}
+
+type Span = Int where 0 <= it <= 12
+type Answer = declined | invited | offered | accept | withdraw | follow
+
+type Step =
+  | submit(Person, anyway: Bool)
+  | answer(Person, Answer)
+  | exclusive(Person, days: Span)
+  | revise
+  | move(Person, Desk?)
+  | wait(days: Span)
+  | run
+
+type Stage = unseen | reading | offered | bought | declined | invited | withdrawn
+
+// What the model knows of one editor.
+data File {
+  desk: Desk?,
+  stage: Stage = :unseen,
+  sent_to: Desk = :tern,
+  sent_on: Int = 0,
+  said_no: Bool = false,
+  has_revision: Bool = false,
+  exclusive_until: Int = 0,
+  is_reminded: Bool = false,
+  offer: Int = 0,
+  offers_told: Set<Int> = Set(),
+}
+
+data World { files: Map<Person, File>, today: Int = 1, offers: Int = 0, saved: Text }
+
+fn can_both_read(a: Desk, b: Desk) -> Bool {
+  if a == :solo or b == :solo { return false }
+  a.publisher != b.publisher or a == :quill or (a.publisher == "Harbor" and a != b)
+}
+
+fn World.may_send(self, person: Person) -> Bool {
+  file = @files[person]
+  desk = file.desk else return false
+  if file.said_no or file.stage is :reading | :offered { return false }
+  if file.stage == :invited and not file.has_revision { return false }
+  for other, theirs in @files {
+    if theirs.stage == :bought or (other != person and theirs.exclusive_until >= @today) {
+      return false
+    }
+
+    if theirs.stage is :reading | :offered {
+      if not can_both_read(desk, theirs.sent_to) { return false }
+      if theirs.desk is some(now) and not can_both_read(desk, now) { return false }
+    }
+  }
+
+  true
+}
+
+fn World.next_round(self) -> List<Text> {
+  var round = List<Text>(), desks = List<Desk>()
+  if @files.any((_, file) => file.exclusive_until >= @today or file.stage is :offered | :bought) {
+    return round
+  }
+
+  readers = @files.count((_, file) => file.stage == :reading)
+  for stage in [Stage.invited, Stage.unseen] {
+    for person, file in @files {
+      desk = file.desk else continue
+      if file.stage == stage
+          and readers + round.size < 3
+          and @may_send(person)
+          and desks.all(other => can_both_read(desk, other)) {
+        round.push(person.name)
+        desks.push(desk)
+      }
+    }
+  }
+
+  round
+}
+
+// The "To:" and "Subject:" lines of the letters that are newly due.
+fn World.new_letters(edit self) -> List<Text> {
+  offers = @files.values().filter(file => file.stage is :offered | :bought).map(file => file.offer)
+  var due = List<Text>()
+  for person in Person.all {
+    edit file = @files[person]
+    if file.stage != :reading or file.desk is none { continue }
+    for offer in offers {
+      if file.offers_told.add(offer) { due.push("To: {person.name} Subject: An offer for Salt") }
+    }
+
+    is_late = @today > file.sent_on + person.usual_days and @today > file.exclusive_until
+    if is_late and offers.is_empty() and file.desk == file.sent_to and not file.is_reminded {
+      file.is_reminded = true
+      due.push("To: {person.name} Subject: Following up on Salt")
+    }
+  }
+
+  due.sorted()
+}
+
+fn World.note_answer(edit self, person: Person, answer: Answer) {
+  @offers += 1
+  edit file = @files[person]
+  match answer {
+    :declined => file = File { ..file, stage: :declined, said_no: true, exclusive_until: 0 }
+    :invited => file = File { ..file, stage: :invited, said_no: false, has_revision: false }
+    :offered => file = File { ..file, stage: :offered, offer: @offers }
+    :accept => file.stage = :bought
+    :withdraw => file = File { ..file, stage: :withdrawn, exclusive_until: 0 }
+    :follow => file.sent_to = file.desk else panic("a book followed an editor who has no job")
+  }
+}
+
+// Runs the real command, and returns what it prints, or none if it's refused.
+fn World.command(edit self, line: Str) -> Text? {
+  var editors = Map<Text, Editor>()
+  for person, file in @files {
+    post = file.desk.map(desk => Post {
+      publisher: desk.publisher,
+      division: desk.name,
+      rule: desk.rule,
+    })
+
+    editors[person.name] = Editor {
+      id: person.name,
+      name: person.name,
+      post,
+      reply_days: person.usual_days,
+    }
+  }
+
+  options = cli.parse<commands.Options>("rounds", line.words().list())
+  var current = records.decode(@saved)
+  output = perform(
+    edit current,
+    Directory { agent: "M", editors },
+    day(@today),
+    options.command,
+  ) catch _ {
+    return none
+  }
+
+  @saved = current.encode()
+  output
+}
+
+fn World.check_run(edit self) {
+  output = @command("run salt") else panic("a run is never refused")
+  lines = output.lines()
+  var proposed = List<Text>(), drafted = List<Text>(), is_in_round = false
+  for at, line in lines {
+    if not line.starts_with(" ") {
+      is_in_round = line == "Next round:"
+    } else if is_in_round {
+      proposed.push(line.trim().cut(' ').0)
+    }
+
+    if line.starts_with("To: ") { drafted.push("{line} {lines[at + 1]}") }
+  }
+
+  expect proposed == @next_round()
+  expect drafted.sorted() == @new_letters()
+}
+
+fn World.take_step(edit self, step: Step) {
+  match step {
+    :submit(person, anyway) => {
+      file = @files[person]
+      is_possible = not file.said_no and file.stage is not :reading | :offered | :bought
+      expected = if anyway { is_possible and file.desk is not none } else { @may_send(person) }
+      expect (@command("submit salt {person.name} {if anyway { "--anyway" } else { "" }}")
+          is not none)
+        == expected
+      if expected and file.desk is some(desk) {
+        @files[person] = File {
+          ..file,
+          stage: :reading,
+          sent_to: desk,
+          sent_on: @today,
+          is_reminded: false,
+        }
+      }
+    }
+    :answer(person, answer) => if @command("{answer.name} salt {person.name}") is not none {
+      @note_answer(person, answer)
+    }
+    :exclusive(person, days) => if @command(
+      "exclusive salt {person.name} {day(@today + days)} --anyway"
+    ) is not none {
+      @files[person].exclusive_until = @today + days
+    }
+    :revise => {
+      expect @command("revised salt") is not none
+      for person in Person.all { @files[person].has_revision = true }
+    }
+    :move(person, desk) => @files[person].desk = desk
+    :wait(days) => @today += days
+    :run => @check_run()
+  }
+}
+
+// Some books start out with readers, so that a short list of steps can reach the later rules.
+test "the commands agree with a model" (readers: [Bool; 5], steps: List<Step>) {
+  set_time_limit(120s)
+  desks = [Desk.tern, :tern, :gull, :aurora, :polar]
+  var world = World {
+    files: Map.of(Person.all, person => (person, File { desk: desks[Int(person)] })),
+    saved: Records {}.encode(),
+  }
+
+  _ = world.command("add salt --title Salt --author Ida")
+  for person in Person.all {
+    if readers[Int(person)] { world.take_step(:submit(person, anyway: true)) }
+  }
+
+  for step in steps { world.take_step(step) }
+  world.check_run()
+}
