@@ -1,5 +1,7 @@
 // These tests run the real main on a simulated machine.
-import server/scenarios { CommandResult, read_file, run_command, write_file }
+import server/scenarios {
+  CommandResult, check_all_or_nothing, check_concurrent, read_file, run_command, write_file,
+}
 import ./fixtures { day, example_file }
 
 // Runs a scene on 2026-01-01, with the example's publishers and a book called salt.
@@ -379,5 +381,50 @@ test "a sold book stays in the run while others are reading it" with scenarios {
     expect rounds("run").contains("a notice to dev")
     _ = rounds("withdraw salt dev")
     expect rounds("run") == "Sold or shelved: salt\n"
+  })
+}
+
+// Leaves two notices due.
+fn with_offer(scene: fn()) {
+  with_tool(() => {
+    _ = rounds("submit salt ann dev finn")
+    _ = rounds("offered salt ann")
+    scene()
+  })
+}
+
+table Concurrent | arguments: Str {
+  run            | "run"
+  decline        | "declined salt dev"
+  submit         | "submit salt cleo"
+  strike         | "strike salt 4"
+  letters        | "letters"
+}
+
+test "two commands at once act as if one ran after the other" (
+  first: Concurrent,
+  second: Concurrent,
+) with scenarios {
+  set_time_limit(120s)
+  with_offer(() => check_concurrent(first.arguments, second.arguments))
+}
+
+test "whatever fails, a run drafts all of its notices or none, and only once" with scenarios {
+  set_time_limit(120s)
+  with_offer(() => check_all_or_nothing("run", reads: ["history salt", "letters"]))
+}
+
+test "whatever fails, a round is recorded whole or not at all" with scenarios {
+  set_time_limit(120s)
+  with_tool(() => check_all_or_nothing("submit salt ann dev", reads: ["history salt"]))
+}
+
+test "a notice isn't lost with the output of the run that drafted it" with scenarios {
+  with_offer(() => {
+    process = scenarios.start_command("run")
+    process.close_output()
+    expect process.wait_for_exit(1m) == 141
+    expect rounds("run").count("see: rounds letters salt") == 2
+    expect rounds("letters").count("Subject: An offer") == 2
   })
 }

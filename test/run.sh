@@ -25,5 +25,18 @@ cp "$(dirname "$0")/../example/publishers.txt" .
 expect_exit 0 "$PROGRAM" editors
 expect_text out 'Ann Lee'
 
+expect_exit 0 "$PROGRAM" add salt --title 'The Salt Road' --author 'Ida Frost'
+expect_exit 0 "$PROGRAM" submit salt ann cleo dev --on 2025-03-03
+expect_exit 0 "$PROGRAM" declined salt dev
+expect_exit 1 "$PROGRAM" submit salt dev --anyway
+expect_text err 'dev has declined it'
+
+# Of several runs at once, just one drafts the notice.
+expect_exit 0 "$PROGRAM" offered salt ann
+for n in 1 2 3 4 5 6; do "$PROGRAM" run > "run$n" & done
+wait
+test "$(cat run? | grep -c 'a notice to cleo')" = 6
+test "$(cat run? | grep '^To: ')" = 'To: Cleo Marsh <cleo@gull.example>'
+
 expect_exit 0 "$PROGRAM" --help
 expect_text out usage
