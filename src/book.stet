@@ -59,6 +59,7 @@ pub data Submission {
   sent: Stamp,
   status: Status,
   changed: Stamp,        // when it got that status
+  latest: Date,          // when its status or its exclusive period last changed
   offer: Offer? = none,  // hers, while it stands or once it's accepted
 }
 
@@ -205,7 +206,13 @@ pub fn Book.record(edit self, take entry: Entry) {
     :submitted(editor, post) => {
       if @is_declined_by(editor) { fail Refusal.has_declined(editor) }
       if @submissions.get(editor) is some(previous) { previous.check_move(editor, :reading, stamp) }
-      @submissions[editor] = Submission { post, sent: stamp, status: :reading, changed: stamp }
+      @submissions[editor] = Submission {
+        post,
+        sent: stamp,
+        status: :reading,
+        changed: stamp,
+        latest: stamp.on,
+      }
     }
     :declined(editor) => {
       @submissions[editor] = @moved_to(editor, :declined, stamp)
@@ -227,9 +234,9 @@ pub fn Book.record(edit self, take entry: Entry) {
         fail Refusal.wrong_status(editor, submission.status)
       }
 
-      if min(stamp.on, until) < submission.sent.on {
-        fail Refusal.too_early(editor, submission.sent.on)
-      }
+      if until < submission.sent.on { fail Refusal.too_early(editor, submission.sent.on) }
+      submission.check_date(editor, stamp)
+      @submissions[editor].latest = stamp.on
 
       @exclusives[editor] = until
     }
@@ -289,9 +296,13 @@ table can_follow(was: Status, now: Status) -> Bool {
 
 fn Submission.check_move(self, editor: Text, status: Status, stamp: Stamp) {
   if not can_follow(@status, status) { fail Refusal.wrong_status(editor, @status) }
+  @check_date(editor, stamp)
+}
 
-  // This keeps each editor's entries in the order in which they happened.
-  if stamp.on < @changed.on { fail Refusal.too_early(editor, @changed.on) }
+// Each editor's entries have to be in the order in which they happened, or a backdated one could
+// undo a later decline or promise.
+fn Submission.check_date(self, editor: Text, stamp: Stamp) {
+  if stamp.on < @latest { fail Refusal.too_early(editor, @latest) }
 }
 
 fn Book.submission_to(self, editor: Text) -> read Submission fails Refusal {
@@ -303,5 +314,5 @@ fn Book.moved_to(self, editor: Text, status: Status, stamp: Stamp) -> Submission
   submission = @submission_to(editor)
   submission.check_move(editor, status, stamp)
   offer = if status == :accepted { submission.offer } else { none }
-  Submission { ..submission, status, changed: stamp, offer }
+  Submission { ..submission, status, changed: stamp, latest: stamp.on, offer }
 }

@@ -61,3 +61,12 @@ test "an offer ends when either side takes it back" {
   ending = each(Event.withdrawn("ann"), Event.declined("ann"), Event.invited("ann"))
   expect not book_with([(1, to("ann")), (2, :offered("ann", none)), (3, ending)]).has_offer()
 }
+
+test "a backdated entry can't cut short an exclusive that was promised later" {
+  earlier = each(Event.exclusive("ann", day(4)), Event.withdrawn("ann"))
+  expect book_with([
+    (1, to("ann")),
+    (5, :exclusive("ann", day(30))),
+    (2, earlier),
+  ]) fails Refusal.too_early(_, _)
+}
