@@ -218,7 +218,12 @@ fn strike(edit book: Book, number: Int) -> Text {
     fail Refused { message: "#{bad.number} depends on #{number}, so strike that out first" }
   }
 
-  reports.entry_line(number, entries[number - 1])
+  line = reports.entry_line(number, entries[number - 1])
+  if book.drafts.any((letter, _) => letter is :notice(_, offer) and offer == number) {
+    return line + "Notices of it were drafted. If you record it again, it will get new ones.\n"
+  }
+
+  line
 }
 
 fn record(edit book: Book, event: Event, occasion: Occasion, today: Date) -> Text {

@@ -1,4 +1,5 @@
 // What a run prints about one book.
+import shlex
 import time { Date }
 import unicode
 import ./book { Book, Letter, Submission }
@@ -45,11 +46,11 @@ fn progress(book: Book, context: Context, editor: Editor, submission: Submission
 // Older drafts are listed until they're sent, so that none is lost with the output of a run.
 fn letters_to_send(id: Str, book: Book, context: Context, drafted: [Letter]) -> Text {
   section(
-    "Letters to send (then: rounds sent {id} NUMBER)",
+    "Letters to send (then: rounds sent {shlex.quote(id)} NUMBER)",
     letters.unsent(book, context).map(letter => [
       "#{book.drafts[letter].number}",
       reports.describe_letter(letter),
-      if drafted.has(letter) { "new, below" } else { "see: rounds letters {id}" },
+      if drafted.has(letter) { "new, below" } else { "see: rounds letters {shlex.quote(id)}" },
     ]),
   )
 }
@@ -59,14 +60,15 @@ fn job_changes(id: Str, book: Book, directory: Directory) -> Text {
   for editor_id, submission in book.submissions {
     editor = directory.editors[editor_id]
     if submission.status != :reading or editor.works_at(submission.post) { continue }
+    operands = shlex.join([id, editor_id])
     left = "{editor.name} has left {submission.post.label()}"
     if editor.post is some(post) {
       rows.push(["{left} for {post.label()}."])
-      rows.push(["  If the book went too: rounds follow {id} {editor_id}"])
-      rows.push(["  If not: rounds withdraw {id} {editor_id}"])
+      rows.push(["  If the book went too: rounds follow {operands}"])
+      rows.push(["  If not: rounds withdraw {operands}"])
     } else {
       rows.push(["{left}, and gets no letters. Ask who has the book now."])
-      rows.push(["  To free the place: rounds withdraw {id} {editor_id}"])
+      rows.push(["  To free the place: rounds withdraw {operands}"])
     }
   }
 

@@ -81,7 +81,7 @@ pub fn Refusal.message(self) -> Text {
   match self {
     :never_sent(editor) => "it hasn't been sent to {editor}"
     :has_declined(editor) => "{editor} has declined it, and hasn't invited a revision since"
-    :wrong_status(editor, status) => "{editor} {status.words}"
+    :wrong_status(editor, status) => "that can't be recorded now: {editor} {status.words}"
     :too_early(editor, earliest) => "that's before the entry for {editor} on {earliest}"
     :drafted_twice => "that letter has been drafted already"
     :not_a_letter(number) => "#{number} isn't a letter"

@@ -195,7 +195,8 @@ test "an exclusive is only promised to a sole reader" with scenarios {
     _ = rounds("submit salt ann dev")
     expect refusal("exclusive salt ann 2026-01-10").starts_with("it can't be exclusive while dev")
     _ = rounds("declined salt dev")
-    expect refusal("exclusive salt dev 2026-01-10 --anyway") == "dev has declined it"
+    expect refusal("exclusive salt dev 2026-01-10 --anyway")
+      == "that can't be recorded now: dev has declined it"
     _ = rounds("exclusive salt ann 2026-01-10")
   })
 }
@@ -347,7 +348,7 @@ test "striking out other entries never gets a notice drafted again" with scenari
     _ = rounds("strike salt 5")
     expect rounds("run").ends_with("#4  a notice to dev of offer #3  see: rounds letters salt\n")
 
-    _ = rounds("strike salt 3")
+    expect rounds("strike salt 3").contains("Notices of it were drafted.")
     expect not rounds("run").contains("notice")
   })
 }
@@ -426,5 +427,13 @@ test "a notice isn't lost with the output of the run that drafted it" with scena
     expect process.wait_for_exit(1m) == 141
     expect rounds("run").count("see: rounds letters salt") == 2
     expect rounds("letters").count("Subject: An offer") == 2
+  })
+}
+
+test "names may have spaces and be in any script" with scenarios {
+  with_tool(() => {
+    _ = rounds("add 'Café noir' --title Noir --author 'علی\u{200c}رضا'")
+    _ = rounds("submit 'CAFÉ NOIR' dev --on 2025-01-01")
+    expect rounds("run").contains("(then: rounds sent 'café noir' NUMBER)")
   })
 }
