@@ -19,3 +19,40 @@
    submission.
 6. Nothing that I've recorded is lost, and no letter goes missing, even if the computer stops or two
    commands run at once.
+
+## Other rules
+Rounds
+- A round tops the readers up to the book's round size. It doesn't wait for the last round to end.
+- First come editors whose invited revision is ready, then those who want one of the book's genres,
+  then those who name none. Ties go by the file's order. One who wants only other genres, or who had
+  the book withdrawn, isn't proposed, but may be sent it by hand.
+- A revision answers an invitation only if it came after it. A decline binds that editor alone.
+- Nothing is proposed while there's an offer, or after a sale.
+- A reader, an offer and a sale count against a publisher's rule, and an invitation doesn't. If the
+  rule has changed since a submission, both the old and the new one hold.
+- A run of all books only names one that's sold or shelved and has no reader or open offer left.
+
+Changes of job
+- A reader who has moved counts at both places, and gets no reminder, until `follow` or `withdraw`.
+  Renaming a publisher or a division looks like a move.
+- Every command stops if an editor who has been sent a book is missing from publishers.txt.
+- No two editors may have the same name, and no two books the same title and author.
+
+Letters
+- An editor's usual time is what the file says, or else the median of her first replies to three
+  submissions or more (at least 7 days), or else 6 weeks.
+- Each offer has its own notices, which don't name its editor or its terms. Someone who's sent the
+  book while an offer stands, or after a sale, gets one too.
+- A draft is worded from the facts of the day on which it's shown. It leaves the list if events
+  overtake it, as when the editor replies or the offer is turned down.
+
+Recording
+- Dates are local. An entry can be backdated, but not to before that editor's latest submission,
+  reply, withdrawal or exclusive for the book, and it can't be in the future.
+- `--anyway` records a submission that breaks a publisher's rule or an exclusive, or that comes
+  before an invited revision or after a sale. Nothing overrules a decline.
+- A reply can be recorded after a withdrawal or another reply. Declining, or inviting a revision,
+  takes back that editor's offer.
+- A struck-out entry stays in the history and has no effect. A draft can't be struck out, nor can an
+  entry that a later one needs. An offer that's struck out and recorded again counts as a new one.
+- Ids, short names and genres ignore case.
