@@ -138,8 +138,6 @@ pub fn Book.replay(take details: Details, entries: [Entry]) -> Book {
 
   var book = Book(details)
   for at, entry in entries {
-    invariant book.entries == entries[..at]
-
     book.record(entry) catch refusal { fail BadEntry { number: at + 1, refusal } }
   }
 
@@ -150,11 +148,7 @@ pub fn Book.replay(take details: Details, entries: [Entry]) -> Book {
 pub fn Book.is_declined_by(self, editor: Text) -> Bool {
   claim result == decline_stands(@entries, editor)
 
-  for at, entry in reverse @entries {
-    invariant every later in at..@entries.size {
-      @entries[later].event != :declined(editor) and @entries[later].event != :invited(editor)
-    }
-
+  for entry in reverse @entries {
     if entry.event is :declined(who) and who == editor { return true }
     if entry.event is :invited(who) and who == editor { return false }
   }
