@@ -1,13 +1,7 @@
 # Notes
 
 ## Open questions about the spec
-- **Does an exclusive period outlast a decline?** Here it ends when that editor declines or the book
-  is withdrawn from her. Otherwise it runs through its last day.
-- **Is an editor who has changed jobs still reading?** Here she is, until the agent records
-  otherwise, since a missed offer notice costs more than a needless one. An editor who has no job
-  isn't.
-- **Is an editor who has made an offer, or is waiting for a revision, still reading?** Here she
-  isn't, so she gets no notice of someone else's offer.
+None.
 
 ## Rules that must always hold
 1. No new submission is proposed during an exclusive period.
@@ -27,12 +21,15 @@ Rounds
   then those who name none. Ties go by the file's order. One who wants only other genres, or who had
   the book withdrawn, isn't proposed, but may be sent it by hand.
 - A revision answers an invitation only if it came after it. A decline binds that editor alone.
+- An exclusive runs through its last day, but ends when its editor declines or has the book
+  withdrawn.
 - Nothing is proposed while there's an offer, or after a sale.
 - A reader, an offer and a sale count against a publisher's rule, and an invitation doesn't. If the
   rule has changed since a submission, both the old and the new one hold.
 - A run of all books only names one that's sold or shelved and has no reader or open offer left.
 
 Changes of job
+- A reader who has moved is still reading, and one with no job isn't.
 - A reader who has moved counts at both places, and gets no reminder, until `follow` or `withdraw`.
   Renaming a publisher or a division looks like a move.
 - Every command stops if an editor who has been sent a book is missing from publishers.txt.
@@ -41,6 +38,7 @@ Changes of job
 Letters
 - An editor's usual time is what the file says, or else the median of her first replies to three
   submissions or more (at least 7 days), or else 6 weeks.
+- An editor who has offered, or awaits a revision, isn't still reading, so she gets no notice.
 - Each offer has its own notices, which don't name its editor or its terms. Someone who's sent the
   book while an offer stands, or after a sale, gets one too.
 - A draft is worded from the facts of the day on which it's shown. It leaves the list if events
