@@ -394,6 +394,87 @@ fn with_offer(scene: fn()) {
   })
 }
 
+const sale_news =
+  "I'm writing to let you know that we have accepted an offer for it. Thank you for your time."
+
+const bid_soon = "We have now received an offer for it. If you're interested, please let me know as soon as you can."
+const bid_by_date = "We have now received an offer for it. If you're interested, please let me know by January 15, 2099."
+
+// The notices to Finn with these numbers and this news, as they're printed.
+fn notices_to_finn(title: Str, notices: [(Int, Str)]) -> Text {
+  notices
+    .map(((number, news)) => """
+      --- {title.lower_ascii()}, letter #{number} ---
+      To: Finn Doyle <finn@quill.example>
+      Subject: An offer for {title}
+
+      Dear Finn Doyle,
+
+      I sent you {title}, by Ida, on January 1, 2026. {news}
+
+      Best wishes,
+      Maya Okafor
+
+      """)
+    .join("\n")
+}
+
+test "a notice of a losing offer that's drafted after the sale doesn't ask for a bid"
+    with scenarios {
+  with_offer(() => {
+    _ = rounds("run")
+    _ = rounds("sent salt 5 6")
+    _ = rounds("offered salt dev")
+    _ = rounds("accept salt ann")
+    letter = notices_to_finn("Salt", [(11, sale_news)])
+    expect rounds("run").ends_with("  #11  a notice to finn of offer #9  new, below\n\n{letter}")
+    expect rounds("letters salt") == letter
+  })
+}
+
+// Leaves two notices to Finn waiting: #6 of Ann's offer, and #7 of Dev's, which has a date.
+fn with_rival_offers(scene: fn()) {
+  with_offer(() => {
+    _ = rounds("offered salt dev --answer-by 2099-01-15")
+    _ = rounds("run")
+    scene()
+  })
+}
+
+test "waiting notices tell of a sale until it falls through" with scenarios {
+  with_rival_offers(() => {
+    expect rounds("accept salt ann") == "#8 2026-01-01 accepted the offer from ann\n"
+    expect rounds("letters salt") == notices_to_finn("Salt", [(6, sale_news), (7, sale_news)])
+    _ = rounds("{each("withdraw", "declined", "invited")} salt ann")
+    expect rounds("letters salt") == notices_to_finn("Salt", [(7, bid_by_date)])
+  })
+}
+
+test "waiting notices ask for interest again once no sale stands" with scenarios {
+  with_rival_offers(() => {
+    _ = rounds("accept salt dev")
+    _ = rounds("accept salt ann")
+    _ = rounds("strike salt 9")
+    expect rounds("letters salt") == notices_to_finn("Salt", [(6, sale_news), (7, sale_news)])
+    expect rounds("strike salt 8") == "#8 2026-01-01 [struck out: accepted the offer from dev]\n"
+    expect rounds("letters salt") == notices_to_finn("Salt", [(6, bid_soon), (7, bid_by_date)])
+  })
+}
+
+test "a sale shows in the notice of a later offer, and in no other book's" with scenarios {
+  with_rival_offers(() => {
+    _ = rounds("add moss --title Moss --author Ida")
+    _ = rounds("submit moss ann dev finn")
+    _ = rounds("offered moss ann")
+    _ = rounds("accept moss ann")
+    _ = rounds("offered moss dev --answer-by 2099-01-15")
+    _ = rounds("run")
+    salt = notices_to_finn("Salt", [(6, bid_soon), (7, bid_by_date)])
+    moss = notices_to_finn("Moss", [(7, sale_news), (8, sale_news)])
+    expect rounds("letters") == "{salt}\n{moss}"
+  })
+}
+
 table Concurrent | arguments: Str {
   run            | "run"
   decline        | "declined salt dev"
