@@ -1,6 +1,7 @@
 // Compares what the commands do and print with a model that's written from the rules alone. The
 // records are saved and loaded again between commands.
 import cli
+import time
 import ./directory { Rule }
 import ./fixtures { day }
 
@@ -27,6 +28,8 @@ type Answer = declined | invited | offered | accept | withdraw | follow
 type Step =
   | submit(Person, anyway: Bool)
   | answer(Person, Answer)
+  | offer_with_date(Person, days: Span)
+  | strike_sale(Person)
   | exclusive(Person, days: Span)
   | revise
   | move(Person, Desk?)
@@ -46,6 +49,8 @@ data File {
   exclusive_until: Int = 0,
   is_reminded: Bool = false,
   offer: Int = 0,
+  answer_by: Int = 0,
+  sale_entry: Int = 0,
   offers_told: Set<Int> = Set(),
 }
 
@@ -98,25 +103,64 @@ fn World.next_round(self) -> List<Text> {
   round
 }
 
-// The "To:" and "Subject:" lines of the letters that are newly due.
-fn World.new_letters(edit self) -> List<Text> {
-  offers = @files.values().filter(file => file.stage is :offered | :bought).map(file => file.offer)
-  var due = List<Text>()
+fn long_date(number: Int) -> Text {
+  date = day(number)
+  "{time.month_names[date.month - 1]} {date.day}, {date.year}"
+}
+
+// A letter as `letters_in` gives it.
+fn World.letter(self, person: Person, subject: Str, news: Str) -> Text {
+  opening = "I sent you Salt, by Ida, on {long_date(@files[person].sent_on)}."
+  "To: {person.name} Subject: {subject} Salt {opening} {news}"
+}
+
+fn World.notice(self, person: Person, bidder: File) -> Text {
+  news = if @files.any((_, file) => file.stage == :bought) {
+    "I'm writing to let you know that we have accepted an offer for it. Thank you for your time."
+  } else if @today <= bidder.answer_by {
+    "{bid_request} by {long_date(bidder.answer_by)}."
+  } else {
+    "{bid_request} as soon as you can."
+  }
+
+  @letter(person, "An offer for", news)
+}
+
+const bid_request = "We have now received an offer for it. If you're interested, please let me know"
+const chaser = "Have you had a chance to read it? I'd be glad to hear what you think."
+
+// Drafts what's due, and returns the new letters and the older ones that are still waiting.
+fn World.draft(edit self) -> (List<Text>, List<Text>) {
+  bidders = @files.values().filter(file => file.stage is :offered | :bought)
+  var new = List<Text>(), older = List<Text>()
   for person in Person.all {
-    edit file = @files[person]
+    file = @files[person]
     if file.stage != :reading or file.desk is none { continue }
-    for offer in offers {
-      if file.offers_told.add(offer) { due.push("To: {person.name} Subject: An offer for Salt") }
+    for bidder in bidders {
+      edit pile = if @files[person].offers_told.add(bidder.offer) { new } else { older }
+      pile.push(@notice(person, bidder))
     }
 
     is_late = @today > file.sent_on + person.usual_days and @today > file.exclusive_until
-    if is_late and offers.is_empty() and file.desk == file.sent_to and not file.is_reminded {
-      file.is_reminded = true
-      due.push("To: {person.name} Subject: Following up on Salt")
+    if is_late and bidders.is_empty() and file.desk == file.sent_to {
+      edit pile = if file.is_reminded { older } else { new }
+      pile.push(@letter(person, "Following up on", chaser))
+      @files[person].is_reminded = true
     }
   }
 
-  due.sorted()
+  (new.sorted(), older.sorted())
+}
+
+// The "To:" line, the "Subject:" line and the paragraph of each letter that a command printed.
+fn letters_in(output: Str) -> List<Text> {
+  lines = output.lines()
+  var found = List<Text>()
+  for at, line in lines {
+    if line.starts_with("To: ") { found.push("{line} {lines[at + 1]} {lines[at + 5]}") }
+  }
+
+  found.sorted()
 }
 
 fn World.note_answer(edit self, person: Person, answer: Answer) {
@@ -125,7 +169,7 @@ fn World.note_answer(edit self, person: Person, answer: Answer) {
   match answer {
     :declined => file = File { ..file, stage: :declined, said_no: true, exclusive_until: 0 }
     :invited => file = File { ..file, stage: :invited, said_no: false, has_revision: false }
-    :offered => file = File { ..file, stage: :offered, offer: @offers }
+    :offered => file = File { ..file, stage: :offered, offer: @offers, answer_by: 0 }
     :accept => file.stage = :bought
     :withdraw => file = File { ..file, stage: :withdrawn, exclusive_until: 0 }
     :follow => file.sent_to = file.desk else panic("a book followed an editor who has no job")
@@ -167,20 +211,29 @@ fn World.command(edit self, line: Str) -> Text? {
 
 fn World.check_run(edit self) {
   output = @command("run salt") else panic("a run is never refused")
-  lines = output.lines()
-  var proposed = List<Text>(), drafted = List<Text>(), is_in_round = false
-  for at, line in lines {
+  var proposed = List<Text>(), is_in_round = false
+  for line in output.lines() {
     if not line.starts_with(" ") {
       is_in_round = line == "Next round:"
     } else if is_in_round {
       proposed.push(line.trim().cut(' ').0)
     }
-
-    if line.starts_with("To: ") { drafted.push("{line} {lines[at + 1]}") }
   }
 
   expect proposed == @next_round()
-  expect drafted.sorted() == @new_letters()
+  expect letters_in(output) == @draft().0
+  @check_letters()
+}
+
+// The model drafts on a copy, since `letters` drafts nothing.
+fn World.check_letters(edit self) {
+  var trial = copy self
+  waiting = trial.draft().1
+  expect letters_in(@command("letters") else panic("`letters` is never refused")) == waiting
+}
+
+fn entry_number(line: Str) -> Int {
+  line.trim_prefix("#").cut(' ').0.to_int() else panic("an entry's line starts with its number")
 }
 
 fn World.take_step(edit self, step: Step) {
@@ -202,8 +255,19 @@ fn World.take_step(edit self, step: Step) {
         }
       }
     }
-    :answer(person, answer) => if @command("{answer.name} salt {person.name}") is not none {
+    :answer(person, answer) => if @command("{answer.name} salt {person.name}") is some(line) {
       @note_answer(person, answer)
+      if answer == :accept { @files[person].sale_entry = entry_number(line) }
+    }
+    :offer_with_date(person, days) => if @command(
+      "offered salt {person.name} --answer-by {day(@today + days)}"
+    ) is not none {
+      @note_answer(person, :offered)
+      @files[person].answer_by = @today + days
+    }
+    :strike_sale(person) => if @files[person].stage == :bought {
+      expect @command("strike salt {@files[person].sale_entry}") is not none
+      @files[person].stage = :offered
     }
     :exclusive(person, days) => if @command(
       "exclusive salt {person.name} {day(@today + days)} --anyway"
@@ -220,9 +284,7 @@ fn World.take_step(edit self, step: Step) {
   }
 }
 
-// Some books start out with readers, so that a short list of steps can reach the later rules.
-test "the commands agree with a model" (readers: [Bool; 5], steps: List<Step>) {
-  set_time_limit(120s)
+fn World.new() -> World {
   desks = [Desk.tern, :tern, :gull, :aurora, :polar]
   var world = World {
     files: Map.of(Person.all, person => (person, File { desk: desks[Int(person)] })),
@@ -230,10 +292,42 @@ test "the commands agree with a model" (readers: [Bool; 5], steps: List<Step>) {
   }
 
   _ = world.command("add salt --title Salt --author Ida")
+  world
+}
+
+// Some books start out with readers, so that a short list of steps can reach the later rules.
+test "the commands agree with a model" (readers: [Bool; 5], steps: List<Step>) {
+  set_time_limit(120s)
+  var world = World()
   for person in Person.all {
     if readers[Int(person)] { world.take_step(:submit(person, anyway: true)) }
   }
 
   for step in steps { world.take_step(step) }
   world.check_run()
+}
+
+data Bid { days_to_answer: Span?, is_accepted: Bool }
+
+// Steps alone seldom reach a sale with a rival offer, so here four readers may start by bidding.
+test "the letters agree with the model as sales come and go" (bids: [Bid?; 4], steps: List<Step>) {
+  set_time_limit(120s)
+  var world = World()
+  for person in Person.all { world.take_step(:submit(person, anyway: true)) }
+  for at, bid in bids {
+    person = Person.all[at]
+    terms = bid else continue
+    world.take_step(match terms.days_to_answer {
+      some(days) => :offer_with_date(person, days)
+      none => :answer(person, :offered)
+    })
+
+    if terms.is_accepted { world.take_step(:answer(person, :accept)) }
+    world.check_run()
+  }
+
+  for step in steps {
+    world.take_step(step)
+    world.check_letters()
+  }
 }

@@ -104,6 +104,11 @@ pub type Book {
   }
   claim every editor: Text { @exclusives.get(editor) == promised_until(@entries, editor) }
 
+  // A sale keeps its offer, so a sold book always has one.
+  claim every _, submission in @submissions {
+    if submission.status is :offered | :accepted { submission.offer is not none }
+  }
+
   // No letter is drafted twice.
   claim every letter: Letter {
     times_drafted(@entries, letter) == if @drafts.has(letter) { 1 } else { 0 }

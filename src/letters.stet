@@ -15,7 +15,7 @@ pub fn called_for(book: Book, context: Context) -> List<Letter> {
   if book.has_offer() { notices(book, context.directory) } else { reminders(book, context) }
 }
 
-spec fn is_called_for(book: Book, context: Context, letter: Letter) -> Bool {
+pub spec fn is_called_for(book: Book, context: Context, letter: Letter) -> Bool {
   match letter {
     :notice(id, offer) =>
       is_still_reading(book, context.directory, id) and offer_stands(book, offer)

@@ -2,9 +2,12 @@
 // editor works now.
 import time { Date }
 import ./book { Book, Letter }
-import ./letters { Context }
+import ./letters { Context, is_called_for }
 
 const reminder = "Have you had a chance to read it? I'd be glad to hear what you think."
+
+const sale =
+  "I'm writing to let you know that we have accepted an offer for it. Thank you for your time."
 
 // The letter has to be a draft that's still called for.
 pub fn text(id: Str, book: Book, context: Context, letter: Letter) -> Text {
@@ -12,9 +15,9 @@ pub fn text(id: Str, book: Book, context: Context, letter: Letter) -> Text {
   title = book.details.title
   sent = long_date(book.submissions[editor.id].sent.on)
   opening = "I sent you {title}, by {book.details.author}, on {sent}."
-  (subject, news) = match letter {
-    :reminder(_, _) => ("Following up on {title}", reminder)
-    :notice(_, offer) => ("An offer for {title}", notice(book, offer, context.today))
+  subject = match letter {
+    :reminder(_, _) => "Following up on {title}"
+    :notice(_, _) => "An offer for {title}"
   }
 
   address = editor.email.map(email => " <{email}>") else ""
@@ -25,7 +28,7 @@ pub fn text(id: Str, book: Book, context: Context, letter: Letter) -> Text {
 
     Dear {editor.name},
 
-    {opening} {news}
+    {opening} {news(book, context, letter)}
 
     Best wishes,
     {context.directory.agent}
@@ -33,13 +36,24 @@ pub fn text(id: Str, book: Book, context: Context, letter: Letter) -> Text {
     """
 }
 
+// All that a letter says between its opening sentence and its signature.
+fn news(book: Book, context: Context, letter: Letter) -> Text {
+  // Any letter about a sold book says so and asks for nothing. No other letter has that wording.
+  claim if is_called_for(book, context, letter) {
+    (result == sale) == any _, submission in book.submissions { submission.status == :accepted }
+  }
+
+  match letter {
+    :reminder(_, _) => reminder
+    :notice(_, offer) => notice(book, offer, context.today)
+  }
+}
+
 // It doesn't say who made the offer, or on what terms.
 fn notice(book: Book, number: Int, today: Date) -> Text {
   submission = book.submissions.values().first_where(other => other.offer?.number == number)
     else panic("a notice is only called for while its offer stands")
-  if submission.status == :accepted {
-    return "I'm writing to let you know that we have accepted an offer for it. Thank you for your time."
-  }
+  if submission.status == :accepted { return sale }
 
   when = if submission.offer?.answer_by is some(deadline) and today <= deadline {
     "by {long_date(deadline)}"
