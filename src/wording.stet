@@ -51,10 +51,10 @@ fn news(book: Book, context: Context, letter: Letter) -> Text {
 
 // It doesn't say who made the offer, or on what terms.
 fn notice(book: Book, number: Int, today: Date) -> Text {
+  if book.is_sold() { return sale }
+
   submission = book.submissions.values().first_where(other => other.offer?.number == number)
     else panic("a notice is only called for while its offer stands")
-  if submission.status == :accepted { return sale }
-
   when = if submission.offer?.answer_by is some(deadline) and today <= deadline {
     "by {long_date(deadline)}"
   } else {
