@@ -13,6 +13,8 @@ None.
    submission.
 6. Nothing that I've recorded is lost, and no letter goes missing, even if the computer stops or two
    commands run at once.
+7. No letter about a sold book asks an editor to read it, answer or bid.
+8. No letter says that I've accepted an offer unless that book is sold.
 
 ## Other rules
 Rounds
@@ -43,6 +45,9 @@ Letters
   book while an offer stands, or after a sale, gets one too.
 - A draft is worded from the facts of the day on which it's shown. It leaves the list if events
   overtake it, as when the editor replies or the offer is turned down.
+- While a book is sold, each of its notices says that an offer has been accepted, whichever offer
+  it's about, even if two then read alike. Once no sale stands, a waiting notice of an offer that
+  still stands asks for interest again, by its `--answer-by` date if that hasn't passed.
 
 Recording
 - Dates are local. An entry can be backdated, but not to before that editor's latest submission,

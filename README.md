@@ -57,13 +57,17 @@ These hold for every history and every set of publishers:
   for each editor who's still reading it and has a job. No other notice is added.
 - A reminder is drafted just when an editor is still reading, at the same job, past her usual time
   and any exclusive of hers, and the book has no offer. No letter is drafted twice.
+- While a book is sold, a letter that's due has just one thing to say after its opening sentence:
+  that an offer has been accepted, with thanks. No letter about an unsold book has that wording.
 
 ## What's only tested
-- Working out from the history who's reading and which offers stand, which the last three proofs
-  start from, and that a round has the best editors who are free. Both are compared with a separate
-  model on generated histories.
+- Working out from the history who's reading and which offers and sales stand, which the last four
+  proofs start from, and that a round has the best editors who are free. Both are compared with a
+  separate model on generated histories.
+- That `run` and `letters` show only letters that are due, and the words that they print, including
+  that an unsold book's never mention a sale. These are compared with the same model.
 - Reading publishers.txt, learning reply times, striking out entries, which books a run covers, and
-  all that's printed.
+  all else that's printed.
 - That a command is saved whole or not at all, through crashes, power cuts and other commands that
   run at the same time.
 - Size: a run over 500 books, 30,000 submissions and 3,000 editors takes under a second.
