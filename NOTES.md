@@ -54,8 +54,11 @@ Recording
   reply, withdrawal or exclusive for the book, and it can't be in the future.
 - `--anyway` records a submission that breaks a publisher's rule or an exclusive, or that comes
   before an invited revision or after a sale. Nothing overrules a decline.
-- A reply can be recorded after a withdrawal or another reply. Declining, or inviting a revision,
-  takes back that editor's offer.
+- A reply can be recorded after a withdrawal or a different reply. Declining, or inviting a revision,
+  takes back that editor's offer, even once it's accepted.
+- Only a standing offer can be accepted, and only a reader with a job can be followed. An editor who
+  has declined, or had the book withdrawn, can't have it withdrawn or be promised an exclusive.
+- An exclusive needs `--anyway` while another editor has the book, or an exclusive of her own.
 - A struck-out entry stays in the history and has no effect. A draft can't be struck out, nor can an
   entry that a later one needs. An offer that's struck out and recorded again counts as a new one.
 - Ids, short names and genres ignore case.

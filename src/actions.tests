@@ -30,7 +30,7 @@ type Step =
   | answer(Person, Answer)
   | offer_with_date(Person, days: Span)
   | strike_sale(Person)
-  | exclusive(Person, days: Span)
+  | exclusive(Person, days: Span, anyway: Bool)
   | revise
   | move(Person, Desk?)
   | wait(days: Span)
@@ -78,6 +78,25 @@ fn World.may_send(self, person: Person) -> Bool {
   }
 
   true
+}
+
+fn File.can_take(self, answer: Answer) -> Bool {
+  match answer {
+    :declined => @stage is not :unseen | :declined
+    :invited => @stage is not :unseen | :invited
+    :offered => @stage is not :unseen | :offered | :bought
+    :accept => @stage == :offered
+    :withdraw => @stage is :reading | :offered | :bought | :invited
+    :follow => @stage == :reading and @desk is not none
+  }
+}
+
+fn World.may_promise(self, person: Person, anyway: Bool) -> Bool {
+  is_shared = @files.any(
+    (other, file) => other != person
+      and (file.stage is :reading | :offered | :bought or file.exclusive_until >= @today)
+  )
+  @files[person].stage is :reading | :offered | :bought | :invited and (anyway or not is_shared)
 }
 
 fn World.next_round(self) -> List<Text> {
@@ -236,15 +255,24 @@ fn entry_number(line: Str) -> Int {
   line.trim_prefix("#").cut(' ').0.to_int() else panic("an entry's line starts with its number")
 }
 
+// Runs a command that has to be accepted just if the model allows it.
+fn World.attempt(edit self, line: Str, is_allowed: Bool) -> Text? {
+  output = @command(line)
+  expect (line, output is not none) == (line, is_allowed)
+  output
+}
+
+fn anyway_flag(anyway: Bool) -> Str {
+  if anyway { "--anyway" } else { "" }
+}
+
 fn World.take_step(edit self, step: Step) {
   match step {
     :submit(person, anyway) => {
       file = @files[person]
       is_possible = not file.said_no and file.stage is not :reading | :offered | :bought
       expected = if anyway { is_possible and file.desk is not none } else { @may_send(person) }
-      expect (@command("submit salt {person.name} {if anyway { "--anyway" } else { "" }}")
-          is not none)
-        == expected
+      _ = @attempt("submit salt {person.name} {anyway_flag(anyway)}", expected)
       if expected and file.desk is some(desk) {
         @files[person] = File {
           ..file,
@@ -255,12 +283,16 @@ fn World.take_step(edit self, step: Step) {
         }
       }
     }
-    :answer(person, answer) => if @command("{answer.name} salt {person.name}") is some(line) {
+    :answer(person, answer) => if @attempt(
+      "{answer.name} salt {person.name}",
+      @files[person].can_take(answer),
+    ) is some(line) {
       @note_answer(person, answer)
       if answer == :accept { @files[person].sale_entry = entry_number(line) }
     }
-    :offer_with_date(person, days) => if @command(
-      "offered salt {person.name} --answer-by {day(@today + days)}"
+    :offer_with_date(person, days) => if @attempt(
+      "offered salt {person.name} --answer-by {day(@today + days)}",
+      @files[person].can_take(:offered),
     ) is not none {
       @note_answer(person, :offered)
       @files[person].answer_by = @today + days
@@ -269,8 +301,9 @@ fn World.take_step(edit self, step: Step) {
       expect @command("strike salt {@files[person].sale_entry}") is not none
       @files[person].stage = :offered
     }
-    :exclusive(person, days) => if @command(
-      "exclusive salt {person.name} {day(@today + days)} --anyway"
+    :exclusive(person, days, anyway) => if @attempt(
+      "exclusive salt {person.name} {day(@today + days)} {anyway_flag(anyway)}",
+      @may_promise(person, anyway),
     ) is not none {
       @files[person].exclusive_until = @today + days
     }
@@ -304,6 +337,17 @@ test "the commands agree with a model" (readers: [Bool; 5], steps: List<Step>) {
   }
 
   for step in steps { world.take_step(step) }
+  world.check_run()
+}
+
+// Generated steps seldom name one editor several times running, so this tries every such history.
+test "each short history of one editor is accepted or refused as in the model" {
+  set_time_limit(120s)
+  var moves: List<Step> = Answer.all.map(answer => Step.answer(:ann, answer))
+  moves += [:submit(:ann, anyway: false), :exclusive(:ann, 3, anyway: false)]
+  var world = World()
+  world.take_step(:submit(:ann, anyway: false))
+  for _ in 0..3 { world.take_step(each(moves)) }
   world.check_run()
 }
 
