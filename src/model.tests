@@ -1,0 +1,244 @@
+// A slow model of the rules, written from SPEC.md and NOTES.md. It keeps only each book's history,
+// and reads that again for every answer. Days are numbered as in `fixtures.day`.
+import time
+import ./directory { Rule }
+import ./fixtures { day }
+
+pub table Person | usual_days: Int {
+  ann            | 5
+  ben            | 10
+  cleo           | 20
+  dev            | 10
+  eva            | 5
+}
+
+pub table Desk | publisher: Str | rule: Rule {
+  tern         | "Harbor"       | :one_per_division
+  gull         | "Harbor"       | :one_per_division
+  aurora       | "North"        | :one_per_publisher
+  polar        | "North"        | :one_per_publisher
+  quill        | "Quill"        | :no_limit
+  solo         | "Solo"         | :exclusive_only
+}
+
+// What an entry can say about one editor.
+pub type Move =
+  | submit(Desk)
+  | decline
+  | invite
+  | offer(answer_by: Int?)
+  | accept
+  | withdraw
+  | promise(until: Int)
+  | follow(Desk)
+
+// Its cause is the number of a submission if it's a reminder, and otherwise of an offer.
+pub data Note { to: Person, is_reminder: Bool, cause: Int }
+
+pub type Act = about(Person, Move) | revise | draft(Note) | send(number: Int) | struck
+
+pub data Fact { on: Int, act: Act }
+
+pub data Manuscript { facts: List<Fact> = [] }
+
+pub type Stage = unseen | reading | offered | bought | declined | invited | withdrawn
+
+// What a history says of one editor. Her submission, offer and sale are the numbers of entries.
+pub data File {
+  stage: Stage = :unseen,
+  submission: Int = 0,
+  sent_to: Desk = :tern,
+  sent_on: Int = 0,
+  said_no: Bool = false,
+  has_revision: Bool = false,
+  exclusive_until: Int = 0,
+  offer: Int = 0,
+  sale: Int = 0,
+}
+
+pub fn Manuscript.file(self, person: Person) -> File {
+  var file = File {}
+  for at, fact in @facts {
+    if fact.act == :revise { file.has_revision = true }
+    :about(who, move) = fact.act else continue
+    if who != person { continue }
+    match move {
+      :submit(desk) => file = File {
+        ..file,
+        stage: :reading,
+        submission: at + 1,
+        sent_to: desk,
+        sent_on: fact.on,
+      }
+      :decline => file = File { ..file, stage: :declined, said_no: true, exclusive_until: 0 }
+      :invite => file = File { ..file, stage: :invited, said_no: false, has_revision: false }
+      :offer(_) => file = File { ..file, stage: :offered, offer: at + 1 }
+      :accept => file = File { ..file, stage: :bought, sale: at + 1 }
+      :withdraw => file = File { ..file, stage: :withdrawn, exclusive_until: 0 }
+      :promise(until) => file.exclusive_until = until
+      :follow(desk) => file.sent_to = desk
+    }
+  }
+
+  file
+}
+
+// The editors who have been sent it, in the order in which they first were.
+fn Manuscript.files(self) -> Map<Person, File> {
+  var files = Map<Person, File>()
+  for fact in @facts {
+    if fact.act is :about(person, _) and not files.has(person) { files[person] = @file(person) }
+  }
+
+  files
+}
+
+fn File.has_it(self) -> Bool { @stage is :reading | :offered | :bought }
+
+fn File.can_take(self, move: Move) -> Bool {
+  match move {
+    :submit(_) => not @said_no and not @has_it()
+    :decline => @stage is not :unseen | :declined
+    :invite => @stage is not :unseen | :invited
+    :offer(_) => @stage is not :unseen | :offered | :bought
+    :accept => @stage == :offered
+    :withdraw | :promise(_) => @has_it() or @stage == :invited
+    :follow(_) => @stage == :reading
+  }
+}
+
+pub fn Manuscript.can_take(self, fact: Fact) -> Bool {
+  match fact.act {
+    :about(person, move) => @file(person).can_take(move)
+    :send(number) => @facts.get(number - 1)?.act is some(:draft(_)) and not @is_sent(number)
+    :revise | :draft(_) | :struck => true
+  }
+}
+
+// Returns it with one entry struck out, or none if that isn't allowed.
+pub fn Manuscript.without(self, number: Int) -> Manuscript? {
+  if (try @facts.get(number - 1)).act is :draft(_) | :struck { return none }
+  var rest = Manuscript { ..self, facts: [] }
+  for at, fact in @facts {
+    kept = if at == number - 1 { Fact { ..fact, act: :struck } } else { fact }
+    if not rest.can_take(kept) { return none }
+    rest.facts.push(kept)
+  }
+
+  rest
+}
+
+fn Manuscript.is_sent(self, number: Int) -> Bool { @facts.any(fact => fact.act == :send(number)) }
+
+pub fn Manuscript.number_of(self, note: Note) -> Int? {
+  (try @facts.find_where(fact => fact.act == :draft(note))) + 1
+}
+
+// All that the rules depend on, besides a book.
+pub data Trade { desks: Map<Person, Desk?>, today: Int = 1 }
+
+fn can_both_read(a: Desk, b: Desk) -> Bool {
+  if a == :solo or b == :solo { return false }
+  a.publisher != b.publisher or a == :quill or (a.publisher == "Harbor" and a != b)
+}
+
+// Whether she may be sent it without --anyway.
+pub fn Trade.may_send(self, book: Manuscript, person: Person) -> Bool {
+  file = book.file(person)
+  desk = @desks[person] else return false
+  if file.said_no or file.has_it() { return false }
+  if file.stage == :invited and not file.has_revision { return false }
+  for other, theirs in book.files() {
+    if theirs.stage == :bought or (other != person and theirs.exclusive_until >= @today) {
+      return false
+    }
+
+    if theirs.has_it() {
+      if not can_both_read(desk, theirs.sent_to) { return false }
+      if @desks[other] is some(now) and not can_both_read(desk, now) { return false }
+    }
+  }
+
+  true
+}
+
+// Whether nobody but her has the book, or a promise of it on that day.
+pub fn Manuscript.is_hers_alone(self, person: Person, on: Int) -> Bool {
+  @files()
+    .all((other, file) => other == person or (not file.has_it() and file.exclusive_until < on))
+}
+
+pub fn Trade.next_round(self, book: Manuscript) -> List<Person> {
+  var round = List<Person>(), desks = List<Desk>()
+  files = book.files()
+  if files.any((_, file) => file.exclusive_until >= @today or file.stage is :offered | :bought) {
+    return round
+  }
+
+  readers = files.count((_, file) => file.stage == :reading)
+  for stage in [Stage.invited, Stage.unseen] {
+    for person, job in @desks {
+      desk = job else continue
+      if book.file(person).stage == stage
+          and readers + round.size < 3
+          and @may_send(book, person)
+          and desks.all(other => can_both_read(desk, other)) {
+        round.push(person)
+        desks.push(desk)
+      }
+    }
+  }
+
+  round
+}
+
+// The letters that there's reason to send today, drafted or not.
+pub fn Trade.due(self, book: Manuscript) -> List<Note> {
+  files = book.files()
+  bidders = files.values().filter(file => file.stage is :offered | :bought)
+  var notes = List<Note>()
+  for person, file in files {
+    if file.stage != :reading or @desks[person] is none { continue }
+    for bidder in bidders {
+      notes.push(Note { to: person, is_reminder: false, cause: bidder.offer })
+    }
+
+    is_late = @today > file.sent_on + person.usual_days and @today > file.exclusive_until
+    if is_late and bidders.is_empty() and @desks[person] == file.sent_to {
+      notes.push(Note { to: person, is_reminder: true, cause: file.submission })
+    }
+  }
+
+  notes
+}
+
+pub fn Trade.waiting(self, book: Manuscript) -> List<Note> {
+  @due(book).filter(note => book.number_of(note) is some(number) and not book.is_sent(number))
+}
+
+fn long_date(number: Int) -> Text {
+  date = day(number)
+  "{time.month_names[date.month - 1]} {date.day}, {date.year}"
+}
+
+const bid_request = "We have now received an offer for it. If you're interested, please let me know"
+
+fn Trade.news(self, book: Manuscript, note: Note) -> Text {
+  if note.is_reminder {
+    "Have you had a chance to read it? I'd be glad to hear what you think."
+  } else if book.files().any((_, file) => file.stage == :bought) {
+    "I'm writing to let you know that we have accepted an offer for it. Thank you for your time."
+  } else if book.facts[note.cause - 1].act is :about(_, :offer(some(last))) and @today <= last {
+    "{bid_request} by {long_date(last)}."
+  } else {
+    "{bid_request} as soon as you can."
+  }
+}
+
+// A draft's heading, its "To:" and "Subject:" lines and its paragraph, on one line.
+pub fn Trade.letter(self, book: Manuscript, note: Note) -> Text {
+  number = book.number_of(note) else panic("it has been drafted")
+  subject = if note.is_reminder { "Following up on" } else { "An offer for" }
+  "--- salt, letter #{number} --- To: {note.to.name} Subject: {subject} Salt "
+    + "I sent you Salt, by Ida, on {long_date(book.file(note.to).sent_on)}. {@news(book, note)}"
+}
