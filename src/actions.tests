@@ -6,6 +6,9 @@ import ./model { Act, Desk, Fact, Manuscript, Move, Person, Trade }
 
 type Span = Int where 0 <= it <= 12
 
+// An entry, counted back from the end. 0 is just past the last one.
+type Recent = Int where 0 <= it <= 12
+
 type Answer = declined | invited | offered | accept | withdraw | follow
 
 type Step =
@@ -13,6 +16,9 @@ type Step =
   | answer(Person, Answer)
   | offer_with_date(Person, days: Span)
   | strike_sale(Person)
+  | strike(Recent)
+  | mark_sent(Recent)
+  | send_waiting
   | exclusive(Person, days: Span, anyway: Bool)
   | revise
   | move(Person, Desk?)
@@ -94,6 +100,8 @@ fn World.strike(edit self, number: Int) {
   if rest is some(book) { @book = book }
 }
 
+fn World.mark_sent(edit self, number: Int) { @enter("sent salt {number}", :send(number)) }
+
 // Each letter that a command printed, as `Trade.letter` gives it.
 fn letters_in(output: Str) -> List<Text> {
   lines = output.lines()
@@ -130,7 +138,16 @@ fn World.check_run(edit self) {
 
   expect listed_in(output, "Next round:") == @trade.next_round(@book).map(person => "{person.name}")
   expect letters_in(output) == new.map(note => @trade.letter(@book, note))
+  expect listed_in(output, "Letters to send")
+    == @trade.waiting(@book).map(note => "#{@book.number_of(note) else 0}")
   @check_letters()
+}
+
+// `editors` gives its verdict on everyone at once, so it reaches cases that `submit` seldom does.
+fn World.check_editors(edit self) {
+  output = @command("editors salt") else panic("`editors` is never refused")
+  expect output.lines()[1..].map(line => line.contains(" yes: "))
+    == @trade.desks.map((person, _) => @trade.may_send(@book, person))
 }
 
 fn World.check_letters(edit self) {
@@ -156,6 +173,11 @@ fn World.take_step(edit self, step: Step) {
       :about(person, :offer(today + days)),
     )
     :strike_sale(person) => @strike(@book.file(person).sale)
+    :strike(back) => @strike(@book.facts.size + 1 - back)
+    :mark_sent(back) => @mark_sent(@book.facts.size + 1 - back)
+    :send_waiting => if @trade.waiting(@book).first() is some(note) {
+      @mark_sent(@book.number_of(note) else panic("a waiting letter has been drafted"))
+    }
     :exclusive(person, days, anyway) => @enter(
       "exclusive salt {person.name} {day(today + days)} {anyway_flag(anyway)}",
       :about(person, :promise(today + days)),
@@ -164,7 +186,10 @@ fn World.take_step(edit self, step: Step) {
     :revise => @enter("revised salt", :revise)
     :move(person, desk) => @trade.desks[person] = desk
     :wait(days) => @trade.today += days
-    :run => @check_run()
+    :run => {
+      @check_run()
+      @check_editors()
+    }
   }
 }
 
@@ -180,14 +205,22 @@ test "the commands agree with a model" (readers: [Bool; 5], steps: List<Step>) {
   world.check_run()
 }
 
+test "the commands agree with the model over a long history" (steps: [Step; 120]) {
+  set_time_limit(120s)
+  var world = World()
+  for step in steps { world.take_step(step) }
+  world.take_step(:run)
+}
+
 // Generated steps seldom name one editor several times running, so this tries every such history.
-test "each short history of one editor is accepted or refused as in the model" {
+test "each short history of one editor is accepted and struck out as in the model" {
   set_time_limit(120s)
   var moves: List<Step> = Answer.all.map(answer => Step.answer(:ann, answer))
   moves += [:submit(:ann, anyway: false), :exclusive(:ann, 3, anyway: false)]
   var world = World()
   world.take_step(:submit(:ann, anyway: false))
   for _ in 0..3 { world.take_step(each(moves)) }
+  world.strike(each(0..=4))
   world.check_run()
 }
 
