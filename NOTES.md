@@ -51,7 +51,10 @@ Letters
 
 Recording
 - Dates are local. An entry can be backdated, but not to before that editor's latest submission,
-  reply, withdrawal or exclusive for the book, and it can't be in the future.
+  reply, withdrawal or exclusive for the book, and it can't be in the future. A revision, or the
+  sending of a letter, can have any past date.
+- A backdated submission is judged by who has the book now. It's held back by any exclusive that
+  hasn't been ended and whose last day is on or after its date, even one that was promised later.
 - `--anyway` records a submission that breaks a publisher's rule or an exclusive, or that comes
   before an invited revision or after a sale. Nothing overrules a decline.
 - A reply can be recorded after a withdrawal or a different reply. Declining, or inviting a revision,

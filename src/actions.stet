@@ -3,7 +3,7 @@
 import time { Date }
 import unicode
 import ./agenda
-import ./book { Book, Details, Entry, Event }
+import ./book { Book, Details, Entry, Event, Refusal }
 import ./commands { Amendment, Command, NewBook, Occasion, Promise, Sending, Terms }
 import ./directory { Directory, Editor, Post }
 import ./letters { Context }
@@ -55,10 +55,8 @@ pub fn perform(edit records: Records, directory: Directory, today: Date, command
       record(edit records.book(name), :withdrawn(directory.editor(editor).id), occasion, today)
     :exclusive(name, editor, until, promise) =>
       grant_exclusive(edit records.book(name), directory.editor(editor).id, until, promise, today)
-    :follow(name, id, occasion) => {
-      editor = directory.editor(id)
-      record(edit records.book(name), :followed(editor.id, current_post(editor)), occasion, today)
-    }
+    :follow(name, editor, occasion) =>
+      follow(edit records.book(name), directory.editor(editor), occasion, today)
     :strike(name, number) => strike(edit records.book(name), number)
     :history(name) => reports.history(records.book(name))
     :editors(none) => reports.editors(directory, ReplyTimes(records))
@@ -165,6 +163,20 @@ fn submit(edit book: Book, directory: Directory, id: Str, sending: Sending, toda
   until = sending.exclusive_until else return output
   promise = Promise { on: sending.on, note: none, anyway: sending.anyway }
   output + grant_exclusive(edit book, editor.id, until, promise, today)
+}
+
+fn follow(edit book: Book, editor: Editor, occasion: Occasion, today: Date) -> Text {
+  post = current_post(editor)
+
+  // `Book.record` can't refuse this, since earlier versions saved such entries and they have to
+  // load.
+  if book.submissions.get(editor.id) is some(submission)
+      and submission.status == :reading
+      and (occasion.on else today) < submission.latest {
+    fail Refusal.too_early(editor.id, submission.latest)
+  }
+
+  record(edit book, :followed(editor.id, post), occasion, today)
 }
 
 fn current_post(editor: Editor) -> Post {

@@ -6,6 +6,12 @@ import ./model { Act, Desk, Fact, Manuscript, Move, Person, Trade }
 
 type Span = Int where 0 <= it <= 12
 
+// A last day, counted from today.
+type Deadline = Int where -3 <= it <= 12
+
+// How many days ago something happened. -1 is tomorrow.
+type Ago = Int where -1 <= it <= 8
+
 // An entry, counted back from the end. 0 is just past the last one.
 type Recent = Int where 0 <= it <= 12
 
@@ -14,16 +20,19 @@ type Answer = declined | invited | offered | accept | withdraw | follow
 type Step =
   | submit(Person, anyway: Bool)
   | answer(Person, Answer)
-  | offer_with_date(Person, days: Span)
+  | offer_with_date(Person, Deadline)
   | strike_sale(Person)
   | strike(Recent)
   | mark_sent(Recent)
   | send_waiting
-  | exclusive(Person, days: Span, anyway: Bool)
+  | exclusive(Person, Deadline, anyway: Bool)
   | revise
   | move(Person, Desk?)
   | wait(days: Span)
   | run
+
+// If the step records an entry, `ago` gives it a date.
+data Turn { step: Step, ago: Ago? }
 
 // The model, beside the program's saved records.
 data World { trade: Trade, book: Manuscript = Manuscript {}, saved: Text }
@@ -73,14 +82,14 @@ fn World.attempt(edit self, line: Str, is_allowed: Bool) {
 }
 
 // Tries a command that records one entry. The model adds it if it's allowed and fits the history.
-fn World.enter(edit self, line: Str, act: Act, is_allowed: Bool = true) {
-  fact = Fact { on: @trade.today, act }
-  is_accepted = is_allowed and @book.can_take(fact)
-  @attempt(line, is_accepted)
+fn World.enter(edit self, line: Str, on: Int, act: Act, is_allowed: Bool = true) {
+  fact = Fact { on, act }
+  is_accepted = is_allowed and on <= @trade.today and @book.can_take(fact)
+  @attempt(if on == @trade.today { line } else { "{line} --on {day(on)}" }, is_accepted)
   if is_accepted { @book.facts.push(fact) }
 }
 
-fn World.answer(edit self, person: Person, answer: Answer) {
+fn World.answer(edit self, person: Person, answer: Answer, on: Int) {
   line = "{answer.name} salt {person.name}"
   move: Move = match answer {
     :declined => :decline
@@ -91,7 +100,7 @@ fn World.answer(edit self, person: Person, answer: Answer) {
     :follow => :follow(@trade.desks[person] else return @attempt(line, false))
   }
 
-  @enter(line, :about(person, move))
+  @enter(line, on, :about(person, move))
 }
 
 fn World.strike(edit self, number: Int) {
@@ -100,7 +109,9 @@ fn World.strike(edit self, number: Int) {
   if rest is some(book) { @book = book }
 }
 
-fn World.mark_sent(edit self, number: Int) { @enter("sent salt {number}", :send(number)) }
+fn World.mark_sent(edit self, number: Int, on: Int) {
+  @enter("sent salt {number}", on, :send(number))
+}
 
 // Each letter that a command printed, as `Trade.letter` gives it.
 fn letters_in(output: Str) -> List<Text> {
@@ -147,7 +158,7 @@ fn World.check_run(edit self) {
 fn World.check_editors(edit self) {
   output = @command("editors salt") else panic("`editors` is never refused")
   expect output.lines()[1..].map(line => line.contains(" yes: "))
-    == @trade.desks.map((person, _) => @trade.may_send(@book, person))
+    == @trade.desks.map((person, _) => @trade.may_send(@book, person, @trade.today))
 }
 
 fn World.check_letters(edit self) {
@@ -159,31 +170,35 @@ fn anyway_flag(anyway: Bool) -> Str {
   if anyway { "--anyway" } else { "" }
 }
 
-fn World.take_step(edit self, step: Step) {
+fn World.take_step(edit self, step: Step, ago: Ago? = none) {
   today = @trade.today
+  on = today - (ago else 0)
   match step {
     :submit(person, anyway) => {
       line = "submit salt {person.name} {anyway_flag(anyway)}"
       desk = @trade.desks[person] else return @attempt(line, false)
-      @enter(line, :about(person, :submit(desk)), anyway or @trade.may_send(@book, person))
+      @enter(line, on, :about(person, :submit(desk)), anyway or @trade.may_send(@book, person, on))
     }
-    :answer(person, answer) => @answer(person, answer)
+    :answer(person, answer) => @answer(person, answer, on)
     :offer_with_date(person, days) => @enter(
       "offered salt {person.name} --answer-by {day(today + days)}",
+      on,
       :about(person, :offer(today + days)),
+      today + days >= on,
     )
     :strike_sale(person) => @strike(@book.file(person).sale)
     :strike(back) => @strike(@book.facts.size + 1 - back)
-    :mark_sent(back) => @mark_sent(@book.facts.size + 1 - back)
+    :mark_sent(back) => @mark_sent(@book.facts.size + 1 - back, on)
     :send_waiting => if @trade.waiting(@book).first() is some(note) {
-      @mark_sent(@book.number_of(note) else panic("a waiting letter has been drafted"))
+      @mark_sent(@book.number_of(note) else panic("a waiting letter has been drafted"), on)
     }
     :exclusive(person, days, anyway) => @enter(
       "exclusive salt {person.name} {day(today + days)} {anyway_flag(anyway)}",
+      on,
       :about(person, :promise(today + days)),
-      anyway or @book.is_hers_alone(person, today),
+      anyway or @book.is_hers_alone(person, on),
     )
-    :revise => @enter("revised salt", :revise)
+    :revise => @enter("revised salt", on, :revise)
     :move(person, desk) => @trade.desks[person] = desk
     :wait(days) => @trade.today += days
     :run => {
@@ -205,23 +220,35 @@ test "the commands agree with a model" (readers: [Bool; 5], steps: List<Step>) {
   world.check_run()
 }
 
-test "the commands agree with the model over a long history" (steps: [Step; 120]) {
+test "the commands agree with the model over a long history" (turns: [Turn; 120]) {
   set_time_limit(120s)
   var world = World()
-  for step in steps { world.take_step(step) }
+  for turn in turns { world.take_step(turn.step, turn.ago) }
   world.take_step(:run)
+}
+
+fn each_step_for_ann() -> Step {
+  var steps: List<Step> = Answer.all.map(answer => Step.answer(:ann, answer))
+  each(steps + [:submit(:ann, anyway: false), :exclusive(:ann, 3, anyway: false), :revise])
 }
 
 // Generated steps seldom name one editor several times running, so this tries every such history.
 test "each short history of one editor is accepted and struck out as in the model" {
   set_time_limit(120s)
-  var moves: List<Step> = Answer.all.map(answer => Step.answer(:ann, answer))
-  moves += [:submit(:ann, anyway: false), :exclusive(:ann, 3, anyway: false)]
   var world = World()
   world.take_step(:submit(:ann, anyway: false))
-  for _ in 0..3 { world.take_step(each(moves)) }
+  for _ in 0..3 { world.take_step(each_step_for_ann()) }
   world.strike(each(0..=4))
   world.check_run()
+}
+
+test "each entry for one editor can be backdated just as far as in the model" {
+  set_time_limit(120s)
+  var world = World()
+  world.take_step(:submit(:ann, anyway: false), ago: 3)
+  world.take_step(each_step_for_ann(), ago: 1)
+  world.take_step(each_step_for_ann(), ago: each(-1..=4))
+  world.take_step(:run)
 }
 
 data Bid { days_to_answer: Span?, is_accepted: Bool }

@@ -225,6 +225,24 @@ test "a change of job is pointed out until it's settled" with scenarios {
   })
 }
 
+test "a follow can't be dated before her exclusive, but one that was saved so still loads"
+    with scenarios {
+  with_tool(() => {
+    _ = rounds("submit salt ann")
+    go_to_day(5)
+    _ = rounds("exclusive salt ann 2026-01-30")
+    go_to_day(9)
+    move_ann("publisher: Oak\nrule: no limit\ndivision: Acorn")
+    expect refusal("follow salt ann --on 2026-01-04")
+      == "that's before the entry for ann on 2026-01-05"
+
+    _ = rounds("follow salt ann")
+    saved = read_file("records.json") else panic("it was saved")
+    write_file("records.json", saved.replace("2026-01-09", "2026-01-04"))
+    expect rounds("history salt").ends_with("#3 2026-01-04 followed ann to Acorn (Oak)\n")
+  })
+}
+
 test "no round is proposed while there's an offer" with scenarios {
   with_tool(() => {
     _ = rounds("submit salt ann dev")

@@ -50,6 +50,7 @@ pub data File {
   sent_to: Desk = :tern,
   sent_on: Int = 0,
   said_no: Bool = false,
+  latest: Int = 0,  // the day of her latest entry that isn't a `follow`
   has_revision: Bool = false,
   exclusive_until: Int = 0,
   offer: Int = 0,
@@ -59,9 +60,9 @@ pub data File {
 pub fn Manuscript.file(self, person: Person) -> File {
   var file = File {}
   for at, fact in @facts {
-    if fact.act == :revise { file.has_revision = true }
     :about(who, move) = fact.act else continue
     if who != person { continue }
+    if move is not :follow(_) { file.latest = fact.on }
     match move {
       :submit(desk) => file = File {
         ..file,
@@ -71,7 +72,12 @@ pub fn Manuscript.file(self, person: Person) -> File {
         sent_on: fact.on,
       }
       :decline => file = File { ..file, stage: :declined, said_no: true, exclusive_until: 0 }
-      :invite => file = File { ..file, stage: :invited, said_no: false, has_revision: false }
+      :invite => file = File {
+        ..file,
+        stage: :invited,
+        said_no: false,
+        has_revision: @is_revised_after(at),
+      }
       :offer(_) => file = File { ..file, stage: :offered, offer: at + 1 }
       :accept => file = File { ..file, stage: :bought, sale: at + 1 }
       :withdraw => file = File { ..file, stage: :withdrawn, exclusive_until: 0 }
@@ -81,6 +87,14 @@ pub fn Manuscript.file(self, person: Person) -> File {
   }
 
   file
+}
+
+fn Manuscript.is_revised_after(self, invitation: Int) -> Bool {
+  for at, fact in @facts {
+    if fact.act == :revise and (fact.on, at) > (@facts[invitation].on, invitation) { return true }
+  }
+
+  false
 }
 
 // The editors who have been sent it, in the order in which they first were.
@@ -102,14 +116,15 @@ fn File.can_take(self, move: Move) -> Bool {
     :invite => @stage is not :unseen | :invited
     :offer(_) => @stage is not :unseen | :offered | :bought
     :accept => @stage == :offered
-    :withdraw | :promise(_) => @has_it() or @stage == :invited
+    :withdraw => @has_it() or @stage == :invited
+    :promise(until) => (@has_it() or @stage == :invited) and until >= @sent_on
     :follow(_) => @stage == :reading
   }
 }
 
 pub fn Manuscript.can_take(self, fact: Fact) -> Bool {
   match fact.act {
-    :about(person, move) => @file(person).can_take(move)
+    :about(person, move) => @file(person).can_take(move) and fact.on >= @file(person).latest
     :send(number) => @facts.get(number - 1)?.act is some(:draft(_)) and not @is_sent(number)
     :revise | :draft(_) | :struck => true
   }
@@ -135,21 +150,21 @@ pub fn Manuscript.number_of(self, note: Note) -> Int? {
 }
 
 // All that the rules depend on, besides a book.
-pub data Trade { desks: Map<Person, Desk?>, today: Int = 1 }
+pub data Trade { desks: Map<Person, Desk?>, today: Int = 20 }
 
 fn can_both_read(a: Desk, b: Desk) -> Bool {
   if a == :solo or b == :solo { return false }
   a.publisher != b.publisher or a == :quill or (a.publisher == "Harbor" and a != b)
 }
 
-// Whether she may be sent it without --anyway.
-pub fn Trade.may_send(self, book: Manuscript, person: Person) -> Bool {
+// Whether a submission to her on that day may be recorded without --anyway.
+pub fn Trade.may_send(self, book: Manuscript, person: Person, on: Int) -> Bool {
   file = book.file(person)
   desk = @desks[person] else return false
   if file.said_no or file.has_it() { return false }
   if file.stage == :invited and not file.has_revision { return false }
   for other, theirs in book.files() {
-    if theirs.stage == :bought or (other != person and theirs.exclusive_until >= @today) {
+    if theirs.stage == :bought or (other != person and theirs.exclusive_until >= on) {
       return false
     }
 
@@ -181,7 +196,7 @@ pub fn Trade.next_round(self, book: Manuscript) -> List<Person> {
       desk = job else continue
       if book.file(person).stage == stage
           and readers + round.size < 3
-          and @may_send(book, person)
+          and @may_send(book, person, @today)
           and desks.all(other => can_both_read(desk, other)) {
         round.push(person)
         desks.push(desk)
