@@ -27,7 +27,8 @@ Rounds
   withdrawn.
 - Nothing is proposed while there's an offer, or after a sale.
 - A reader, an offer and a sale count against a publisher's rule, and an invitation doesn't. If the
-  rule has changed since a submission, both the old and the new one hold.
+  rule has changed since a submission, both the old and the new one hold, even if the editor has
+  left. Only a `follow` to another publisher, or the end of the submission, lifts them.
 - A run of all books only names one that's sold or shelved and has no reader or open offer left.
 
 Changes of job

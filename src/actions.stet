@@ -166,14 +166,16 @@ fn submit(edit book: Book, directory: Directory, id: Str, sending: Sending, toda
 }
 
 fn follow(edit book: Book, editor: Editor, occasion: Occasion, today: Date) -> Text {
-  post = current_post(editor)
+  var post = current_post(editor)
+  if book.submissions.get(editor.id) is some(submission) and submission.status == :reading {
+    // `Book.record` can't refuse this, since earlier versions saved such entries and they must
+    // load.
+    if (occasion.on else today) < submission.latest {
+      fail Refusal.too_early(editor.id, submission.latest)
+    }
 
-  // `Book.record` can't refuse this, since earlier versions saved such entries and they have to
-  // load.
-  if book.submissions.get(editor.id) is some(submission)
-      and submission.status == :reading
-      and (occasion.on else today) < submission.latest {
-    fail Refusal.too_early(editor.id, submission.latest)
+    // A move within a publisher doesn't lift the rule under which the book was sent there.
+    if post.publisher == submission.post.publisher { post.rule = submission.post.rule }
   }
 
   record(edit book, :followed(editor.id, post), occasion, today)

@@ -1,8 +1,9 @@
 // Compares what the commands accept and print with the model. The records are saved and loaded
 // again between commands.
 import cli
+import ./directory { Rule }
 import ./fixtures { day }
-import ./model { Act, Desk, Fact, Manuscript, Move, Person, Trade }
+import ./model { Act, Desk, Fact, House, Manuscript, Move, Person, Trade }
 
 type Span = Int where 0 <= it <= 12
 
@@ -28,6 +29,7 @@ type Step =
   | exclusive(Person, Deadline, anyway: Bool)
   | revise
   | move(Person, Desk?)
+  | change_rule(House, Rule)
   | wait(days: Span)
   | run
 
@@ -50,25 +52,10 @@ fn World.new() -> World {
 
 // Runs the real command, and returns what it prints, or none if it's refused.
 fn World.command(edit self, line: Str) -> Text? {
-  var editors = Map<Text, Editor>()
-  for person, job in @trade.desks {
-    post = job.map(desk => Post { publisher: desk.publisher, division: desk.name, rule: desk.rule })
-    editors[person.name] = Editor {
-      id: person.name,
-      name: person.name,
-      post,
-      reply_days: person.usual_days,
-    }
-  }
-
+  directory = publishers_file.parse(@trade.publishers_text())
   options = cli.parse<commands.Options>("rounds", line.words().list())
   var current = records.decode(@saved)
-  output = perform(
-    edit current,
-    Directory { agent: "M", editors },
-    day(@trade.today),
-    options.command,
-  ) catch _ {
+  output = perform(edit current, directory, day(@trade.today), options.command) catch _ {
     return none
   }
 
@@ -97,7 +84,7 @@ fn World.answer(edit self, person: Person, answer: Answer, on: Int) {
     :offered => :offer(none)
     :accept => :accept
     :withdraw => :withdraw
-    :follow => :follow(@trade.desks[person] else return @attempt(line, false))
+    :follow => :follow(@trade.seat(person) else return @attempt(line, false))
   }
 
   @enter(line, on, :about(person, move))
@@ -158,7 +145,7 @@ fn World.check_run(edit self) {
 fn World.check_editors(edit self) {
   output = @command("editors salt") else panic("`editors` is never refused")
   expect output.lines()[1..].map(line => line.contains(" yes: "))
-    == @trade.desks.map((person, _) => @trade.may_send(@book, person, @trade.today))
+    == @trade.in_order().map(person => @trade.may_send(@book, person, @trade.today))
 }
 
 fn World.check_letters(edit self) {
@@ -176,8 +163,8 @@ fn World.take_step(edit self, step: Step, ago: Ago? = none) {
   match step {
     :submit(person, anyway) => {
       line = "submit salt {person.name} {anyway_flag(anyway)}"
-      desk = @trade.desks[person] else return @attempt(line, false)
-      @enter(line, on, :about(person, :submit(desk)), anyway or @trade.may_send(@book, person, on))
+      seat = @trade.seat(person) else return @attempt(line, false)
+      @enter(line, on, :about(person, :submit(seat)), anyway or @trade.may_send(@book, person, on))
     }
     :answer(person, answer) => @answer(person, answer, on)
     :offer_with_date(person, days) => @enter(
@@ -200,6 +187,7 @@ fn World.take_step(edit self, step: Step, ago: Ago? = none) {
     )
     :revise => @enter("revised salt", on, :revise)
     :move(person, desk) => @trade.desks[person] = desk
+    :change_rule(house, rule) => @trade.rules[house] = rule
     :wait(days) => @trade.today += days
     :run => {
       @check_run()
@@ -248,6 +236,17 @@ test "each entry for one editor can be backdated just as far as in the model" {
   world.take_step(:submit(:ann, anyway: false), ago: 3)
   world.take_step(each_step_for_ann(), ago: 1)
   world.take_step(each_step_for_ann(), ago: each(-1..=4))
+  world.take_step(:run)
+}
+
+test "a reader keeps out the same editors as in the model, as rules and jobs change" {
+  set_time_limit(120s)
+  var world = World()
+  world.take_step(:change_rule(:harbor, each(Rule.all)))
+  world.take_step(:submit(:ann, anyway: false))
+  world.take_step(:change_rule(:harbor, each(Rule.all)))
+  world.take_step(:move(:ann, each(Desk.all.map(desk => some(desk)) + [none])))
+  if each(false, true) { world.take_step(:answer(:ann, :follow)) }
   world.take_step(:run)
 }
 

@@ -29,8 +29,11 @@ pub fn Editor.works_at(self, post: Post) -> Bool {
   @post is some(now) and now.publisher == post.publisher and now.division == post.division
 }
 
-// The editors are keyed by id, and are in the file's order.
-pub data Directory { agent: Text, editors: Map<Text, Editor> }
+pub data Directory {
+  agent: Text,
+  editors: Map<Text, Editor>,  // by id, in the file's order
+  rules: Map<Text, Rule>,      // by publisher, even one that has no editors left
+}
 
 pub data UnknownEditor { id: Text }
 

@@ -243,6 +243,19 @@ test "a follow can't be dated before her exclusive, but one that was saved so st
   })
 }
 
+test "following her within a publisher doesn't lift the rule that she was sent it under"
+    with scenarios {
+  with_tool(() => {
+    _ = rounds("submit salt dev")
+    write_file(
+      "publishers.txt",
+      example_file.replace("rule: one per publisher", "rule: no limit").replace("Aurora", "Dawn"),
+    )
+    _ = rounds("follow salt dev")
+    expect refusal("submit salt eva").starts_with("eva can't have it while dev does")
+  })
+}
+
 test "no round is proposed while there's an offer" with scenarios {
   with_tool(() => {
     _ = rounds("submit salt ann dev")

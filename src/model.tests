@@ -12,25 +12,35 @@ pub table Person | usual_days: Int {
   eva            | 5
 }
 
-pub table Desk | publisher: Str | rule: Rule {
-  tern         | "Harbor"       | :one_per_division
-  gull         | "Harbor"       | :one_per_division
-  aurora       | "North"        | :one_per_publisher
-  polar        | "North"        | :one_per_publisher
-  quill        | "Quill"        | :no_limit
-  solo         | "Solo"         | :exclusive_only
+pub table House | first_rule: Rule {
+  harbor        | :one_per_division
+  north         | :one_per_publisher
+  quill         | :no_limit
+  solo          | :exclusive_only
 }
+
+pub table Desk | house: House {
+  tern         | :harbor
+  gull         | :harbor
+  aurora       | :north
+  polar        | :north
+  quill        | :quill
+  solo         | :solo
+}
+
+// A desk, with its publisher's rule as it was at some time.
+pub data Seat { desk: Desk, rule: Rule }
 
 // What an entry can say about one editor.
 pub type Move =
-  | submit(Desk)
+  | submit(Seat)
   | decline
   | invite
   | offer(answer_by: Int?)
   | accept
   | withdraw
   | promise(until: Int)
-  | follow(Desk)
+  | follow(Seat)
 
 // Its cause is the number of a submission if it's a reminder, and otherwise of an offer.
 pub data Note { to: Person, is_reminder: Bool, cause: Int }
@@ -47,7 +57,7 @@ pub type Stage = unseen | reading | offered | bought | declined | invited | with
 pub data File {
   stage: Stage = :unseen,
   submission: Int = 0,
-  sent_to: Desk = :tern,
+  sent_to: Seat = Seat { desk: :tern, rule: :no_limit },
   sent_on: Int = 0,
   said_no: Bool = false,
   latest: Int = 0,  // the day of her latest entry that isn't a `follow`
@@ -64,11 +74,11 @@ pub fn Manuscript.file(self, person: Person) -> File {
     if who != person { continue }
     if move is not :follow(_) { file.latest = fact.on }
     match move {
-      :submit(desk) => file = File {
+      :submit(seat) => file = File {
         ..file,
         stage: :reading,
         submission: at + 1,
-        sent_to: desk,
+        sent_to: seat,
         sent_on: fact.on,
       }
       :decline => file = File { ..file, stage: :declined, said_no: true, exclusive_until: 0 }
@@ -82,7 +92,11 @@ pub fn Manuscript.file(self, person: Person) -> File {
       :accept => file = File { ..file, stage: :bought, sale: at + 1 }
       :withdraw => file = File { ..file, stage: :withdrawn, exclusive_until: 0 }
       :promise(until) => file.exclusive_until = until
-      :follow(desk) => file.sent_to = desk
+      :follow(seat) => if seat.desk.house == file.sent_to.desk.house {
+        file.sent_to.desk = seat.desk
+      } else {
+        file.sent_to = seat
+      }
     }
   }
 
@@ -150,17 +164,53 @@ pub fn Manuscript.number_of(self, note: Note) -> Int? {
 }
 
 // All that the rules depend on, besides a book.
-pub data Trade { desks: Map<Person, Desk?>, today: Int = 20 }
+pub data Trade {
+  desks: Map<Person, Desk?>,
+  rules: Map<House, Rule> = Map.of(House.all, house => (house, house.first_rule)),
+  today: Int = 20,
+}
 
-fn can_both_read(a: Desk, b: Desk) -> Bool {
-  if a == :solo or b == :solo { return false }
-  a.publisher != b.publisher or a == :quill or (a.publisher == "Harbor" and a != b)
+fn Trade.seat_at(self, desk: Desk) -> Seat { Seat { desk, rule: @rules[desk.house] } }
+
+pub fn Trade.seat(self, person: Person) -> Seat? { @seat_at(try @desks[person]) }
+
+// The editors as the publishers file lists them, which is by desk.
+pub fn Trade.in_order(self) -> List<Person> {
+  Person.all.sorted_by(person => @desks[person].map(desk => Int(desk)) else Desk.all.size)
+}
+
+pub fn Trade.publishers_text(self) -> Text {
+  var text = "agent: M\n"
+  for house, rule in @rules {
+    text += "publisher: {house.name}\nrule: {rule.words}\n"
+    for desk in Desk.all.filter(desk => desk.house == house) {
+      text += "division: {desk.name}\n{@editors_text(desk)}"
+    }
+  }
+
+  "{text}former editors:\n{@editors_text(none)}"
+}
+
+fn Trade.editors_text(self, desk: Desk?) -> Text {
+  Person.all
+    .filter(person => @desks[person] == desk)
+    .map(
+      person => "editor: {person.name}\nname: {person.name}\nreplies in: {person.usual_days} days\n"
+    )
+    .join("")
+}
+
+fn can_both_read(a: Seat, b: Seat) -> Bool {
+  rules = [a.rule, b.rule]
+  not (rules.has(:exclusive_only)
+    or (rules.has(:one_per_publisher) and a.desk.house == b.desk.house)
+    or (rules.has(:one_per_division) and a.desk == b.desk))
 }
 
 // Whether a submission to her on that day may be recorded without --anyway.
 pub fn Trade.may_send(self, book: Manuscript, person: Person, on: Int) -> Bool {
   file = book.file(person)
-  desk = @desks[person] else return false
+  seat = @seat(person) else return false
   if file.said_no or file.has_it() { return false }
   if file.stage == :invited and not file.has_revision { return false }
   for other, theirs in book.files() {
@@ -169,8 +219,9 @@ pub fn Trade.may_send(self, book: Manuscript, person: Person, on: Int) -> Bool {
     }
 
     if theirs.has_it() {
-      if not can_both_read(desk, theirs.sent_to) { return false }
-      if @desks[other] is some(now) and not can_both_read(desk, now) { return false }
+      if not can_both_read(seat, theirs.sent_to) { return false }
+      if not can_both_read(seat, @seat_at(theirs.sent_to.desk)) { return false }
+      if @seat(other) is some(now) and not can_both_read(seat, now) { return false }
     }
   }
 
@@ -184,7 +235,7 @@ pub fn Manuscript.is_hers_alone(self, person: Person, on: Int) -> Bool {
 }
 
 pub fn Trade.next_round(self, book: Manuscript) -> List<Person> {
-  var round = List<Person>(), desks = List<Desk>()
+  var round = List<Person>(), seats = List<Seat>()
   files = book.files()
   if files.any((_, file) => file.exclusive_until >= @today or file.stage is :offered | :bought) {
     return round
@@ -192,14 +243,14 @@ pub fn Trade.next_round(self, book: Manuscript) -> List<Person> {
 
   readers = files.count((_, file) => file.stage == :reading)
   for stage in [Stage.invited, Stage.unseen] {
-    for person, job in @desks {
-      desk = job else continue
+    for person in @in_order() {
+      seat = @seat(person) else continue
       if book.file(person).stage == stage
           and readers + round.size < 3
           and @may_send(book, person, @today)
-          and desks.all(other => can_both_read(desk, other)) {
+          and seats.all(other => can_both_read(seat, other)) {
         round.push(person)
-        desks.push(desk)
+        seats.push(seat)
       }
     }
   }
@@ -219,7 +270,7 @@ pub fn Trade.due(self, book: Manuscript) -> List<Note> {
     }
 
     is_late = @today > file.sent_on + person.usual_days and @today > file.exclusive_until
-    if is_late and bidders.is_empty() and @desks[person] == file.sent_to {
+    if is_late and bidders.is_empty() and @desks[person] == file.sent_to.desk {
       notes.push(Note { to: person, is_reminder: true, cause: file.submission })
     }
   }

@@ -23,6 +23,7 @@ type Parser {
   headings: Set<(Text, Text)> = Set(),
   editors: Map<Text, Editor> = Map(),
   names: Set<Text> = Set(),
+  rules: Map<Text, Rule> = Map(),
 }
 
 pub fn parse(text: Str) -> Directory {
@@ -43,7 +44,7 @@ pub fn parse(text: Str) -> Directory {
   parser.require_rule()
   agent = parser.agent
     else fail Mistake { line: 1, message: "add `agent: YOUR NAME`, which signs the letters" }
-  Directory { agent, editors: parser.editors }
+  Directory { agent, editors: parser.editors, rules: parser.rules }
 }
 
 fn split_lines(text: Str) -> List<Line> {
@@ -87,7 +88,9 @@ fn Parser.add_heading(edit self, line: Line) {
     }
     "rule" => {
       :unruled(publisher) = @section else fail line.mistake("a rule goes right below its publisher")
-      @section = :publisher(name: publisher.value, rule: parse_rule(line))
+      rule = parse_rule(line)
+      @rules[publisher.value] = rule
+      @section = :publisher(name: publisher.value, rule)
     }
     "division" => {
       post = match @section {

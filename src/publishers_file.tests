@@ -24,6 +24,10 @@ test "the example is read" {
   expect found.editors["hana"].post is none
 }
 
+test "a publisher's rule is kept even if it has no editors" {
+  expect parse(start).rules == Map.of_pairs([("P", Rule.no_limit)])
+}
+
 test "case, a byte-order mark and Windows line endings don't matter" {
   found = parse("\u{feff}Agent: M\r\nFormer Editors:\r\nEditor: ZOË\r\nName: Zoë: Jr\r\n")
   expect found.editors["zoë"].name == "Zoë: Jr"

@@ -32,13 +32,19 @@ spec fn allows(post: Post, other: Post) -> Bool {
 }
 
 // Finds someone who has the book now, and keeps it from an editor in this post. If she has changed
-// jobs, the book may be at either place, so it counts at both.
+// jobs, the book may be at either place, so it counts at both. Where it was sent, both the old
+// rule and today's hold, whether or not she's still there.
 fn find_rival(book: Book, directory: Directory, post: Post) -> Text? {
   claim (result is none) == has_room(book, directory, post)
 
   for editor, submission in book.submissions {
     if not submission.status.is_open { continue }
     if clash(post, submission.post) { return editor }
+    if directory.rules.get(submission.post.publisher) is some(rule)
+        and clash(post, Post { ..submission.post, rule }) {
+      return editor
+    }
+
     if directory.editors.get(editor)?.post is some(now) and clash(post, now) { return editor }
   }
 
@@ -49,6 +55,9 @@ spec fn has_room(book: Book, directory: Directory, post: Post) -> Bool {
   every editor, submission in book.submissions {
     if submission.status.is_open {
       can_share(post, submission.post)
+        and (if directory.rules.get(submission.post.publisher) is some(rule) {
+          can_share(post, Post { ..submission.post, rule })
+        })
         and if directory.editors.get(editor)?.post is some(now) {
           can_share(post, now)
         } else {

@@ -13,6 +13,7 @@ fn has_round_on(number: Int, events: [(Int, Event)]) -> Bool {
 // The example, with another rule for one publisher.
 fn with_rule(publisher: Str, rule: Rule) -> Directory {
   var changed = example()
+  changed.rules[publisher] = rule
   for id, editor in example().editors {
     if editor.post is some(post) and post.publisher == publisher {
       changed.editors[id].post = Post { ..post, rule }
@@ -76,4 +77,10 @@ test "a reader who has moved holds both places, until the book follows her" {
 
   post = moved.editors["ann"].post else panic("she has a job")
   expect round_after([(1, to("ann")), (2, :followed("ann", post))], moved) == ["cleo", "ben"]
+}
+
+test "a publisher's new rule holds for a book that's there, after its reader has left" {
+  var changed = with_rule("Harbor House", :exclusive_only)
+  changed.editors["ann"].post = example().editors[each("finn", "hana")].post
+  expect round_after([(1, to("ann"))], changed).is_empty()
 }
