@@ -3,7 +3,7 @@
 import cli
 import ./directory { Rule }
 import ./fixtures { day }
-import ./model { Act, Desk, Fact, House, Manuscript, Move, Person, Trade }
+import ./model { Act, Desk, Fact, House, Manuscript, Move, Person, Taste, Trade }
 
 type Span = Int where 0 <= it <= 12
 
@@ -16,10 +16,13 @@ type Ago = Int where -1 <= it <= 8
 // An entry, counted back from the end. 0 is just past the last one.
 type Recent = Int where 0 <= it <= 12
 
+type Places = Int where 0 <= it <= 5
+
 type Answer = declined | invited | offered | accept | withdraw | follow
 
 type Step =
   | submit(Person, anyway: Bool)
+  | submit_several(Person, second: Person?, exclusive: Deadline?, anyway: Bool)
   | answer(Person, Answer)
   | offer_with_date(Person, Deadline)
   | strike_sale(Person)
@@ -28,6 +31,7 @@ type Step =
   | send_waiting
   | exclusive(Person, Deadline, anyway: Bool)
   | revise
+  | amend(Taste, Places)
   | move(Person, Desk?)
   | change_rule(House, Rule)
   | wait(days: Span)
@@ -63,17 +67,26 @@ fn World.command(edit self, line: Str) -> Text? {
   output
 }
 
-// Runs a command that has to be accepted just if the model allows it.
-fn World.attempt(edit self, line: Str, is_allowed: Bool) {
-  expect (line, @command(line) is not none) == (line, is_allowed)
+// Runs a command that has to be refused just if the model gives no outcome for it.
+fn World.attempt(edit self, line: Str, outcome: Manuscript?) {
+  expect (line, @command(line) is none) == (line, outcome is none)
+  if outcome is some(book) { @book = book }
 }
 
-// Tries a command that records one entry. The model adds it if it's allowed and fits the history.
+fn World.dated(self, line: Str, on: Int) -> Text {
+  if on == @trade.today { line } else { "{line} --on {day(on)}" }
+}
+
+// Tries a command that records one entry.
 fn World.enter(edit self, line: Str, on: Int, act: Act, is_allowed: Bool = true) {
-  fact = Fact { on, act }
-  is_accepted = is_allowed and on <= @trade.today and @book.can_take(fact)
-  @attempt(if on == @trade.today { line } else { "{line} --on {day(on)}" }, is_accepted)
-  if is_accepted { @book.facts.push(fact) }
+  outcome = if is_allowed and on <= @trade.today { @book.plus(Fact { on, act }) } else { none }
+  @attempt(@dated(line, on), outcome)
+}
+
+fn World.submit(edit self, people: [Person], until: Int?, anyway: Bool, on: Int) {
+  var line = "submit salt {people.map(person => person.name).join(" ")} {anyway_flag(anyway)}"
+  if until is some(last) { line += " --exclusive-until {day(last)}" }
+  @attempt(@dated(line, on), @trade.after_sending(@book, people, until, anyway, on))
 }
 
 fn World.answer(edit self, person: Person, answer: Answer, on: Int) {
@@ -84,17 +97,13 @@ fn World.answer(edit self, person: Person, answer: Answer, on: Int) {
     :offered => :offer(none)
     :accept => :accept
     :withdraw => :withdraw
-    :follow => :follow(@trade.seat(person) else return @attempt(line, false))
+    :follow => :follow(@trade.seat(person) else return @attempt(line, none))
   }
 
   @enter(line, on, :about(person, move))
 }
 
-fn World.strike(edit self, number: Int) {
-  rest = @book.without(number)
-  @attempt("strike salt {number}", rest is not none)
-  if rest is some(book) { @book = book }
-}
+fn World.strike(edit self, number: Int) { @attempt("strike salt {number}", @book.without(number)) }
 
 fn World.mark_sent(edit self, number: Int, on: Int) {
   @enter("sent salt {number}", on, :send(number))
@@ -161,10 +170,11 @@ fn World.take_step(edit self, step: Step, ago: Ago? = none) {
   today = @trade.today
   on = today - (ago else 0)
   match step {
-    :submit(person, anyway) => {
-      line = "submit salt {person.name} {anyway_flag(anyway)}"
-      seat = @trade.seat(person) else return @attempt(line, false)
-      @enter(line, on, :about(person, :submit(seat)), anyway or @trade.may_send(@book, person, on))
+    :submit(person, anyway) => @submit([person], none, anyway, on)
+    :submit_several(first, second, exclusive, anyway) => {
+      var people: List<Person> = [first]
+      if second is some(person) { people.push(person) }
+      @submit(people, exclusive.map(days => today + days), anyway, on)
     }
     :answer(person, answer) => @answer(person, answer, on)
     :offer_with_date(person, days) => @enter(
@@ -186,6 +196,10 @@ fn World.take_step(edit self, step: Step, ago: Ago? = none) {
       anyway or @book.is_hers_alone(person, on),
     )
     :revise => @enter("revised salt", on, :revise)
+    :amend(genres, round_size) => @attempt(
+      "amend salt --genres {genres.genres} --round-size {round_size}",
+      Manuscript { ..@book, genres, round_size },
+    )
     :move(person, desk) => @trade.desks[person] = desk
     :change_rule(house, rule) => @trade.rules[house] = rule
     :wait(days) => @trade.today += days
@@ -248,6 +262,20 @@ test "a reader keeps out the same editors as in the model, as rules and jobs cha
   world.take_step(:move(:ann, each(Desk.all.map(desk => some(desk)) + [none])))
   if each(false, true) { world.take_step(:answer(:ann, :follow)) }
   world.take_step(:run)
+}
+
+test "a round is chosen as in the model, for each genre and size" {
+  set_time_limit(120s)
+  var world = World()
+  world.take_step(:change_rule(:harbor, each(Rule.one_per_division, Rule.no_limit)))
+  world.take_step(:amend(each(Taste.all), each(0..=5)))
+  world.check_run()
+
+  person = each(Person.all)
+  for step in [Step.submit(person, anyway: false), :answer(person, :invited), :revise] {
+    world.take_step(step)
+    world.check_run()
+  }
 }
 
 data Bid { days_to_answer: Span?, is_accepted: Bool }

@@ -4,12 +4,20 @@ import time
 import ./directory { Rule }
 import ./fixtures { day }
 
-pub table Person | usual_days: Int {
-  ann            | 5
-  ben            | 10
-  cleo           | 20
-  dev            | 10
-  eva            | 5
+// The genres that an editor wants, or that a book is in.
+pub table Taste | genres: Str {
+  open          | ","
+  crime         | "crime"
+  poetry        | "Poetry"
+  both          | "poetry,Crime"
+}
+
+pub table Person | usual_days: Int | wants: Taste {
+  ann            | 5               | :open
+  ben            | 10              | :crime
+  cleo           | 20              | :poetry
+  dev            | 10              | :both
+  eva            | 5               | :open
 }
 
 pub table House | first_rule: Rule {
@@ -49,7 +57,7 @@ pub type Act = about(Person, Move) | revise | draft(Note) | send(number: Int) | 
 
 pub data Fact { on: Int, act: Act }
 
-pub data Manuscript { facts: List<Fact> = [] }
+pub data Manuscript { genres: Taste = :open, round_size: Int = 3, facts: List<Fact> = [] }
 
 pub type Stage = unseen | reading | offered | bought | declined | invited | withdrawn
 
@@ -136,7 +144,7 @@ fn File.can_take(self, move: Move) -> Bool {
   }
 }
 
-pub fn Manuscript.can_take(self, fact: Fact) -> Bool {
+fn Manuscript.can_take(self, fact: Fact) -> Bool {
   match fact.act {
     :about(person, move) => @file(person).can_take(move) and fact.on >= @file(person).latest
     :send(number) => @facts.get(number - 1)?.act is some(:draft(_)) and not @is_sent(number)
@@ -144,14 +152,17 @@ pub fn Manuscript.can_take(self, fact: Fact) -> Bool {
   }
 }
 
+// Returns it with one more entry, or none if that doesn't fit.
+pub fn Manuscript.plus(self, fact: Fact) -> Manuscript? {
+  if @can_take(fact) { Manuscript { ..self, facts: @facts + [fact] } } else { none }
+}
+
 // Returns it with one entry struck out, or none if that isn't allowed.
 pub fn Manuscript.without(self, number: Int) -> Manuscript? {
   if (try @facts.get(number - 1)).act is :draft(_) | :struck { return none }
   var rest = Manuscript { ..self, facts: [] }
   for at, fact in @facts {
-    kept = if at == number - 1 { Fact { ..fact, act: :struck } } else { fact }
-    if not rest.can_take(kept) { return none }
-    rest.facts.push(kept)
+    rest = try rest.plus(if at == number - 1 { Fact { ..fact, act: :struck } } else { fact })
   }
 
   rest
@@ -192,12 +203,13 @@ pub fn Trade.publishers_text(self) -> Text {
 }
 
 fn Trade.editors_text(self, desk: Desk?) -> Text {
-  Person.all
-    .filter(person => @desks[person] == desk)
-    .map(
-      person => "editor: {person.name}\nname: {person.name}\nreplies in: {person.usual_days} days\n"
-    )
-    .join("")
+  var text = ""
+  for person in Person.all.filter(person => @desks[person] == desk) {
+    text += "editor: {person.name}\nname: {person.name}\nreplies in: {person.usual_days} days\n"
+    if person.wants != :open { text += "wants: {person.wants.genres}\n" }
+  }
+
+  text
 }
 
 fn can_both_read(a: Seat, b: Seat) -> Bool {
@@ -234,6 +246,40 @@ pub fn Manuscript.is_hers_alone(self, person: Person, on: Int) -> Bool {
     .all((other, file) => other == person or (not file.has_it() and file.exclusive_until < on))
 }
 
+// Returns the book after one `submit` command, or none if any part of that is refused.
+pub fn Trade.after_sending(
+  self,
+  book: Manuscript,
+  people: [Person],
+  until: Int?,
+  anyway: Bool,
+  on: Int,
+) -> Manuscript? {
+  if on > @today { return none }
+  var after = book
+  for person in people {
+    if not (anyway or @may_send(after, person, on)) { return none }
+    after = try after.plus(Fact { on, act: :about(person, :submit(try @seat(person))) })
+    last = until else continue
+    if not (anyway or after.is_hers_alone(person, on)) { return none }
+    after = try after.plus(Fact { on, act: :about(person, :promise(last)) })
+  }
+
+  after
+}
+
+// Editors are proposed from rank 1 to rank 3, and one with no rank isn't.
+fn Manuscript.rank(self, person: Person) -> Int? {
+  stage = @file(person).stage
+  if stage == :invited { return 1 }
+  if stage != :unseen { return none }
+  match (@genres, person.wants) {
+    (:open, _) | (_, :open) => 3
+    (:crime, :poetry) | (:poetry, :crime) => none
+    else => 2
+  }
+}
+
 pub fn Trade.next_round(self, book: Manuscript) -> List<Person> {
   var round = List<Person>(), seats = List<Seat>()
   files = book.files()
@@ -242,11 +288,11 @@ pub fn Trade.next_round(self, book: Manuscript) -> List<Person> {
   }
 
   readers = files.count((_, file) => file.stage == :reading)
-  for stage in [Stage.invited, Stage.unseen] {
+  for rank in 1..=3 {
     for person in @in_order() {
       seat = @seat(person) else continue
-      if book.file(person).stage == stage
-          and readers + round.size < 3
+      if book.rank(person) == rank
+          and readers + round.size < book.round_size
           and @may_send(book, person, @today)
           and seats.all(other => can_both_read(seat, other)) {
         round.push(person)
