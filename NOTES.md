@@ -19,6 +19,7 @@ None.
 ## Other rules
 Rounds
 - A round tops the readers up to the book's round size. It doesn't wait for the last round to end.
+  A reader who has no job keeps her place until the book is withdrawn from her.
 - First come editors whose invited revision is ready, then those who want one of the book's genres,
   then those who name none. Ties go by the file's order. One who wants only other genres, or who had
   the book withdrawn, isn't proposed, but may be sent it by hand.
@@ -40,7 +41,8 @@ Changes of job
 
 Letters
 - An editor's usual time is what the file says, or else the median of her first replies to three
-  submissions or more (at least 7 days), or else 6 weeks.
+  submissions or more (at least 7 days), or else 6 weeks. Of two middle times the longer counts, and
+  a reply after a withdrawal doesn't count.
 - An editor who has offered, or awaits a revision, isn't still reading, so she gets no notice.
 - Each offer has its own notices, which don't name its editor or its terms. Someone who's sent the
   book while an offer stands, or after a sale, gets one too.

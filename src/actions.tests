@@ -3,7 +3,7 @@
 import cli
 import ./directory { Rule }
 import ./fixtures { day }
-import ./model { Act, Desk, Fact, House, Manuscript, Move, Person, Taste, Trade }
+import ./model { Act, Desk, Fact, House, Manuscript, Move, Person, Taste, Title, Trade }
 
 type Span = Int where 0 <= it <= 12
 
@@ -15,6 +15,8 @@ type Ago = Int where -1 <= it <= 8
 
 // An entry, counted back from the end. 0 is just past the last one.
 type Recent = Int where 0 <= it <= 12
+
+type StatedDays = Int where 1 <= it <= 20
 
 type Places = Int where 0 <= it <= 5
 
@@ -35,13 +37,18 @@ type Step =
   | move(Person, Desk?)
   | change_rule(House, Rule)
   | wait(days: Span)
+  | state_time(Person, days: StatedDays?)
+  | turn_to(Title)
   | run
+  | run_all
 
 // If the step records an entry, `ago` gives it a date.
 data Turn { step: Step, ago: Ago? }
 
-// The model, beside the program's saved records.
-data World { trade: Trade, book: Manuscript = Manuscript {}, saved: Text }
+// The model, beside the program's saved records. Steps act on the book that has this title.
+data World { trade: Trade, title: Title = :salt, saved: Text }
+
+fn World.book(self) -> read Manuscript { @trade.books[@title] }
 
 fn World.new() -> World {
   desks = [Desk.tern, :tern, :gull, :aurora, :polar]
@@ -50,7 +57,10 @@ fn World.new() -> World {
     saved: Records {}.encode(),
   }
 
-  _ = world.command("add salt --title Salt --author Ida")
+  for title in Title.all {
+    _ = world.command("add {title.name} --title {title.words} --author Ida")
+  }
+
   world
 }
 
@@ -70,7 +80,7 @@ fn World.command(edit self, line: Str) -> Text? {
 // Runs a command that has to be refused just if the model gives no outcome for it.
 fn World.attempt(edit self, line: Str, outcome: Manuscript?) {
   expect (line, @command(line) is none) == (line, outcome is none)
-  if outcome is some(book) { @book = book }
+  if outcome is some(book) { @trade.books[@title] = book }
 }
 
 fn World.dated(self, line: Str, on: Int) -> Text {
@@ -79,18 +89,19 @@ fn World.dated(self, line: Str, on: Int) -> Text {
 
 // Tries a command that records one entry.
 fn World.enter(edit self, line: Str, on: Int, act: Act, is_allowed: Bool = true) {
-  outcome = if is_allowed and on <= @trade.today { @book.plus(Fact { on, act }) } else { none }
+  outcome = if is_allowed and on <= @trade.today { @book().plus(Fact { on, act }) } else { none }
   @attempt(@dated(line, on), outcome)
 }
 
 fn World.submit(edit self, people: [Person], until: Int?, anyway: Bool, on: Int) {
-  var line = "submit salt {people.map(person => person.name).join(" ")} {anyway_flag(anyway)}"
+  var line =
+    "submit {@title.name} {people.map(person => person.name).join(" ")} {anyway_flag(anyway)}"
   if until is some(last) { line += " --exclusive-until {day(last)}" }
-  @attempt(@dated(line, on), @trade.after_sending(@book, people, until, anyway, on))
+  @attempt(@dated(line, on), @trade.after_sending(@book(), people, until, anyway, on))
 }
 
 fn World.answer(edit self, person: Person, answer: Answer, on: Int) {
-  line = "{answer.name} salt {person.name}"
+  line = "{answer.name} {@title.name} {person.name}"
   move: Move = match answer {
     :declined => :decline
     :invited => :invite
@@ -103,10 +114,12 @@ fn World.answer(edit self, person: Person, answer: Answer, on: Int) {
   @enter(line, on, :about(person, move))
 }
 
-fn World.strike(edit self, number: Int) { @attempt("strike salt {number}", @book.without(number)) }
+fn World.strike(edit self, number: Int) {
+  @attempt("strike {@title.name} {number}", @book().without(number))
+}
 
 fn World.mark_sent(edit self, number: Int, on: Int) {
-  @enter("sent salt {number}", on, :send(number))
+  @enter("sent {@title.name} {number}", on, :send(number))
 }
 
 // Each letter that a command printed, as `Trade.letter` gives it.
@@ -136,30 +149,45 @@ fn listed_in(output: Str, title: Str) -> List<Text> {
   found
 }
 
-fn World.check_run(edit self) {
-  output = @command("run salt") else panic("a run is never refused")
-  new = @trade.due(@book).filter(note => @book.number_of(note) is none)
-  for note in new {
-    @book.facts.push(Fact { on: @trade.today, act: :draft(note) })
+fn World.check_run(edit self) { _ = @check_run_of([@title], "run {@title.name}") }
+
+fn World.check_run_of_all(edit self) {
+  done = Title.all.filter(title => @trade.books[title].is_done())
+  output = @check_run_of(Title.all.filter(title => not done.has(title)), "run")
+  named = output.lines().filter_map(line => line.strip_prefix("Sold or shelved: "))
+  expect named.join("") == done.map(title => title.name).join(", ")
+}
+
+// Checks a run that has to cover these books, and returns what it printed.
+fn World.check_run_of(edit self, titles: [Title], line: Str) -> Text {
+  output = @command(line) else panic("a run is never refused")
+  var proposed = List<Text>(), printed = List<Text>(), listed = List<Text>()
+  for title in titles {
+    new = @trade.draft_due(title)
+    book = @trade.books[title]
+    proposed += @trade.next_round(book).map(person => "{person.name}")
+    printed += new.map(note => @trade.letter(book, note))
+    listed += @trade.waiting(book).map(note => "#{book.number_of(note) else 0}")
   }
 
-  expect listed_in(output, "Next round:") == @trade.next_round(@book).map(person => "{person.name}")
-  expect letters_in(output) == new.map(note => @trade.letter(@book, note))
-  expect listed_in(output, "Letters to send")
-    == @trade.waiting(@book).map(note => "#{@book.number_of(note) else 0}")
+  expect listed_in(output, "Next round:") == proposed
+  expect letters_in(output) == printed
+  expect listed_in(output, "Letters to send") == listed
   @check_letters()
+  output
 }
 
 // `editors` gives its verdict on everyone at once, so it reaches cases that `submit` seldom does.
 fn World.check_editors(edit self) {
-  output = @command("editors salt") else panic("`editors` is never refused")
+  output = @command("editors {@title.name}") else panic("`editors` is never refused")
   expect output.lines()[1..].map(line => line.contains(" yes: "))
-    == @trade.in_order().map(person => @trade.may_send(@book, person, @trade.today))
+    == @trade.in_order().map(person => @trade.may_send(@book(), person, @trade.today))
 }
 
 fn World.check_letters(edit self) {
   output = @command("letters") else panic("`letters` is never refused")
-  expect letters_in(output) == @trade.waiting(@book).map(note => @trade.letter(@book, note))
+  expect letters_in(output) == @trade.books.values()
+    .flat_map(book => @trade.waiting(book).map(note => @trade.letter(book, note)))
 }
 
 fn anyway_flag(anyway: Bool) -> Str {
@@ -178,31 +206,35 @@ fn World.take_step(edit self, step: Step, ago: Ago? = none) {
     }
     :answer(person, answer) => @answer(person, answer, on)
     :offer_with_date(person, days) => @enter(
-      "offered salt {person.name} --answer-by {day(today + days)}",
+      "offered {@title.name} {person.name} --answer-by {day(today + days)}",
       on,
       :about(person, :offer(today + days)),
       today + days >= on,
     )
-    :strike_sale(person) => @strike(@book.file(person).sale)
-    :strike(back) => @strike(@book.facts.size + 1 - back)
-    :mark_sent(back) => @mark_sent(@book.facts.size + 1 - back, on)
-    :send_waiting => if @trade.waiting(@book).first() is some(note) {
-      @mark_sent(@book.number_of(note) else panic("a waiting letter has been drafted"), on)
+    :strike_sale(person) => @strike(@book().file(person).sale)
+    :strike(back) => @strike(@book().facts.size + 1 - back)
+    :mark_sent(back) => @mark_sent(@book().facts.size + 1 - back, on)
+    :send_waiting => if @trade.waiting(@book()).first() is some(note) {
+      @mark_sent(@book().number_of(note) else panic("a waiting letter has been drafted"), on)
     }
     :exclusive(person, days, anyway) => @enter(
-      "exclusive salt {person.name} {day(today + days)} {anyway_flag(anyway)}",
+      "exclusive {@title.name} {person.name} {day(today + days)} {anyway_flag(anyway)}",
       on,
       :about(person, :promise(today + days)),
-      anyway or @book.is_hers_alone(person, on),
+      anyway or @book().is_hers_alone(person, on),
     )
-    :revise => @enter("revised salt", on, :revise)
+    :revise => @enter("revised {@title.name}", on, :revise)
     :amend(genres, round_size) => @attempt(
-      "amend salt --genres {genres.genres} --round-size {round_size}",
-      Manuscript { ..@book, genres, round_size },
+      "amend {@title.name} --genres {genres.genres} --round-size {round_size}",
+      Manuscript { ..@book(), genres, round_size },
     )
     :move(person, desk) => @trade.desks[person] = desk
     :change_rule(house, rule) => @trade.rules[house] = rule
     :wait(days) => @trade.today += days
+    :state_time(person, some(days)) => @trade.stated[person] = days
+    :state_time(person, none) => _ = @trade.stated.swap_remove(person)
+    :turn_to(title) => @title = title
+    :run_all => @check_run_of_all()
     :run => {
       @check_run()
       @check_editors()
@@ -276,6 +308,30 @@ test "a round is chosen as in the model, for each genre and size" {
     world.take_step(step)
     world.check_run()
   }
+}
+
+// Each of these is a submission to Ann, how long she has it and how that ends.
+data Reading { title: Title, days: Span, ending: Answer }
+
+test "reminders wait for the time that the model learns from both books" (readings: [Reading; 8]) {
+  set_time_limit(120s)
+  var world = World()
+  world.take_step(:state_time(:ann, none))
+  for reading in readings {
+    world.take_step(:turn_to(reading.title))
+    world.take_step(:submit(:ann, anyway: true))
+    world.take_step(:wait(reading.days))
+    world.take_step(:answer(:ann, reading.ending))
+    world.take_step(:answer(:ann, :invited))
+  }
+
+  world.take_step(:submit(:ann, anyway: true))
+  world.trade.today += world.trade.usual_days(:ann)
+  world.check_run_of_all()
+  expect world.trade.waiting(world.book()).is_empty()
+  world.take_step(:wait(1))
+  world.check_run_of_all()
+  expect world.trade.waiting(world.book()).size == 1
 }
 
 data Bid { days_to_answer: Span?, is_accepted: Bool }

@@ -12,12 +12,12 @@ pub table Taste | genres: Str {
   both          | "poetry,Crime"
 }
 
-pub table Person | usual_days: Int | wants: Taste {
-  ann            | 5               | :open
-  ben            | 10              | :crime
-  cleo           | 20              | :poetry
-  dev            | 10              | :both
-  eva            | 5               | :open
+pub table Person | stated_days: Int | wants: Taste {
+  ann            | 5                | :open
+  ben            | 10               | :crime
+  cleo           | 20               | :poetry
+  dev            | 10               | :both
+  eva            | 5                | :open
 }
 
 pub table House | first_rule: Rule {
@@ -57,7 +57,17 @@ pub type Act = about(Person, Move) | revise | draft(Note) | send(number: Int) | 
 
 pub data Fact { on: Int, act: Act }
 
-pub data Manuscript { genres: Taste = :open, round_size: Int = 3, facts: List<Fact> = [] }
+pub table Title | words: Str {
+  salt          | "Salt"
+  moss          | "Moss"
+}
+
+pub data Manuscript {
+  title: Title,
+  genres: Taste = :open,
+  round_size: Int = 3,
+  facts: List<Fact> = [],
+}
 
 pub type Stage = unseen | reading | offered | bought | declined | invited | withdrawn
 
@@ -174,8 +184,31 @@ pub fn Manuscript.number_of(self, note: Note) -> Int? {
   (try @facts.find_where(fact => fact.act == :draft(note))) + 1
 }
 
-// All that the rules depend on, besides a book.
+// Whether a run of all books only names it.
+pub fn Manuscript.is_done(self) -> Bool {
+  stages = @files().values().map(file => file.stage)
+  (stages.has(:bought) or @round_size == 0)
+    and not stages.has(:reading)
+    and not stages.has(:offered)
+}
+
+// How many days she took over each submission that she answered before it was withdrawn.
+fn Manuscript.waits(self, person: Person) -> List<Int> {
+  var waits = List<Int>(), since: Int? = none
+  for fact in @facts {
+    :about(who, move) = fact.act else continue
+    if who != person or move is :promise(_) | :follow(_) { continue }
+    if since is some(sent) and move != :withdraw { waits.push(fact.on - sent) }
+    since = if move is :submit(_) { fact.on } else { none }
+  }
+
+  waits
+}
+
+// All that the rules depend on.
 pub data Trade {
+  books: Map<Title, Manuscript> = Map.of(Title.all, title => (title, Manuscript { title })),
+  stated: Map<Person, Int> = Map.of(Person.all, person => (person, person.stated_days)),
   desks: Map<Person, Desk?>,
   rules: Map<House, Rule> = Map.of(House.all, house => (house, house.first_rule)),
   today: Int = 20,
@@ -205,7 +238,8 @@ pub fn Trade.publishers_text(self) -> Text {
 fn Trade.editors_text(self, desk: Desk?) -> Text {
   var text = ""
   for person in Person.all.filter(person => @desks[person] == desk) {
-    text += "editor: {person.name}\nname: {person.name}\nreplies in: {person.usual_days} days\n"
+    text += "editor: {person.name}\nname: {person.name}\n"
+    if @stated.get(person) is some(days) { text += "replies in: {days} days\n" }
     if person.wants != :open { text += "wants: {person.wants.genres}\n" }
   }
 
@@ -304,8 +338,16 @@ pub fn Trade.next_round(self, book: Manuscript) -> List<Person> {
   round
 }
 
+pub fn Trade.usual_days(self, person: Person) -> Int {
+  if @stated.get(person) is some(days) { return days }
+  var waits = @books.values().flat_map(book => book.waits(person)).sorted()
+  if waits.size < 3 { return 42 }
+  while waits.size > 2 { waits = copy waits[1..waits.size - 1] }
+  max(waits[waits.size - 1], 7)
+}
+
 // The letters that there's reason to send today, drafted or not.
-pub fn Trade.due(self, book: Manuscript) -> List<Note> {
+fn Trade.due(self, book: Manuscript) -> List<Note> {
   files = book.files()
   bidders = files.values().filter(file => file.stage is :offered | :bought)
   var notes = List<Note>()
@@ -315,13 +357,20 @@ pub fn Trade.due(self, book: Manuscript) -> List<Note> {
       notes.push(Note { to: person, is_reminder: false, cause: bidder.offer })
     }
 
-    is_late = @today > file.sent_on + person.usual_days and @today > file.exclusive_until
+    is_late = @today > file.sent_on + @usual_days(person) and @today > file.exclusive_until
     if is_late and bidders.is_empty() and @desks[person] == file.sent_to.desk {
       notes.push(Note { to: person, is_reminder: true, cause: file.submission })
     }
   }
 
   notes
+}
+
+// Drafts the letters that are newly due, and returns them.
+pub fn Trade.draft_due(edit self, title: Title) -> List<Note> {
+  new = @due(@books[title]).filter(note => @books[title].number_of(note) is none)
+  @books[title].facts += new.map(note => Fact { on: @today, act: :draft(note) })
+  new
 }
 
 pub fn Trade.waiting(self, book: Manuscript) -> List<Note> {
@@ -350,7 +399,8 @@ fn Trade.news(self, book: Manuscript, note: Note) -> Text {
 // A draft's heading, its "To:" and "Subject:" lines and its paragraph, on one line.
 pub fn Trade.letter(self, book: Manuscript, note: Note) -> Text {
   number = book.number_of(note) else panic("it has been drafted")
+  title = book.title.words
   subject = if note.is_reminder { "Following up on" } else { "An offer for" }
-  "--- salt, letter #{number} --- To: {note.to.name} Subject: {subject} Salt "
-    + "I sent you Salt, by Ida, on {long_date(book.file(note.to).sent_on)}. {@news(book, note)}"
+  "--- {book.title.name}, letter #{number} --- To: {note.to.name} Subject: {subject} {title} "
+    + "I sent you {title}, by Ida, on {long_date(book.file(note.to).sent_on)}. {@news(book, note)}"
 }
