@@ -2,6 +2,7 @@
 // so replaying the entries rebuilds the rest.
 import time { Date }
 import ./directory { Post }
+import ./history
 
 // A book whose round size is 0 is shelved.
 pub type RoundSize = Int where it >= 0
@@ -100,9 +101,28 @@ pub type Book {
 }
   // A book never goes back to an editor who declined it, unless she has invited a revision since.
   claim every at, entry in @entries {
-    if entry.event is :submitted(editor, _) { not decline_stands(@entries[..at], editor) }
+    if entry.event is :submitted(editor, _) { not history.decline_stands(@entries[..at], editor) }
   }
-  claim every editor: Text { @exclusives.get(editor) == promised_until(@entries, editor) }
+
+  // Each editor's standing is just what the history says.
+  claim every editor: Text {
+    @submissions.get(editor)?.status == history.status_of(@entries, editor)
+  }
+  claim every editor: Text {
+    @submissions.get(editor)?.sent == history.last_sent(@entries, editor)
+  }
+  claim every editor: Text {
+    @submissions.get(editor)?.changed == history.last_change(@entries, editor)
+  }
+  claim every editor: Text {
+    @submissions.get(editor)?.post == history.post_of(@entries, editor)
+  }
+  claim every editor: Text {
+    @submissions.get(editor)?.offer?.number == history.offer_of(@entries, editor)
+  }
+  claim every editor: Text {
+    @exclusives.get(editor) == history.promised_until(@entries, editor)
+  }
 
   // A sale keeps its offer, so a sold book always has one.
   claim every _, submission in @submissions {
@@ -111,28 +131,8 @@ pub type Book {
 
   // No letter is drafted twice.
   claim every letter: Letter {
-    times_drafted(@entries, letter) == if @drafts.has(letter) { 1 } else { 0 }
+    history.times_drafted(@entries, letter) == if @drafts.has(letter) { 1 } else { 0 }
   }
-
-pub spec fn times_drafted(entries: [Entry], letter: Letter) -> Int {
-  entries.count(entry => entry.event == :drafted(letter))
-}
-
-// The last day of the exclusive period that she was promised, unless she has declined the book or
-// had it withdrawn since.
-pub spec fn promised_until(entries: [Entry], editor: Text) -> Date? {
-  last = entries.last() else return none
-  if last.event is :exclusive(who, until) and who == editor { return until }
-  if last.event == :declined(editor) or last.event == :withdrawn(editor) { return none }
-  promised_until(entries[..entries.size - 1], editor)
-}
-
-pub spec fn decline_stands(entries: [Entry], editor: Text) -> Bool {
-  any at in 0..entries.size {
-    entries[at].event == :declined(editor)
-      and every later in at + 1..entries.size { entries[later].event != :invited(editor) }
-  }
-}
 
 pub fn Book.new(take details: Details) -> Book { Book { details } }
 
@@ -151,7 +151,7 @@ pub fn Book.replay(take details: Details, entries: [Entry]) -> Book {
 
 // Whether she has declined the book, and hasn't invited a revision since.
 pub fn Book.is_declined_by(self, editor: Text) -> Bool {
-  claim result == decline_stands(@entries, editor)
+  claim result == history.decline_stands(@entries, editor)
 
   for entry in reverse @entries {
     if entry.event is :declined(who) and who == editor { return true }
@@ -178,10 +178,14 @@ pub fn Book.exclusives_on(self, day: Date) -> List<Exclusive> {
 }
 
 pub fn Book.has_offer(self) -> Bool {
+  claim result == history.any_offer_stands(@entries)
+
   @submissions.any((_, submission) => submission.offer is not none)
 }
 
 pub fn Book.is_sold(self) -> Bool {
+  claim result == history.sale_stands(@entries)
+
   @submissions.any((_, submission) => submission.status == :accepted)
 }
 

@@ -1,7 +1,10 @@
 // Which letters are called for, and drafting each of them once.
 import time { Date }
-import ./book { Book, Entry, Letter, Submission, times_drafted }
+import ./book { Book, Entry, Letter, Submission }
 import ./directory { Directory }
+import ./history {
+  any_offer_stands, last_sent, offer_stands, post_of, promised_until, status_of, times_drafted,
+}
 import ./reply_times { ReplyTimes }
 
 // What the rules about letters depend on, besides the book.
@@ -18,9 +21,9 @@ pub fn called_for(book: Book, context: Context) -> List<Letter> {
 pub spec fn is_called_for(book: Book, context: Context, letter: Letter) -> Bool {
   match letter {
     :notice(id, offer) =>
-      is_still_reading(book, context.directory, id) and offer_stands(book, offer)
-    :reminder(id, number) => is_overdue(book, context, id, number)
-      and every _, submission in book.submissions { submission.offer is none }
+      is_still_reading(book, context.directory, id) and offer_stands(book.entries, offer)
+    :reminder(id, number) =>
+      is_overdue(book, context, id, number) and not any_offer_stands(book.entries)
   }
 }
 
@@ -29,7 +32,7 @@ fn notices(book: Book, directory: Directory) -> List<Letter> {
     result.has(letter)
       == (letter is :notice(id, offer)
         and is_still_reading(book, directory, id)
-        and offer_stands(book, offer))
+        and offer_stands(book.entries, offer))
   }
 
   offers = book.submissions.values().filter_map(submission => submission.offer?.number)
@@ -52,11 +55,7 @@ fn notices(book: Book, directory: Directory) -> List<Letter> {
 }
 
 spec fn is_still_reading(book: Book, directory: Directory, id: Text) -> Bool {
-  book.submissions.get(id)?.status == :reading and directory.editors.get(id)?.post is not none
-}
-
-spec fn offer_stands(book: Book, number: Int) -> Bool {
-  any _, submission in book.submissions { submission.offer?.number == number }
+  status_of(book.entries, id) == :reading and directory.editors.get(id)?.post is not none
 }
 
 fn reminders(book: Book, context: Context) -> List<Letter> {
@@ -90,15 +89,15 @@ fn is_late(book: Book, context: Context, id: Text, submission: Submission) -> Bo
 }
 
 spec fn is_overdue(book: Book, context: Context, id: Text, number: Int) -> Bool {
-  book.submissions.get(id) is some(submission)
-    and submission.sent.number == number
-    and submission.status == :reading
+  last_sent(book.entries, id) is some(sent)
+    and sent.number == number
+    and status_of(book.entries, id) == :reading
     and context.directory.editors.get(id) is some(editor)
-    and editor.post?.publisher == submission.post.publisher
-    and editor.post?.division == submission.post.division
-    and context.today.day_number()
-      > submission.sent.on.day_number() + context.times.usual_days(editor)
-    and not (book.exclusives.get(id) is some(until) and context.today <= until)
+    and post_of(book.entries, id) is some(post)
+    and editor.post?.publisher == post.publisher
+    and editor.post?.division == post.division
+    and context.today.day_number() > sent.on.day_number() + context.times.usual_days(editor)
+    and not (promised_until(book.entries, id) is some(until) and context.today <= until)
 }
 
 // Records a draft of each letter that's newly due, and returns those letters.
@@ -111,7 +110,8 @@ pub fn draft_due(edit book: Book, context: Context) -> List<Letter> {
 
   // An offer produces exactly one notice for every other editor still reading.
   claim every id: Text, offer: Int {
-    if offer_stands(old book, offer) and is_still_reading(old book, context.directory, id) {
+    if offer_stands((old book).entries, offer)
+        and is_still_reading(old book, context.directory, id) {
       times_drafted(book.entries, :notice(id, offer)) == 1
     }
   }

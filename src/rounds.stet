@@ -1,7 +1,8 @@
 // Whom the agent may approach with a book, and whom to propose next.
 import time { Date }
-import ./book { Book, Exclusive, Status, decline_stands, promised_until }
+import ./book { Book, Exclusive, Status }
 import ./directory { Directory, Editor, Post }
+import ./history { decline_stands, post_of, promised_until, status_of }
 
 // Whether a rule forbids editors in these two posts to have a book at once. Two posts at one
 // publisher differ in their rule if it has changed since a submission, and then both rules hold.
@@ -52,19 +53,19 @@ fn find_rival(book: Book, directory: Directory, post: Post) -> Text? {
 }
 
 spec fn has_room(book: Book, directory: Directory, post: Post) -> Bool {
-  every editor, submission in book.submissions {
-    if submission.status.is_open {
-      can_share(post, submission.post)
-        and (if directory.rules.get(submission.post.publisher) is some(rule) {
-          can_share(post, Post { ..submission.post, rule })
+  every holder: Text {
+    if has_it(book, holder) and post_of(book.entries, holder) is some(sent_to) {
+      can_share(post, sent_to)
+        and (if directory.rules.get(sent_to.publisher) is some(rule) {
+          can_share(post, Post { ..sent_to, rule })
         })
-        and if directory.editors.get(editor)?.post is some(now) {
-          can_share(post, now)
-        } else {
-          true
-        }
+        and (if directory.editors.get(holder)?.post is some(now) { can_share(post, now) })
     }
   }
+}
+
+spec fn has_it(book: Book, editor: Text) -> Bool {
+  status_of(book.entries, editor) is some(:reading | :offered | :accepted)
 }
 
 pub type Obstacle =

@@ -2,6 +2,7 @@
 // editor works now.
 import time { Date }
 import ./book { Book, Letter }
+import ./history { sale_stands }
 import ./letters { Context, is_called_for }
 
 const reminder = "Have you had a chance to read it? I'd be glad to hear what you think."
@@ -39,9 +40,7 @@ pub fn text(id: Str, book: Book, context: Context, letter: Letter) -> Text {
 // All that a letter says between its opening sentence and its signature.
 fn news(book: Book, context: Context, letter: Letter) -> Text {
   // Any letter about a sold book says so and asks for nothing. No other letter has that wording.
-  claim if is_called_for(book, context, letter) {
-    (result == sale) == any _, submission in book.submissions { submission.status == :accepted }
-  }
+  claim if is_called_for(book, context, letter) { (result == sale) == sale_stands(book.entries) }
 
   match letter {
     :reminder(_, _) => reminder

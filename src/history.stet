@@ -1,0 +1,91 @@
+// What a book's history says, in the terms that the claims use. Each of these reads the entries
+// alone. `Book` claims that what it keeps for speed agrees with them.
+import time { Date }
+import ./book { Entry, Event, Letter, Offer, Stamp, Status }
+import ./directory { Post }
+
+// The status that an event gives this editor, if it gives her one.
+pub spec fn status_from(event: Event, editor: Text) -> Status? {
+  match event {
+    :submitted(who, _) if who == editor => :reading
+    :declined(who) if who == editor => :declined
+    :invited(who) if who == editor => :invited
+    :offered(who, _) if who == editor => :offered
+    :accepted(who) if who == editor => :accepted
+    :withdrawn(who) if who == editor => :withdrawn
+    else => none
+  }
+}
+
+// Her status is the last one that she was given, and is none if she was never sent the book.
+pub spec fn status_of(entries: [Entry], editor: Text) -> Status? {
+  last = entries.last() else return none
+  status_from(last.event, editor) else status_of(entries[..entries.size - 1], editor)
+}
+
+// The latest submission to her.
+pub spec fn last_sent(entries: [Entry], editor: Text) -> Stamp? {
+  last = entries.last() else return none
+  if last.event is :submitted(who, _) and who == editor { return stamp_of_last(entries, last) }
+  last_sent(entries[..entries.size - 1], editor)
+}
+
+// The entry that gave her the status that she has.
+pub spec fn last_change(entries: [Entry], editor: Text) -> Stamp? {
+  last = entries.last() else return none
+  if status_from(last.event, editor) is not none { return stamp_of_last(entries, last) }
+  last_change(entries[..entries.size - 1], editor)
+}
+
+spec fn stamp_of_last(entries: [Entry], last: Entry) -> Stamp {
+  Stamp { on: last.on, number: entries.size }
+}
+
+// Where it was last sent to her, or followed her.
+pub spec fn post_of(entries: [Entry], editor: Text) -> Post? {
+  last = entries.last() else return none
+  if last.event is :submitted(who, post) | :followed(who, post) and who == editor { return post }
+  post_of(entries[..entries.size - 1], editor)
+}
+
+// The number of her offer, unless she has taken it back or it was turned down. A sale keeps it.
+pub spec fn offer_of(entries: [Entry], editor: Text) -> Int? {
+  last = entries.last() else return none
+  match status_from(last.event, editor) {
+    some(:offered) => entries.size
+    some(:accepted) | none => offer_of(entries[..entries.size - 1], editor)
+    some(:reading | :declined | :invited | :withdrawn) => none
+  }
+}
+
+pub spec fn offer_stands(entries: [Entry], number: Int) -> Bool {
+  any editor: Text { offer_of(entries, editor) == number }
+}
+
+pub spec fn any_offer_stands(entries: [Entry]) -> Bool {
+  any editor: Text { offer_of(entries, editor) is not none }
+}
+
+pub spec fn sale_stands(entries: [Entry]) -> Bool {
+  any editor: Text { status_of(entries, editor) == :accepted }
+}
+
+pub spec fn times_drafted(entries: [Entry], letter: Letter) -> Int {
+  entries.count(entry => entry.event == :drafted(letter))
+}
+
+// The last day of the exclusive period that she was promised, unless she has declined the book or
+// had it withdrawn since.
+pub spec fn promised_until(entries: [Entry], editor: Text) -> Date? {
+  last = entries.last() else return none
+  if last.event is :exclusive(who, until) and who == editor { return until }
+  if last.event == :declined(editor) or last.event == :withdrawn(editor) { return none }
+  promised_until(entries[..entries.size - 1], editor)
+}
+
+pub spec fn decline_stands(entries: [Entry], editor: Text) -> Bool {
+  any at in 0..entries.size {
+    entries[at].event == :declined(editor)
+      and every later in at + 1..entries.size { entries[later].event != :invited(editor) }
+  }
+}
