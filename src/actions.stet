@@ -6,6 +6,7 @@ import ./agenda
 import ./book { Book, Details, Entry, Event, Refusal }
 import ./commands { Amendment, Command, NewBook, Occasion, Promise, Sending, Terms }
 import ./directory { Directory, Editor, Post }
+import ./history { has_exclusive }
 import ./letters { Context }
 import ./publishers_file
 import ./records { Records }
@@ -150,6 +151,32 @@ fn refuse_duplicate(records: Records, id: Str, details: Details) {
 }
 
 fn submit(edit book: Book, directory: Directory, id: Str, sending: Sending, today: Date) -> Text {
+  spec on = sending.on else today
+  spec named = directory.editors.get(unicode.name_key(id))
+
+  // Without --anyway, it's refused during another editor's exclusive, or if any other rule forbids
+  // it.
+  claim every holder: Text {
+    if not sending.anyway
+        and holder != named?.id
+        and has_exclusive((old book).entries, holder, on) {
+      fails
+    }
+  }
+
+  claim if succeeds and not sending.anyway {
+    named is some(editor) and rounds.may_approach(old book, directory, editor, on)
+  }
+
+  // A submission that no rule forbids is recorded, unless its date is out of order.
+  claim if named is some(editor)
+      and rounds.may_approach(old book, directory, editor, on)
+      and sending.exclusive_until is none
+      and on <= today
+      and (every entry in (old book).entries { entry.on <= on }) {
+    succeeds and history.status_of(book.entries, editor.id) == :reading
+  }
+
   editor = directory.editor(id)
   post = current_post(editor)
   if not sending.anyway

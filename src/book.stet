@@ -124,6 +124,21 @@ pub type Book {
     @exclusives.get(editor) == history.promised_until(@entries, editor)
   }
 
+  // The revisions are just those in the history.
+  claim every at, entry in @entries {
+    if entry.event == :revised { @revisions.has(Stamp { on: entry.on, number: at + 1 }) }
+  }
+  claim every stamp in @revisions {
+    @entries.get(stamp.number - 1) is some(entry)
+      and entry.event == :revised
+      and entry.on == stamp.on
+  }
+
+  // No editor's entries are held back by a date that isn't in the history.
+  claim every _, submission in @submissions {
+    any entry in @entries { entry.on == submission.latest }
+  }
+
   // A sale keeps its offer, so a sold book always has one.
   claim every _, submission in @submissions {
     if submission.status is :offered | :accepted { submission.offer is not none }
@@ -162,6 +177,8 @@ pub fn Book.is_declined_by(self, editor: Text) -> Bool {
 }
 
 pub fn Book.is_revised_since(self, stamp: Stamp) -> Bool {
+  claim result == history.revised_since(@entries, stamp)
+
   @revisions.any(revision => revision.is_after(stamp))
 }
 

@@ -70,6 +70,14 @@ pub spec fn sale_stands(entries: [Entry]) -> Bool {
   any editor: Text { status_of(entries, editor) == :accepted }
 }
 
+// Whether there's a revision on a later day, or on the same day in a later entry.
+pub spec fn revised_since(entries: [Entry], stamp: Stamp) -> Bool {
+  any at, entry in entries {
+    entry.event == :revised
+      and (entry.on > stamp.on or (entry.on == stamp.on and at + 1 > stamp.number))
+  }
+}
+
 pub spec fn times_drafted(entries: [Entry], letter: Letter) -> Int {
   entries.count(entry => entry.event == :drafted(letter))
 }
@@ -81,6 +89,10 @@ pub spec fn promised_until(entries: [Entry], editor: Text) -> Date? {
   if last.event is :exclusive(who, until) and who == editor { return until }
   if last.event == :declined(editor) or last.event == :withdrawn(editor) { return none }
   promised_until(entries[..entries.size - 1], editor)
+}
+
+pub spec fn has_exclusive(entries: [Entry], editor: Text, day: Date) -> Bool {
+  promised_until(entries, editor) is some(until) and day <= until
 }
 
 pub spec fn decline_stands(entries: [Entry], editor: Text) -> Bool {

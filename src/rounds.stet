@@ -2,7 +2,10 @@
 import time { Date }
 import ./book { Book, Exclusive, Status }
 import ./directory { Directory, Editor, Post }
-import ./history { decline_stands, post_of, promised_until, status_of }
+import ./history {
+  decline_stands, has_exclusive, last_change, post_of, promised_until, revised_since, sale_stands,
+  status_of,
+}
 
 // Whether a rule forbids editors in these two posts to have a book at once. Two posts at one
 // publisher differ in their rule if it has changed since a submission, and then both rules hold.
@@ -100,7 +103,7 @@ pub fn Obstacle.can_be_overruled(self) -> Bool {
 
 // Returns why she mustn't be approached, or none if she may be.
 pub fn obstacle(book: Book, directory: Directory, editor: Editor, day: Date) -> Obstacle? {
-  claim if result is none { may_approach(book, directory, editor) }
+  claim (result is none) == may_approach(book, directory, editor, day)
 
   post = editor.post else return :former_editor
   if book.submissions.get(editor.id) is some(submission) {
@@ -120,14 +123,30 @@ pub fn obstacle(book: Book, directory: Directory, editor: Editor, day: Date) -> 
   none
 }
 
-spec fn may_approach(book: Book, directory: Directory, editor: Editor) -> Bool {
+pub spec fn may_approach(book: Book, directory: Directory, editor: Editor, day: Date) -> Bool {
   not decline_stands(book.entries, editor.id)
+    and not has_it(book, editor.id)
+    and not awaits_revision(book, editor.id)
+    and not sale_stands(book.entries)
+    and (every holder: Text {
+      holder == editor.id or not has_exclusive(book.entries, holder, day)
+    })
     and editor.post is some(post)
     and has_room(book, directory, post)
 }
 
+spec fn awaits_revision(book: Book, editor: Text) -> Bool {
+  status_of(book.entries, editor) == :invited
+    and last_change(book.entries, editor) is some(invitation)
+    and not revised_since(book.entries, invitation)
+}
+
 // Finds someone else who has the book or a promise of it, so that this editor can't have it alone.
 pub fn other_holder(book: Book, editor: Text, day: Date) -> Text? {
+  claim (result is none) == every other: Text {
+    other == editor or not (has_it(book, other) or has_exclusive(book.entries, other, day))
+  }
+
   for other, submission in book.submissions {
     if other != editor and submission.status.is_open { return other }
   }
@@ -161,7 +180,7 @@ pub fn next_round(book: Book, directory: Directory, today: Date) -> List<Editor>
     if promised_until(book.entries, holder) is some(until) and today <= until { result.is_empty() }
   }
 
-  claim every editor in result { may_approach(book, directory, editor) }
+  claim every editor in result { may_approach(book, directory, editor, today) }
   claim can_read_together(result)
   claim result.is_empty() or result.size + book.reader_count() <= book.details.round_size
 
