@@ -213,6 +213,8 @@ pub fn Book.is_finished(self) -> Bool {
 }
 
 pub fn Book.reader_count(self) -> Size {
+  claim result == @submissions.count((editor, _) => history.status_of(@entries, editor) == :reading)
+
   @submissions.count((_, submission) => submission.status == :reading)
 }
 

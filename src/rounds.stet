@@ -3,8 +3,8 @@ import time { Date }
 import ./book { Book, Exclusive, Status }
 import ./directory { Directory, Editor, Post }
 import ./history {
-  decline_stands, has_exclusive, last_change, post_of, promised_until, revised_since, sale_stands,
-  status_of,
+  any_offer_stands, decline_stands, has_exclusive, last_change, post_of, promised_until,
+  revised_since, sale_stands, status_of,
 }
 
 // Whether a rule forbids editors in these two posts to have a book at once. Two posts at one
@@ -164,6 +164,8 @@ pub table Fit  | is_proposed: Bool | words: Str {
 }
 
 pub fn fit(book: Book, editor: Editor) -> Fit {
+  claim result.is_proposed == is_suited(book, editor)
+
   if book.submissions.get(editor.id) is some(submission) {
     return if submission.status == :invited { :invited } else { :seen }
   }
@@ -173,6 +175,17 @@ pub fn fit(book: Book, editor: Editor) -> Fit {
   if genres.any(genre => editor.genres.has(genre)) { :wants_genre } else { :other_genres }
 }
 
+// She has invited a revision, or else she's new to the book and doesn't want only other genres.
+spec fn is_suited(book: Book, editor: Editor) -> Bool {
+  genres = book.details.genres
+  match status_of(book.entries, editor.id) {
+    some(status) => status == :invited
+    none => genres.size == 0
+      or editor.genres.size == 0
+      or any genre in genres { editor.genres.has(genre) }
+  }
+}
+
 // Proposes editors to bring the number of readers up to the book's round size.
 pub fn next_round(book: Book, directory: Directory, today: Date) -> List<Editor> {
   // No new submission is proposed during an exclusive period.
@@ -180,15 +193,43 @@ pub fn next_round(book: Book, directory: Directory, today: Date) -> List<Editor>
     if promised_until(book.entries, holder) is some(until) and today <= until { result.is_empty() }
   }
 
-  claim every editor in result { may_approach(book, directory, editor, today) }
+  claim if any_offer_stands(book.entries) or sale_stands(book.entries) { result.is_empty() }
+  claim every editor in result {
+    is_suited(book, editor) and may_approach(book, directory, editor, today)
+  }
+
   claim can_read_together(result)
   claim result.is_empty() or result.size + book.reader_count() <= book.details.round_size
+
+  // If places are left, each free and suitable editor is in the round or barred by someone who is.
+  claim if not is_on_hold(book, today)
+      and result.size + book.reader_count() < book.details.round_size {
+    every _, editor in directory.editors {
+      if is_suited(book, editor) and may_approach(book, directory, editor, today) {
+        is_in_or_barred(result, editor)
+      }
+    }
+  }
+
+  // So a book with room for a reader is never left idle while such an editor is free.
+  claim if not is_on_hold(book, today) and book.reader_count() < book.details.round_size {
+    every _, editor in directory.editors {
+      if is_suited(book, editor) and may_approach(book, directory, editor, today) {
+        not result.is_empty()
+      }
+    }
+  }
 
   if book.has_offer() or not book.exclusives_on(today).is_empty() { return [] }
 
   vacancies = book.details.round_size - book.reader_count()
   var round = List<Editor>()
-  for editor in candidates(book, directory) {
+  suited = candidates(book, directory)
+  for at, editor in suited {
+    invariant every earlier in suited[..at] {
+      if may_approach(book, directory, earlier, today) { is_in_or_barred(round, earlier) }
+    }
+
     if round.size >= vacancies { break }
     post = editor.post else continue
     if round.any(other => other.post is some(taken) and clash(post, taken)) { continue }
@@ -196,6 +237,16 @@ pub fn next_round(book: Book, directory: Directory, today: Date) -> List<Editor>
   }
 
   round
+}
+
+spec fn is_on_hold(book: Book, today: Date) -> Bool {
+  any_offer_stands(book.entries) or any holder: Text { has_exclusive(book.entries, holder, today) }
+}
+
+spec fn is_in_or_barred(round: [Editor], editor: Editor) -> Bool {
+  any other in round {
+    other == editor or (editor.post is some(a) and other.post is some(b) and not can_share(a, b))
+  }
 }
 
 spec fn can_read_together(round: [Editor]) -> Bool {
@@ -208,6 +259,11 @@ spec fn can_read_together(round: [Editor]) -> Bool {
 
 // The sort is stable, so editors who fit equally well stay in the file's order.
 fn candidates(book: Book, directory: Directory) -> List<Editor> {
+  claim every editor in result { is_suited(book, editor) }
+  claim every _, editor in directory.editors {
+    if is_suited(book, editor) { result.has(editor) }
+  }
+
   var suited = directory.editors.values().filter(editor => fit(book, editor).is_proposed)
   suited.sort_by_int(editor => Int(fit(book, editor)))
   suited
