@@ -124,6 +124,18 @@ pub type Book {
     @exclusives.get(editor) == history.promised_until(@entries, editor)
   }
 
+  // She's reading just while a submission is unanswered, and has an offer just while one is live.
+  claim every editor: Text, number: Int {
+    history.is_unanswered(@entries, editor, number)
+      == (@submissions.get(editor) is some(submission)
+        and submission.status == :reading
+        and submission.sent.number == number)
+  }
+  claim every editor: Text, number: Int {
+    history.is_live_offer(@entries, editor, number)
+      == (@submissions.get(editor)?.offer?.number == number)
+  }
+
   // The revisions are just those in the history.
   claim every at, entry in @entries {
     if entry.event == :revised { @revisions.has(Stamp { on: entry.on, number: at + 1 }) }
@@ -141,12 +153,24 @@ pub type Book {
 
   // A sale keeps its offer, so a sold book always has one.
   claim every _, submission in @submissions {
-    if submission.status is :offered | :accepted { submission.offer is not none }
+    (submission.status is :offered | :accepted) == (submission.offer is not none)
   }
 
   // No letter is drafted twice.
   claim every letter: Letter {
     history.times_drafted(@entries, letter) == if @drafts.has(letter) { 1 } else { 0 }
+  }
+
+  // A draft has its entry's number, and counts as sent just if a later entry says so.
+  claim every letter, draft in @drafts { @entries.get(draft.number - 1)?.event == :drafted(letter) }
+  claim every at, entry in @entries {
+    if entry.event is :letter_sent(number) { 1 <= number <= at }
+  }
+  claim every at, entry in @entries {
+    if entry.event is :drafted(letter) { @drafts.get(letter)?.number == at + 1 }
+  }
+  claim every letter, draft in @drafts {
+    (draft.sent is not none) == history.is_marked_sent(@entries, letter)
   }
 
 pub fn Book.new(take details: Details) -> Book { Book { details } }

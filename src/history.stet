@@ -70,6 +70,34 @@ pub spec fn sale_stands(entries: [Entry]) -> Bool {
   any editor: Text { status_of(entries, editor) == :accepted }
 }
 
+// These two point at an entry and look only at what came after it. They share nothing with the
+// definitions above, so the claims that use them check those too.
+
+// This entry sent her the book, and she hasn't replied or had it withdrawn since.
+pub spec fn is_unanswered(entries: [Entry], editor: Text, number: Int) -> Bool {
+  1 <= number <= entries.size
+    and entries[number - 1].event is :submitted(sent_to, _)
+    and sent_to == editor
+    and every later in number..entries.size {
+      not (entries[later].event is :declined(who)
+          | :invited(who)
+          | :offered(who, _)
+          | :withdrawn(who)
+        and who == editor)
+    }
+}
+
+// This entry is her offer, and neither side has taken it back since.
+pub spec fn is_live_offer(entries: [Entry], editor: Text, number: Int) -> Bool {
+  1 <= number <= entries.size
+    and entries[number - 1].event is :offered(bidder, _)
+    and bidder == editor
+    and every later in number..entries.size {
+      not (entries[later].event is :declined(who) | :invited(who) | :withdrawn(who)
+        and who == editor)
+    }
+}
+
 // Whether there's a revision on a later day, or on the same day in a later entry.
 pub spec fn revised_since(entries: [Entry], stamp: Stamp) -> Bool {
   any at, entry in entries {
@@ -80,6 +108,12 @@ pub spec fn revised_since(entries: [Entry], stamp: Stamp) -> Bool {
 
 pub spec fn times_drafted(entries: [Entry], letter: Letter) -> Int {
   entries.count(entry => entry.event == :drafted(letter))
+}
+
+pub spec fn is_marked_sent(entries: [Entry], letter: Letter) -> Bool {
+  any entry in entries {
+    entry.event is :letter_sent(number) and entries.get(number - 1)?.event == :drafted(letter)
+  }
 }
 
 // The last day of the exclusive period that she was promised, unless she has declined the book or

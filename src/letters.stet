@@ -3,7 +3,8 @@ import time { Date }
 import ./book { Book, Entry, Letter, Submission }
 import ./directory { Directory }
 import ./history {
-  any_offer_stands, last_sent, offer_stands, post_of, promised_until, status_of, times_drafted,
+  any_offer_stands, is_live_offer, is_marked_sent, is_unanswered, last_sent, offer_stands, post_of,
+  promised_until, status_of, times_drafted,
 }
 import ./reply_times { ReplyTimes }
 
@@ -13,6 +14,25 @@ pub data Context { directory: Directory, times: ReplyTimes, today: Date }
 // Every letter that the agent has reason to send today, whether or not it has been drafted.
 pub fn called_for(book: Book, context: Context) -> List<Letter> {
   claim every letter: Letter { result.has(letter) == is_called_for(book, context, letter) }
+
+  // Nobody is chased or asked to bid after she has answered, or told of an offer that isn't there.
+  claim every letter in result {
+    match letter {
+      :reminder(id, number) => is_unanswered(book.entries, id, number)
+      :notice(id, offer) => last_sent(book.entries, id) is some(sent)
+        and is_unanswered(book.entries, id, sent.number)
+        and any bidder: Text { bidder != id and is_live_offer(book.entries, bidder, offer) }
+    }
+  }
+
+  // Nobody with a job is left reading in ignorance of an offer.
+  claim every id: Text, number: Int, bidder: Text, offer: Int {
+    if is_unanswered(book.entries, id, number)
+        and is_live_offer(book.entries, bidder, offer)
+        and context.directory.editors.get(id)?.post is not none {
+      result.has(:notice(id, offer))
+    }
+  }
 
   // Nobody is chased while there's an offer, since its notice does that job.
   if book.has_offer() { notices(book, context.directory) } else { reminders(book, context) }
@@ -108,6 +128,12 @@ pub fn draft_due(edit book: Book, context: Context) -> List<Letter> {
       == ((old book).drafts.has(letter) or is_called_for(old book, context, letter))
   }
 
+  // Each letter that it drafts is returned for printing, once.
+  claim succeeds and every letter: Letter {
+    result.count(other => other == letter)
+      == times_drafted(book.entries, letter) - times_drafted((old book).entries, letter)
+  }
+
   // An offer produces exactly one notice for every other editor still reading.
   claim every id: Text, offer: Int {
     if offer_stands((old book).entries, offer)
@@ -123,6 +149,11 @@ pub fn draft_due(edit book: Book, context: Context) -> List<Letter> {
       book.drafts.has(other) == ((old book).drafts.has(other) or due[..at].has(other))
     }
 
+    invariant every any_letter: Letter {
+      drafted.count(other => other == any_letter)
+        == times_drafted(book.entries, any_letter) - times_drafted((old book).entries, any_letter)
+    }
+
     if book.drafts.has(letter) { continue }
     book.record(Entry { on: context.today, event: :drafted(letter) })
     drafted.push(letter)
@@ -133,6 +164,14 @@ pub fn draft_due(edit book: Book, context: Context) -> List<Letter> {
 
 // The drafts that still have to be sent. One that events have overtaken is left out.
 pub fn unsent(book: Book, context: Context) -> List<Letter> {
+  // No letter goes missing: while there's reason to send a draft, it waits until it's marked sent.
+  claim every letter: Letter {
+    result.has(letter)
+      == (is_called_for(book, context, letter)
+        and times_drafted(book.entries, letter) > 0
+        and not is_marked_sent(book.entries, letter))
+  }
+
   called_for(book, context)
     .filter(letter => book.drafts.get(letter) is some(draft) and draft.sent is none)
 }
