@@ -6,7 +6,7 @@ import ./agenda
 import ./book { Book, Details, Entry, Event, Refusal }
 import ./commands { Amendment, Command, NewBook, Occasion, Promise, Sending, Terms }
 import ./directory { Directory, Editor, Post }
-import ./history { has_exclusive }
+import ./history { extends, has_exclusive }
 import ./letters { Context }
 import ./publishers_file
 import ./records { Records }
@@ -21,6 +21,22 @@ const anyway_advice = ". To record it all the same, add --anyway"
 
 // Returns what to print.
 pub fn perform(edit records: Records, directory: Directory, today: Date, command: Command) -> Text {
+  // Nothing that's recorded is lost. `strike` changes one entry, and other commands only add.
+  claim if succeeds {
+    if command is :strike(name, number) {
+      every id, before in (old records).books {
+        records.books.get(id) is some(after)
+          and if id == unicode.name_key(name) {
+            is_struck(after.entries, before.entries, number)
+          } else {
+            after.entries == before.entries
+          }
+      }
+    } else {
+      keeps_all(records, old records)
+    }
+  }
+
   match command {
     :run(name) => run(edit records, Context { directory, times: ReplyTimes(records), today }, name)
     :letters(name) =>
@@ -28,6 +44,8 @@ pub fn perform(edit records: Records, directory: Directory, today: Date, command
     :sent(name, numbers, occasion) => {
       var output = ""
       for number in numbers {
+        invariant keeps_all(records, old records)
+
         output += record(edit records.book(name), :letter_sent(number), occasion, today)
       }
 
@@ -38,6 +56,8 @@ pub fn perform(edit records: Records, directory: Directory, today: Date, command
     :submit(name, editors, sending) => {
       var output = ""
       for editor in editors {
+        invariant keeps_all(records, old records)
+
         output += submit(edit records.book(name), directory, editor, sending, today)
       }
 
@@ -65,14 +85,38 @@ pub fn perform(edit records: Records, directory: Directory, today: Date, command
   }
 }
 
+spec fn keeps_all(records: Records, earlier: Records) -> Bool {
+  every id, before in earlier.books {
+    records.books.get(id) is some(after) and extends(after.entries, before.entries)
+  }
+}
+
+// Just this entry is struck out. It keeps its date and note, and wasn't a draft.
+spec fn is_struck(entries: [Entry], earlier: [Entry], number: Int) -> Bool {
+  entries.size == earlier.size and 1 <= number <= entries.size and every at, was in earlier {
+    if at + 1 == number {
+      entries[at].event is :struck(_)
+        and entries[at].on == was.on
+        and entries[at].note == was.note
+        and was.event is not :drafted(_)
+    } else {
+      entries[at] == was
+    }
+  }
+}
+
 // The book that was named, or else all of them.
 fn chosen_books(records: Records, name: Text?) -> List<Text> {
   if name is some(given) { [unicode.name_key(given)] } else { records.books.keys() }
 }
 
 fn run(edit records: Records, context: Context, name: Text?) -> Text {
+  claim if succeeds { keeps_all(records, old records) }
+
   var sections = List<Text>(), finished = List<Text>()
   for id in chosen_books(records, name) {
+    invariant keeps_all(records, old records)
+
     edit book = records.book(id)
     if name is none and book.is_finished() {
       finished.push(id)
@@ -243,6 +287,8 @@ fn record_offer(edit book: Book, editor: Text, terms: Terms, today: Date) -> Tex
 }
 
 fn strike(edit book: Book, number: Int) -> Text {
+  claim if succeeds { is_struck(book.entries, (old book).entries, number) }
+
   if not (1 <= number <= book.entries.size) {
     fail Refused { message: "there's no entry #{number}" }
   }

@@ -74,6 +74,7 @@ fn World.command(edit self, line: Str) -> Text? {
   }
 
   @saved = current.encode()
+  expect records.decode(@saved) == current
   output
 }
 

@@ -135,3 +135,8 @@ pub spec fn decline_stands(entries: [Entry], editor: Text) -> Bool {
       and every later in at + 1..entries.size { entries[later].event != :invited(editor) }
   }
 }
+
+// Whether a history has all of an earlier one's entries, unchanged and under the same numbers.
+pub spec fn extends(entries: [Entry], earlier: [Entry]) -> Bool {
+  earlier.size <= entries.size and every at, entry in earlier { entries[at] == entry }
+}

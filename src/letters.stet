@@ -3,8 +3,8 @@ import time { Date }
 import ./book { Book, Entry, Letter, Submission }
 import ./directory { Directory }
 import ./history {
-  any_offer_stands, is_live_offer, is_marked_sent, is_unanswered, last_sent, offer_stands, post_of,
-  promised_until, status_of, times_drafted,
+  any_offer_stands, extends, is_live_offer, is_marked_sent, is_unanswered, last_sent, offer_stands,
+  post_of, promised_until, status_of, times_drafted,
 }
 import ./reply_times { ReplyTimes }
 
@@ -123,6 +123,7 @@ spec fn is_overdue(book: Book, context: Context, id: Text, number: Int) -> Bool 
 // Records a draft of each letter that's newly due, and returns those letters.
 pub fn draft_due(edit book: Book, context: Context) -> List<Letter> {
   claim succeeds
+  claim extends(book.entries, (old book).entries)
   claim every letter: Letter {
     book.drafts.has(letter)
       == ((old book).drafts.has(letter) or is_called_for(old book, context, letter))
@@ -145,6 +146,7 @@ pub fn draft_due(edit book: Book, context: Context) -> List<Letter> {
   due = called_for(book, context)
   var drafted = List<Letter>()
   for at, letter in due {
+    invariant extends(book.entries, (old book).entries)
     invariant every other: Letter {
       book.drafts.has(other) == ((old book).drafts.has(other) or due[..at].has(other))
     }

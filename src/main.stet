@@ -11,6 +11,12 @@ import ./directory { Directory, UnknownEditor }
 import ./publishers_file
 import ./records { Records, UnknownBook }
 
+// A command's changes are saved in one update, and none of its output is printed before that's
+// done.
+claim never uses files except [io.read_text, io.update, local_date]
+claim before io.update(_, _) { not io.update called }
+claim before io.with_stdout(_) { io.update returned _ }
+
 // The files can't be used as they are. The message says what to mend.
 data BadFile { message: Text }
 

@@ -25,8 +25,14 @@ type Parser {
   names: Set<Text> = Set(),
   rules: Map<Text, Rule> = Map(),
 }
+  claim every id, editor in @editors { editor.id == id }
 
 pub fn parse(text: Str) -> Directory {
+  // The rules look an editor up both ways, so they'd miss her if her key weren't her id.
+  claim if succeeds {
+    every id, editor in result.editors { editor.id == id }
+  }
+
   lines = split_lines(text)
   var parser = Parser {}, at = 0
   while at < lines.size {
