@@ -232,6 +232,11 @@ pub fn Book.is_sold(self) -> Bool {
 
 // Whether it's sold or shelved, and no reader or offer is left to deal with.
 pub fn Book.is_finished(self) -> Bool {
+  // A run of all books skips a finished one, so it mustn't have anyone who could be owed a letter.
+  claim if result {
+    every editor: Text { history.status_of(@entries, editor) != :reading }
+  }
+
   (@is_sold() or @details.round_size == 0)
     and not @submissions.any((_, submission) => submission.status is :reading | :offered)
 }
