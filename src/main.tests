@@ -88,6 +88,20 @@ test "submissions, replies and revisions are remembered" with scenarios {
   })
 }
 
+test "submissions, exclusives and offers keep their dates and notes" with scenarios {
+  with_tool(() => {
+    go_to_day(9)
+    _ = rounds("submit salt ann --on 2026-01-02 --note 'by post'")
+    _ = rounds("exclusive salt ann 2026-01-04 --on 2026-01-03 --note 'at lunch'")
+    _ = rounds("offered salt ann --on 2026-01-04 --answer-by 2026-01-06 --note 'two books'")
+    expect rounds("history salt").lines()[1..] == [
+      "#1 2026-01-02 sent to ann at Tern Books (Harbor House): by post",
+      "#2 2026-01-03 exclusive to ann until 2026-01-04: at lunch",
+      "#3 2026-01-04 ann made an offer, and others have until 2026-01-06: two books",
+    ]
+  })
+}
+
 test "a refused command records nothing" with scenarios {
   with_tool(() => {
     _ = rounds("submit salt ann")
@@ -132,6 +146,29 @@ test "an editor who has seen a book can't vanish from the publishers file" with 
     write_file("publishers.txt", example_file.replace("editor: ann", "editor: annie"))
     outcome = run_command("submit salt annie")
     expect outcome.exit_code == 2 and outcome.stderr.contains("ann, who isn't in publishers.txt")
+  })
+}
+
+test "nor can an editor who has declined a book vanish from it" with scenarios {
+  with_tool(() => {
+    _ = rounds("submit salt ann")
+    _ = rounds("declined salt ann")
+    write_file("publishers.txt", example_file.replace("editor: ann", "editor: annie"))
+    outcome = run_command(each("run", "submit salt annie"))
+    expect outcome.exit_code == 2 and outcome.stderr.contains("ann, who isn't in publishers.txt")
+  })
+}
+
+test "a run says why there's no new round" with scenarios {
+  with_tool(() => {
+    _ = rounds("submit salt ann dev finn")
+    expect rounds("run").ends_with("No new round: this one is full.\n")
+    _ = rounds("submit salt cleo")
+    _ = rounds("amend salt --round-size 5")
+    expect rounds("run").ends_with("No new round: nobody suitable is free.\n")
+    _ = rounds("exclusive salt ann 2026-01-10 --anyway")
+    _ = rounds("exclusive salt dev 2026-01-20 --anyway")
+    expect rounds("run").ends_with("No new round: dev has an exclusive until 2026-01-20.\n")
   })
 }
 
@@ -198,6 +235,20 @@ test "an exclusive is only promised to a sole reader" with scenarios {
     expect refusal("exclusive salt dev 2026-01-10 --anyway")
       == "that can't be recorded now: dev has declined it"
     _ = rounds("exclusive salt ann 2026-01-10")
+  })
+}
+
+test "a backdated entry can't fall in another editor's exclusive, even one that's over"
+    with scenarios {
+  with_tool(() => {
+    _ = rounds("submit salt ann --exclusive-until 2026-01-10")
+    _ = rounds("invited salt ann")
+    go_to_day(20)
+    expect refusal("submit salt dev --on 2026-01-10").starts_with("dev can't have it while ann")
+    _ = rounds("submit salt dev --on 2026-01-10 --anyway")
+    expect refusal("exclusive salt dev 2026-01-30 --on 2026-01-10")
+      .starts_with("it can't be exclusive while ann")
+    _ = rounds("exclusive salt dev 2026-01-30 --on 2026-01-11")
   })
 }
 
@@ -305,6 +356,17 @@ test "a reminder is printed once, and listed until it's sent" with scenarios {
   })
 }
 
+test "a reminder is dated by when it was sent" with scenarios {
+  with_tool(() => {
+    _ = rounds("submit salt dev")
+    go_to_day(12)
+    _ = rounds("run")
+    go_to_day(15)
+    _ = rounds("sent salt 2 --on 2026-01-14")
+    expect rounds("run").contains("reminded 2026-01-14")
+  })
+}
+
 test "a reminder that her reply has overtaken is dropped" with scenarios {
   with_tool(() => {
     _ = rounds("submit salt dev")
@@ -392,6 +454,8 @@ test "a book's details can be changed" with scenarios {
       .ends_with("Next round:\n  gus  Gus Webb  Quill (Quill & Co)  wants this genre\n")
     _ = rounds("add two --title Two --author Ida")
     expect refusal("amend two --title brine") == "that book is already here, as salt"
+    expect rounds("amend two --title brine --author Jo")
+      == "brine, by Jo (any genre; 3 editors at a time)\n"
   })
 }
 
@@ -413,6 +477,23 @@ test "a sold book stays in the run while others are reading it" with scenarios {
     expect rounds("run").contains("a notice to dev")
     _ = rounds("withdraw salt dev")
     expect rounds("run") == "Sold or shelved: salt\n"
+  })
+}
+
+test "a sold book stays in the run while another offer is open" with scenarios {
+  with_tool(() => {
+    _ = rounds("submit salt ann dev")
+    _ = rounds("offered salt ann")
+    _ = rounds("offered salt dev")
+    _ = rounds("accept salt ann")
+    expect rounds("run") == """
+      salt: Salt, by Ida
+      Offers:
+        ann  Ann Lee  accepted 2026-01-01
+        dev  Dev Rao  offered 2026-01-01
+      No new round: it's sold.
+
+      """
   })
 }
 
@@ -503,6 +584,7 @@ test "a sale shows in the notice of a later offer, and in no other book's" with 
     salt = notices_to_finn("Salt", [(6, bid_soon), (7, bid_by_date)])
     moss = notices_to_finn("Moss", [(7, sale_news), (8, sale_news)])
     expect rounds("letters") == "{salt}\n{moss}"
+    expect rounds("letters moss") == moss
   })
 }
 

@@ -1,5 +1,5 @@
 import ./book { Event }
-import ./fixtures { book_with, example, to }
+import ./fixtures { book_with, day, example, to }
 
 // Her usual time, after one book for each wait, which ends with this event.
 fn usual_after(editor: Str, waits: [Int], ending: Event) -> Int {
@@ -28,4 +28,9 @@ test "a stated time is kept" { expect usual_after("ann", [9, 9, 9], :declined("a
 test "only the first reply to a submission counts" {
   novel = book_with([(1, to("ben")), (3, :declined("ben")), (9, :invited("ben"))])
   expect novel.replies.map(reply => reply.days) == [2]
+}
+
+test "a reply is timed from the submission, and not from a later exclusive" {
+  novel = book_with([(1, to("ben")), (4, :exclusive("ben", day(30))), (9, :declined("ben"))])
+  expect novel.replies.map(reply => reply.days) == [8]
 }
