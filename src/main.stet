@@ -11,9 +11,9 @@ import ./directory { Directory, UnknownEditor }
 import ./publishers_file
 import ./records { Records, UnknownBook }
 
-// A command's changes are saved in one update, and none of its output is printed before that's
-// done.
-claim never uses files except [io.read_text, io.update, local_date]
+// A command saves in one update. Until that's done, it prints nothing but errors and help.
+claim never uses files except [io.read_text, io.update, zone.local, system.time_zone]
+claim never uses Stdout except [io.with_stdout, cli.read, cli.report]
 claim before io.update(_, _) { not io.update called }
 claim before io.with_stdout(_) { io.update returned _ }
 
