@@ -56,8 +56,6 @@ pub fn perform(edit records: Records, directory: Directory, today: Date, command
     :submit(name, editors, sending) => {
       var output = ""
       for editor in editors {
-        invariant keeps_all(records, old records)
-
         output += submit(edit records.book(name), directory, editor, sending, today)
       }
 

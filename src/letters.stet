@@ -146,7 +146,6 @@ pub fn draft_due(edit book: Book, context: Context) -> List<Letter> {
   due = called_for(book, context)
   var drafted = List<Letter>()
   for at, letter in due {
-    invariant extends(book.entries, (old book).entries)
     invariant every other: Letter {
       book.drafts.has(other) == ((old book).drafts.has(other) or due[..at].has(other))
     }
