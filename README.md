@@ -46,28 +46,59 @@ You edit this file by hand. [The example](example/publishers.txt) has every kind
   new job, move them below `former editors:`.
 
 ## What's proved
-These hold for every history and every set of publishers:
-- No round is proposed during a recorded exclusive period, unless its editor has since declined the
-  book or had it withdrawn.
+These hold for every history and every set of publishers. Who's reading, where and since when, and
+which offers, sales, exclusives and revisions stand, are all proved to be what the history says.
+
+Rounds and submissions
+- No round is proposed while an offer or a sale stands, or during a recorded exclusive period,
+  unless its editor has since declined the book or had it withdrawn.
 - An editor who declined a book, and hasn't invited a revision since, is never proposed for it, and
   no submission to her can be recorded.
 - No proposed editor breaks a publisher's rule, with another who's proposed or with one who has the
-  book, at either her old job or her new one.
+  book. That covers her old job and her new one, and both the recorded rule and today's.
+- A round has only editors who are free and suit the book, and doesn't take the readers past the
+  round size. If places are left, and no offer or exclusive holds it back, each such editor is in it,
+  or is kept out by a publisher's rule and someone who is. So it isn't empty while one is free.
+- Without `--anyway`, a submission is refused during another editor's exclusive, and whenever else
+  its editor isn't free. A plain one to a free editor is accepted, if its date is neither in the
+  future nor before another entry's.
+
+Letters
 - Once a book's letters have been drafted, its history has exactly one notice of each standing offer
   for each editor who's still reading it and has a job. No other notice is added.
 - A reminder is drafted just when an editor is still reading, at the same job, past her usual time
   and any exclusive of hers, and the book has no offer. No letter is drafted twice.
+- No letter is due to an editor who has answered her latest submission, or had it withdrawn.
+- A draft that's still due is waiting just until it's marked sent. A book that has a reader never
+  counts as finished.
 - While a book is sold, a letter that's due has just one thing to say after its opening sentence:
   that an offer has been accepted, with thanks. No letter about an unsold book has that wording.
 
+Records
+- No command drops a book or an entry from the records that it loaded. Only `strike` changes an
+  entry: just the one that's named, never a draft, and not its date or note.
+- A command updates records.json at most once, and prints only errors or help until that's done.
+
 ## What's only tested
-- Working out from the history who's reading and which offers and sales stand, which the last four
-  proofs start from, and that a round has the best editors who are free. Both are compared with a
-  separate model on generated histories.
-- That `run` and `letters` show only letters that are due, and the words that they print, including
-  that an unsold book's never mention a sale. These are compared with the same model.
-- Reading publishers.txt, learning reply times, striking out entries, which books a run covers, and
-  all else that's printed.
+The proofs stop at the functions that decide. These are compared with a separate model, on generated
+histories of two books with backdated and struck-out entries, sent letters, genres, and changes of
+job and of rule:
+- That each command passes the right book, editor and date to those functions, and records the right
+  entry, including which publisher's rule goes with a submission or a `follow`.
+- Whether a reply, sale, withdrawal, follow, exclusive, `sent` or `strike` is accepted, and a
+  submission that has `--anyway` or `--exclusive-until`.
+- That a round has the best of the free editors, in order.
+- Each editor's usual reply time, which the proof about reminders takes as given.
+- Which books a run covers, that `run`, `letters` and `editors` show what was decided, and the words
+  of the letters, including that an unsold book's never mention a sale.
+- That the records read back as they were saved.
+
+These have tests of their own:
+- Reading publishers.txt, and all else that's printed.
 - That a command is saved whole or not at all, through crashes, power cuts and other commands that
   run at the same time.
 - Size: a run over 500 books, 30,000 submissions and 3,000 editors takes under a second.
+
+## What's checked as it runs
+Each command replays the saved histories. It stops if an entry doesn't fit those before it, or if a
+book was sent to an editor who isn't in publishers.txt.
