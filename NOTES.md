@@ -60,8 +60,8 @@ Recording
   hasn't been ended and whose last day is on or after its date, even one that was promised later.
 - `--anyway` records a submission that breaks a publisher's rule or an exclusive, or that comes
   before an invited revision or after a sale. Nothing overrules a decline.
-- A reply can be recorded after a withdrawal or a different reply. Declining, or inviting a revision,
-  takes back that editor's offer, even once it's accepted.
+- A reply can be recorded after a withdrawal or a different reply. Declining, or inviting a
+  revision, takes back that editor's offer, even once it's accepted.
 - Only a standing offer can be accepted, and only a reader with a job can be followed. An editor who
   has declined, or had the book withdrawn, can't have it withdrawn or be promised an exclusive.
 - An exclusive needs `--anyway` while another editor has the book, or an exclusive of her own.

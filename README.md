@@ -57,8 +57,8 @@ Rounds and submissions
 - No proposed editor breaks a publisher's rule, with another who's proposed or with one who has the
   book. That covers her old job and her new one, and both the recorded rule and today's.
 - A round has only editors who are free and suit the book, and doesn't take the readers past the
-  round size. If places are left, and no offer or exclusive holds it back, each such editor is in it,
-  or is kept out by a publisher's rule and someone who is. So it isn't empty while one is free.
+  round size. If places are left, and no offer or exclusive holds it back, each such editor is in
+  it, or a publisher's rule bars her beside someone who is. So it isn't empty while one is free.
 - Without `--anyway`, a submission is refused during another editor's exclusive, and whenever else
   its editor isn't free. A plain one to a free editor is accepted, if its date is neither in the
   future nor before another entry's.
