@@ -307,6 +307,39 @@ test "following her within a publisher doesn't lift the rule that she was sent i
   })
 }
 
+test "a publisher keeps its rule when the capitals in its name change" with scenarios {
+  with_tool(() => {
+    _ = rounds("submit salt dev")
+    write_file(
+      "publishers.txt",
+      """
+        agent: Maya
+        publisher: NorthLight
+        rule: one per publisher
+        division: Polar
+        editor: eva
+        name: Eva Brandt
+        former editors:
+        editor: dev
+        name: Dev Rao
+        """,
+    )
+    expect rounds("run").ends_with("No new round: nobody suitable is free.\n")
+    expect refusal("submit salt eva").starts_with("eva can't have it while dev does")
+  })
+}
+
+test "a change of capitals isn't a change of job" with scenarios {
+  with_tool(() => {
+    _ = rounds("submit salt dev")
+    name = each("Northlight", "Aurora")
+    write_file("publishers.txt", example_file.replace(name, name.upper_ascii()))
+    go_to_day(12)
+    output = rounds("run")
+    expect output.contains("a reminder to dev") and not output.contains("Changed jobs")
+  })
+}
+
 test "no round is proposed while there's an offer" with scenarios {
   with_tool(() => {
     _ = rounds("submit salt ann dev")
