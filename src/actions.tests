@@ -36,6 +36,7 @@ type Step =
   | amend(Taste, Places)
   | move(Person, Desk?)
   | change_rule(House, Rule)
+  | respell
   | wait(days: Span)
   | state_time(Person, days: StatedDays?)
   | turn_to(Title)
@@ -231,6 +232,7 @@ fn World.take_step(edit self, step: Step, ago: Ago? = none) {
     )
     :move(person, desk) => @trade.desks[person] = desk
     :change_rule(house, rule) => @trade.rules[house] = rule
+    :respell => @trade.uses_capitals = not @trade.uses_capitals
     :wait(days) => @trade.today += days
     :state_time(person, some(days)) => @trade.stated[person] = days
     :state_time(person, none) => _ = @trade.stated.swap_remove(person)
@@ -286,11 +288,13 @@ test "each entry for one editor can be backdated just as far as in the model" {
   world.take_step(:run)
 }
 
-test "a reader keeps out the same editors as in the model, as rules and jobs change" {
+test "a reader keeps out the same editors as in the model, as rules, names and jobs change" {
   set_time_limit(120s)
   var world = World()
   world.take_step(:change_rule(:harbor, each(Rule.all)))
+  if each(false, true) { world.take_step(:respell) }
   world.take_step(:submit(:ann, anyway: false))
+  if each(false, true) { world.take_step(:respell) }
   world.take_step(:change_rule(:harbor, each(Rule.all)))
   world.take_step(:move(:ann, each(Desk.all.map(desk => some(desk)) + [none])))
   if each(false, true) { world.take_step(:answer(:ann, :follow)) }

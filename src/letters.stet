@@ -1,5 +1,6 @@
 // Which letters are called for, and drafting each of them once.
 import time { Date }
+import unicode { name_key }
 import ./book { Book, Entry, Letter, Submission }
 import ./directory { Directory }
 import ./history {
@@ -114,8 +115,9 @@ spec fn is_overdue(book: Book, context: Context, id: Text, number: Int) -> Bool 
     and status_of(book.entries, id) == :reading
     and context.directory.editors.get(id) is some(editor)
     and post_of(book.entries, id) is some(post)
-    and editor.post?.publisher == post.publisher
-    and editor.post?.division == post.division
+    and editor.post is some(now)
+    and name_key(now.publisher) == name_key(post.publisher)
+    and name_key(now.division) == name_key(post.division)
     and context.today.day_number() > sent.on.day_number() + context.times.usual_days(editor)
     and not (promised_until(book.entries, id) is some(until) and context.today <= until)
 }

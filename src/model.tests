@@ -212,6 +212,7 @@ pub data Trade {
   desks: Map<Person, Desk?>,
   rules: Map<House, Rule> = Map.of(House.all, house => (house, house.first_rule)),
   today: Int = 20,
+  uses_capitals: Bool = false,  // for the file's publishers and divisions, which no rule minds
 }
 
 fn Trade.seat_at(self, desk: Desk) -> Seat { Seat { desk, rule: @rules[desk.house] } }
@@ -226,13 +227,17 @@ pub fn Trade.in_order(self) -> List<Person> {
 pub fn Trade.publishers_text(self) -> Text {
   var text = "agent: M\n"
   for house, rule in @rules {
-    text += "publisher: {house.name}\nrule: {rule.words}\n"
+    text += "publisher: {@spelled(house.name)}\nrule: {rule.words}\n"
     for desk in Desk.all.filter(desk => desk.house == house) {
-      text += "division: {desk.name}\n{@editors_text(desk)}"
+      text += "division: {@spelled(desk.name)}\n{@editors_text(desk)}"
     }
   }
 
   "{text}former editors:\n{@editors_text(none)}"
+}
+
+fn Trade.spelled(self, name: Str) -> Text {
+  if @uses_capitals { name.upper_ascii() } else { name }
 }
 
 fn Trade.editors_text(self, desk: Desk?) -> Text {

@@ -1,5 +1,6 @@
 // Whom the agent may approach with a book, and whom to propose next.
 import time { Date }
+import unicode { name_key }
 import ./book { Book, Exclusive, Status }
 import ./directory { Directory, Editor, Post }
 import ./history {
@@ -26,10 +27,12 @@ fn forbids(post: Post, other: Post) -> Bool {
 
 spec fn can_share(a: Post, b: Post) -> Bool { allows(a, b) and allows(b, a) }
 
+// A rule binds its publisher however the name was capitalized at the time.
 spec fn allows(post: Post, other: Post) -> Bool {
   post.rule != :exclusive_only
-    and if post.publisher == other.publisher {
-      post.rule == :no_limit or (post.rule == :one_per_division and post.division != other.division)
+    and if name_key(post.publisher) == name_key(other.publisher) {
+      post.rule == :no_limit
+        or (post.rule == :one_per_division and name_key(post.division) != name_key(other.division))
     } else {
       true
     }
@@ -59,7 +62,7 @@ spec fn has_room(book: Book, directory: Directory, post: Post) -> Bool {
   every holder: Text {
     if has_it(book, holder) and post_of(book.entries, holder) is some(sent_to) {
       can_share(post, sent_to)
-        and (if directory.rules.get(sent_to.publisher) is some(rule) {
+        and (if directory.rules.get(name_key(sent_to.publisher)) is some(rule) {
           can_share(post, Post { ..sent_to, rule })
         })
         and (if directory.editors.get(holder)?.post is some(now) { can_share(post, now) })
