@@ -35,7 +35,7 @@ Rounds
 Changes of job
 - A reader who has moved is still reading, and one with no job isn't.
 - A reader who has moved counts at both places, and gets no reminder, until `follow` or `withdraw`.
-  Renaming a publisher or a division looks like a move.
+  Renaming a publisher or a division looks like a move, unless only its capitals change.
 - Every command stops if an editor who has been sent a book is missing from publishers.txt.
 - No two editors may have the same name, and no two books the same title and author.
 
@@ -67,4 +67,4 @@ Recording
 - An exclusive needs `--anyway` while another editor has the book, or an exclusive of her own.
 - A struck-out entry stays in the history and has no effect. A draft can't be struck out, nor can an
   entry that a later one needs. An offer that's struck out and recorded again counts as a new one.
-- Ids, short names and genres ignore case.
+- Ids, short names, genres, publishers and divisions ignore case.

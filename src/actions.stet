@@ -244,7 +244,7 @@ fn follow(edit book: Book, editor: Editor, occasion: Occasion, today: Date) -> T
     }
 
     // A move within a publisher doesn't lift the rule under which the book was sent there.
-    if post.publisher == submission.post.publisher { post.rule = submission.post.rule }
+    if post.shares_publisher(submission.post) { post.rule = submission.post.rule }
   }
 
   record(edit book, :followed(editor.id, post), occasion, today)

@@ -9,9 +9,18 @@ pub table Rule      | words: Str {
   exclusive_only    | "exclusive only"  // Nobody else may have it, even at another publisher.
 }
 
+// The names are spelled as they were when it was recorded, so compare them by the methods below.
 pub data Post { publisher: Text, division: Text, rule: Rule }
 
 pub fn Post.label(self) -> Text { "{@division} ({@publisher})" }
+
+pub fn Post.shares_publisher(self, other: Post) -> Bool {
+  unicode.name_key(@publisher) == unicode.name_key(other.publisher)
+}
+
+pub fn Post.shares_division(self, other: Post) -> Bool {
+  @shares_publisher(other) and unicode.name_key(@division) == unicode.name_key(other.division)
+}
 
 pub type Days = Int where it >= 1
 
@@ -26,13 +35,13 @@ pub data Editor {
 
 // Whether she's still in this division. A change to its publisher's rule isn't a change of job.
 pub fn Editor.works_at(self, post: Post) -> Bool {
-  @post is some(now) and now.publisher == post.publisher and now.division == post.division
+  @post is some(now) and now.shares_division(post)
 }
 
 pub data Directory {
   agent: Text,
   editors: Map<Text, Editor>,  // by id, in the file's order
-  rules: Map<Text, Rule>,      // by publisher, even one that has no editors left
+  rules: Map<Text, Rule>,      // by each publisher's name key, even if it has no editors left
 }
 
 pub data UnknownEditor { id: Text }

@@ -95,7 +95,7 @@ fn Parser.add_heading(edit self, line: Line) {
     "rule" => {
       :unruled(publisher) = @section else fail line.mistake("a rule goes right below its publisher")
       rule = parse_rule(line)
-      @rules[publisher.value] = rule
+      @rules[unicode.name_key(publisher.value)] = rule
       @section = :publisher(name: publisher.value, rule)
     }
     "division" => {

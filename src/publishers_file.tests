@@ -25,7 +25,7 @@ test "the example is read" {
 }
 
 test "a publisher's rule is kept even if it has no editors" {
-  expect parse(start).rules == Map.of_pairs([("P", Rule.no_limit)])
+  expect parse(start).rules == Map.of_pairs([("p", Rule.no_limit)])
 }
 
 test "case, a byte-order mark and Windows line endings don't matter" {

@@ -19,8 +19,8 @@ fn clash(a: Post, b: Post) -> Bool {
 fn forbids(post: Post, other: Post) -> Bool {
   match post.rule {
     :no_limit => false
-    :one_per_division => post.publisher == other.publisher and post.division == other.division
-    :one_per_publisher => post.publisher == other.publisher
+    :one_per_division => post.shares_division(other)
+    :one_per_publisher => post.shares_publisher(other)
     :exclusive_only => true
   }
 }
@@ -47,7 +47,7 @@ fn find_rival(book: Book, directory: Directory, post: Post) -> Text? {
   for editor, submission in book.submissions {
     if not submission.status.is_open { continue }
     if clash(post, submission.post) { return editor }
-    if directory.rules.get(submission.post.publisher) is some(rule)
+    if directory.rules.get(name_key(submission.post.publisher)) is some(rule)
         and clash(post, Post { ..submission.post, rule }) {
       return editor
     }

@@ -13,7 +13,7 @@ fn has_round_on(number: Int, events: [(Int, Event)]) -> Bool {
 // The example, with another rule for one publisher.
 fn with_rule(publisher: Str, rule: Rule) -> Directory {
   var changed = example()
-  changed.rules[publisher] = rule
+  changed.rules[name_key(publisher)] = rule
   for id, editor in example().editors {
     if editor.post is some(post) and post.publisher == publisher {
       changed.editors[id].post = Post { ..post, rule }
