@@ -479,6 +479,20 @@ test "striking out other entries never gets a notice drafted again" with scenari
   })
 }
 
+test "correcting a submission's date doesn't get its editor reminded again" with scenarios {
+  with_tool(() => {
+    _ = rounds("submit salt dev")
+    go_to_day(20)
+    _ = rounds("run")
+    _ = rounds("sent salt 2")
+    _ = rounds("strike salt 1")
+    _ = rounds("submit salt dev --on 2026-01-02")
+    output = rounds("run")
+    expect not output.contains("a reminder to dev")
+    expect output.contains("has had it 18 days, usually takes 10 days, reminded 2026-01-20")
+  })
+}
+
 test "a book's details can be changed" with scenarios {
   with_tool(() => {
     expect rounds("amend salt --title Brine --genres Cookery, --round-size 1")
