@@ -301,6 +301,30 @@ test "a reader keeps out the same editors as in the model, as rules, names and j
   world.take_step(:run)
 }
 
+test "a submission that's recorded again, or renewed, is chased as in the model" {
+  set_time_limit(120s)
+  var world = World()
+  world.take_step(:submit(:ann, anyway: false), ago: 8)
+  world.check_run()
+  if each(false, true) { world.take_step(:send_waiting) }
+  if each(false, true) {
+    world.strike(1)
+  } else {
+    world.take_step(:answer(:ann, :withdraw), ago: 7)
+  }
+
+  world.take_step(:wait(1))
+  world.take_step(:submit(each(Person.ann, Person.ben), anyway: false), ago: each(0..=8))
+  world.take_step(:wait(12))
+  world.check_run()
+
+  // The first reminder is marked sent late, and then that's taken back.
+  world.mark_sent(2, world.trade.today)
+  world.check_run()
+  world.take_step(:strike(1))
+  world.check_run()
+}
+
 test "a round is chosen as in the model, for each genre and size" {
   set_time_limit(120s)
   var world = World()

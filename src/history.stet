@@ -116,6 +116,17 @@ pub spec fn is_marked_sent(entries: [Entry], letter: Letter) -> Bool {
   }
 }
 
+// Whether she was sent a reminder that was drafted after this day, whichever entry it was about.
+pub spec fn reminded_since(entries: [Entry], editor: Text, day: Date) -> Bool {
+  any entry in entries {
+    entry.event is :drafted(letter)
+      and letter is :reminder(who, _)
+      and who == editor
+      and entry.on > day
+      and is_marked_sent(entries, letter)
+  }
+}
+
 // The last day of the exclusive period that she was promised, unless she has declined the book or
 // had it withdrawn since.
 pub spec fn promised_until(entries: [Entry], editor: Text) -> Date? {

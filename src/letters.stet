@@ -5,7 +5,7 @@ import ./book { Book, Entry, Letter, Submission }
 import ./directory { Directory }
 import ./history {
   any_offer_stands, extends, is_live_offer, is_marked_sent, is_unanswered, last_sent, offer_stands,
-  post_of, promised_until, status_of, times_drafted,
+  post_of, promised_until, reminded_since, status_of, times_drafted,
 }
 import ./reply_times { ReplyTimes }
 
@@ -23,6 +23,13 @@ pub fn called_for(book: Book, context: Context) -> List<Letter> {
       :notice(id, offer) => last_sent(book.entries, id) is some(sent)
         and is_unanswered(book.entries, id, sent.number)
         and any bidder: Text { bidder != id and is_live_offer(book.entries, bidder, offer) }
+    }
+  }
+
+  // Nobody is chased twice, however the submission that she's reading came to be recorded.
+  claim every letter in result {
+    if letter is :reminder(id, _) and last_sent(book.entries, id) is some(sent) {
+      not reminded_since(book.entries, id, sent.on)
     }
   }
 
@@ -119,6 +126,7 @@ spec fn is_overdue(book: Book, context: Context, id: Text, number: Int) -> Bool 
     and name_key(now.publisher) == name_key(post.publisher)
     and name_key(now.division) == name_key(post.division)
     and context.today.day_number() > sent.on.day_number() + context.times.usual_days(editor)
+    and not reminded_since(book.entries, id, sent.on)
     and not (promised_until(book.entries, id) is some(until) and context.today <= until)
 }
 

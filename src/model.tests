@@ -184,6 +184,18 @@ pub fn Manuscript.number_of(self, note: Note) -> Int? {
   (try @facts.find_where(fact => fact.act == :draft(note))) + 1
 }
 
+// The day of the latest draft of a reminder that she has been sent, or 0 if there's none.
+fn Manuscript.last_chased(self, person: Person) -> Int {
+  var day_chased = 0
+  for at, fact in @facts {
+    if fact.act is :draft(note) and note.is_reminder and note.to == person and @is_sent(at + 1) {
+      day_chased = fact.on
+    }
+  }
+
+  day_chased
+}
+
 // Whether a run of all books only names it.
 pub fn Manuscript.is_done(self) -> Bool {
   stages = @files().values().map(file => file.stage)
@@ -362,6 +374,7 @@ fn Trade.due(self, book: Manuscript) -> List<Note> {
       notes.push(Note { to: person, is_reminder: false, cause: bidder.offer })
     }
 
+    if book.last_chased(person) > file.sent_on { continue }
     is_late = @today > file.sent_on + @usual_days(person) and @today > file.exclusive_until
     if is_late and bidders.is_empty() and @desks[person] == file.sent_to.desk {
       notes.push(Note { to: person, is_reminder: true, cause: file.submission })
