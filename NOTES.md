@@ -43,6 +43,8 @@ Letters
 - An editor's usual time is what the file says, or else the median of her first replies to three
   submissions or more (at least 7 days), or else 6 weeks. Of two middle times the longer counts, and
   a reply after a withdrawal doesn't count.
+- A reminder that has been sent counts for any submission to her that's dated before it was drafted,
+  as when one is struck out and recorded again.
 - An editor who has offered, or awaits a revision, isn't still reading, so she gets no notice.
 - Each offer has its own notices, which don't name its editor or its terms. Someone who's sent the
   book while an offer stands, or after a sale, gets one too.

@@ -38,8 +38,8 @@ fn standing(book: Book, context: Context) -> Text {
 
 fn progress(book: Book, context: Context, editor: Editor, submission: Submission) -> Text {
   waited = time.days_between(submission.sent.on, context.today).with_noun("day", "days")
-  reminder = book.drafts.get(:reminder(editor.id, submission.sent.number))
-  reminded = if reminder?.sent is some(date) { ", reminded {date}" } else { "" }
+  reminder = book.reminder_since(editor.id, submission.sent.on)
+  reminded = if reminder is some(date) { ", reminded {date}" } else { "" }
   "has had it {waited}, {reports.usual_time(editor, context.times)}{reminded}"
 }
 

@@ -206,6 +206,23 @@ pub fn Book.is_revised_since(self, stamp: Stamp) -> Bool {
   @revisions.any(revision => revision.is_after(stamp))
 }
 
+// When she was sent a reminder that was drafted after this day, if she was. It needn't be about the
+// entry that stands now, since a submission is corrected by striking it out and recording it again.
+pub fn Book.reminder_since(self, editor: Text, day: Date) -> Date? {
+  claim (result is not none) == history.reminded_since(@entries, editor, day)
+
+  for letter, draft in @drafts {
+    if letter is :reminder(who, _)
+        and who == editor
+        and @entries[draft.number - 1].on > day
+        and draft.sent is some(sent) {
+      return sent
+    }
+  }
+
+  none
+}
+
 pub data Exclusive { editor: Text, until: Date }
 
 // The exclusive periods that aren't over by this day. A period's start isn't looked at, so a clock

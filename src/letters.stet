@@ -113,6 +113,7 @@ fn is_late(book: Book, context: Context, id: Text, submission: Submission) -> Bo
   editor = context.directory.editors.get(id) else return false
   if submission.status != :reading or not editor.works_at(submission.post) { return false }
   if book.exclusives.get(id) is some(until) and context.today <= until { return false }
+  if book.reminder_since(id, submission.sent.on) is not none { return false }
   time.days_between(submission.sent.on, context.today) > context.times.usual_days(editor)
 }
 
