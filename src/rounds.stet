@@ -201,6 +201,12 @@ pub fn next_round(book: Book, directory: Directory, today: Date) -> List<Editor>
     is_suited(book, editor) and may_approach(book, directory, editor, today)
   }
 
+  // No place is wasted on an editor who's in it already, or isn't in the directory.
+  claim every editor: Editor {
+    result.count(other => other == editor)
+      <= directory.editors.values().count(other => other == editor)
+  }
+
   claim can_read_together(result)
   claim result.is_empty() or result.size + book.reader_count() <= book.details.round_size
 
@@ -231,6 +237,10 @@ pub fn next_round(book: Book, directory: Directory, today: Date) -> List<Editor>
   for at, editor in suited {
     invariant every earlier in suited[..at] {
       if may_approach(book, directory, earlier, today) { is_in_or_barred(round, earlier) }
+    }
+
+    invariant every chosen: Editor {
+      round.count(other => other == chosen) <= suited[..at].count(other => other == chosen)
     }
 
     if round.size >= vacancies { break }
@@ -265,6 +275,11 @@ fn candidates(book: Book, directory: Directory) -> List<Editor> {
   claim every editor in result { is_suited(book, editor) }
   claim every _, editor in directory.editors {
     if is_suited(book, editor) { result.has(editor) }
+  }
+
+  claim every editor: Editor {
+    result.count(other => other == editor)
+      <= directory.editors.values().count(other => other == editor)
   }
 
   var suited = directory.editors.values().filter(editor => fit(book, editor).is_proposed)
