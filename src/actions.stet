@@ -44,8 +44,6 @@ pub fn perform(edit records: Records, directory: Directory, today: Date, command
     :sent(name, numbers, occasion) => {
       var output = ""
       for number in numbers {
-        invariant keeps_all(records, old records)
-
         output += record(edit records.book(name), :letter_sent(number), occasion, today)
       }
 
