@@ -1,7 +1,26 @@
 # Notes
 
 ## Open questions about the spec
-None.
+- **Should a rule survive a publisher's or a division's new name?** Here it does only while the
+  reader still works there. If she has left, a round can propose her old colleague, against rule 4.
+  A `formerly:` line in publishers.txt could tie the two names together.
+- **Is a corrected offer the same offer?** Here one that's struck out and recorded again, as to
+  change `--answer-by`, brings each reader a second notice, and `strike` warns of that. Otherwise a
+  reader would never hear the new date.
+- **Should a second sale need `--anyway`?** Here two offers for one book can both be accepted, with
+  no warning. That suits separate territories, but hides a slip.
+- **Does an invitation outlast a withdrawal?** Here it doesn't hold the book back any longer, so she
+  can be sent the same version by hand, with no `--anyway`, even if she first declined it.
+- **Should `follow` warn of a publisher's rule?** Here it doesn't, even if someone at her new
+  publisher already has the book and the rule allows only one.
+- **Should unlikely dates be refused?** Here these are all accepted: a letter that's sent before its
+  draft, a resubmission that's dated before its revision, a submission that's dated within an
+  exclusive that a decline later ended, and an exclusive whose last day has passed. That last one
+  ends the exclusive that she had, so a mistyped year can let a round be proposed.
+- **Should a reply after a withdrawal count toward her usual time?** Here it doesn't. An editor who
+  answered three books in 9 days, and four withdrawn ones in 120, is chased after 9.
+- **Should a reader with no job keep her place in the round?** Here she does, and each run says how
+  to free it. Otherwise the round would be topped up at once.
 
 ## Rules that must always hold
 1. No new submission is proposed during an exclusive period.

@@ -42,6 +42,7 @@ You edit this file by hand. [The example](example/publishers.txt) has every kind
   `one per publisher`, or `exclusive only` for a publisher that won't read beside anyone else.
 - `email`, `wants` and `replies in` are optional. Without `replies in`, an editor's usual time is
   learned from her replies.
+- A line that starts with `#` is a comment. Later in a line, `#` is just part of the text.
 - When an editor changes jobs, move her lines and keep her id, which is `ann` here. If she has no
   new job, move them below `former editors:`.
 
@@ -55,19 +56,24 @@ Rounds and submissions
 - An editor who declined a book, and hasn't invited a revision since, is never proposed for it, and
   no submission to her can be recorded.
 - No proposed editor breaks a publisher's rule, with another who's proposed or with one who has the
-  book. That covers her old job and her new one, and both the recorded rule and today's.
-- A round has only editors who are free and suit the book, and doesn't take the readers past the
-  round size. If places are left, and no offer or exclusive holds it back, each such editor is in
-  it, or a publisher's rule bars her beside someone who is. So it isn't empty while one is free.
+  book. That covers her old job and her new one, and both the recorded rule and today's. Publishers
+  and divisions are known by name, so one that's renamed, beyond its capitals, counts as another.
+- A round has only editors who are free and suit the book, each just once, and doesn't take the
+  readers past the round size. If places are left, and no offer or exclusive holds it back, each
+  such editor is in it, or a publisher's rule bars her beside someone who is. So it isn't empty
+  while one is free.
 - Without `--anyway`, a submission is refused during another editor's exclusive, and whenever else
   its editor isn't free. A plain one to a free editor is accepted, if its date is neither in the
   future nor before another entry's.
 
 Letters
 - Once a book's letters have been drafted, its history has exactly one notice of each standing offer
-  for each editor who's still reading it and has a job. No other notice is added.
+  for each editor who's still reading it and has a job. No other notice is added. An offer that's
+  struck out and recorded again is a new one, with notices of its own.
 - A reminder is drafted just when an editor is still reading, at the same job, past her usual time
-  and any exclusive of hers, and the book has no offer. No letter is drafted twice.
+  and any exclusive of hers, and the book has no offer, unless that submission has one already.
+- Once a reminder is marked sent, she gets no other for a submission that's dated before it was
+  drafted, even one that's struck out and recorded again.
 - No letter is due to an editor who has answered her latest submission, or had it withdrawn.
 - A draft that's still due is waiting just until it's marked sent. A book that has a reader never
   counts as finished.
@@ -82,7 +88,7 @@ Records
 ## What's only tested
 The proofs stop at the functions that decide. These are compared with a separate model, on generated
 histories of two books with backdated and struck-out entries, sent letters, genres, and changes of
-job and of rule:
+job, of rule and of capitals:
 - That each command passes the right book, editor and date to those functions, and records the right
   entry, including which publisher's rule goes with a submission or a `follow`.
 - Whether a reply, sale, withdrawal, follow, exclusive, `sent` or `strike` is accepted, and a
@@ -97,7 +103,8 @@ These have tests of their own:
 - Reading publishers.txt, and all else that's printed.
 - That a command is saved whole or not at all, through crashes, power cuts and other commands that
   run at the same time.
-- Size: a run over 500 books, 30,000 submissions and 3,000 editors takes under a second.
+- Size: a run over 500 books, 30,000 submissions and 3,000 editors. It takes under a second, though
+  the test only prints the time.
 
 ## What's checked as it runs
 Each command replays the saved histories. It stops if an entry doesn't fit those before it, or if a
