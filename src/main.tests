@@ -340,6 +340,52 @@ test "a change of capitals isn't a change of job" with scenarios {
   })
 }
 
+test "a publisher's new name doesn't lift its rule, after its reader has left" with scenarios {
+  with_tool(() => {
+    _ = rounds("amend salt --round-size 4")
+    _ = rounds("submit salt ann dev")
+    write_file(
+      "publishers.txt",
+      """
+        agent: Maya Okafor
+        publisher: HARBOR HOUSE
+        rule: one per division
+        division: Tern Books
+        editor: ann
+        name: Ann Lee
+        editor: ben
+        name: Ben Ortiz
+        division: Gull
+        editor: cleo
+        name: Cleo Marsh
+        publisher: Northlight Group
+        rule: one per publisher
+        division: Aurora
+        division: Polar
+        editor: eva
+        name: Eva Brandt
+        former editors:
+        editor: dev
+        name: Dev Rao
+        """,
+    )
+    expect rounds("run").ends_with("No new round: Aurora (Northlight) isn't in publishers.txt.\n")
+
+    reason = "can't have it while dev has it at Aurora (Northlight), which isn't in publishers.txt"
+    expect rounds("editors salt") == """
+      Who may be sent Salt?
+      ann   Ann Lee     Tern Books (HARBOR HOUSE)  no: is reading it
+      ben   Ben Ortiz   Tern Books (HARBOR HOUSE)  no: can't have it while ann does, by a publisher's rule
+      cleo  Cleo Marsh  Gull (HARBOR HOUSE)        no: {reason}
+      eva   Eva Brandt  Polar (Northlight Group)   no: {reason}
+      dev   Dev Rao     former editor              no: is a former editor
+
+      """
+    expect refusal("submit salt eva") == "eva {reason}. To record it all the same, add --anyway"
+    _ = rounds("submit salt eva --anyway")
+  })
+}
+
 test "no round is proposed while there's an offer" with scenarios {
   with_tool(() => {
     _ = rounds("submit salt ann dev")
