@@ -37,6 +37,8 @@ type Step =
   | move(Person, Desk?)
   | change_rule(House, Rule)
   | respell
+  | rename_house(House)
+  | rename_desk(Desk)
   | wait(days: Span)
   | state_time(Person, days: StatedDays?)
   | turn_to(Title)
@@ -167,7 +169,9 @@ fn World.check_run_of(edit self, titles: [Title], line: Str) -> Text {
   for title in titles {
     new = @trade.draft_due(title)
     book = @trade.books[title]
-    proposed += @trade.next_round(book).map(person => "{person.name}")
+    round = @trade.next_round(book)
+    expect not round.any(person => @trade.is_breach(book, person))
+    proposed += round.map(person => "{person.name}")
     printed += new.map(note => @trade.letter(book, note))
     listed += @trade.waiting(book).map(note => "#{book.number_of(note) else 0}")
   }
@@ -195,6 +199,9 @@ fn World.check_letters(edit self) {
 fn anyway_flag(anyway: Bool) -> Str {
   if anyway { "--anyway" } else { "" }
 }
+
+// Renaming it a second time brings the old name back.
+fn renamed(name: Str) -> Text { name.strip_suffix(" group") else "{name} group" }
 
 fn World.take_step(edit self, step: Step, ago: Ago? = none) {
   today = @trade.today
@@ -233,6 +240,8 @@ fn World.take_step(edit self, step: Step, ago: Ago? = none) {
     :move(person, desk) => @trade.desks[person] = desk
     :change_rule(house, rule) => @trade.rules[house] = rule
     :respell => @trade.uses_capitals = not @trade.uses_capitals
+    :rename_house(house) => @trade.house_names[house] = renamed(@trade.house_names[house])
+    :rename_desk(desk) => @trade.desk_names[desk] = renamed(@trade.desk_names[desk])
     :wait(days) => @trade.today += days
     :state_time(person, some(days)) => @trade.stated[person] = days
     :state_time(person, none) => _ = @trade.stated.swap_remove(person)
@@ -298,6 +307,22 @@ test "a reader keeps out the same editors as in the model, as rules, names and j
   world.take_step(:change_rule(:harbor, each(Rule.all)))
   world.take_step(:move(:ann, each(Desk.all.map(desk => some(desk)) + [none])))
   if each(false, true) { world.take_step(:answer(:ann, :follow)) }
+  world.take_step(:run)
+}
+
+test "a new name holds a book back just as long as in the model" {
+  set_time_limit(120s)
+  var world = World()
+  world.take_step(:change_rule(:harbor, each(Rule.all)))
+  world.take_step(:submit(:ann, anyway: false))
+  rename = each(Step.rename_house(:harbor), Step.rename_desk(:tern), Step.rename_desk(:gull))
+  world.take_step(rename)
+  world.take_step(:move(:ann, each(some(Desk.tern), some(Desk.gull), some(Desk.quill), none)))
+  world.take_step(:run)
+
+  if each(false, true) { world.take_step(:answer(:ann, each(Answer.all))) }
+  world.take_step(:run)
+  world.take_step(rename)
   world.take_step(:run)
 }
 

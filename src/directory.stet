@@ -22,6 +22,10 @@ pub fn Post.shares_division(self, other: Post) -> Bool {
   @shares_publisher(other) and unicode.name_key(@division) == unicode.name_key(other.division)
 }
 
+pub fn Post.key(self) -> (Text, Text) {
+  (unicode.name_key(@publisher), unicode.name_key(@division))
+}
+
 pub type Days = Int where it >= 1
 
 pub data Editor {
@@ -40,8 +44,9 @@ pub fn Editor.works_at(self, post: Post) -> Bool {
 
 pub data Directory {
   agent: Text,
-  editors: Map<Text, Editor>,  // by id, in the file's order
-  rules: Map<Text, Rule>,      // by each publisher's name key, even if it has no editors left
+  editors: Map<Text, Editor>,    // by id, in the file's order
+  rules: Map<Text, Rule>,        // by each publisher's name key, even if it has no editors left
+  divisions: Set<(Text, Text)>,  // each one's `Post.key`, even if it has no editors left
 }
 
 pub data UnknownEditor { id: Text }

@@ -36,8 +36,11 @@ pub table Desk | house: House {
   solo         | :solo
 }
 
-// A desk, with its publisher's rule as it was at some time.
-pub data Seat { desk: Desk, rule: Rule }
+// A desk, with its names and its publisher's rule as they were at some time. The rules go by the
+// names, since the program can't know which desk they stand for.
+pub data Seat { desk: Desk, publisher: Text, division: Text, rule: Rule }
+
+fn Seat.place(self) -> (Text, Text) { (@publisher, @division) }
 
 // What an entry can say about one editor.
 pub type Move =
@@ -75,7 +78,7 @@ pub type Stage = unseen | reading | offered | bought | declined | invited | with
 pub data File {
   stage: Stage = :unseen,
   submission: Int = 0,
-  sent_to: Seat = Seat { desk: :tern, rule: :no_limit },
+  sent_to: Seat = Seat { desk: :tern, publisher: "", division: "", rule: :no_limit },
   sent_on: Int = 0,
   said_no: Bool = false,
   latest: Int = 0,  // the day of her latest entry that isn't a `follow`
@@ -110,8 +113,8 @@ pub fn Manuscript.file(self, person: Person) -> File {
       :accept => file = File { ..file, stage: :bought, sale: at + 1 }
       :withdraw => file = File { ..file, stage: :withdrawn, exclusive_until: 0 }
       :promise(until) => file.exclusive_until = until
-      :follow(seat) => if seat.desk.house == file.sent_to.desk.house {
-        file.sent_to.desk = seat.desk
+      :follow(seat) => if seat.publisher == file.sent_to.publisher {
+        file.sent_to = Seat { ..seat, rule: file.sent_to.rule }
       } else {
         file.sent_to = seat
       }
@@ -223,11 +226,24 @@ pub data Trade {
   stated: Map<Person, Int> = Map.of(Person.all, person => (person, person.stated_days)),
   desks: Map<Person, Desk?>,
   rules: Map<House, Rule> = Map.of(House.all, house => (house, house.first_rule)),
+  house_names: Map<House, Text> = Map.of(House.all, house => (house, "{house.name}")),
+  desk_names: Map<Desk, Text> = Map.of(Desk.all, desk => (desk, "{desk.name}")),
   today: Int = 20,
   uses_capitals: Bool = false,  // for the file's publishers and divisions, which no rule minds
 }
 
-fn Trade.seat_at(self, desk: Desk) -> Seat { Seat { desk, rule: @rules[desk.house] } }
+fn Trade.seat_at(self, desk: Desk) -> Seat {
+  Seat {
+    desk,
+    publisher: @house_names[desk.house],
+    division: @desk_names[desk],
+    rule: @rules[desk.house],
+  }
+}
+
+fn Trade.lists(self, seat: Seat) -> Bool {
+  Desk.all.any(desk => @seat_at(desk).place() == seat.place())
+}
 
 pub fn Trade.seat(self, person: Person) -> Seat? { @seat_at(try @desks[person]) }
 
@@ -239,9 +255,9 @@ pub fn Trade.in_order(self) -> List<Person> {
 pub fn Trade.publishers_text(self) -> Text {
   var text = "agent: M\n"
   for house, rule in @rules {
-    text += "publisher: {@spelled(house.name)}\nrule: {rule.words}\n"
+    text += "publisher: {@spelled(@house_names[house])}\nrule: {rule.words}\n"
     for desk in Desk.all.filter(desk => desk.house == house) {
-      text += "division: {@spelled(desk.name)}\n{@editors_text(desk)}"
+      text += "division: {@spelled(@desk_names[desk])}\n{@editors_text(desk)}"
     }
   }
 
@@ -266,8 +282,33 @@ fn Trade.editors_text(self, desk: Desk?) -> Text {
 fn can_both_read(a: Seat, b: Seat) -> Bool {
   rules = [a.rule, b.rule]
   not (rules.has(:exclusive_only)
-    or (rules.has(:one_per_publisher) and a.desk.house == b.desk.house)
-    or (rules.has(:one_per_division) and a.desk == b.desk))
+    or (rules.has(:one_per_publisher) and a.publisher == b.publisher)
+    or (rules.has(:one_per_division) and a.place() == b.place()))
+}
+
+// Whether another editor keeps the book from this seat, by a publisher's rule.
+fn Trade.bars(self, book: Manuscript, other: Person, seat: Seat) -> Bool {
+  theirs = book.file(other)
+  var seats: List<Seat> = [theirs.sent_to]
+  for house, name in @house_names {
+    if name == theirs.sent_to.publisher {
+      seats.push(Seat { ..theirs.sent_to, rule: @rules[house] })
+    }
+  }
+
+  if @seat(other) is some(now) { seats.push(now) }
+  theirs.has_it() and not seats.all(taken => can_both_read(seat, taken))
+}
+
+// Whether sending it to her would really break a rule, whatever anything is called now.
+pub fn Trade.is_breach(self, book: Manuscript, person: Person) -> Bool {
+  seat = @seat(person) else return false
+  book.files().any((_, theirs) => {
+    there = @seat_at(theirs.sent_to.desk)
+    theirs.has_it()
+      and not (can_both_read(seat, there)
+        and can_both_read(seat, Seat { ..there, rule: theirs.sent_to.rule }))
+  })
 }
 
 // Whether a submission to her on that day may be recorded without --anyway.
@@ -281,11 +322,8 @@ pub fn Trade.may_send(self, book: Manuscript, person: Person, on: Int) -> Bool {
       return false
     }
 
-    if theirs.has_it() {
-      if not can_both_read(seat, theirs.sent_to) { return false }
-      if not can_both_read(seat, @seat_at(theirs.sent_to.desk)) { return false }
-      if @seat(other) is some(now) and not can_both_read(seat, now) { return false }
-    }
+    if @bars(book, other, seat) { return false }
+    if theirs.stage == :reading and not @lists(theirs.sent_to) { return false }
   }
 
   true
@@ -376,7 +414,7 @@ fn Trade.due(self, book: Manuscript) -> List<Note> {
 
     if book.last_chased(person) > file.sent_on { continue }
     is_late = @today > file.sent_on + @usual_days(person) and @today > file.exclusive_until
-    if is_late and bidders.is_empty() and @desks[person] == file.sent_to.desk {
+    if is_late and bidders.is_empty() and @seat(person)?.place() == file.sent_to.place() {
       notes.push(Note { to: person, is_reminder: true, cause: file.submission })
     }
   }

@@ -24,6 +24,7 @@ type Parser {
   editors: Map<Text, Editor> = Map(),
   names: Set<Text> = Set(),
   rules: Map<Text, Rule> = Map(),
+  divisions: Set<(Text, Text)> = Set(),
 }
   claim every id, editor in @editors { editor.id == id }
 
@@ -50,7 +51,7 @@ pub fn parse(text: Str) -> Directory {
   parser.require_rule()
   agent = parser.agent
     else fail Mistake { line: 1, message: "add `agent: YOUR NAME`, which signs the letters" }
-  Directory { agent, editors: parser.editors, rules: parser.rules }
+  Directory { agent, editors: parser.editors, rules: parser.rules, divisions: parser.divisions }
 }
 
 fn split_lines(text: Str) -> List<Line> {
@@ -106,6 +107,7 @@ fn Parser.add_heading(edit self, line: Line) {
       }
 
       @add_unique_heading(post.publisher, line)
+      @divisions.add(post.key())
       @section = :division(post)
     }
     "former editors" => {

@@ -28,6 +28,11 @@ test "a publisher's rule is kept even if it has no editors" {
   expect parse(start).rules == Map.of_pairs([("p", Rule.no_limit)])
 }
 
+test "a division is listed under its own publisher, even if it has no editors" {
+  expect parse("{start}publisher: Q\nrule: no limit\ndivision: E").divisions
+    == Set.of([("p", "d"), ("q", "e")])
+}
+
 test "case, a byte-order mark and Windows line endings don't matter" {
   found = parse("\u{feff}Agent: M\r\nFormer Editors:\r\nEditor: ZOË\r\nName: Zoë: Jr\r\n")
   expect found.editors["zoë"].name == "Zoë: Jr"

@@ -4,8 +4,8 @@ import unicode { name_key }
 import ./book { Book, Exclusive, Status }
 import ./directory { Directory, Editor, Post }
 import ./history {
-  any_offer_stands, decline_stands, has_exclusive, last_change, post_of, promised_until,
-  revised_since, sale_stands, status_of,
+  any_offer_stands, decline_stands, has_exclusive, is_unanswered, last_change, post_of,
+  promised_until, revised_since, sale_stands, status_of,
 }
 
 // Whether a rule forbids editors in these two posts to have a book at once. Two posts at one
@@ -74,6 +74,17 @@ spec fn has_it(book: Book, editor: Text) -> Bool {
   status_of(book.entries, editor) is some(:reading | :offered | :accepted)
 }
 
+// She's reading it at a division that isn't in the directory under that publisher.
+spec fn reads_unlisted(book: Book, directory: Directory, reader: Text) -> Bool {
+  status_of(book.entries, reader) == :reading
+    and post_of(book.entries, reader) is some(post)
+    and not is_listed(directory, post)
+}
+
+spec fn is_listed(directory: Directory, post: Post) -> Bool {
+  directory.divisions.has((name_key(post.publisher), name_key(post.division)))
+}
+
 pub type Obstacle =
   | former_editor
   | declined
@@ -136,6 +147,7 @@ pub spec fn may_approach(book: Book, directory: Directory, editor: Editor, day: 
     })
     and editor.post is some(post)
     and has_room(book, directory, post)
+    and every reader: Text { not reads_unlisted(book, directory, reader) }
 }
 
 spec fn awaits_revision(book: Book, editor: Text) -> Bool {
@@ -194,6 +206,16 @@ pub fn next_round(book: Book, directory: Directory, today: Date) -> List<Editor>
   // No new submission is proposed during an exclusive period.
   claim every holder: Text {
     if promised_until(book.entries, holder) is some(until) and today <= until { result.is_empty() }
+  }
+
+  // Nor while a submission is unanswered at a place that isn't listed, since any editor might work
+  // there under its new name.
+  claim every reader: Text, number: Int {
+    if is_unanswered(book.entries, reader, number)
+        and post_of(book.entries, reader) is some(post)
+        and not is_listed(directory, post) {
+      result.is_empty()
+    }
   }
 
   claim if any_offer_stands(book.entries) or sale_stands(book.entries) { result.is_empty() }
