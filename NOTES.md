@@ -1,9 +1,6 @@
 # Notes
 
 ## Open questions about the spec
-- **Should a rule survive a publisher's or a division's new name?** Here it does only while the
-  reader still works there. If she has left, a round can propose her old colleague, against rule 4.
-  A `formerly:` line in publishers.txt could tie the two names together.
 - **Is a corrected offer the same offer?** Here one that's struck out and recorded again, as to
   change `--answer-by`, brings each reader a second notice, and `strike` warns of that. Otherwise a
   reader would never hear the new date.
@@ -34,6 +31,8 @@
    commands run at once.
 7. No letter about a sold book asks an editor to read it, answer or bid.
 8. No letter says that I've accepted an offer unless that book is sold.
+9. No round is proposed for a book while it's being read at a place that publishers.txt doesn't
+   list.
 
 ## Other rules
 Rounds
@@ -49,6 +48,13 @@ Rounds
 - A reader, an offer and a sale count against a publisher's rule, and an invitation doesn't. If the
   rule has changed since a submission, both the old and the new one hold, even if the editor has
   left. Only a `follow` to another publisher, or the end of the submission, lifts them.
+- While anyone, even with no job, is reading a book at a division that publishers.txt doesn't list
+  under that publisher, nobody else is free for it. That's the place where it was sent, or where it
+  followed her, and a division with no editors is still listed. A `follow`, a withdrawal, her reply
+  or listing the name again ends it. It's given as the reason only if no other applies, but comes
+  before "nobody suitable is free". Of several such readers, the one first sent the book is named.
+- Who was first sent a book goes by the date of each editor's first submission that isn't struck
+  out, and within a day by the order of the entries.
 - A run of all books only names one that's sold or shelved and has no reader or open offer left.
 
 Changes of job
@@ -80,7 +86,8 @@ Recording
 - A backdated submission is judged by who has the book now. It's held back by any exclusive that
   hasn't been ended and whose last day is on or after its date, even one that was promised later.
 - `--anyway` records a submission that breaks a publisher's rule or an exclusive, or that comes
-  before an invited revision or after a sale. Nothing overrules a decline.
+  before an invited revision, after a sale, or while the book is read at an unlisted place. Nothing
+  overrules a decline.
 - A reply can be recorded after a withdrawal or a different reply. Declining, or inviting a
   revision, takes back that editor's offer, even once it's accepted.
 - Only a standing offer can be accepted, and only a reader with a job can be followed. An editor who

@@ -45,6 +45,9 @@ You edit this file by hand. [The example](example/publishers.txt) has every kind
 - A line that starts with `#` is a comment. Later in a line, `#` is just part of the text.
 - When an editor changes jobs, move her lines and keep her id, which is `ann` here. If she has no
   new job, move them below `former editors:`.
+- If you rename or remove a publisher or a division where a book is being read, nobody else is free
+  for that book until you `follow` or `withdraw` it, its reader replies, or you list the name again.
+  A rename goes unnoticed if the old name stays in the file.
 
 ## What's proved
 These hold for every history and every set of publishers. Who's reading, where and since when, and

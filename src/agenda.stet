@@ -77,7 +77,10 @@ fn job_changes(id: Str, book: Book, directory: Directory) -> Text {
 
 fn next_round(book: Book, directory: Directory, today: Date) -> Text {
   round = rounds.next_round(book, directory, today)
-  if round.is_empty() { return "No new round: {why_no_round(book, today)}.\n" }
+  if round.is_empty() {
+    return "No new round: {why_no_round(book, directory, today)}.\n"
+  }
+
   section("Next round", round.map(editor => [
     editor.id,
     editor.name,
@@ -86,7 +89,7 @@ fn next_round(book: Book, directory: Directory, today: Date) -> Text {
   ]))
 }
 
-fn why_no_round(book: Book, today: Date) -> Text {
+fn why_no_round(book: Book, directory: Directory, today: Date) -> Text {
   if book.is_sold() { return "it's sold" }
   if book.details.round_size == 0 { return "it's shelved" }
   if book.has_offer() { return "an offer is open" }
@@ -96,6 +99,8 @@ fn why_no_round(book: Book, today: Date) -> Text {
 
   if book.reader_count() >= book.details.round_size {
     "this one is full"
+  } else if rounds.find_unlisted(book, directory) is some(reader) {
+    "{reader.post.label()} isn't in publishers.txt"
   } else {
     "nobody suitable is free"
   }

@@ -58,6 +58,7 @@ pub data Offer { number: Int, answer_by: Date? }
 pub data Submission {
   post: Post,  // where it was sent, or where it has followed her since
   sent: Stamp,
+  first_sent: Date,  // when she was first sent the book, which a resubmission doesn't change
   status: Status,
   changed: Stamp,        // when it got that status
   latest: Date,          // when its status or its exclusive period last changed
@@ -223,6 +224,19 @@ pub fn Book.reminder_since(self, editor: Text, day: Date) -> Date? {
   none
 }
 
+// The editors whose submissions are open, in the order in which they were first sent the book. That
+// goes by the date, and within a day by the order of the entries.
+pub fn Book.holders(self) -> List<Text> {
+  claim every editor: Text {
+    result.has(editor)
+      == (history.status_of(@entries, editor) is some(:reading | :offered | :accepted))
+  }
+
+  var editors = @submissions.filter((_, submission) => submission.status.is_open).keys()
+  editors.sort_by(editor => @submissions[editor].first_sent)
+  editors
+}
+
 pub data Exclusive { editor: Text, until: Date }
 
 // The exclusive periods that aren't over by this day. A period's start isn't looked at, so a clock
@@ -277,6 +291,7 @@ pub fn Book.record(edit self, take entry: Entry) {
       @submissions[editor] = Submission {
         post,
         sent: stamp,
+        first_sent: @submissions.get(editor)?.first_sent else stamp.on,
         status: :reading,
         changed: stamp,
         latest: stamp.on,

@@ -316,6 +316,7 @@ test "a publisher keeps its rule when the capitals in its name change" with scen
         agent: Maya
         publisher: NorthLight
         rule: one per publisher
+        division: Aurora
         division: Polar
         editor: eva
         name: Eva Brandt
@@ -383,6 +384,46 @@ test "a publisher's new name doesn't lift its rule, after its reader has left" w
       """
     expect refusal("submit salt eva") == "eva {reason}. To record it all the same, add --anyway"
     _ = rounds("submit salt eva --anyway")
+  })
+}
+
+// Ann's and Dev's divisions have new names here.
+fn rename_divisions() {
+  write_file("publishers.txt", example_file.replace("Tern Books", "Auk").replace("Aurora", "Dawn"))
+}
+
+test "of the readers at unlisted places, the one who was first sent the book is named"
+    with scenarios {
+  with_tool(() => {
+    go_to_day(5)
+    for editors in each(["dev", "ann"], ["ann", "dev --on 2026-01-04"]) {
+      _ = rounds("submit salt {editors}")
+    }
+
+    _ = rounds("withdraw salt dev")
+    _ = rounds("submit salt dev")
+    rename_divisions()
+    expect refusal("submit salt finn").starts_with("finn can't have it while dev has it at Aurora")
+    expect rounds("run").ends_with("No new round: Aurora (Northlight) isn't in publishers.txt.\n")
+
+    _ = rounds("follow salt dev")
+    expect rounds("run").ends_with("round: Tern Books (Harbor House) isn't in publishers.txt.\n")
+    _ = rounds("follow salt ann")
+    expect rounds("run").contains("Next round:")
+  })
+}
+
+test "an unlisted place is the last reason that a run gives" with scenarios {
+  with_tool(() => {
+    _ = rounds("submit salt dev")
+    rename_divisions()
+    (command, reason) = each(
+      ("amend salt --round-size 1", "this one is full"),
+      ("amend salt --round-size 0", "it's shelved"),
+      ("exclusive salt dev 2026-01-10", "dev has an exclusive until 2026-01-10"),
+    )
+    _ = rounds(command)
+    expect rounds("run").ends_with("No new round: {reason}.\n")
   })
 }
 

@@ -74,6 +74,23 @@ spec fn has_it(book: Book, editor: Text) -> Bool {
   status_of(book.entries, editor) is some(:reading | :offered | :accepted)
 }
 
+pub data Reader { editor: Text, post: Post }
+
+// Finds the first reader whose place isn't listed. If it was renamed, there's no telling which
+// editors its rule binds now.
+pub fn find_unlisted(book: Book, directory: Directory) -> Reader? {
+  claim (result is none) == every reader: Text { not reads_unlisted(book, directory, reader) }
+
+  for editor in book.holders() {
+    submission = book.submissions[editor]
+    if submission.status == :reading and not directory.divisions.has(submission.post.key()) {
+      return Reader { editor, post: submission.post }
+    }
+  }
+
+  none
+}
+
 // She's reading it at a division that isn't in the directory under that publisher.
 spec fn reads_unlisted(book: Book, directory: Directory, reader: Text) -> Bool {
   status_of(book.entries, reader) == :reading
@@ -93,6 +110,7 @@ pub type Obstacle =
   | awaits_revision
   | exclusive(Exclusive)
   | publisher_rule(rival: Text)
+  | unlisted(Reader)
 
 pub fn Obstacle.reason(self) -> Text {
   match self {
@@ -104,6 +122,8 @@ pub fn Obstacle.reason(self) -> Text {
     :exclusive(period) =>
       "can't have it while {period.editor} has an exclusive, until {period.until}"
     :publisher_rule(rival) => "can't have it while {rival} does, by a publisher's rule"
+    :unlisted(reader) => "can't have it while {reader.editor} has it at {reader.post.label()}, "
+      + "which isn't in publishers.txt"
   }
 }
 
@@ -111,7 +131,7 @@ pub fn Obstacle.reason(self) -> Text {
 pub fn Obstacle.can_be_overruled(self) -> Bool {
   match self {
     :former_editor | :declined | :has_it(_) => false
-    :sold | :awaits_revision | :exclusive(_) | :publisher_rule(_) => true
+    :sold | :awaits_revision | :exclusive(_) | :publisher_rule(_) | :unlisted(_) => true
   }
 }
 
@@ -134,6 +154,7 @@ pub fn obstacle(book: Book, directory: Directory, editor: Editor, day: Date) -> 
   }
 
   if find_rival(book, directory, post) is some(rival) { return :publisher_rule(rival) }
+  if find_unlisted(book, directory) is some(reader) { return :unlisted(reader) }
   none
 }
 
@@ -252,6 +273,7 @@ pub fn next_round(book: Book, directory: Directory, today: Date) -> List<Editor>
   }
 
   if book.has_offer() or not book.exclusives_on(today).is_empty() { return [] }
+  if find_unlisted(book, directory) is not none { return [] }
 
   vacancies = book.details.round_size - book.reader_count()
   var round = List<Editor>()
