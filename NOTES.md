@@ -1,24 +1,5 @@
 # Notes
 
-## Open questions about the spec
-- **Is a corrected offer the same offer?** Here one that's struck out and recorded again, as to
-  change `--answer-by`, brings each reader a second notice, and `strike` warns of that. Otherwise a
-  reader would never hear the new date.
-- **Should a second sale need `--anyway`?** Here two offers for one book can both be accepted, with
-  no warning. That suits separate territories, but hides a slip.
-- **Does an invitation outlast a withdrawal?** Here it doesn't hold the book back any longer, so she
-  can be sent the same version by hand, with no `--anyway`, even if she first declined it.
-- **Should `follow` warn of a publisher's rule?** Here it doesn't, even if someone at her new
-  publisher already has the book and the rule allows only one.
-- **Should unlikely dates be refused?** Here these are all accepted: a letter that's sent before its
-  draft, a resubmission that's dated before its revision, a submission that's dated within an
-  exclusive that a decline later ended, and an exclusive whose last day has passed. That last one
-  ends the exclusive that she had, so a mistyped year can let a round be proposed.
-- **Should a reply after a withdrawal count toward her usual time?** Here it doesn't. An editor who
-  answered three books in 9 days, and four withdrawn ones in 120, is chased after 9.
-- **Should a reader with no job keep her place in the round?** Here she does, and each run says how
-  to free it. Otherwise the round would be topped up at once.
-
 ## Rules that must always hold
 1. No new submission is proposed during an exclusive period.
 2. An editor who declined a book never sees it again without having invited a revision, wherever
@@ -33,6 +14,9 @@
 8. No letter says that I've accepted an offer unless that book is sold.
 9. No round is proposed for a book while it's being read at a place that publishers.txt doesn't
    list.
+10. Without `--anyway`, `accept` never records a second sale.
+11. Records that an earlier version could open still open, and their entries can be struck out as
+    before.
 
 ## Other rules
 Rounds
@@ -41,7 +25,8 @@ Rounds
 - First come editors whose invited revision is ready, then those who want one of the book's genres,
   then those who name none. Ties go by the file's order. One who wants only other genres, or who had
   the book withdrawn, isn't proposed, but may be sent it by hand.
-- A revision answers an invitation only if it came after it. A decline binds that editor alone.
+- A revision answers an invitation only if it came after it. A withdrawal ends the wait for an
+  invited revision. A decline binds that editor alone.
 - An exclusive runs through its last day, but ends when its editor declines or has the book
   withdrawn.
 - Nothing is proposed while there's an offer, or after a sale.
@@ -61,6 +46,9 @@ Changes of job
 - A reader who has moved is still reading, and one with no job isn't.
 - A reader who has moved counts at both places, and gets no reminder, until `follow` or `withdraw`.
   Renaming a publisher or a division looks like a move, unless only its capitals change.
+- A `follow` into a breach of a publisher's rule is still recorded. It names each other editor who
+  would, by such a rule, bar a submission to her at her new job, in the order in which they were
+  first sent the book.
 - Every command stops if an editor who has been sent a book is missing from publishers.txt.
 - No two editors may have the same name, and no two books the same title and author.
 
@@ -81,10 +69,13 @@ Letters
 
 Recording
 - Dates are local. An entry can be backdated, but not to before that editor's latest submission,
-  reply, withdrawal or exclusive for the book, and it can't be in the future. A revision, or the
-  sending of a letter, can have any past date.
+  reply, withdrawal or exclusive for the book, and it can't be in the future. A revision can have
+  any past date.
+- A letter can be marked sent before its draft, but not before the entry that it's about, even a
+  struck one. That's the submission for a reminder, and the offer for a notice.
 - A backdated submission is judged by who has the book now. It's held back by any exclusive that
   hasn't been ended and whose last day is on or after its date, even one that was promised later.
+  It may be dated before the revision that it answers, or within an exclusive that has been ended.
 - `--anyway` records a submission that breaks a publisher's rule or an exclusive, or that comes
   before an invited revision, after a sale, or while the book is read at an unlisted place. Nothing
   overrules a decline.
@@ -93,6 +84,11 @@ Recording
 - Only a standing offer can be accepted, and only a reader with a job can be followed. An editor who
   has declined, or had the book withdrawn, can't have it withdrawn or be promised an exclusive.
 - An exclusive needs `--anyway` while another editor has the book, or an exclusive of her own.
+  So does one whose last day is before the day of the promise, which is how to end one early.
+- While a sale stands, accepting another offer needs `--anyway`, as for separate territories. Of
+  several buyers, the refusal names the one who was first sent the book.
+- A second sale, a last day that has passed or a letter that's sent too early is given as the reason
+  for a refusal only if there's no other.
 - A struck-out entry stays in the history and has no effect. A draft can't be struck out, nor can an
   entry that a later one needs. An offer that's struck out and recorded again counts as a new one.
 - Ids, short names, genres, publishers and divisions ignore case.
