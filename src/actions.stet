@@ -1,12 +1,15 @@
 // What each command does to the records. A command that fails may have changed them partway, so
 // the caller mustn't save them.
+//
+// A rule that saved histories may break is checked here, since `Book.record` also has to load them.
+// One that's checked after its entry is recorded gives way to every other reason for a refusal.
 import time { Date }
 import unicode
 import ./agenda
 import ./book { Book, Details, Entry, Event, Refusal }
-import ./commands { Amendment, Command, NewBook, Occasion, Promise, Sending, Terms }
+import ./commands { Amendment, Command, NewBook, Occasion, Promise, Sale, Sending, Terms }
 import ./directory { Directory, Editor, Post }
-import ./history { extends, has_exclusive }
+import ./history { extends, has_exclusive, sale_stands, status_of }
 import ./letters { Context }
 import ./publishers_file
 import ./records { Records }
@@ -65,8 +68,8 @@ pub fn perform(edit records: Records, directory: Directory, today: Date, command
       record(edit records.book(name), :invited(directory.editor(editor).id), occasion, today)
     :offered(name, editor, terms) =>
       record_offer(edit records.book(name), directory.editor(editor).id, terms, today)
-    :accept(name, editor, occasion) =>
-      record(edit records.book(name), :accepted(directory.editor(editor).id), occasion, today)
+    :accept(name, editor, sale) =>
+      accept(edit records.book(name), directory.editor(editor).id, sale, today)
     :revised(name, occasion) => record(edit records.book(name), :revised, occasion, today)
     :withdraw(name, editor, occasion) =>
       record(edit records.book(name), :withdrawn(directory.editor(editor).id), occasion, today)
@@ -214,7 +217,7 @@ fn submit(edit book: Book, directory: Directory, id: Str, sending: Sending, toda
       and sending.exclusive_until is none
       and on <= today
       and (every entry in (old book).entries { entry.on <= on }) {
-    succeeds and history.status_of(book.entries, editor.id) == :reading
+    succeeds and status_of(book.entries, editor.id) == :reading
   }
 
   editor = directory.editor(id)
@@ -280,6 +283,33 @@ fn record_offer(edit book: Book, editor: Text, terms: Terms, today: Date) -> Tex
   occasion = Occasion { on: terms.on, note: terms.note }
   record(edit book, :offered(editor, terms.answer_by), occasion, today)
     + "`rounds run` will draft a notice for each editor who is still reading.\n"
+}
+
+fn accept(edit book: Book, editor: Text, sale: Sale, today: Date) -> Text {
+  spec on = sale.on else today
+
+  // Without --anyway, it never leaves the book with a second buyer.
+  claim if succeeds and not sale.anyway {
+    every other: Text {
+      (status_of(book.entries, other) == :accepted) == (other == editor)
+    }
+  }
+
+  // Nothing else keeps a standing offer from being accepted, unless its date is out of order.
+  claim if status_of((old book).entries, editor) == :offered
+      and (sale.anyway or not sale_stands((old book).entries))
+      and on <= today
+      and (every entry in (old book).entries { entry.on <= on }) {
+    succeeds
+  }
+
+  buyers = book.holders().filter(holder => book.submissions[holder].status == :accepted)
+  output = record(edit book, :accepted(editor), Occasion { on: sale.on, note: sale.note }, today)
+  if not sale.anyway and buyers.first() is some(buyer) {
+    fail Refused { message: "it's already sold to {buyer}{anyway_advice}" }
+  }
+
+  output
 }
 
 fn strike(edit book: Book, number: Int) -> Text {

@@ -27,6 +27,7 @@ type Step =
   | submit_several(Person, second: Person?, exclusive: Deadline?, anyway: Bool)
   | answer(Person, Answer)
   | offer_with_date(Person, Deadline)
+  | accept_anyway(Person)
   | strike_sale(Person)
   | strike(Recent)
   | mark_sent(Recent)
@@ -115,7 +116,7 @@ fn World.answer(edit self, person: Person, answer: Answer, on: Int) {
     :follow => :follow(@trade.seat(person) else return @attempt(line, none))
   }
 
-  @enter(line, on, :about(person, move))
+  @enter(line, on, :about(person, move), not (move == :accept and @book().is_sold()))
 }
 
 fn World.strike(edit self, number: Int) {
@@ -220,6 +221,8 @@ fn World.take_step(edit self, step: Step, ago: Ago? = none) {
       :about(person, :offer(today + days)),
       today + days >= on,
     )
+    :accept_anyway(person) =>
+      @enter("accept {@title.name} {person.name} --anyway", on, :about(person, :accept))
     :strike_sale(person) => @strike(@book().file(person).sale)
     :strike(back) => @strike(@book().facts.size + 1 - back)
     :mark_sent(back) => @mark_sent(@book().facts.size + 1 - back, on)
@@ -403,7 +406,11 @@ test "the letters agree with the model as sales come and go" (bids: [Bid?; 4], s
       none => :answer(person, :offered)
     })
 
-    if terms.is_accepted { world.take_step(:answer(person, :accept)) }
+    if terms.is_accepted {
+      world.take_step(:answer(person, :accept))
+      world.take_step(:accept_anyway(person))
+    }
+
     world.check_run()
   }
 

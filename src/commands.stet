@@ -19,7 +19,7 @@ pub type Command =
   | declined(book: Text, editor: Text, Occasion)  // record that an editor declined it
   | invited(book: Text, editor: Text, Occasion)  // record that she'd like to see a revision
   | offered(book: Text, editor: Text, Terms)  // record her offer
-  | accept(book: Text, editor: Text, Occasion)  // record that you accepted her offer
+  | accept(book: Text, editor: Text, Sale)  // record that you accepted her offer
   | revised(book: Text, Occasion)  // record that the author has revised it
   | withdraw(book: Text, editor: Text, Occasion)  // take it back from her, or turn down her offer
   // promise her an exclusive, or move its end
@@ -90,3 +90,11 @@ pub data Terms {
 }
 
 pub Terms is cli.Cli { on as "--on DATE", answer_by as "--answer-by DATE" }
+
+pub data Sale {
+  on: Date?,      // when it happened, as YYYY-MM-DD, if that wasn't today
+  note: Phrase?,  // anything to keep in the history
+  anyway: Bool,   // record it even though the book is sold, as for a separate territory
+}
+
+pub Sale is cli.Cli { on as "--on DATE" }

@@ -699,11 +699,48 @@ test "waiting notices tell of a sale until it falls through" with scenarios {
 test "waiting notices ask for interest again once no sale stands" with scenarios {
   with_rival_offers(() => {
     _ = rounds("accept salt dev")
-    _ = rounds("accept salt ann")
+    _ = rounds("accept salt ann --anyway")
     _ = rounds("strike salt 9")
     expect rounds("letters salt") == notices_to_finn("Salt", [(6, sale_news), (7, sale_news)])
     expect rounds("strike salt 8") == "#8 2026-01-01 [struck out: accepted the offer from dev]\n"
     expect rounds("letters salt") == notices_to_finn("Salt", [(6, bid_soon), (7, bid_by_date)])
+  })
+}
+
+test "a second sale needs --anyway, while the first stands" with scenarios {
+  with_rival_offers(() => {
+    _ = rounds("accept salt ann")
+    expect refusal("accept salt dev")
+      == "it's already sold to ann. To record it all the same, add --anyway"
+    expect refusal("accept salt ann") == "that can't be recorded now: ann has bought it"
+    expect refusal("accept salt finn") == "that can't be recorded now: finn is reading it"
+    expect refusal("accept salt dev --on 2026-01-02") == "2026-01-02 is in the future"
+    expect rounds("accept salt dev --anyway --note Canada")
+      == "#9 2026-01-01 accepted the offer from dev: Canada\n"
+
+    _ = rounds("strike salt 9")
+    _ = rounds(each("strike salt 8", "withdraw salt ann"))
+    _ = rounds("accept salt dev")
+  })
+}
+
+test "of several buyers, the one who was first sent the book is named" with scenarios {
+  with_tool(() => {
+    _ = rounds("submit salt ann finn")
+    _ = rounds("submit salt dev --on 2025-12-31")
+    for editor in ["ann", "dev", "finn"] { _ = rounds("offered salt {editor}") }
+    for editor in ["ann", "dev"] { _ = rounds("accept salt {editor} --anyway") }
+    expect refusal("accept salt finn").starts_with("it's already sold to dev.")
+  })
+}
+
+test "a history with two sales loads, and a strike may bring a sale back" with scenarios {
+  with_rival_offers(() => {
+    _ = rounds("accept salt ann")
+    _ = rounds("withdraw salt ann")
+    _ = rounds("accept salt dev")
+    _ = rounds("strike salt 9")
+    expect rounds("run").count("accepted 2026-01-01") == 2
   })
 }
 
@@ -720,6 +757,11 @@ test "a sale shows in the notice of a later offer, and in no other book's" with 
     expect rounds("letters") == "{salt}\n{moss}"
     expect rounds("letters moss") == moss
   })
+}
+
+test "of two offers that are accepted at once, just one is sold" with scenarios {
+  set_time_limit(120s)
+  with_rival_offers(() => check_concurrent("accept salt ann", "accept salt dev"))
 }
 
 table Concurrent | arguments: Str {

@@ -199,6 +199,8 @@ fn Manuscript.last_chased(self, person: Person) -> Int {
   day_chased
 }
 
+pub fn Manuscript.is_sold(self) -> Bool { @files().any((_, file) => file.stage == :bought) }
+
 // Whether a run of all books only names it.
 pub fn Manuscript.is_done(self) -> Bool {
   stages = @files().values().map(file => file.stage)
@@ -443,7 +445,7 @@ const bid_request = "We have now received an offer for it. If you're interested,
 fn Trade.news(self, book: Manuscript, note: Note) -> Text {
   if note.is_reminder {
     "Have you had a chance to read it? I'd be glad to hear what you think."
-  } else if book.files().any((_, file) => file.stage == :bought) {
+  } else if book.is_sold() {
     "I'm writing to let you know that we have accepted an offer for it. Thank you for your time."
   } else if book.facts[note.cause - 1].act is :about(_, :offer(some(last))) and @today <= last {
     "{bid_request} by {long_date(last)}."
