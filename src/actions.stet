@@ -76,7 +76,7 @@ pub fn perform(edit records: Records, directory: Directory, today: Date, command
     :exclusive(name, editor, until, promise) =>
       grant_exclusive(edit records.book(name), directory.editor(editor).id, until, promise, today)
     :follow(name, editor, occasion) =>
-      follow(edit records.book(name), directory.editor(editor), occasion, today)
+      follow(edit records.book(name), directory, directory.editor(editor), occasion, today)
     :strike(name, number) => strike(edit records.book(name), number)
     :history(name) => reports.history(records.book(name))
     :editors(none) => reports.editors(directory, ReplyTimes(records))
@@ -235,8 +235,15 @@ fn submit(edit book: Book, directory: Directory, id: Str, sending: Sending, toda
   output + grant_exclusive(edit book, editor.id, until, promise, today)
 }
 
-fn follow(edit book: Book, editor: Editor, occasion: Occasion, today: Date) -> Text {
+fn follow(
+  edit book: Book,
+  directory: Directory,
+  editor: Editor,
+  occasion: Occasion,
+  today: Date,
+) -> Text {
   var post = current_post(editor)
+  rivals = rounds.rivals(book, directory, editor.id, post)
   if book.submissions.get(editor.id) is some(submission) and submission.status == :reading {
     // `Book.record` can't refuse this, since earlier versions saved such entries and they must
     // load.
@@ -249,6 +256,7 @@ fn follow(edit book: Book, editor: Editor, occasion: Occasion, today: Date) -> T
   }
 
   record(edit book, :followed(editor.id, post), occasion, today)
+    + rivals.map(rival => "{rival} has it too, against a publisher's rule.\n").join("")
 }
 
 fn current_post(editor: Editor) -> Post {

@@ -83,9 +83,11 @@ fn World.command(edit self, line: Str) -> Text? {
 }
 
 // Runs a command that has to be refused just if the model gives no outcome for it.
-fn World.attempt(edit self, line: Str, outcome: Manuscript?) {
-  expect (line, @command(line) is none) == (line, outcome is none)
+fn World.attempt(edit self, line: Str, outcome: Manuscript?) -> ignorable Text? {
+  output = @command(line)
+  expect (line, output is none) == (line, outcome is none)
   if outcome is some(book) { @trade.books[@title] = book }
+  output
 }
 
 fn World.dated(self, line: Str, on: Int) -> Text {
@@ -93,7 +95,13 @@ fn World.dated(self, line: Str, on: Int) -> Text {
 }
 
 // Tries a command that records one entry.
-fn World.enter(edit self, line: Str, on: Int, act: Act, is_allowed: Bool = true) {
+fn World.enter(
+  edit self,
+  line: Str,
+  on: Int,
+  act: Act,
+  is_allowed: Bool = true,
+) -> ignorable Text? {
   outcome = if is_allowed and on <= @trade.today { @book().plus(Fact { on, act }) } else { none }
   @attempt(@dated(line, on), outcome)
 }
@@ -113,10 +121,23 @@ fn World.answer(edit self, person: Person, answer: Answer, on: Int) {
     :offered => :offer(none)
     :accept => :accept
     :withdraw => :withdraw
-    :follow => :follow(@trade.seat(person) else return @attempt(line, none))
+    :follow => return @follow(person, on)
   }
 
   @enter(line, on, :about(person, move), not (move == :accept and @book().is_sold()))
+}
+
+fn World.follow(edit self, person: Person, on: Int) {
+  line = "follow {@title.name} {person.name}"
+  seat = @trade.seat(person) else {
+    @attempt(line, none)
+    return
+  }
+
+  output = @enter(line, on, :about(person, :follow(seat))) else return
+  warnings = @trade.rivals(@book(), person)
+    .map(rival => "{rival.name} has it too, against a publisher's rule.\n")
+  expect output.cut('\n').1 == warnings.join("")[..]
 }
 
 fn World.strike(edit self, number: Int) {
@@ -311,6 +332,28 @@ test "a reader keeps out the same editors as in the model, as rules, names and j
   world.take_step(:move(:ann, each(Desk.all.map(desk => some(desk)) + [none])))
   if each(false, true) { world.take_step(:answer(:ann, :follow)) }
   world.take_step(:run)
+}
+
+// An editor is sent the book on some day and under some rule, and may then answer and move.
+data Rival { ago: Ago, rule: Rule, answer: Answer?, desk: Desk? }
+
+test "a follow warns of the same editors as the model, in the same order" (
+  rivals: [Rival; 5],
+  rules: [Rule; 4],
+) {
+  set_time_limit(120s)
+  var world = World()
+  for person in Person.all {
+    rival = rivals[Int(person)]
+    desk = world.trade.desks[person] else panic("everyone starts with a job")
+    world.take_step(:change_rule(desk.house, rival.rule))
+    world.take_step(:submit(person, anyway: true), rival.ago)
+    if rival.answer is some(answer) { world.take_step(:answer(person, answer)) }
+    world.take_step(:move(person, rival.desk))
+  }
+
+  for house in House.all { world.take_step(:change_rule(house, rules[Int(house)])) }
+  for person in Person.all { world.take_step(:answer(person, :follow)) }
 }
 
 test "a new name holds a book back just as long as in the model" {

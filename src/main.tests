@@ -307,6 +307,39 @@ test "following her within a publisher doesn't lift the rule that she was sent i
   })
 }
 
+// Rewrites the example so that Finn works at Polar, beside Eva.
+fn move_finn_to_polar() {
+  others = example_file.utf8_lossy().replace("editor: finn", "editor: fay").replace("Finn", "Fay")
+  write_file("publishers.txt", others.replace("Polar", "Polar\neditor: finn\nname: Finn Doyle"))
+}
+
+test "a follow into a publisher's rule is recorded, and names the others who have the book"
+    with scenarios {
+  with_tool(() => {
+    _ = rounds("submit salt finn ann dev")
+    _ = rounds("submit salt eva --anyway --on 2025-12-31")
+    _ = rounds("offered salt dev")
+    move_finn_to_polar()
+    expect rounds("follow salt finn") == """
+      #6 2026-01-01 followed finn to Polar (Northlight)
+      eva has it too, against a publisher's rule.
+      dev has it too, against a publisher's rule.
+
+      """
+  })
+}
+
+test "a follow warns by the rule at her new job, and not the one that she was sent it under"
+    with scenarios {
+  with_tool(() => {
+    _ = rounds("submit salt dev")
+    write_file("publishers.txt", example_file.replace("rule: one per publisher", "rule: no limit"))
+    _ = rounds("submit salt eva --anyway")
+    expect rounds("follow salt dev") == "#3 2026-01-01 followed dev to Aurora (Northlight)\n"
+    expect rounds("follow salt eva").ends_with("\ndev has it too, against a publisher's rule.\n")
+  })
+}
+
 test "a publisher keeps its rule when the capitals in its name change" with scenarios {
   with_tool(() => {
     _ = rounds("submit salt dev")

@@ -302,6 +302,19 @@ fn Trade.bars(self, book: Manuscript, other: Person, seat: Seat) -> Bool {
   theirs.has_it() and not seats.all(taken => can_both_read(seat, taken))
 }
 
+// The others who would bar a submission to her, by the day on which each was first sent the book.
+pub fn Trade.rivals(self, book: Manuscript, person: Person) -> List<Person> {
+  seat = @seat(person) else return []
+  var rivals = List<Person>()
+  for fact in book.facts.sorted_by(fact => fact.on) {
+    if fact.act is :about(other, :submit(_)) and other != person and @bars(book, other, seat) {
+      rivals.push_unique(other)
+    }
+  }
+
+  rivals
+}
+
 // Whether sending it to her would really break a rule, whatever anything is called now.
 pub fn Trade.is_breach(self, book: Manuscript, person: Person) -> Bool {
   seat = @seat(person) else return false

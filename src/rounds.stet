@@ -38,35 +38,49 @@ spec fn allows(post: Post, other: Post) -> Bool {
     }
 }
 
-// Finds someone who has the book now, and keeps it from an editor in this post. If she has changed
-// jobs, the book may be at either place, so it counts at both. Where it was sent, both the old
-// rule and today's hold, whether or not she's still there.
+// Finds someone who has the book now, and keeps it from an editor in this post.
 fn find_rival(book: Book, directory: Directory, post: Post) -> Text? {
   claim (result is none) == has_room(book, directory, post)
 
   for editor, submission in book.submissions {
-    if not submission.status.is_open { continue }
-    if clash(post, submission.post) { return editor }
-    if directory.rules.get(name_key(submission.post.publisher)) is some(rule)
-        and clash(post, Post { ..submission.post, rule }) {
+    if submission.status.is_open and bars(directory, editor, submission.post, post) {
       return editor
     }
-
-    if directory.editors.get(editor)?.post is some(now) and clash(post, now) { return editor }
   }
 
   none
 }
 
+// All the others who would keep it from her in this post, starting with the first to be sent it.
+pub fn rivals(book: Book, directory: Directory, editor: Text, post: Post) -> List<Text> {
+  claim every other: Text {
+    result.has(other) == (other != editor and not leaves_room(book, directory, other, post))
+  }
+
+  book.holders()
+    .filter(other => other != editor and bars(directory, other, book.submissions[other].post, post))
+}
+
+// If the holder has changed jobs, the book may be at either place, so it counts at both. Where it
+// was sent, both the old rule and today's hold, whether or not she's still there.
+fn bars(directory: Directory, holder: Text, sent_to: Post, post: Post) -> Bool {
+  clash(post, sent_to)
+    or (directory.rules.get(name_key(sent_to.publisher)) is some(rule)
+      and clash(post, Post { ..sent_to, rule }))
+    or (directory.editors.get(holder)?.post is some(now) and clash(post, now))
+}
+
 spec fn has_room(book: Book, directory: Directory, post: Post) -> Bool {
-  every holder: Text {
-    if has_it(book, holder) and post_of(book.entries, holder) is some(sent_to) {
-      can_share(post, sent_to)
-        and (if directory.rules.get(name_key(sent_to.publisher)) is some(rule) {
-          can_share(post, Post { ..sent_to, rule })
-        })
-        and (if directory.editors.get(holder)?.post is some(now) { can_share(post, now) })
-    }
+  every holder: Text { leaves_room(book, directory, holder, post) }
+}
+
+spec fn leaves_room(book: Book, directory: Directory, holder: Text, post: Post) -> Bool {
+  if has_it(book, holder) and post_of(book.entries, holder) is some(sent_to) {
+    can_share(post, sent_to)
+      and (if directory.rules.get(name_key(sent_to.publisher)) is some(rule) {
+        can_share(post, Post { ..sent_to, rule })
+      })
+      and (if directory.editors.get(holder)?.post is some(now) { can_share(post, now) })
   }
 }
 
