@@ -270,17 +270,22 @@ fn grant_exclusive(
   promise: Promise,
   today: Date,
 ) -> Text {
-  if not promise.anyway
-      and rounds.other_holder(book, editor, promise.on else today) is some(other) {
+  // Without --anyway, a promise never leaves her with no exclusive on the day that it's made.
+  claim if succeeds and not promise.anyway {
+    has_exclusive(book.entries, editor, promise.on else today)
+  }
+
+  on = promise.on else today
+  if not promise.anyway and rounds.other_holder(book, editor, on) is some(other) {
     fail Refused { message: "it can't be exclusive while {other} has it{anyway_advice}" }
   }
 
-  record(
-    edit book,
-    :exclusive(editor, until),
-    Occasion { on: promise.on, note: promise.note },
-    today,
-  )
+  output = record(edit book, :exclusive(editor, until), Occasion { on, note: promise.note }, today)
+  if not promise.anyway and until < on {
+    fail Refused { message: "that last day has passed{anyway_advice}" }
+  }
+
+  output
 }
 
 fn record_offer(edit book: Book, editor: Text, terms: Terms, today: Date) -> Text {

@@ -254,7 +254,7 @@ fn World.take_step(edit self, step: Step, ago: Ago? = none) {
       "exclusive {@title.name} {person.name} {day(today + days)} {anyway_flag(anyway)}",
       on,
       :about(person, :promise(today + days)),
-      anyway or @book().is_hers_alone(person, on),
+      anyway or (@book().is_hers_alone(person, on) and today + days >= on),
     )
     :revise => @enter("revised {@title.name}", on, :revise)
     :amend(genres, round_size) => @attempt(

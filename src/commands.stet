@@ -78,7 +78,7 @@ pub Sending is cli.Cli {
 pub data Promise {
   on: Date?,      // when you promised it, as YYYY-MM-DD, if that wasn't today
   note: Phrase?,  // anything to keep in the history
-  anyway: Bool,   // record it even though someone else has the book
+  anyway: Bool,   // record it even though someone else has the book, or its last day has passed
 }
 
 pub Promise is cli.Cli { on as "--on DATE" }

@@ -224,6 +224,34 @@ test "an exclusive holds back the next round, and can be extended" with scenario
   })
 }
 
+test "an exclusive whose last day has passed needs --anyway" with scenarios {
+  with_tool(() => {
+    _ = rounds("submit salt ann --exclusive-until 2099-01-15")
+    go_to_day(10)
+    expect refusal("exclusive salt ann {each("2026-01-09", "2026-01-04 --on 2026-01-05")}")
+      == "that last day has passed. To record it all the same, add --anyway"
+    _ = rounds("exclusive salt ann 2026-01-05 --on 2026-01-05")
+    _ = rounds("exclusive salt ann 2026-01-10")
+    expect rounds("run").ends_with("No new round: ann has an exclusive until 2026-01-10.\n")
+    _ = rounds("exclusive salt ann 2026-01-09 --anyway")
+    expect rounds("run").contains("Next round:")
+  })
+}
+
+test "a last day that has passed is the last reason to refuse an exclusive" with scenarios {
+  with_tool(() => {
+    _ = rounds("submit salt ann")
+    go_to_day(10)
+    expect refusal("exclusive salt ann 2025-01-09")
+      == "that's before the entry for ann on 2026-01-01"
+    expect refusal("exclusive salt ann 2026-01-09 --on 2026-01-11") == "2026-01-11 is in the future"
+    expect refusal("exclusive salt dev 2026-01-09").starts_with("it can't be exclusive while ann")
+    _ = rounds("declined salt ann")
+    expect refusal("exclusive salt ann 2026-01-09")
+      == "that can't be recorded now: ann has declined it"
+  })
+}
+
 test "an exclusive is only promised to a sole reader" with scenarios {
   with_tool(() => {
     expect refusal("submit salt ann dev --exclusive-until 2026-01-10").starts_with("dev can't")
