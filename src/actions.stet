@@ -9,7 +9,7 @@ import ./agenda
 import ./book { Book, Details, Entry, Event, Refusal }
 import ./commands { Amendment, Command, NewBook, Occasion, Promise, Sale, Sending, Terms }
 import ./directory { Directory, Editor, Post }
-import ./history { extends, has_exclusive, sale_stands, status_of }
+import ./history { cause_date, extends, has_exclusive, sale_stands, status_of }
 import ./letters { Context }
 import ./publishers_file
 import ./records { Records }
@@ -44,14 +44,7 @@ pub fn perform(edit records: Records, directory: Directory, today: Date, command
     :run(name) => run(edit records, Context { directory, times: ReplyTimes(records), today }, name)
     :letters(name) =>
       unsent_letters(records, Context { directory, times: ReplyTimes(records), today }, name)
-    :sent(name, numbers, occasion) => {
-      var output = ""
-      for number in numbers {
-        output += record(edit records.book(name), :letter_sent(number), occasion, today)
-      }
-
-      output
-    }
+    :sent(name, numbers, occasion) => mark_sent(edit records.book(name), numbers, occasion, today)
     :add(name, details) => add(edit records, name, details)
     :amend(name, changes) => amend(edit records, name, changes)
     :submit(name, editors, sending) => {
@@ -148,6 +141,28 @@ fn unsent_letters(records: Records, context: Context, name: Text?) -> Text {
   } else {
     sections.join("\n")
   }
+}
+
+fn mark_sent(edit book: Book, numbers: [Int], occasion: Occasion, today: Date) -> Text {
+  // No letter is marked sent before the submission or the offer that it's about.
+  claim if succeeds {
+    every number in numbers {
+      if cause_date(book.entries, number) is some(cause) { cause <= (occasion.on else today) }
+    }
+  }
+
+  var output = ""
+  for number in numbers {
+    output += record(edit book, :letter_sent(number), occasion, today)
+  }
+
+  for number in numbers {
+    if book.cause_date(number) is some(earliest) and (occasion.on else today) < earliest {
+      fail Refused { message: "letter #{number} can't have been sent before {earliest}" }
+    }
+  }
+
+  output
 }
 
 fn add(edit records: Records, name: Str, given: NewBook) -> Text {

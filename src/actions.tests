@@ -396,6 +396,18 @@ test "a submission that's recorded again, or renewed, is chased as in the model"
   world.check_run()
 }
 
+test "a reminder or a notice can be marked sent just as early as in the model" {
+  set_time_limit(120s)
+  var world = World()
+  world.take_step(:submit(:ann, anyway: false), ago: 7)
+  world.take_step(:submit(:dev, anyway: false), ago: 6)
+  if each(false, true) { world.take_step(:answer(:dev, :offered), ago: 3) }
+  world.check_run()
+  world.strike(each(0..=3))
+  world.mark_sent(each(3, 4), world.trade.today - each(-1..=8))
+  world.check_run()
+}
+
 test "a round is chosen as in the model, for each genre and size" {
   set_time_limit(120s)
   var world = World()

@@ -18,6 +18,12 @@ pub fn Letter.editor(self) -> Text {
   }
 }
 
+fn Letter.cause(self) -> Int {
+  match self {
+    :reminder(_, number) | :notice(_, number) => number
+  }
+}
+
 // Editors are named by their ids.
 pub type Event =
   | submitted(editor: Text, post: Post)
@@ -344,6 +350,14 @@ pub fn Book.record(edit self, take entry: Entry) {
 
   if reply is some(first) { @replies.push(first) }
   @entries.push(entry)
+}
+
+// The date of the entry that this letter is about, even if that has been struck out.
+pub fn Book.cause_date(self, number: Int) -> Date? {
+  claim result == history.cause_date(@entries, number)
+
+  cause = (try @letter_numbered(number)).cause()
+  if 1 <= cause <= @entries.size { @entries[cause - 1].on } else { none }
 }
 
 fn Book.letter_numbered(self, number: Int) -> Letter? {

@@ -116,6 +116,14 @@ pub spec fn is_marked_sent(entries: [Entry], letter: Letter) -> Bool {
   }
 }
 
+// The date of the entry that the letter with this number is about.
+pub spec fn cause_date(entries: [Entry], number: Int) -> Date? {
+  match entries.get(number - 1)?.event {
+    some(:drafted(:reminder(_, cause) | :notice(_, cause))) => entries.get(cause - 1)?.on
+    else => none
+  }
+}
+
 // Whether she was sent a reminder that was drafted after this day, whichever entry it was about.
 pub spec fn reminded_since(entries: [Entry], editor: Text, day: Date) -> Bool {
   any entry in entries {

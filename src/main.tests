@@ -548,6 +548,49 @@ test "a reminder is dated by when it was sent" with scenarios {
   })
 }
 
+test "a reminder can't have been sent before its submission, even a struck one" with scenarios {
+  with_tool(() => {
+    _ = rounds("submit salt dev")
+    go_to_day(12)
+    _ = rounds("run")
+    if each(false, true) { _ = rounds("strike salt 1") }
+    expect refusal("sent salt 2 --on 2025-12-31")
+      == "letter #2 can't have been sent before 2026-01-01"
+    expect rounds("sent salt 2 --on 2026-01-01") == "#3 2026-01-01 sent letter #2\n"
+  })
+}
+
+// Leaves notice #4 waiting. It was drafted on day 12, of an offer on day 10.
+fn with_late_notice(scene: fn()) {
+  with_tool(() => {
+    _ = rounds("submit salt ann finn")
+    go_to_day(12)
+    _ = rounds("offered salt ann --on 2026-01-10")
+    _ = rounds("run")
+    scene()
+  })
+}
+
+test "a notice can't have been sent before its offer, but can before its draft" with scenarios {
+  with_late_notice(() => {
+    expect refusal("sent salt 4 --on 2026-01-09")
+      == "letter #4 can't have been sent before 2026-01-10"
+    expect refusal("sent salt 4 1 --on 2026-01-09") == "#1 isn't a letter"
+    expect refusal("sent salt 4 4 --on 2026-01-09") == "letter #4 has been sent already"
+    expect rounds("sent salt 4 --on 2026-01-10") == "#5 2026-01-10 sent letter #4\n"
+  })
+}
+
+test "a letter that was saved as sent too early still loads, and allows a strike" with scenarios {
+  with_late_notice(() => {
+    _ = rounds("sent salt 4 --on 2026-01-11")
+    saved = read_file("records.json") else panic("it was saved")
+    write_file("records.json", saved.replace("2026-01-11", "2026-01-09"))
+    expect rounds("history salt").ends_with("#5 2026-01-09 sent letter #4\n")
+    _ = rounds("strike salt {each(2, 3, 5)}")
+  })
+}
+
 test "a reminder that her reply has overtaken is dropped" with scenarios {
   with_tool(() => {
     _ = rounds("submit salt dev")

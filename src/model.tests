@@ -160,7 +160,9 @@ fn File.can_take(self, move: Move) -> Bool {
 fn Manuscript.can_take(self, fact: Fact) -> Bool {
   match fact.act {
     :about(person, move) => @file(person).can_take(move) and fact.on >= @file(person).latest
-    :send(number) => @facts.get(number - 1)?.act is some(:draft(_)) and not @is_sent(number)
+    :send(number) => @facts.get(number - 1)?.act is some(:draft(note))
+      and not @is_sent(number)
+      and fact.on >= @facts[note.cause - 1].on
     :revise | :draft(_) | :struck => true
   }
 }
