@@ -56,3 +56,14 @@ rounds("offered", "b0", "e0")
 assert rounds("run").count("\nDear ") == READERS - 1
 assert rounds("editors", "b0").count("has declined it") == SUBMISSIONS - READERS
 assert "struck out" in rounds("strike", "b0", "5")
+
+# Every publisher is renamed, which holds back each book until its readers are followed.
+with open("publishers.txt") as file:
+    renamed = file.read().replace("publisher: P", "publisher: New P")
+with open("publishers.txt", "w") as file:
+    file.write(renamed)
+assert rounds("run").count("isn't in publishers.txt") == BOOKS - 1  # b0 has an offer.
+assert " yes: " not in rounds("editors", "b1")
+for count in range(READERS):
+    rounds("follow", "b1", f"e{1 + count * 3}")
+assert "Next round:" in rounds("run", "b1")
