@@ -1,5 +1,10 @@
 # Notes
 
+## Open questions about the spec
+- **Should an offer from an unlisted place still hold the book back?** Here it doesn't, since her
+  reply ends that. No round is proposed while the offer stands. But if she has left and her
+  publisher is renamed, a colleague there can be sent the book by hand, with no `--anyway`.
+
 ## Rules that must always hold
 1. No new submission is proposed during an exclusive period.
 2. An editor who declined a book never sees it again without having invited a revision, wherever
@@ -91,4 +96,5 @@ Recording
   for a refusal only if there's no other.
 - A struck-out entry stays in the history and has no effect. A draft can't be struck out, nor can an
   entry that a later one needs. An offer that's struck out and recorded again counts as a new one.
+  Striking out the entry that ended a sale brings that sale back, even beside another.
 - Ids, short names, genres, publishers and divisions ignore case.

@@ -61,6 +61,8 @@ Rounds and submissions
 - No proposed editor breaks a publisher's rule, with another who's proposed or with one who has the
   book. That covers her old job and her new one, and both the recorded rule and today's. Publishers
   and divisions are known by name, so one that's renamed, beyond its capitals, counts as another.
+- While a book is being read at a division that publishers.txt doesn't list under that publisher, no
+  round is proposed for it, and nobody is free for it.
 - A round has only editors who are free and suit the book, each just once, and doesn't take the
   readers past the round size. If places are left, and no offer or exclusive holds it back, each
   such editor is in it, or a publisher's rule bars her beside someone who is. So it isn't empty
@@ -68,6 +70,14 @@ Rounds and submissions
 - Without `--anyway`, a submission is refused during another editor's exclusive, and whenever else
   its editor isn't free. A plain one to a free editor is accepted, if its date is neither in the
   future nor before another entry's.
+
+Sales, exclusives and changes of job
+- Without `--anyway`, an `accept` that succeeds leaves the book with that one buyer. A standing
+  offer is accepted unless that would be a second sale without `--anyway`, if its date is neither in
+  the future nor before another entry's.
+- Without `--anyway`, an exclusive that's recorded isn't over on the day of its promise.
+- The editors that a `follow` warns of are just the others who would, by a publisher's rule, bar a
+  submission to her.
 
 Letters
 - Once a book's letters have been drafted, its history has exactly one notice of each standing offer
@@ -80,6 +90,7 @@ Letters
 - No letter is due to an editor who has answered her latest submission, or had it withdrawn.
 - A draft that's still due is waiting just until it's marked sent. A book that has a reader never
   counts as finished.
+- `sent` never dates a letter before the entry that it's about.
 - While a book is sold, a letter that's due has just one thing to say after its opening sentence:
   that an offer has been accepted, with thanks. No letter about an unsold book has that wording.
 
@@ -91,11 +102,13 @@ Records
 ## What's only tested
 The proofs stop at the functions that decide. These are compared with a separate model, on generated
 histories of two books with backdated and struck-out entries, sent letters, genres, and changes of
-job, of rule and of capitals:
+job, of rule, of name and of capitals:
 - That each command passes the right book, editor and date to those functions, and records the right
   entry, including which publisher's rule goes with a submission or a `follow`.
-- Whether a reply, sale, withdrawal, follow, exclusive, `sent` or `strike` is accepted, and a
-  submission that has `--anyway` or `--exclusive-until`.
+- Beyond what's proved above, whether a reply, sale, withdrawal, follow, exclusive, `sent` or
+  `strike` is accepted, and a submission that has `--anyway` or `--exclusive-until`.
+- That a round breaks no rule of a publisher that has been renamed, and that a `follow` prints its
+  warnings, for her new job and in order.
 - That a round has the best of the free editors, in order.
 - Each editor's usual reply time, which the proof about reminders takes as given.
 - Which books a run covers, that `run`, `letters` and `editors` show what was decided, and the words
@@ -103,7 +116,9 @@ job, of rule and of capitals:
 - That the records read back as they were saved.
 
 These have tests of their own:
-- Reading publishers.txt, and all else that's printed.
+- Reading publishers.txt, including which divisions it lists.
+- All else that's printed, including which reason, reader or buyer a message names.
+- That records still load if they have two sales, or a letter that was sent too early.
 - That a command is saved whole or not at all, through crashes, power cuts and other commands that
   run at the same time.
 - Size: a run over 500 books, 30,000 submissions and 3,000 editors. It takes under a second, though
