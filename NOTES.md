@@ -1,9 +1,13 @@
 # Notes
 
 ## Open questions about the spec
-- **Should an offer from an unlisted place still hold the book back?** Here it doesn't, since her
-  reply ends that. No round is proposed while the offer stands. But if she has left and her
-  publisher is renamed, a colleague there can be sent the book by hand, with no `--anyway`.
+- **Which reminder should her row show, if two count?** That happens when an extension is struck
+  out, or a reminder about a struck submission is marked sent late. The row shows the first one
+  drafted, as it always has, but her last call waits for the one that was sent last.
+- **Should a last call that counts stop a reminder?** Here it doesn't. If a corrected submission's
+  date, or a backdated extension's last day, falls between the two drafts, only the last call
+  counts. So she gets a new reminder, even if she has gone quiet, and no second last call.
+- **May a reader with no job be given more time?** Here she may, since she still has a place.
 
 ## Rules that must always hold
 1. No new submission is proposed during an exclusive period.
@@ -11,8 +15,8 @@
    she works now.
 3. An offer produces exactly one notice for every other editor still reading.
 4. A proposed round never breaks a publisher's rule about simultaneous approaches.
-5. Nobody is reminded before her usual reply time is up, after she has answered, or twice about one
-   submission.
+5. Nobody is reminded before her usual reply time is up, or after she has answered. For each submission
+   or extension she gets at most one reminder and one last call.
 6. Nothing that I've recorded is lost, and no letter goes missing, even if the computer stops or two
    commands run at once.
 7. No letter about a sold book asks an editor to read it, answer or bid.
@@ -22,11 +26,18 @@
 10. Without `--anyway`, `accept` never records a second sale.
 11. Records that an earlier version could open still open, and their entries can be struck out as
     before.
+12. A reader loses her place in a round only once a last call was marked sent, my patience has run
+    out since, and any time I gave her is over.
+13. A quiet editor still counts against publishers' rules, and still gets exactly one notice of each
+    offer.
 
 ## Other rules
 Rounds
 - A round tops the readers up to the book's round size. It doesn't wait for the last round to end.
-  A reader who has no job keeps her place until the book is withdrawn from her.
+  A reader who has no job keeps her place until the book is withdrawn from her, or she goes quiet.
+- A reader has gone quiet once more than my patience has passed since her last call was sent, unless
+  an exclusive or an extension of hers is running. She takes no place in the round, and is listed
+  apart. In every other way she's still reading, and nothing is recorded for her.
 - First come editors whose invited revision is ready, then those who want one of the book's genres,
   then those who name none. Ties go by the file's order. One who wants only other genres, or who had
   the book withdrawn, isn't proposed, but may be sent it by hand.
@@ -41,14 +52,18 @@ Rounds
 - While anyone, even with no job, is reading a book at a division that publishers.txt doesn't list
   under that publisher, nobody else is free for it. That's the place where it was sent, or where it
   followed her, and a division with no editors is still listed. A `follow`, a withdrawal, her reply
-  or listing the name again ends it. It's given as the reason only if no other applies, but comes
-  before "nobody suitable is free". Of several such readers, the one first sent the book is named.
+  or listing the name again ends it, and an offer is a reply. It's given as the reason only if no
+  other applies, but comes before "nobody suitable is free". Of several such readers, the one first
+  sent the book is named.
 - Who was first sent a book goes by the date of each editor's first submission that isn't struck
   out, and within a day by the order of the entries.
 - A run of all books only names one that's sold or shelved and has no reader or open offer left.
+- `run --on` works as if that day were today, and dates its drafts then. The day can't be in the
+  future, or before an unstruck entry, even a draft, of that book, or of any book if none is named.
+  Usual times are still learned from all the replies that are recorded, even later ones.
 
 Changes of job
-- A reader who has moved is still reading, and one with no job isn't.
+- A reader who has moved still gets notices, and one with no job gets no letters.
 - A reader who has moved counts at both places, and gets no reminder, until `follow` or `withdraw`.
   Renaming a publisher or a division looks like a move, unless only its capitals change.
 - A `follow` into a breach of a publisher's rule is still recorded. It names each other editor who
@@ -61,8 +76,17 @@ Letters
 - An editor's usual time is what the file says, or else the median of her first replies to three
   submissions or more (at least 7 days), or else 6 weeks. Of two middle times the longer counts, and
   a reply after a withdrawal doesn't count.
-- A reminder that has been sent counts for any submission to her that's dated before it was drafted,
-  as when one is struck out and recorded again.
+- A last call is due once more than my patience has passed since her latest reminder was sent, going
+  by the dates of sending. Whatever else holds back or overtakes a reminder does the same to it,
+  including a usual time that has grown.
+- A reminder or a last call that has been sent counts for any submission to her that's dated before
+  it was drafted, as when one is struck out and recorded again. One that's waiting is drafted anew.
+- Through an extension's last day she has her place, even if that overfills the round, and gets no
+  reminder or last call. A waiting one is dropped, and a sent one counts, or shows in her row, only
+  if it was drafted after that day. A new reminder is due once that day and her usual time, counted
+  from the submission, have both passed.
+- A later extension replaces an earlier one, even if it's shorter, and a new submission ends it. It
+  isn't a reply or an exclusive, and delays no notice.
 - An editor who has offered, or awaits a revision, isn't still reading, so she gets no notice.
 - Each offer has its own notices, which don't name its editor or its terms. Someone who's sent the
   book while an offer stands, or after a sale, gets one too.
@@ -74,10 +98,12 @@ Letters
 
 Recording
 - Dates are local. An entry can be backdated, but not to before that editor's latest submission,
-  reply, withdrawal or exclusive for the book, and it can't be in the future. A revision can have
-  any past date.
+  reply, withdrawal, exclusive or extension for the book, and it can't be in the future. A revision
+  can have any past date.
 - A letter can be marked sent before its draft, but not before the entry that it's about, even a
-  struck one. That's the submission for a reminder, and the offer for a notice.
+  struck one. That's the submission or the extension for a reminder or a last call, and the offer
+  for a notice. Nor can a last call be sent before a reminder that it follows, by the date on which
+  that now stands as sent.
 - A backdated submission is judged by who has the book now. It's held back by any exclusive that
   hasn't been ended and whose last day is on or after its date, even one that was promised later.
   It may be dated before the revision that it answers, or within an exclusive that has been ended.
@@ -90,6 +116,7 @@ Recording
   has declined, or had the book withdrawn, can't have it withdrawn or be promised an exclusive.
 - An exclusive needs `--anyway` while another editor has the book, or an exclusive of her own.
   So does one whose last day is before the day of the promise, which is how to end one early.
+- Only a reader can be given an extension, and its last day can't be before its date.
 - While a sale stands, accepting another offer needs `--anyway`, as for separate territories. Of
   several buyers, the refusal names the one who was first sent the book.
 - A second sale, a last day that has passed or a letter that's sent too early is given as the reason
