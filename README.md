@@ -24,6 +24,9 @@ prints the waiting ones again. `rounds --help` lists the other commands, for rev
 withdrawals, sales and mistakes. The exit code is 1 if a command is refused, 2 for a bad command
 line or file, and 3 if the output couldn't be written.
 
+To enter old history, record it in order with `--on DATE`. `rounds run salt --on DATE` drafts the
+letters that were due on that day.
+
 ## publishers.txt
 You edit this file by hand. [The example](example/publishers.txt) has every kind of line.
 

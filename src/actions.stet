@@ -41,7 +41,11 @@ pub fn perform(edit records: Records, directory: Directory, today: Date, command
   }
 
   match command {
-    :run(name) => run(edit records, Context { directory, times: ReplyTimes(records), today }, name)
+    :run(name, day) => {
+      if day.on is some(on) { check_run_day(records, name, on, today) }
+      context = Context { directory, times: ReplyTimes(records), today: day.on else today }
+      run(edit records, context, name)
+    }
     :letters(name) =>
       unsent_letters(records, Context { directory, times: ReplyTimes(records), today }, name)
     :sent(name, numbers, occasion) => mark_sent(edit records.book(name), numbers, occasion, today)
@@ -100,6 +104,15 @@ spec fn is_struck(entries: [Entry], earlier: [Entry], number: Int) -> Bool {
 // The book that was named, or else all of them.
 fn chosen_books(records: Records, name: Text?) -> List<Text> {
   if name is some(given) { [unicode.name_key(given)] } else { records.books.keys() }
+}
+
+// A run decides by all of a book's entries, so it can't be for a day before one of them.
+fn check_run_day(records: Records, name: Text?, on: Date, today: Date) {
+  dates = chosen_books(records, name).filter_map(id => records.book(id).latest_date())
+  refuse_future(on, today)
+  if dates.max() is some(latest) and on < latest {
+    fail Refused { message: "there's a later entry, on {latest}" }
+  }
 }
 
 fn run(edit records: Records, context: Context, name: Text?) -> Text {
@@ -369,8 +382,12 @@ fn strike(edit book: Book, number: Int) -> Text {
 
 fn record(edit book: Book, event: Event, occasion: Occasion, today: Date) -> Text {
   on = occasion.on else today
-  if on > today { fail Refused { message: "{on} is in the future" } }
+  refuse_future(on, today)
   entry = Entry { on, event, note: occasion.note }
   book.record(entry)
   reports.entry_line(book.entries.size, entry)
+}
+
+fn refuse_future(on: Date, today: Date) {
+  if on > today { fail Refused { message: "{on} is in the future" } }
 }

@@ -45,6 +45,7 @@ type Step =
   | turn_to(Title)
   | run
   | run_all
+  | run_on(Ago, is_of_all: Bool)
 
 // If the step records an entry, `ago` gives it a date.
 data Turn { step: Step, ago: Ago? }
@@ -175,18 +176,35 @@ fn listed_in(output: Str, title: Str) -> List<Text> {
   found
 }
 
-fn World.check_run(edit self) { _ = @check_run_of([@title], "run {@title.name}") }
+fn World.check_run(edit self, on: Int? = none) {
+  _ = @check_run_of([@title], "run {@title.name}", on)
+}
 
-fn World.check_run_of_all(edit self) {
+fn World.check_run_of_all(edit self, on: Int? = none) {
   done = Title.all.filter(title => @trade.books[title].is_done())
-  output = @check_run_of(Title.all.filter(title => not done.has(title)), "run")
+  output = @check_run_of(Title.all.filter(title => not done.has(title)), "run", on)
   named = output.lines().filter_map(line => line.strip_prefix("Sold or shelved: "))
   expect named.join("") == done.map(title => title.name).join(", ")
 }
 
+fn World.check_run_on(edit self, on: Int, is_of_all: Bool) {
+  has_later =
+    @trade.books.any((title, book) => (is_of_all or title == @title) and book.has_entry_after(on))
+  if on > @trade.today or has_later {
+    @attempt("run {if is_of_all { "" } else { @title.name }} --on {day(on)}", none)
+  } else if is_of_all {
+    @check_run_of_all(on)
+  } else {
+    @check_run(on)
+  }
+}
+
 // Checks a run that has to cover these books, and returns what it printed.
-fn World.check_run_of(edit self, titles: [Title], line: Str) -> Text {
-  output = @command(line) else panic("a run is never refused")
+fn World.check_run_of(edit self, titles: [Title], line: Str, on: Int?) -> Text {
+  option = on.map(number => "--on {day(number)}") else ""
+  output = @command("{line} {option}") else panic("the model allows this run")
+  today = @trade.today
+  @trade.today = on else today
   var proposed = List<Text>(), printed = List<Text>(), listed = List<Text>()
   for title in titles {
     new = @trade.draft_due(title)
@@ -201,6 +219,7 @@ fn World.check_run_of(edit self, titles: [Title], line: Str) -> Text {
   expect listed_in(output, "Next round:") == proposed
   expect letters_in(output) == printed
   expect listed_in(output, "Letters to send") == listed
+  @trade.today = today
   @check_letters()
   output
 }
@@ -271,6 +290,7 @@ fn World.take_step(edit self, step: Step, ago: Ago? = none) {
     :state_time(person, none) => _ = @trade.stated.swap_remove(person)
     :turn_to(title) => @title = title
     :run_all => @check_run_of_all()
+    :run_on(days, is_of_all) => @check_run_on(today - days, is_of_all)
     :run => {
       @check_run()
       @check_editors()

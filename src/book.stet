@@ -284,6 +284,11 @@ pub fn Book.reader_count(self) -> Size {
   @submissions.count((_, submission) => submission.status == :reading)
 }
 
+// The latest date of an entry that isn't struck out.
+pub fn Book.latest_date(self) -> Date? {
+  @entries.filter_map(entry => if entry.event is :struck(_) { none } else { entry.on }).max()
+}
+
 // Adds an entry, or refuses one that can't follow the others and leaves the book as it was.
 pub fn Book.record(edit self, take entry: Entry) {
   claim if succeeds { @entries == old @entries + [old entry] } else { identical(self, old self) }

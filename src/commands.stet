@@ -10,7 +10,7 @@ pub data Options { command: Command }
 pub Options is cli.Cli { command as "COMMAND" }
 
 pub type Command =
-  | run(book: Text?)  // propose the next round, and draft the letters due
+  | run(book: Text?, RunDay)  // propose the next round, and draft the letters due
   | letters(book: Text?)  // show the drafts that you have yet to send
   | sent(book: Text, letters: Numbers, Occasion)  // record that you sent these letters
   | add(book: Phrase, NewBook)  // add a book, under a short name
@@ -38,6 +38,12 @@ pub type Phrase = Text where is_phrase(it), "has to be one line of text"
 fn is_phrase(text: Str) -> Bool {
   not unicode.trim(text).is_empty() and not text.char_list().any(c => c.is_unsafe_to_print())
 }
+
+pub data RunDay {
+  on: Date?,  // a past day to run it as of, as YYYY-MM-DD, for entering old history
+}
+
+pub RunDay is cli.Cli { on as "--on DATE" }
 
 pub data NewBook {
   title: Phrase,

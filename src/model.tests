@@ -203,6 +203,10 @@ fn Manuscript.last_chased(self, person: Person) -> Int {
 
 pub fn Manuscript.is_sold(self) -> Bool { @files().any((_, file) => file.stage == :bought) }
 
+pub fn Manuscript.has_entry_after(self, on: Int) -> Bool {
+  @facts.any(fact => fact.on > on and fact.act != :struck)
+}
+
 // Whether a run of all books only names it.
 pub fn Manuscript.is_done(self) -> Bool {
   stages = @files().values().map(file => file.stage)
