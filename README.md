@@ -31,6 +31,7 @@ letters that were due on that day.
 You edit this file by hand. [The example](example/publishers.txt) has every kind of line.
 
     agent: Maya Okafor
+    patience: 3 weeks
 
     publisher: Harbor House
     rule: one per division
@@ -45,6 +46,8 @@ You edit this file by hand. [The example](example/publishers.txt) has every kind
   `one per publisher`, or `exclusive only` for a publisher that won't read beside anyone else.
 - `email`, `wants` and `replies in` are optional. Without `replies in`, an editor's usual time is
   learned from her replies.
+- `patience` is how long you wait after a reminder, and again after a last call. Without it, that's
+  21 days.
 - A line that starts with `#` is a comment. Later in a line, `#` is just part of the text.
 - When an editor changes jobs, move her lines and keep her id, which is `ann` here. If she has no
   new job, move them below `former editors:`.

@@ -1,5 +1,6 @@
 # Editors are proposed in this order, so put your favorites first.
 agent: Maya Okafor
+patience: 3 weeks
 
 publisher: Harbor House
 rule: one per division

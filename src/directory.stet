@@ -44,6 +44,7 @@ pub fn Editor.works_at(self, post: Post) -> Bool {
 
 pub data Directory {
   agent: Text,
+  patience: Days,                // how long she waits after a reminder, and again after a last call
   editors: Map<Text, Editor>,    // by id, in the file's order
   rules: Map<Text, Rule>,        // by each publisher's name key, even if it has no editors left
   divisions: Set<(Text, Text)>,  // each one's `Post.key`, even if it has no editors left

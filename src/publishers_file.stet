@@ -3,6 +3,8 @@
 import unicode
 import ./directory { Days, Directory, Editor, Post, Rule }
 
+const default_patience = 21
+
 pub data Mistake { line: Int, message: Text }
 
 type Line { number: Int, key: Text, value: Text }
@@ -19,6 +21,7 @@ type Section =
 
 type Parser {
   agent: Text? = none,
+  patience: Days? = none,
   section: Section = :top,
   headings: Set<(Text, Text)> = Set(),
   editors: Map<Text, Editor> = Map(),
@@ -51,7 +54,13 @@ pub fn parse(text: Str) -> Directory {
   parser.require_rule()
   agent = parser.agent
     else fail Mistake { line: 1, message: "add `agent: YOUR NAME`, which signs the letters" }
-  Directory { agent, editors: parser.editors, rules: parser.rules, divisions: parser.divisions }
+  Directory {
+    agent,
+    patience: parser.patience else default_patience,
+    editors: parser.editors,
+    rules: parser.rules,
+    divisions: parser.divisions,
+  }
 }
 
 fn split_lines(text: Str) -> List<Line> {
@@ -88,6 +97,10 @@ fn Parser.add_heading(edit self, line: Line) {
     "agent" => {
       if @agent is not none { fail line.mistake("the agent is named twice") }
       @agent = line.value
+    }
+    "patience" => {
+      if @patience is not none { fail line.mistake("the patience is given twice") }
+      @patience = parse_time(line)
     }
     "publisher" => {
       @add_unique_heading("", line)
@@ -163,11 +176,7 @@ fn parse_editor(heading: Line, details: [Line], post: Post?) -> Editor {
   var editor = Editor { id: unicode.name_key(heading.value), name: name.value, post }
   if given.get("email") is some(line) { editor.email = line.value }
   if given.get("wants") is some(line) { editor.genres = parse_genres(line.value) }
-  if given.get("replies in") is some(line) {
-    editor.reply_days = parse_days(line.value)
-      else fail line.mistake("expected a time such as `10 days` or `6 weeks`")
-  }
-
+  if given.get("replies in") is some(line) { editor.reply_days = parse_time(line) }
   editor
 }
 
@@ -180,6 +189,10 @@ fn parse_rule(line: Line) -> Rule {
 // Reads a list such as "Crime, literary".
 pub fn parse_genres(text: Str) -> List<Text> {
   text.split(',').map(genre => unicode.name_key(genre)).filter(genre => not genre.is_empty())
+}
+
+fn parse_time(line: Line) -> Days {
+  parse_days(line.value) else fail line.mistake("expected a time such as `10 days` or `6 weeks`")
 }
 
 fn parse_days(text: Str) -> Days? {

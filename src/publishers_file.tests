@@ -55,10 +55,20 @@ test "a mistake is reported with its line" {
   expect mistake_in("{start}editor: a\nname: A\nname: B") == "7: a has two `name:` lines"
 }
 
-test "a reply time is a positive number of days or weeks" {
+test "a reply time or a patience is a positive number of days or weeks" {
   time = each("0 days", "-1 weeks", "6", "2 months", "9223372036854775807 weeks")
   expect mistake_in("{start}editor: a\nname: A\nreplies in: {time}")
     == "7: expected a time such as `10 days` or `6 weeks`"
+  expect mistake_in("{start}patience: {time}")
+    == "5: expected a time such as `10 days` or `6 weeks`"
+}
+
+test "the patience is 21 days, unless one line gives it where the agent's may go" {
+  expect parse(start).patience == 21
+  line = "Patience: 2 Weeks\n"
+  expect parse(each(line + start, start + line, "{start}editor: a\nname: A\n{line}")).patience == 14
+  expect mistake_in("{line}{start}{line}") == "6: the patience is given twice"
+  expect mistake_in("publisher: P\n{line}") == "1: P needs a `rule:` line next"
 }
 
 test "nothing can be listed twice, however it's capitalized" {
