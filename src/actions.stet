@@ -6,10 +6,10 @@
 import time { Date }
 import unicode
 import ./agenda
-import ./book { Book, Details, Entry, Event, Refusal }
+import ./book { Book, Details, Entry, Event, Refusal, Sent }
 import ./commands { Amendment, Command, NewBook, Occasion, Promise, Sale, Sending, Terms }
 import ./directory { Directory, Editor, Post }
-import ./history { cause_date, extends, has_exclusive, sale_stands, status_of }
+import ./history { cause_date, extends, follows_reminder, has_exclusive, sale_stands, status_of }
 import ./letters { Context }
 import ./publishers_file
 import ./records { Records }
@@ -164,13 +164,24 @@ fn mark_sent(edit book: Book, numbers: [Int], occasion: Occasion, today: Date) -
     }
   }
 
+  // Nor is a last call marked sent before its reminder was.
+  claim if succeeds {
+    every number in numbers {
+      every reminder: Sent {
+        if follows_reminder(book.entries, number, reminder) {
+          reminder.on <= (occasion.on else today)
+        }
+      }
+    }
+  }
+
   var output = ""
   for number in numbers {
     output += record(edit book, :letter_sent(number), occasion, today)
   }
 
   for number in numbers {
-    if book.cause_date(number) is some(earliest) and (occasion.on else today) < earliest {
+    if book.earliest_sending(number) is some(earliest) and (occasion.on else today) < earliest {
       fail Refused { message: "letter #{number} can't have been sent before {earliest}" }
     }
   }

@@ -42,6 +42,7 @@ type Step =
   | rename_desk(Desk)
   | wait(days: Span)
   | state_time(Person, days: StatedDays?)
+  | state_patience(days: StatedDays?)
   | turn_to(Title)
   | run
   | run_all
@@ -146,7 +147,12 @@ fn World.strike(edit self, number: Int) {
 }
 
 fn World.mark_sent(edit self, number: Int, on: Int) {
-  @enter("sent {@title.name} {number}", on, :send(number))
+  @enter(
+    "sent {@title.name} {number}",
+    on,
+    :send(number),
+    not @book().is_before_reminder(number, on),
+  )
 }
 
 // Each letter that a command printed, as `Trade.letter` gives it.
@@ -164,12 +170,17 @@ fn letters_in(output: Str) -> List<Text> {
 
 // The first word of each row in the sections that have this title.
 fn listed_in(output: Str, title: Str) -> List<Text> {
+  rows_in(output, title).map(row => "{row.cut(' ').0}")
+}
+
+// The rows in those sections, with one space between their words.
+fn rows_in(output: Str, title: Str) -> List<Text> {
   var found = List<Text>(), is_inside = false
   for line in output.lines() {
     if not line.starts_with(" ") {
       is_inside = line.starts_with(title)
     } else if is_inside {
-      found.push(line.trim().cut(' ').0)
+      found.push(line.words().list().join(" "))
     }
   }
 
@@ -199,6 +210,13 @@ fn World.check_run_on(edit self, on: Int, is_of_all: Bool) {
   }
 }
 
+fn World.reader_row(self, book: Manuscript, person: Person) -> Text {
+  waited = (@trade.today - book.file(person).sent_on).with_noun("day", "days")
+  usual = @trade.usual_days(person).with_noun("day", "days")
+  "{person.name} {person.name} has had it {waited}, usually takes {usual}"
+    + @trade.row_ending(book, person)
+}
+
 // Checks a run that has to cover these books, and returns what it printed.
 fn World.check_run_of(edit self, titles: [Title], line: Str, on: Int?) -> Text {
   option = on.map(number => "--on {day(number)}") else ""
@@ -206,6 +224,7 @@ fn World.check_run_of(edit self, titles: [Title], line: Str, on: Int?) -> Text {
   today = @trade.today
   @trade.today = on else today
   var proposed = List<Text>(), printed = List<Text>(), listed = List<Text>()
+  var out = List<Text>()
   for title in titles {
     new = @trade.draft_due(title)
     book = @trade.books[title]
@@ -214,8 +233,10 @@ fn World.check_run_of(edit self, titles: [Title], line: Str, on: Int?) -> Text {
     proposed += round.map(person => "{person.name}")
     printed += new.map(note => @trade.letter(book, note))
     listed += @trade.waiting(book).map(note => "#{book.number_of(note) else 0}")
+    out += @trade.out_with(book).map(person => @reader_row(book, person))
   }
 
+  expect rows_in(output, "Out with:") == out
   expect listed_in(output, "Next round:") == proposed
   expect letters_in(output) == printed
   expect listed_in(output, "Letters to send") == listed
@@ -288,6 +309,7 @@ fn World.take_step(edit self, step: Step, ago: Ago? = none) {
     :wait(days) => @trade.today += days
     :state_time(person, some(days)) => @trade.stated[person] = days
     :state_time(person, none) => _ = @trade.stated.swap_remove(person)
+    :state_patience(days) => @trade.patience = days
     :turn_to(title) => @title = title
     :run_all => @check_run_of_all()
     :run_on(days, is_of_all) => @check_run_on(today - days, is_of_all)
@@ -426,6 +448,61 @@ test "a reminder or a notice can be marked sent just as early as in the model" {
   world.strike(each(0..=3))
   world.mark_sent(each(3, 4), world.trade.today - each(-1..=8))
   world.check_run()
+}
+
+// What may happen between the letters to a silent reader.
+type Twist =
+  | nothing
+  | correct_submission(days_ago: StatedDays)
+  | resubmit
+  | strike(Recent)
+  | mark_sent(Recent)
+  | exclusive(Deadline)
+  | answer(Answer)
+  | rival_offer
+  | rival_withdrawn
+  | move(Desk?)
+  | state_time(StatedDays?)
+  | state_patience(StatedDays?)
+
+data Spell { days: Span, is_sent: Bool, twist: Twist, ago: Ago? }
+
+fn World.take_twist(edit self, twist: Twist, ago: Ago?) {
+  match twist {
+    :nothing => {}
+    :correct_submission(days) => {
+      @strike(@book().file(:ann).submission)
+      @submit([:ann], none, true, max(@trade.today - 2 * days, 1))
+    }
+    :resubmit => {
+      @take_step(:answer(:ann, :invited), ago)
+      @take_step(:submit(:ann, anyway: true), ago)
+    }
+    :strike(back) => @take_step(:strike(back))
+    :mark_sent(back) => @take_step(:mark_sent(back), ago)
+    :exclusive(days) => @take_step(:exclusive(:ann, days, anyway: true), ago)
+    :answer(answer) => @take_step(:answer(:ann, answer), ago)
+    :rival_offer => @take_step(:answer(:dev, :offered), ago)
+    :rival_withdrawn => @take_step(:answer(:dev, :withdraw), ago)
+    :move(desk) => @take_step(:move(:ann, desk))
+    :state_time(days) => @take_step(:state_time(:ann, days))
+    :state_patience(days) => @take_step(:state_patience(days))
+  }
+}
+
+// Steps alone seldom get as far as a last call, so here time passes and letters go out.
+test "silent readers are chased as in the model" (spells: [Spell; 16]) {
+  set_time_limit(120s)
+  var world = World()
+  world.take_step(:amend(:open, 2))
+  for person in [Person.ann, :dev] { world.take_step(:submit(person, anyway: false), ago: 8) }
+  for spell in spells {
+    world.take_step(:wait(spell.days))
+    world.check_run()
+    if spell.is_sent { world.take_step(:send_waiting, spell.ago) }
+    world.take_twist(spell.twist, spell.ago)
+    world.take_step(:run)
+  }
 }
 
 test "a round is chosen as in the model, for each genre and size" {

@@ -38,9 +38,14 @@ fn standing(book: Book, context: Context) -> Text {
 
 fn progress(book: Book, context: Context, editor: Editor, submission: Submission) -> Text {
   waited = time.days_between(submission.sent.on, context.today).with_noun("day", "days")
-  reminder = book.reminder_since(editor.id, submission.sent.on)
-  reminded = if reminder is some(date) { ", reminded {date}" } else { "" }
-  "has had it {waited}, {reports.usual_time(editor, context.times)}{reminded}"
+  since = submission.sent.on
+  var row = "has had it {waited}, {reports.usual_time(editor, context.times)}"
+  if book.nudges(:reminder, editor.id, since).first() is some(sent) {
+    row += ", reminded {sent.on}"
+  }
+
+  if book.last_nudged(:last_call, editor.id, since) is some(on) { row += ", last call {on}" }
+  row
 }
 
 // Older drafts are listed until they're sent, so that none is lost with the output of a run.

@@ -10,17 +10,31 @@ pub type RoundSize = Int where it >= 0
 pub data Details { title: Text, author: Text, genres: List<Text>, round_size: RoundSize }
 
 // A letter is known by its editor and its cause, which is the number of an entry.
-pub type Letter = reminder(editor: Text, submission: Int) | notice(editor: Text, offer: Int)
+pub type Letter =
+  | reminder(editor: Text, submission: Int)
+  | notice(editor: Text, offer: Int)
+  | last_call(editor: Text, submission: Int)
 
 pub fn Letter.editor(self) -> Text {
   match self {
-    :reminder(editor, _) | :notice(editor, _) => editor
+    :reminder(editor, _) | :notice(editor, _) | :last_call(editor, _) => editor
   }
 }
 
 fn Letter.cause(self) -> Int {
   match self {
-    :reminder(_, number) | :notice(_, number) => number
+    :reminder(_, number) | :notice(_, number) | :last_call(_, number) => number
+  }
+}
+
+// The letters that chase a silent reader.
+pub type Nudge = reminder | last_call
+
+fn Letter.nudge(self) -> Nudge? {
+  match self {
+    :reminder(_, _) => :reminder
+    :last_call(_, _) => :last_call
+    :notice(_, _) => none
   }
 }
 
@@ -75,6 +89,9 @@ pub data Submission {
 pub data Reply { editor: Text, days: Int }
 
 pub data Draft { number: Int, sent: Date? = none }
+
+// The number of a letter's draft, and the day on which it went out.
+pub data Sent { number: Int, on: Date }
 
 pub type Refusal =
   | never_sent(editor: Text)
@@ -180,6 +197,14 @@ pub type Book {
     (draft.sent is not none) == history.is_marked_sent(@entries, letter)
   }
 
+  // It was sent on the date of that entry.
+  claim every entry in @entries {
+    if entry.event is :letter_sent(number) {
+      @entries.get(number - 1)?.event is some(:drafted(letter))
+        and @drafts.get(letter)?.sent == entry.on
+    }
+  }
+
 pub fn Book.new(take details: Details) -> Book { Book { details } }
 
 pub data BadEntry { number: Int, refusal: Refusal }
@@ -213,21 +238,42 @@ pub fn Book.is_revised_since(self, stamp: Stamp) -> Bool {
   @revisions.any(revision => revision.is_after(stamp))
 }
 
-// When she was sent a reminder that was drafted after this day, if she was. It needn't be about the
-// entry that stands now, since a submission is corrected by striking it out and recording it again.
-pub fn Book.reminder_since(self, editor: Text, day: Date) -> Date? {
-  claim (result is not none) == history.reminded_since(@entries, editor, day)
+// The letters of this kind that she was sent, of those drafted after this day, in the order of
+// their drafts. They needn't be about the entry that stands now, since a submission is corrected by
+// striking it out and recording it again.
+pub fn Book.nudges(self, nudge: Nudge, editor: Text, day: Date) -> List<Sent> {
+  claim every sent: Sent {
+    result.has(sent) == history.was_nudged(@entries, nudge, editor, day, sent)
+  }
 
+  claim result.is_empty() == not history.nudged_since(@entries, nudge, editor, day)
+
+  var found = List<Sent>()
   for letter, draft in @drafts {
-    if letter is :reminder(who, _)
-        and who == editor
+    if letter.nudge() == nudge
+        and letter.editor() == editor
         and @entries[draft.number - 1].on > day
-        and draft.sent is some(sent) {
-      return sent
+        and draft.sent is some(on) {
+      found.push(Sent { number: draft.number, on })
     }
   }
 
-  none
+  found
+}
+
+// When the latest of those was sent.
+pub fn Book.last_nudged(self, nudge: Nudge, editor: Text, day: Date) -> Date? {
+  claim (result is not none) == history.nudged_since(@entries, nudge, editor, day)
+  claim if result is some(on) {
+    (any sent: Sent {
+      history.was_nudged(@entries, nudge, editor, day, sent) and sent.on == on
+    })
+      and every sent: Sent {
+        if history.was_nudged(@entries, nudge, editor, day, sent) { sent.on <= on }
+      }
+  }
+
+  @nudges(nudge, editor, day).map(sent => sent.on).max()
 }
 
 // The editors whose submissions are open, in the order in which they were first sent the book. That
@@ -357,8 +403,27 @@ pub fn Book.record(edit self, take entry: Entry) {
   @entries.push(entry)
 }
 
+// The first day on which this letter can have been sent.
+pub fn Book.earliest_sending(self, number: Int) -> Date? {
+  claim (result is none) == (history.cause_date(@entries, number) is none)
+  claim if result is some(earliest) and history.cause_date(@entries, number) is some(cause) {
+    cause <= earliest
+  }
+
+  claim every reminder: Sent {
+    if history.follows_reminder(@entries, number, reminder) {
+      result is some(earliest) and reminder.on <= earliest
+    }
+  }
+
+  cause = try @cause_date(number)
+  some(:last_call(editor, _)) = @letter_numbered(number) else return cause
+  reminders = @nudges(:reminder, editor, cause).filter(sent => sent.number < number)
+  (reminders.map(sent => sent.on) + [cause]).max()
+}
+
 // The date of the entry that this letter is about, even if that has been struck out.
-pub fn Book.cause_date(self, number: Int) -> Date? {
+fn Book.cause_date(self, number: Int) -> Date? {
   claim result == history.cause_date(@entries, number)
 
   cause = (try @letter_numbered(number)).cause()

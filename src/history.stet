@@ -1,7 +1,7 @@
 // What a book's history says, in the terms that the claims use. Each of these reads the entries
 // alone. `Book` claims that what it keeps for speed agrees with them.
 import time { Date }
-import ./book { Entry, Event, Letter, Offer, Stamp, Status }
+import ./book { Entry, Event, Letter, Nudge, Offer, Sent, Stamp, Status }
 import ./directory { Post }
 
 // The status that an event gives this editor, if it gives her one.
@@ -119,19 +119,69 @@ pub spec fn is_marked_sent(entries: [Entry], letter: Letter) -> Bool {
 // The date of the entry that the letter with this number is about.
 pub spec fn cause_date(entries: [Entry], number: Int) -> Date? {
   match entries.get(number - 1)?.event {
-    some(:drafted(:reminder(_, cause) | :notice(_, cause))) => entries.get(cause - 1)?.on
+    some(:drafted(:reminder(_, cause) | :notice(_, cause) | :last_call(_, cause))) =>
+      entries.get(cause - 1)?.on
     else => none
   }
 }
 
-// Whether she was sent a reminder that was drafted after this day, whichever entry it was about.
-pub spec fn reminded_since(entries: [Entry], editor: Text, day: Date) -> Bool {
+spec fn is_nudge(letter: Letter, nudge: Nudge, editor: Text) -> Bool {
+  match letter {
+    :reminder(who, _) => nudge == :reminder and who == editor
+    :last_call(who, _) => nudge == :last_call and who == editor
+    :notice(_, _) => false
+  }
+}
+
+// Whether she was sent such a letter that was drafted after this day, whichever entry it was about.
+pub spec fn nudged_since(entries: [Entry], nudge: Nudge, editor: Text, day: Date) -> Bool {
   any entry in entries {
     entry.event is :drafted(letter)
-      and letter is :reminder(who, _)
-      and who == editor
+      and is_nudge(letter, nudge, editor)
       and entry.on > day
       and is_marked_sent(entries, letter)
+  }
+}
+
+// Whether this is one of those letters, with the date on which it's marked sent.
+pub spec fn was_nudged(
+  entries: [Entry],
+  nudge: Nudge,
+  editor: Text,
+  day: Date,
+  sent: Sent,
+) -> Bool {
+  entries.get(sent.number - 1) is some(draft)
+    and draft.event is :drafted(letter)
+    and is_nudge(letter, nudge, editor)
+    and draft.on > day
+    and any entry in entries {
+      entry.event == :letter_sent(sent.number) and entry.on == sent.on
+    }
+}
+
+// Whether the letter with this number is a last call, and was drafted after this reminder, which
+// counts for what the last call is about.
+pub spec fn follows_reminder(entries: [Entry], number: Int, reminder: Sent) -> Bool {
+  entries.get(number - 1)?.event is some(:drafted(:last_call(editor, cause)))
+    and entries.get(cause - 1) is some(start)
+    and reminder.number < number
+    and was_nudged(entries, :reminder, editor, start.on, reminder)
+}
+
+// Whether she was sent such a letter, and more than this many days have passed since each one.
+pub spec fn is_waited_out(
+  entries: [Entry],
+  nudge: Nudge,
+  editor: Text,
+  day: Date,
+  days: Int,
+  today: Date,
+) -> Bool {
+  nudged_since(entries, nudge, editor, day) and every sent: Sent {
+    if was_nudged(entries, nudge, editor, day, sent) {
+      today.day_number() > sent.on.day_number() + days
+    }
   }
 }
 

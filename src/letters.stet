@@ -4,8 +4,8 @@ import unicode { name_key }
 import ./book { Book, Entry, Letter, Submission }
 import ./directory { Directory }
 import ./history {
-  any_offer_stands, extends, is_live_offer, is_marked_sent, is_unanswered, last_sent, offer_stands,
-  post_of, promised_until, reminded_since, status_of, times_drafted,
+  any_offer_stands, extends, is_live_offer, is_marked_sent, is_unanswered, is_waited_out, last_sent,
+  nudged_since, offer_stands, post_of, promised_until, status_of, times_drafted,
 }
 import ./reply_times { ReplyTimes }
 
@@ -19,7 +19,7 @@ pub fn called_for(book: Book, context: Context) -> List<Letter> {
   // Nobody is chased or asked to bid after she has answered, or told of an offer that isn't there.
   claim every letter in result {
     match letter {
-      :reminder(id, number) => is_unanswered(book.entries, id, number)
+      :reminder(id, number) | :last_call(id, number) => is_unanswered(book.entries, id, number)
       :notice(id, offer) => last_sent(book.entries, id) is some(sent)
         and is_unanswered(book.entries, id, sent.number)
         and any bidder: Text { bidder != id and is_live_offer(book.entries, bidder, offer) }
@@ -28,8 +28,12 @@ pub fn called_for(book: Book, context: Context) -> List<Letter> {
 
   // Nobody is chased twice, however the submission that she's reading came to be recorded.
   claim every letter in result {
-    if letter is :reminder(id, _) and last_sent(book.entries, id) is some(sent) {
-      not reminded_since(book.entries, id, sent.on)
+    if last_sent(book.entries, letter.editor()) is some(sent) {
+      match letter {
+        :reminder(id, _) => not nudged_since(book.entries, :reminder, id, sent.on)
+        :last_call(id, _) => not nudged_since(book.entries, :last_call, id, sent.on)
+        :notice(_, _) => true
+      }
     }
   }
 
@@ -43,15 +47,15 @@ pub fn called_for(book: Book, context: Context) -> List<Letter> {
   }
 
   // Nobody is chased while there's an offer, since its notice does that job.
-  if book.has_offer() { notices(book, context.directory) } else { reminders(book, context) }
+  if book.has_offer() { notices(book, context.directory) } else { nudges(book, context) }
 }
 
 pub spec fn is_called_for(book: Book, context: Context, letter: Letter) -> Bool {
   match letter {
     :notice(id, offer) =>
       is_still_reading(book, context.directory, id) and offer_stands(book.entries, offer)
-    :reminder(id, number) =>
-      is_overdue(book, context, id, number) and not any_offer_stands(book.entries)
+    :reminder(_, _) | :last_call(_, _) =>
+      is_next_nudge(book, context, letter) and not any_offer_stands(book.entries)
   }
 }
 
@@ -86,40 +90,54 @@ spec fn is_still_reading(book: Book, directory: Directory, id: Text) -> Bool {
   status_of(book.entries, id) == :reading and directory.editors.get(id)?.post is not none
 }
 
-fn reminders(book: Book, context: Context) -> List<Letter> {
-  claim every letter: Letter {
-    result.has(letter)
-      == (letter is :reminder(id, number) and is_overdue(book, context, id, number))
-  }
+fn nudges(book: Book, context: Context) -> List<Letter> {
+  claim every letter: Letter { result.has(letter) == is_next_nudge(book, context, letter) }
 
   var letters = List<Letter>()
   for editor, submission in book.submissions {
     invariant every letter: Letter {
       letters.has(letter)
-        == (letter is :reminder(id, number)
-          and not _rest.has(id)
-          and is_overdue(book, context, id, number))
+        == (not _rest.has(letter.editor()) and is_next_nudge(book, context, letter))
     }
 
-    if is_late(book, context, editor, submission) {
-      letters.push(:reminder(editor, submission.sent.number))
-    }
+    if next_nudge(book, context, editor, submission) is some(letter) { letters.push(letter) }
   }
 
   letters
+}
+
+// A late reader gets a reminder, then a last call when the agent's patience runs out, and no more.
+fn next_nudge(book: Book, context: Context, id: Text, submission: Submission) -> Letter? {
+  if not is_late(book, context, id, submission) { return none }
+  start = submission.sent
+  reminded = book.last_nudged(:reminder, id, start.on) else return :reminder(id, start.number)
+  if time.days_between(reminded, context.today) <= context.directory.patience { return none }
+  if book.last_nudged(:last_call, id, start.on) is not none { return none }
+  :last_call(id, start.number)
+}
+
+spec fn is_next_nudge(book: Book, context: Context, letter: Letter) -> Bool {
+  start = last_sent(book.entries, letter.editor()) else return false
+  patience = context.directory.patience
+  is_overdue(book, context, letter.editor()) and match letter {
+    :reminder(id, cause) =>
+      cause == start.number and not nudged_since(book.entries, :reminder, id, start.on)
+    :last_call(id, cause) => cause == start.number
+      and is_waited_out(book.entries, :reminder, id, start.on, patience, context.today)
+      and not nudged_since(book.entries, :last_call, id, start.on)
+    :notice(_, _) => false
+  }
 }
 
 fn is_late(book: Book, context: Context, id: Text, submission: Submission) -> Bool {
   editor = context.directory.editors.get(id) else return false
   if submission.status != :reading or not editor.works_at(submission.post) { return false }
   if book.exclusives.get(id) is some(until) and context.today <= until { return false }
-  if book.reminder_since(id, submission.sent.on) is not none { return false }
   time.days_between(submission.sent.on, context.today) > context.times.usual_days(editor)
 }
 
-spec fn is_overdue(book: Book, context: Context, id: Text, number: Int) -> Bool {
+spec fn is_overdue(book: Book, context: Context, id: Text) -> Bool {
   last_sent(book.entries, id) is some(sent)
-    and sent.number == number
     and status_of(book.entries, id) == :reading
     and context.directory.editors.get(id) is some(editor)
     and post_of(book.entries, id) is some(post)
@@ -127,7 +145,6 @@ spec fn is_overdue(book: Book, context: Context, id: Text, number: Int) -> Bool 
     and name_key(now.publisher) == name_key(post.publisher)
     and name_key(now.division) == name_key(post.division)
     and context.today.day_number() > sent.on.day_number() + context.times.usual_days(editor)
-    and not reminded_since(book.entries, id, sent.on)
     and not (promised_until(book.entries, id) is some(until) and context.today <= until)
 }
 

@@ -684,6 +684,70 @@ test "correcting a submission's date doesn't get its editor reminded again" with
   })
 }
 
+// Leaves Dev's last call waiting as #4, on day 36. Her reminder was sent on day 14.
+fn with_last_call(scene: fn()) {
+  with_tool(() => {
+    _ = rounds("submit salt dev")
+    go_to_day(12)
+    _ = rounds("run")
+    go_to_day(35)
+    _ = rounds("sent salt 2 --on 2026-01-14")
+    expect not rounds("run").contains("last call")
+    go_to_day(36)
+    expect rounds("run").contains("  #4  a last call to dev  new, below\n")
+    scene()
+  })
+}
+
+test "a last call can't be sent before its reminder, and is the last letter" with scenarios {
+  with_last_call(() => {
+    expect refusal("sent salt 4 --on {each("2025-12-31", "2026-01-13")}")
+      == "letter #4 can't have been sent before 2026-01-14"
+    _ = rounds("sent salt 4 --on 2026-01-14")
+    go_to_day(900)
+    output = rounds("run")
+    expect output.contains("10 days, reminded 2026-01-14, last call 2026-01-14\n")
+    expect not output.contains("Letters to send")
+  })
+}
+
+test "whatever holds back a reminder holds back a last call" with scenarios {
+  with_last_call(() => {
+    for command in each(
+      ["declined salt dev"],
+      ["withdraw salt dev"],
+      ["exclusive salt dev 2026-02-05"],
+      ["submit salt ann", "offered salt ann"],
+    ) {
+      _ = rounds(command)
+    }
+
+    expect not rounds("run").contains("last call")
+  })
+}
+
+test "a last call is held back by a move, or by a longer usual time" with scenarios {
+  with_last_call(() => {
+    (was, now) = each(("Aurora", "Dawn"), ("10 days", "5 weeks"))
+    write_file("publishers.txt", example_file.replace(was, now))
+    expect not rounds("run").contains("last call")
+  })
+}
+
+test "correcting a date doesn't bring a second last call" with scenarios {
+  with_last_call(() => {
+    _ = rounds("strike salt 3")
+    _ = rounds("sent salt 2 --on 2026-01-13")
+    expect rounds("run").ends_with("  #4  a last call to dev  see: rounds letters salt\n")
+    _ = rounds("sent salt 4 --on 2026-01-13")
+
+    _ = rounds("strike salt 1")
+    _ = rounds("submit salt dev --on 2026-01-02")
+    output = rounds("run")
+    expect output.contains(", last call 2026-01-13") and not output.contains("Letters to send")
+  })
+}
+
 test "a run on a past day works as if that were today, and dates its drafts then" with scenarios {
   with_tool(() => {
     _ = rounds("submit salt dev")

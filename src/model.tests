@@ -53,8 +53,10 @@ pub type Move =
   | promise(until: Int)
   | follow(Seat)
 
-// Its cause is the number of a submission if it's a reminder, and otherwise of an offer.
-pub data Note { to: Person, is_reminder: Bool, cause: Int }
+pub type Kind = reminder | last_call | notice
+
+// Its cause is the number of an offer if it's a notice, and otherwise of a submission.
+pub data Note { to: Person, kind: Kind, cause: Int }
 
 pub type Act = about(Person, Move) | revise | draft(Note) | send(number: Int) | struck
 
@@ -189,16 +191,29 @@ pub fn Manuscript.number_of(self, note: Note) -> Int? {
   (try @facts.find_where(fact => fact.act == :draft(note))) + 1
 }
 
-// The day of the latest draft of a reminder that she has been sent, or 0 if there's none.
-fn Manuscript.last_chased(self, person: Person) -> Int {
-  var day_chased = 0
+// The days on which she was sent such letters, of those that were drafted after this day.
+fn Manuscript.days_sent(self, kind: Kind, person: Person, after: Int) -> List<Int> {
+  var days = List<Int>()
   for at, fact in @facts {
-    if fact.act is :draft(note) and note.is_reminder and note.to == person and @is_sent(at + 1) {
-      day_chased = fact.on
-    }
+    :draft(note) = fact.act else continue
+    if note.kind != kind or note.to != person or fact.on <= after { continue }
+    days += @facts.filter(other => other.act == :send(at + 1)).map(other => other.on)
   }
 
-  day_chased
+  days
+}
+
+// Whether `sent` refuses this day for a last call, since its reminder went out later. A history
+// may still come to say so, once the reminder's date is corrected.
+pub fn Manuscript.is_before_reminder(self, number: Int, on: Int) -> Bool {
+  some(:draft(note)) = @facts.get(number - 1)?.act else return false
+  var then = self
+  for edit fact in then.facts[number..] {
+    if fact.act is :draft(_) { fact.act = :struck }
+  }
+
+  note.kind == :last_call
+    and then.days_sent(:reminder, note.to, @facts[note.cause - 1].on).any(sent => sent > on)
 }
 
 pub fn Manuscript.is_sold(self) -> Bool { @files().any((_, file) => file.stage == :bought) }
@@ -236,6 +251,7 @@ pub data Trade {
   rules: Map<House, Rule> = Map.of(House.all, house => (house, house.first_rule)),
   house_names: Map<House, Text> = Map.of(House.all, house => (house, "{house.name}")),
   desk_names: Map<Desk, Text> = Map.of(Desk.all, desk => (desk, "{desk.name}")),
+  patience: Int? = 4,
   today: Int = 20,
   uses_capitals: Bool = false,  // for the file's publishers and divisions, which no rule minds
 }
@@ -262,6 +278,7 @@ pub fn Trade.in_order(self) -> List<Person> {
 
 pub fn Trade.publishers_text(self) -> Text {
   var text = "agent: M\n"
+  if @patience is some(days) { text += "patience: {days} days\n" }
   for house, rule in @rules {
     text += "publisher: {@spelled(@house_names[house])}\nrule: {rule.words}\n"
     for desk in Desk.all.filter(desk => desk.house == house) {
@@ -422,6 +439,10 @@ pub fn Trade.usual_days(self, person: Person) -> Int {
   max(waits[waits.size - 1], 7)
 }
 
+fn Trade.is_out_of_patience(self, days_sent: [Int]) -> Bool {
+  not days_sent.is_empty() and days_sent.all(sent => @today > sent + (@patience else 21))
+}
+
 // The letters that there's reason to send today, drafted or not.
 fn Trade.due(self, book: Manuscript) -> List<Note> {
   files = book.files()
@@ -430,13 +451,20 @@ fn Trade.due(self, book: Manuscript) -> List<Note> {
   for person, file in files {
     if file.stage != :reading or @desks[person] is none { continue }
     for bidder in bidders {
-      notes.push(Note { to: person, is_reminder: false, cause: bidder.offer })
+      notes.push(Note { to: person, kind: :notice, cause: bidder.offer })
     }
 
-    if book.last_chased(person) > file.sent_on { continue }
     is_late = @today > file.sent_on + @usual_days(person) and @today > file.exclusive_until
     if is_late and bidders.is_empty() and @seat(person)?.place() == file.sent_to.place() {
-      notes.push(Note { to: person, is_reminder: true, cause: file.submission })
+      reminders = book.days_sent(:reminder, person, file.sent_on)
+      last_calls = book.days_sent(:last_call, person, file.sent_on)
+      if reminders.is_empty() {
+        notes.push(Note { to: person, kind: :reminder, cause: file.submission })
+      }
+
+      if @is_out_of_patience(reminders) and last_calls.is_empty() {
+        notes.push(Note { to: person, kind: :last_call, cause: file.submission })
+      }
     }
   }
 
@@ -448,6 +476,20 @@ pub fn Trade.draft_due(edit self, title: Title) -> List<Note> {
   new = @due(@books[title]).filter(note => @books[title].number_of(note) is none)
   @books[title].facts += new.map(note => Fact { on: @today, act: :draft(note) })
   new
+}
+
+// What a reader's row says after her usual time.
+pub fn Trade.row_ending(self, book: Manuscript, person: Person) -> Text {
+  file = book.file(person)
+  reminder = book.days_sent(:reminder, person, file.sent_on).first()
+  last_call = book.days_sent(:last_call, person, file.sent_on).max()
+  (reminder.map(on => ", reminded {day(on)}") else "")
+    + (last_call.map(on => ", last call {day(on)}") else "")
+}
+
+// The readers who have a place in the round.
+pub fn Trade.out_with(self, book: Manuscript) -> List<Person> {
+  book.files().filter((_, file) => file.stage == :reading).keys()
 }
 
 pub fn Trade.waiting(self, book: Manuscript) -> List<Note> {
@@ -462,8 +504,10 @@ fn long_date(number: Int) -> Text {
 const bid_request = "We have now received an offer for it. If you're interested, please let me know"
 
 fn Trade.news(self, book: Manuscript, note: Note) -> Text {
-  if note.is_reminder {
+  if note.kind == :reminder {
     "Have you had a chance to read it? I'd be glad to hear what you think."
+  } else if note.kind == :last_call {
+    "If you're still considering it, please let me know. Otherwise I'll assume that it isn't for you."
   } else if book.is_sold() {
     "I'm writing to let you know that we have accepted an offer for it. Thank you for your time."
   } else if book.facts[note.cause - 1].act is :about(_, :offer(some(last))) and @today <= last {
@@ -477,7 +521,12 @@ fn Trade.news(self, book: Manuscript, note: Note) -> Text {
 pub fn Trade.letter(self, book: Manuscript, note: Note) -> Text {
   number = book.number_of(note) else panic("it has been drafted")
   title = book.title.words
-  subject = if note.is_reminder { "Following up on" } else { "An offer for" }
-  "--- {book.title.name}, letter #{number} --- To: {note.to.name} Subject: {subject} {title} "
+  subject = match note.kind {
+    :reminder => "Following up on {title}"
+    :last_call => "Still considering {title}?"
+    :notice => "An offer for {title}"
+  }
+
+  "--- {book.title.name}, letter #{number} --- To: {note.to.name} Subject: {subject} "
     + "I sent you {title}, by Ida, on {long_date(book.file(note.to).sent_on)}. {@news(book, note)}"
 }

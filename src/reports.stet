@@ -53,6 +53,7 @@ pub fn particulars(details: Details) -> Text {
 pub fn describe_letter(letter: Letter) -> Text {
   match letter {
     :reminder(editor, _) => "a reminder to {editor}"
+    :last_call(editor, _) => "a last call to {editor}"
     :notice(editor, offer) => "a notice to {editor} of offer #{offer}"
   }
 }

@@ -7,6 +7,9 @@ import ./letters { Context, is_called_for }
 
 const reminder = "Have you had a chance to read it? I'd be glad to hear what you think."
 
+const last_call =
+  "If you're still considering it, please let me know. Otherwise I'll assume that it isn't for you."
+
 const sale =
   "I'm writing to let you know that we have accepted an offer for it. Thank you for your time."
 
@@ -18,6 +21,7 @@ pub fn text(id: Str, book: Book, context: Context, letter: Letter) -> Text {
   opening = "I sent you {title}, by {book.details.author}, on {sent}."
   subject = match letter {
     :reminder(_, _) => "Following up on {title}"
+    :last_call(_, _) => "Still considering {title}?"
     :notice(_, _) => "An offer for {title}"
   }
 
@@ -44,6 +48,7 @@ fn news(book: Book, context: Context, letter: Letter) -> Text {
 
   match letter {
     :reminder(_, _) => reminder
+    :last_call(_, _) => last_call
     :notice(_, offer) => notice(book, offer, context.today)
   }
 }
