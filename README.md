@@ -24,6 +24,10 @@ prints the waiting ones again. `rounds --help` lists the other commands, for rev
 withdrawals, sales and mistakes. The exit code is 1 if a command is refused, 2 for a bad command
 line or file, and 3 if the output couldn't be written.
 
+If a reader stays silent after her reminder is sent, she gets one last call. If she stays silent
+after that's sent, she has gone quiet, and a run may propose someone in her place. She still counts
+against publishers' rules, and is told of offers, until she replies or you `withdraw` the book.
+
 To enter old history, record it in order with `--on DATE`. `rounds run salt --on DATE` drafts the
 letters that were due on that day.
 

@@ -224,7 +224,7 @@ fn World.check_run_of(edit self, titles: [Title], line: Str, on: Int?) -> Text {
   today = @trade.today
   @trade.today = on else today
   var proposed = List<Text>(), printed = List<Text>(), listed = List<Text>()
-  var out = List<Text>()
+  var out = List<Text>(), quiet = List<Text>()
   for title in titles {
     new = @trade.draft_due(title)
     book = @trade.books[title]
@@ -234,9 +234,11 @@ fn World.check_run_of(edit self, titles: [Title], line: Str, on: Int?) -> Text {
     printed += new.map(note => @trade.letter(book, note))
     listed += @trade.waiting(book).map(note => "#{book.number_of(note) else 0}")
     out += @trade.out_with(book).map(person => @reader_row(book, person))
+    quiet += @trade.gone_quiet(book).map(person => @reader_row(book, person))
   }
 
   expect rows_in(output, "Out with:") == out
+  expect rows_in(output, "Gone quiet") == quiet
   expect listed_in(output, "Next round:") == proposed
   expect letters_in(output) == printed
   expect listed_in(output, "Letters to send") == listed

@@ -12,19 +12,22 @@ import ./wording
 // The letters that this run has drafted are printed in full.
 pub fn report(id: Str, book: Book, context: Context, drafted: [Letter]) -> Text {
   "{id}: {reports.heading(book.details)}\n"
-    + standing(book, context)
+    + standing(id, book, context)
     + job_changes(id, book, context.directory)
     + next_round(book, context.directory, context.today)
     + letters_to_send(id, book, context, drafted)
     + drafted.map(letter => "\n" + wording.text(id, book, context, letter)).join("")
 }
 
-fn standing(book: Book, context: Context) -> Text {
+fn standing(book_id: Str, book: Book, context: Context) -> Text {
   var offers = List<List<Text>>(), out = List<List<Text>>(), waiting = List<List<Text>>()
+  var quiet = List<List<Text>>()
   for id, submission in book.submissions {
     editor = context.directory.editors[id]
     since = submission.changed.on
     match submission.status {
+      :reading if rounds.is_quiet(book, context.directory, id, context.today) =>
+        quiet.push([id, editor.name, progress(book, context, editor, submission)])
       :reading => out.push([id, editor.name, progress(book, context, editor, submission)])
       :offered => offers.push([id, editor.name, "offered {since}"])
       :accepted => offers.push([id, editor.name, "accepted {since}"])
@@ -33,7 +36,10 @@ fn standing(book: Book, context: Context) -> Text {
     }
   }
 
-  section("Offers", offers) + section("Out with", out) + section("Invited a revision", waiting)
+  section("Offers", offers)
+    + section("Out with", out)
+    + section("Gone quiet (to close: rounds withdraw {shlex.quote(book_id)} EDITOR)", quiet)
+    + section("Invited a revision", waiting)
 }
 
 fn progress(book: Book, context: Context, editor: Editor, submission: Submission) -> Text {
@@ -102,7 +108,7 @@ fn why_no_round(book: Book, directory: Directory, today: Date) -> Text {
     return "{period.editor} has an exclusive until {period.until}"
   }
 
-  if book.reader_count() >= book.details.round_size {
+  if rounds.places_taken(book, directory, today) >= book.details.round_size {
     "this one is full"
   } else if rounds.find_unlisted(book, directory) is some(reader) {
     "{reader.post.label()} isn't in publishers.txt"

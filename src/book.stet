@@ -324,12 +324,6 @@ pub fn Book.is_finished(self) -> Bool {
     and not @submissions.any((_, submission) => submission.status is :reading | :offered)
 }
 
-pub fn Book.reader_count(self) -> Size {
-  claim result == @submissions.count((editor, _) => history.status_of(@entries, editor) == :reading)
-
-  @submissions.count((_, submission) => submission.status == :reading)
-}
-
 // The latest date of an entry that isn't struck out.
 pub fn Book.latest_date(self) -> Date? {
   @entries.filter_map(entry => if entry.event is :struck(_) { none } else { entry.on }).max()

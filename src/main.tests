@@ -748,6 +748,73 @@ test "correcting a date doesn't bring a second last call" with scenarios {
   })
 }
 
+// Dev had the round's only place, and has just gone quiet, on day 58.
+fn with_quiet_reader(scene: fn()) {
+  with_last_call(() => {
+    _ = rounds("amend salt --round-size 1")
+    _ = rounds("sent salt 4")
+    go_to_day(57)
+    expect rounds("run").ends_with("No new round: this one is full.\n")
+    go_to_day(58)
+    scene()
+  })
+}
+
+test "a quiet reader gives up her place, and nothing is recorded" with scenarios {
+  with_quiet_reader(() => {
+    before = rounds("history salt")
+    expect rounds("run") == """
+      salt: Salt, by Ida
+      Gone quiet (to close: rounds withdraw salt EDITOR):
+        dev  Dev Rao  has had it 57 days, usually takes 10 days, reminded 2026-01-14, last call 2026-02-05
+      Next round:
+        ann  Ann Lee  Tern Books (Harbor House)  wants this genre
+
+      """
+    expect rounds("history salt") == before
+
+    _ = rounds("submit salt ann finn")
+    _ = rounds("invited salt finn")
+    expect rounds("run").lines().filter(line => not line.starts_with(" "))[1..] == [
+      "Out with:",
+      "Gone quiet (to close: rounds withdraw salt EDITOR):",
+      "Invited a revision:",
+      "No new round: this one is full.",
+    ]
+  })
+}
+
+test "a last call that's never sent costs nobody her place" with scenarios {
+  with_last_call(() => {
+    go_to_day(900)
+    expect not rounds("run").contains("Gone quiet")
+  })
+}
+
+test "a reader isn't quiet during her exclusive" with scenarios {
+  with_quiet_reader(() => {
+    _ = rounds("exclusive salt dev {day(58)}")
+    expect not rounds("run").contains("Gone quiet")
+    go_to_day(59)
+    expect rounds("run").contains("Gone quiet")
+  })
+}
+
+test "a quiet editor keeps her colleagues out, is told of an offer and may reply" with scenarios {
+  with_quiet_reader(() => {
+    expect refusal("submit salt eva").starts_with("eva can't have it while dev does")
+    expect refusal("submit salt dev") == "dev is reading it"
+    _ = rounds("submit salt ann")
+    expect refusal("exclusive salt ann 2099-01-01").starts_with("it can't be exclusive while dev")
+    _ = rounds("offered salt ann")
+    _ = rounds("accept salt ann")
+    expect rounds("run").contains("  #9  a notice to dev of offer #7  new, below\n")
+    expect not rounds("run").contains("Dear")
+    _ = rounds("declined salt dev")
+    expect rounds("run") == "Sold or shelved: salt\n"
+  })
+}
+
 test "a run on a past day works as if that were today, and dates its drafts then" with scenarios {
   with_tool(() => {
     _ = rounds("submit salt dev")

@@ -414,7 +414,7 @@ pub fn Trade.next_round(self, book: Manuscript) -> List<Person> {
     return round
   }
 
-  readers = files.count((_, file) => file.stage == :reading)
+  readers = @out_with(book).size
   for rank in 1..=3 {
     for person in @in_order() {
       seat = @seat(person) else continue
@@ -489,7 +489,18 @@ pub fn Trade.row_ending(self, book: Manuscript, person: Person) -> Text {
 
 // The readers who have a place in the round.
 pub fn Trade.out_with(self, book: Manuscript) -> List<Person> {
-  book.files().filter((_, file) => file.stage == :reading).keys()
+  quiet = @gone_quiet(book)
+  book.files().filter((person, file) => file.stage == :reading and not quiet.has(person)).keys()
+}
+
+pub fn Trade.gone_quiet(self, book: Manuscript) -> List<Person> {
+  book.files()
+    .filter(
+      (person, file) => file.stage == :reading
+        and @is_out_of_patience(book.days_sent(:last_call, person, file.sent_on))
+        and @today > file.exclusive_until
+    )
+    .keys()
 }
 
 pub fn Trade.waiting(self, book: Manuscript) -> List<Note> {

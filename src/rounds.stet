@@ -4,8 +4,8 @@ import unicode { name_key }
 import ./book { Book, Exclusive, Status }
 import ./directory { Directory, Editor, Post }
 import ./history {
-  any_offer_stands, decline_stands, has_exclusive, is_unanswered, last_change, post_of,
-  promised_until, revised_since, sale_stands, status_of,
+  any_offer_stands, decline_stands, has_exclusive, is_unanswered, is_waited_out, last_change,
+  last_sent, post_of, promised_until, revised_since, sale_stands, status_of,
 }
 
 // Whether a rule forbids editors in these two posts to have a book at once. Two posts at one
@@ -236,7 +236,37 @@ spec fn is_suited(book: Book, editor: Editor) -> Bool {
   }
 }
 
-// Proposes editors to bring the number of readers up to the book's round size.
+// Whether she's reading the book, but has left her last call unanswered for too long.
+pub fn is_quiet(book: Book, directory: Directory, editor: Text, today: Date) -> Bool {
+  claim result == has_gone_quiet(book, directory, editor, today)
+
+  submission = book.submissions.get(editor) else return false
+  if submission.status != :reading { return false }
+  if book.exclusives.get(editor) is some(until) and today <= until { return false }
+  called = book.last_nudged(:last_call, editor, submission.sent.on) else return false
+  time.days_between(called, today) > directory.patience
+}
+
+spec fn has_gone_quiet(book: Book, directory: Directory, editor: Text, today: Date) -> Bool {
+  status_of(book.entries, editor) == :reading
+    and last_sent(book.entries, editor) is some(sent)
+    and is_waited_out(book.entries, :last_call, editor, sent.on, directory.patience, today)
+    and not has_exclusive(book.entries, editor, today)
+}
+
+// How many readers have a place in the round.
+pub fn places_taken(book: Book, directory: Directory, today: Date) -> Size {
+  claim result == book.submissions.count((editor, _) => {
+    status_of(book.entries, editor) == :reading
+      and not has_gone_quiet(book, directory, editor, today)
+  })
+
+  book.submissions.count((editor, submission) => {
+    submission.status == :reading and not is_quiet(book, directory, editor, today)
+  })
+}
+
+// Proposes editors to fill the places in the book's round.
 pub fn next_round(book: Book, directory: Directory, today: Date) -> List<Editor> {
   // No new submission is proposed during an exclusive period.
   claim every holder: Text {
@@ -265,11 +295,12 @@ pub fn next_round(book: Book, directory: Directory, today: Date) -> List<Editor>
   }
 
   claim can_read_together(result)
-  claim result.is_empty() or result.size + book.reader_count() <= book.details.round_size
+  claim result.is_empty()
+    or result.size + places_taken(book, directory, today) <= book.details.round_size
 
   // If places are left, each free and suitable editor is in the round or barred by someone who is.
   claim if not is_on_hold(book, today)
-      and result.size + book.reader_count() < book.details.round_size {
+      and result.size + places_taken(book, directory, today) < book.details.round_size {
     every _, editor in directory.editors {
       if is_suited(book, editor) and may_approach(book, directory, editor, today) {
         is_in_or_barred(result, editor)
@@ -278,7 +309,8 @@ pub fn next_round(book: Book, directory: Directory, today: Date) -> List<Editor>
   }
 
   // So a book with room for a reader is never left idle while such an editor is free.
-  claim if not is_on_hold(book, today) and book.reader_count() < book.details.round_size {
+  claim if not is_on_hold(book, today)
+      and places_taken(book, directory, today) < book.details.round_size {
     every _, editor in directory.editors {
       if is_suited(book, editor) and may_approach(book, directory, editor, today) {
         not result.is_empty()
@@ -289,7 +321,7 @@ pub fn next_round(book: Book, directory: Directory, today: Date) -> List<Editor>
   if book.has_offer() or not book.exclusives_on(today).is_empty() { return [] }
   if find_unlisted(book, directory) is not none { return [] }
 
-  vacancies = book.details.round_size - book.reader_count()
+  vacancies = book.details.round_size - places_taken(book, directory, today)
   var round = List<Editor>()
   suited = candidates(book, directory)
   for at, editor in suited {
