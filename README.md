@@ -27,6 +27,8 @@ line or file, and 3 if the output couldn't be written.
 If a reader stays silent after her reminder is sent, she gets one last call. If she stays silent
 after that's sent, she has gone quiet, and a run may propose someone in her place. She still counts
 against publishers' rules, and is told of offers, until she replies or you `withdraw` the book.
+If she asks for more time, `rounds extend salt dev 2027-08-01` keeps her place through that day, and
+the chase then starts afresh.
 
 To enter old history, record it in order with `--on DATE`. `rounds run salt --on DATE` drafts the
 letters that were due on that day.

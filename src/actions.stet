@@ -72,6 +72,12 @@ pub fn perform(edit records: Records, directory: Directory, today: Date, command
       record(edit records.book(name), :withdrawn(directory.editor(editor).id), occasion, today)
     :exclusive(name, editor, until, promise) =>
       grant_exclusive(edit records.book(name), directory.editor(editor).id, until, promise, today)
+    :extend(name, editor, until, occasion) => record(
+      edit records.book(name),
+      :extended(directory.editor(editor).id, until),
+      occasion,
+      today,
+    )
     :follow(name, editor, occasion) =>
       follow(edit records.book(name), directory, directory.editor(editor), occasion, today)
     :strike(name, number) => strike(edit records.book(name), number)
@@ -157,7 +163,7 @@ fn unsent_letters(records: Records, context: Context, name: Text?) -> Text {
 }
 
 fn mark_sent(edit book: Book, numbers: [Int], occasion: Occasion, today: Date) -> Text {
-  // No letter is marked sent before the submission or the offer that it's about.
+  // No letter is marked sent before the submission, extension or offer that it's about.
   claim if succeeds {
     every number in numbers {
       if cause_date(book.entries, number) is some(cause) { cause <= (occasion.on else today) }

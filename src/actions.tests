@@ -33,6 +33,7 @@ type Step =
   | mark_sent(Recent)
   | send_waiting
   | exclusive(Person, Deadline, anyway: Bool)
+  | extend(Person, Deadline)
   | revise
   | amend(Taste, Places)
   | move(Person, Desk?)
@@ -298,6 +299,11 @@ fn World.take_step(edit self, step: Step, ago: Ago? = none) {
       :about(person, :promise(today + days)),
       anyway or (@book().is_hers_alone(person, on) and today + days >= on),
     )
+    :extend(person, days) => @enter(
+      "extend {@title.name} {person.name} {day(today + days)}",
+      on,
+      :about(person, :extend(today + days)),
+    )
     :revise => @enter("revised {@title.name}", on, :revise)
     :amend(genres, round_size) => @attempt(
       "amend {@title.name} --genres {genres.genres} --round-size {round_size}",
@@ -343,7 +349,14 @@ test "the commands agree with the model over a long history" (turns: [Turn; 120]
 
 fn each_step_for_ann() -> Step {
   var steps: List<Step> = Answer.all.map(answer => Step.answer(:ann, answer))
-  each(steps + [:submit(:ann, anyway: false), :exclusive(:ann, 3, anyway: false), :revise])
+  each(
+    steps + [
+      :submit(:ann, anyway: false),
+      :exclusive(:ann, 3, anyway: false),
+      :extend(:ann, 3),
+      :revise,
+    ]
+  )
 }
 
 // Generated steps seldom name one editor several times running, so this tries every such history.
@@ -460,6 +473,8 @@ type Twist =
   | strike(Recent)
   | mark_sent(Recent)
   | exclusive(Deadline)
+  | extend(Deadline)
+  | strike_extension
   | answer(Answer)
   | rival_offer
   | rival_withdrawn
@@ -483,6 +498,8 @@ fn World.take_twist(edit self, twist: Twist, ago: Ago?) {
     :strike(back) => @take_step(:strike(back))
     :mark_sent(back) => @take_step(:mark_sent(back), ago)
     :exclusive(days) => @take_step(:exclusive(:ann, days, anyway: true), ago)
+    :extend(days) => @take_step(:extend(:ann, days), ago)
+    :strike_extension => @strike(@book().file(:ann).extension)
     :answer(answer) => @take_step(:answer(:ann, answer), ago)
     :rival_offer => @take_step(:answer(:dev, :offered), ago)
     :rival_withdrawn => @take_step(:answer(:dev, :withdraw), ago)
@@ -505,6 +522,26 @@ test "silent readers are chased as in the model" (spells: [Spell; 16]) {
     world.take_twist(spell.twist, spell.ago)
     world.take_step(:run)
   }
+}
+
+// Reminds her and makes a last call, as far as this many drafts and sendings.
+fn World.chase(edit self, stages: Int) {
+  for stage in 0..stages {
+    if stage % 2 == 0 { @trade.today += 5 } else { @take_step(:send_waiting) }
+    @check_run()
+  }
+}
+
+test "an extension restarts the chase as in the model, at each stage and until it's struck out" {
+  set_time_limit(120s)
+  var world = World()
+  world.take_step(:submit(:ann, anyway: false), ago: 8)
+  world.chase(each(0..=5))
+  world.take_step(:extend(:ann, each(-1, 0, 5)), ago: 8)
+  world.chase(each(0..=5))
+  world.strike(world.book().file(:ann).extension)
+  world.check_run()
+  world.chase(5)
 }
 
 test "a round is chosen as in the model, for each genre and size" {

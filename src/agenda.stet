@@ -44,13 +44,14 @@ fn standing(book_id: Str, book: Book, context: Context) -> Text {
 
 fn progress(book: Book, context: Context, editor: Editor, submission: Submission) -> Text {
   waited = time.days_between(submission.sent.on, context.today).with_noun("day", "days")
-  since = submission.sent.on
+  since = submission.chase().after
   var row = "has had it {waited}, {reports.usual_time(editor, context.times)}"
   if book.nudges(:reminder, editor.id, since).first() is some(sent) {
     row += ", reminded {sent.on}"
   }
 
   if book.last_nudged(:last_call, editor.id, since) is some(on) { row += ", last call {on}" }
+  if submission.has_until(context.today) is some(until) { row += ", has until {until}" }
   row
 }
 

@@ -9,11 +9,12 @@ pub type RoundSize = Int where it >= 0
 
 pub data Details { title: Text, author: Text, genres: List<Text>, round_size: RoundSize }
 
-// A letter is known by its editor and its cause, which is the number of an entry.
+// A letter is known by its editor and its cause, which is the number of an entry. For a reminder or
+// a last call, that's a submission or an extension.
 pub type Letter =
-  | reminder(editor: Text, submission: Int)
+  | reminder(editor: Text, cause: Int)
   | notice(editor: Text, offer: Int)
-  | last_call(editor: Text, submission: Int)
+  | last_call(editor: Text, cause: Int)
 
 pub fn Letter.editor(self) -> Text {
   match self {
@@ -52,6 +53,7 @@ pub type Event =
   | drafted(Letter)
   | letter_sent(draft: Int)
   | struck(said: Text)  // This stands in for a mistake, so that later entries keep their numbers.
+  | extended(editor: Text, until: Date)  // She asked for more time.
 
 pub data Entry { on: Date, event: Event, note: Text? = none }
 
@@ -75,14 +77,34 @@ pub table Status | is_open: Bool | words: Str {
 // An offer is known by the number of the entry that recorded it.
 pub data Offer { number: Int, answer_by: Date? }
 
+// The more time that a reader was given, with the number of the entry that recorded it.
+pub data Extension { number: Int, until: Date }
+
 pub data Submission {
   post: Post,  // where it was sent, or where it has followed her since
   sent: Stamp,
   first_sent: Date,  // when she was first sent the book, which a resubmission doesn't change
   status: Status,
-  changed: Stamp,        // when it got that status
-  latest: Date,          // when its status or its exclusive period last changed
+  changed: Stamp,  // when it got that status
+  latest: Date,  // when its status, its exclusive period or its extension last changed
   offer: Offer? = none,  // hers, while it stands or once it's accepted
+  extension: Extension? = none,  // the latest, which may be over
+}
+
+// The entry that her reminder and last call are about. Only those drafted after this day count.
+pub data Chase { cause: Int, after: Date }
+
+pub fn Submission.chase(self) -> Chase {
+  match @extension {
+    some(extension) => Chase { cause: extension.number, after: extension.until }
+    none => Chase { cause: @sent.number, after: @sent.on }
+  }
+}
+
+// The last day of her extension, unless that's over by this day.
+pub fn Submission.has_until(self, day: Date) -> Date? {
+  until = (try @extension).until
+  if day <= until { until } else { none }
 }
 
 // How long an editor took to give her first answer to a submission.
@@ -98,6 +120,7 @@ pub type Refusal =
   | has_declined(editor: Text)
   | wrong_status(editor: Text, status: Status)
   | too_early(editor: Text, earliest: Date)
+  | last_day_passed
   | drafted_twice
   | not_a_letter(number: Int)
   | already_sent(number: Int)
@@ -108,6 +131,7 @@ pub fn Refusal.message(self) -> Text {
     :has_declined(editor) => "{editor} has declined it, and hasn't invited a revision since"
     :wrong_status(editor, status) => "that can't be recorded now: {editor} {status.words}"
     :too_early(editor, earliest) => "that's before the entry for {editor} on {earliest}"
+    :last_day_passed => "that last day has passed"
     :drafted_twice => "that letter has been drafted already"
     :not_a_letter(number) => "#{number} isn't a letter"
     :already_sent(number) => "letter #{number} has been sent already"
@@ -145,6 +169,9 @@ pub type Book {
     @submissions.get(editor)?.offer?.number == history.offer_of(@entries, editor)
   }
   claim every editor: Text {
+    @submissions.get(editor)?.extension == history.extension_of(@entries, editor)
+  }
+  claim every editor: Text {
     @exclusives.get(editor) == history.promised_until(@entries, editor)
   }
 
@@ -158,6 +185,16 @@ pub type Book {
   claim every editor: Text, number: Int {
     history.is_live_offer(@entries, editor, number)
       == (@submissions.get(editor)?.offer?.number == number)
+  }
+
+  // She has all the time that she was last given, and that never ends before it was given.
+  claim every at, entry in @entries {
+    if entry.event is :extended(editor, until) {
+      entry.on <= until
+        and if history.is_last_word(@entries, editor, at) {
+          @submissions.get(editor)?.extension?.until == until
+        }
+    }
   }
 
   // The revisions are just those in the history.
@@ -374,6 +411,14 @@ pub fn Book.record(edit self, take entry: Entry) {
 
       @exclusives[editor] = until
     }
+    :extended(editor, until) => {
+      submission = @submission_to(editor)
+      if submission.status != :reading { fail Refusal.wrong_status(editor, submission.status) }
+      submission.check_date(editor, stamp)
+      if until < stamp.on { fail Refusal.last_day_passed }
+      extension = Extension { number: stamp.number, until }
+      @submissions[editor] = Submission { ..submission, latest: stamp.on, extension }
+    }
     :followed(editor, post) => {
       submission = @submission_to(editor)
       if submission.status != :reading { fail Refusal.wrong_status(editor, submission.status) }
@@ -411,8 +456,9 @@ pub fn Book.earliest_sending(self, number: Int) -> Date? {
   }
 
   cause = try @cause_date(number)
-  some(:last_call(editor, _)) = @letter_numbered(number) else return cause
-  reminders = @nudges(:reminder, editor, cause).filter(sent => sent.number < number)
+  some(:last_call(editor, start)) = @letter_numbered(number) else return cause
+  after = if @entries[start - 1].event is :extended(_, until) { until } else { cause }
+  reminders = @nudges(:reminder, editor, after).filter(sent => sent.number < number)
   (reminders.map(sent => sent.on) + [cause]).max()
 }
 

@@ -24,6 +24,8 @@ pub type Command =
   | withdraw(book: Text, editor: Text, Occasion)  // take it back from her, or turn down her offer
   // promise her an exclusive, or move its end
   | exclusive(book: Text, editor: Text, until: Date, Promise)
+  // record that she asked for more time
+  | extend(book: Text, editor: Text, until: Date, Occasion)
   | follow(book: Text, editor: Text, Occasion)  // record that she took it to her new job
   | history(book: Text)  // list all that's recorded about a book
   | strike(book: Text, entry: Int)  // strike out a mistake, by its number in the history

@@ -1,7 +1,7 @@
 // What a book's history says, in the terms that the claims use. Each of these reads the entries
 // alone. `Book` claims that what it keeps for speed agrees with them.
 import time { Date }
-import ./book { Entry, Event, Letter, Nudge, Offer, Sent, Stamp, Status }
+import ./book { Chase, Entry, Event, Extension, Letter, Nudge, Offer, Sent, Stamp, Status }
 import ./directory { Post }
 
 // The status that an event gives this editor, if it gives her one.
@@ -28,6 +28,27 @@ pub spec fn last_sent(entries: [Entry], editor: Text) -> Stamp? {
   last = entries.last() else return none
   if last.event is :submitted(who, _) and who == editor { return stamp_of_last(entries, last) }
   last_sent(entries[..entries.size - 1], editor)
+}
+
+// Her latest extension, unless she has been sent the book again since.
+pub spec fn extension_of(entries: [Entry], editor: Text) -> Extension? {
+  last = entries.last() else return none
+  match last.event {
+    :extended(who, until) if who == editor => Extension { number: entries.size, until }
+    :submitted(who, _) if who == editor => none
+    else => extension_of(entries[..entries.size - 1], editor)
+  }
+}
+
+pub spec fn has_more_time(entries: [Entry], editor: Text, day: Date) -> Bool {
+  extension_of(entries, editor) is some(extension) and day <= extension.until
+}
+
+// The chase starts afresh after an extension's last day, and otherwise with her submission.
+pub spec fn chase_of(entries: [Entry], editor: Text) -> Chase? {
+  sent = last_sent(entries, editor) else return none
+  extension = extension_of(entries, editor)
+  Chase { cause: extension?.number else sent.number, after: extension?.until else sent.on }
 }
 
 // The entry that gave her the status that she has.
@@ -70,7 +91,7 @@ pub spec fn sale_stands(entries: [Entry]) -> Bool {
   any editor: Text { status_of(entries, editor) == :accepted }
 }
 
-// These two point at an entry and look only at what came after it. They share nothing with the
+// These three point at an entry and look only at what came after it. They share nothing with the
 // definitions above, so the claims that use them check those too.
 
 // This entry sent her the book, and she hasn't replied or had it withdrawn since.
@@ -96,6 +117,13 @@ pub spec fn is_live_offer(entries: [Entry], editor: Text, number: Int) -> Bool {
       not (entries[later].event is :declined(who) | :invited(who) | :withdrawn(who)
         and who == editor)
     }
+}
+
+// No extension or submission has been recorded for her since the entry at this index.
+pub spec fn is_last_word(entries: [Entry], editor: Text, at: Int) -> Bool {
+  every later, entry in entries {
+    not (later > at and entry.event is :extended(who, _) | :submitted(who, _) and who == editor)
+  }
 }
 
 // Whether there's a revision on a later day, or on the same day in a later entry.
@@ -166,7 +194,11 @@ pub spec fn follows_reminder(entries: [Entry], number: Int, reminder: Sent) -> B
   entries.get(number - 1)?.event is some(:drafted(:last_call(editor, cause)))
     and entries.get(cause - 1) is some(start)
     and reminder.number < number
-    and was_nudged(entries, :reminder, editor, start.on, reminder)
+    and was_nudged(entries, :reminder, editor, chased_after(start), reminder)
+}
+
+spec fn chased_after(start: Entry) -> Date {
+  if start.event is :extended(_, until) { until } else { start.on }
 }
 
 // Whether she was sent such a letter, and more than this many days have passed since each one.

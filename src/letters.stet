@@ -4,8 +4,9 @@ import unicode { name_key }
 import ./book { Book, Entry, Letter, Submission }
 import ./directory { Directory }
 import ./history {
-  any_offer_stands, extends, is_live_offer, is_marked_sent, is_unanswered, is_waited_out, last_sent,
-  nudged_since, offer_stands, post_of, promised_until, status_of, times_drafted,
+  any_offer_stands, chase_of, extends, has_more_time, is_last_word, is_live_offer, is_marked_sent,
+  is_unanswered, is_waited_out, last_sent, nudged_since, offer_stands, post_of, promised_until,
+  status_of, times_drafted,
 }
 import ./reply_times { ReplyTimes }
 
@@ -18,22 +19,31 @@ pub fn called_for(book: Book, context: Context) -> List<Letter> {
 
   // Nobody is chased or asked to bid after she has answered, or told of an offer that isn't there.
   claim every letter in result {
-    match letter {
-      :reminder(id, number) | :last_call(id, number) => is_unanswered(book.entries, id, number)
-      :notice(id, offer) => last_sent(book.entries, id) is some(sent)
-        and is_unanswered(book.entries, id, sent.number)
-        and any bidder: Text { bidder != id and is_live_offer(book.entries, bidder, offer) }
+    last_sent(book.entries, letter.editor()) is some(sent)
+      and is_unanswered(book.entries, letter.editor(), sent.number)
+      and if letter is :notice(id, offer) {
+        any bidder: Text { bidder != id and is_live_offer(book.entries, bidder, offer) }
+      }
+  }
+
+  // Nobody gets a second reminder or last call, however her submission or extension came to be
+  // recorded.
+  claim every letter in result {
+    chase_of(book.entries, letter.editor()) is some(chase) and match letter {
+      :reminder(id, cause) =>
+        cause == chase.cause and not nudged_since(book.entries, :reminder, id, chase.after)
+      :last_call(id, cause) =>
+        cause == chase.cause and not nudged_since(book.entries, :last_call, id, chase.after)
+      :notice(_, _) => true
     }
   }
 
-  // Nobody is chased twice, however the submission that she's reading came to be recorded.
-  claim every letter in result {
-    if last_sent(book.entries, letter.editor()) is some(sent) {
-      match letter {
-        :reminder(id, _) => not nudged_since(book.entries, :reminder, id, sent.on)
-        :last_call(id, _) => not nudged_since(book.entries, :last_call, id, sent.on)
-        :notice(_, _) => true
-      }
+  // Nobody is chased during the time that she was given.
+  claim every at, entry in book.entries {
+    if entry.event is :extended(id, until)
+        and is_last_word(book.entries, id, at)
+        and context.today <= until {
+      every letter in result { letter.editor() != id or letter is :notice(_, _) }
     }
   }
 
@@ -109,22 +119,22 @@ fn nudges(book: Book, context: Context) -> List<Letter> {
 // A late reader gets a reminder, then a last call when the agent's patience runs out, and no more.
 fn next_nudge(book: Book, context: Context, id: Text, submission: Submission) -> Letter? {
   if not is_late(book, context, id, submission) { return none }
-  start = submission.sent
-  reminded = book.last_nudged(:reminder, id, start.on) else return :reminder(id, start.number)
+  chase = submission.chase()
+  reminded = book.last_nudged(:reminder, id, chase.after) else return :reminder(id, chase.cause)
   if time.days_between(reminded, context.today) <= context.directory.patience { return none }
-  if book.last_nudged(:last_call, id, start.on) is not none { return none }
-  :last_call(id, start.number)
+  if book.last_nudged(:last_call, id, chase.after) is not none { return none }
+  :last_call(id, chase.cause)
 }
 
 spec fn is_next_nudge(book: Book, context: Context, letter: Letter) -> Bool {
-  start = last_sent(book.entries, letter.editor()) else return false
+  chase = chase_of(book.entries, letter.editor()) else return false
   patience = context.directory.patience
   is_overdue(book, context, letter.editor()) and match letter {
     :reminder(id, cause) =>
-      cause == start.number and not nudged_since(book.entries, :reminder, id, start.on)
-    :last_call(id, cause) => cause == start.number
-      and is_waited_out(book.entries, :reminder, id, start.on, patience, context.today)
-      and not nudged_since(book.entries, :last_call, id, start.on)
+      cause == chase.cause and not nudged_since(book.entries, :reminder, id, chase.after)
+    :last_call(id, cause) => cause == chase.cause
+      and is_waited_out(book.entries, :reminder, id, chase.after, patience, context.today)
+      and not nudged_since(book.entries, :last_call, id, chase.after)
     :notice(_, _) => false
   }
 }
@@ -133,6 +143,7 @@ fn is_late(book: Book, context: Context, id: Text, submission: Submission) -> Bo
   editor = context.directory.editors.get(id) else return false
   if submission.status != :reading or not editor.works_at(submission.post) { return false }
   if book.exclusives.get(id) is some(until) and context.today <= until { return false }
+  if submission.has_until(context.today) is not none { return false }
   time.days_between(submission.sent.on, context.today) > context.times.usual_days(editor)
 }
 
@@ -146,6 +157,7 @@ spec fn is_overdue(book: Book, context: Context, id: Text) -> Bool {
     and name_key(now.division) == name_key(post.division)
     and context.today.day_number() > sent.on.day_number() + context.times.usual_days(editor)
     and not (promised_until(book.entries, id) is some(until) and context.today <= until)
+    and not has_more_time(book.entries, id, context.today)
 }
 
 // Records a draft of each letter that's newly due, and returns those letters.

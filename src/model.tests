@@ -51,11 +51,12 @@ pub type Move =
   | accept
   | withdraw
   | promise(until: Int)
+  | extend(until: Int)
   | follow(Seat)
 
 pub type Kind = reminder | last_call | notice
 
-// Its cause is the number of an offer if it's a notice, and otherwise of a submission.
+// Its cause is the number of an offer if it's a notice, and otherwise of a submission or extension.
 pub data Note { to: Person, kind: Kind, cause: Int }
 
 pub type Act = about(Person, Move) | revise | draft(Note) | send(number: Int) | struck
@@ -76,7 +77,8 @@ pub data Manuscript {
 
 pub type Stage = unseen | reading | offered | bought | declined | invited | withdrawn
 
-// What a history says of one editor. Her submission, offer and sale are the numbers of entries.
+// What a history says of one editor. Her submission, extension, offer and sale are the numbers of
+// entries.
 pub data File {
   stage: Stage = :unseen,
   submission: Int = 0,
@@ -86,6 +88,8 @@ pub data File {
   latest: Int = 0,  // the day of her latest entry that isn't a `follow`
   has_revision: Bool = false,
   exclusive_until: Int = 0,
+  extension: Int = 0,
+  has_until: Int = 0,
   offer: Int = 0,
   sale: Int = 0,
 }
@@ -103,6 +107,8 @@ pub fn Manuscript.file(self, person: Person) -> File {
         submission: at + 1,
         sent_to: seat,
         sent_on: fact.on,
+        extension: 0,
+        has_until: 0,
       }
       :decline => file = File { ..file, stage: :declined, said_no: true, exclusive_until: 0 }
       :invite => file = File {
@@ -115,6 +121,7 @@ pub fn Manuscript.file(self, person: Person) -> File {
       :accept => file = File { ..file, stage: :bought, sale: at + 1 }
       :withdraw => file = File { ..file, stage: :withdrawn, exclusive_until: 0 }
       :promise(until) => file.exclusive_until = until
+      :extend(until) => file = File { ..file, extension: at + 1, has_until: until }
       :follow(seat) => if seat.publisher == file.sent_to.publisher {
         file.sent_to = Seat { ..seat, rule: file.sent_to.rule }
       } else {
@@ -146,6 +153,9 @@ fn Manuscript.files(self) -> Map<Person, File> {
 
 fn File.has_it(self) -> Bool { @stage is :reading | :offered | :bought }
 
+// Letters that were drafted by this day don't count.
+fn File.fresh_start(self) -> Int { max(@sent_on, @has_until) }
+
 fn File.can_take(self, move: Move) -> Bool {
   match move {
     :submit(_) => not @said_no and not @has_it()
@@ -155,12 +165,13 @@ fn File.can_take(self, move: Move) -> Bool {
     :accept => @stage == :offered
     :withdraw => @has_it() or @stage == :invited
     :promise(until) => (@has_it() or @stage == :invited) and until >= @sent_on
-    :follow(_) => @stage == :reading
+    :follow(_) | :extend(_) => @stage == :reading
   }
 }
 
 fn Manuscript.can_take(self, fact: Fact) -> Bool {
   match fact.act {
+    :about(_, :extend(until)) if until < fact.on => false
     :about(person, move) => @file(person).can_take(move) and fact.on >= @file(person).latest
     :send(number) => @facts.get(number - 1)?.act is some(:draft(note))
       and not @is_sent(number)
@@ -212,8 +223,9 @@ pub fn Manuscript.is_before_reminder(self, number: Int, on: Int) -> Bool {
     if fact.act is :draft(_) { fact.act = :struck }
   }
 
-  note.kind == :last_call
-    and then.days_sent(:reminder, note.to, @facts[note.cause - 1].on).any(sent => sent > on)
+  cause = @facts[note.cause - 1]
+  start = if cause.act is :about(_, :extend(until)) { until } else { cause.on }
+  note.kind == :last_call and then.days_sent(:reminder, note.to, start).any(sent => sent > on)
 }
 
 pub fn Manuscript.is_sold(self) -> Bool { @files().any((_, file) => file.stage == :bought) }
@@ -235,7 +247,7 @@ fn Manuscript.waits(self, person: Person) -> List<Int> {
   var waits = List<Int>(), since: Int? = none
   for fact in @facts {
     :about(who, move) = fact.act else continue
-    if who != person or move is :promise(_) | :follow(_) { continue }
+    if who != person or move is :promise(_) | :extend(_) | :follow(_) { continue }
     if since is some(sent) and move != :withdraw { waits.push(fact.on - sent) }
     since = if move is :submit(_) { fact.on } else { none }
   }
@@ -454,16 +466,16 @@ fn Trade.due(self, book: Manuscript) -> List<Note> {
       notes.push(Note { to: person, kind: :notice, cause: bidder.offer })
     }
 
+    if @today <= file.has_until { continue }
+    cause = max(file.submission, file.extension)
     is_late = @today > file.sent_on + @usual_days(person) and @today > file.exclusive_until
     if is_late and bidders.is_empty() and @seat(person)?.place() == file.sent_to.place() {
-      reminders = book.days_sent(:reminder, person, file.sent_on)
-      last_calls = book.days_sent(:last_call, person, file.sent_on)
-      if reminders.is_empty() {
-        notes.push(Note { to: person, kind: :reminder, cause: file.submission })
-      }
+      reminders = book.days_sent(:reminder, person, file.fresh_start())
+      last_calls = book.days_sent(:last_call, person, file.fresh_start())
+      if reminders.is_empty() { notes.push(Note { to: person, kind: :reminder, cause }) }
 
       if @is_out_of_patience(reminders) and last_calls.is_empty() {
-        notes.push(Note { to: person, kind: :last_call, cause: file.submission })
+        notes.push(Note { to: person, kind: :last_call, cause })
       }
     }
   }
@@ -481,10 +493,11 @@ pub fn Trade.draft_due(edit self, title: Title) -> List<Note> {
 // What a reader's row says after her usual time.
 pub fn Trade.row_ending(self, book: Manuscript, person: Person) -> Text {
   file = book.file(person)
-  reminder = book.days_sent(:reminder, person, file.sent_on).first()
-  last_call = book.days_sent(:last_call, person, file.sent_on).max()
+  reminder = book.days_sent(:reminder, person, file.fresh_start()).first()
+  last_call = book.days_sent(:last_call, person, file.fresh_start()).max()
   (reminder.map(on => ", reminded {day(on)}") else "")
     + (last_call.map(on => ", last call {day(on)}") else "")
+    + if @today <= file.has_until { ", has until {day(file.has_until)}" } else { "" }
 }
 
 // The readers who have a place in the round.
@@ -497,8 +510,8 @@ pub fn Trade.gone_quiet(self, book: Manuscript) -> List<Person> {
   book.files()
     .filter(
       (person, file) => file.stage == :reading
-        and @is_out_of_patience(book.days_sent(:last_call, person, file.sent_on))
-        and @today > file.exclusive_until
+        and @is_out_of_patience(book.days_sent(:last_call, person, file.fresh_start()))
+        and @today > max(file.exclusive_until, file.has_until)
     )
     .keys()
 }

@@ -68,6 +68,7 @@ pub fn describe(event: Event) -> Text {
     :accepted(editor) => "accepted the offer from {editor}"
     :withdrawn(editor) => "withdrawn from {editor}"
     :exclusive(editor, until) => "exclusive to {editor} until {until}"
+    :extended(editor, until) => "{editor} has until {until}"
     :followed(editor, post) => "followed {editor} to {post.label()}"
     :revised => "revised"
     :struck(said) => "[struck out: {said}]"

@@ -4,8 +4,9 @@ import unicode { name_key }
 import ./book { Book, Exclusive, Status }
 import ./directory { Directory, Editor, Post }
 import ./history {
-  any_offer_stands, decline_stands, has_exclusive, is_unanswered, is_waited_out, last_change,
-  last_sent, post_of, promised_until, revised_since, sale_stands, status_of,
+  any_offer_stands, chase_of, decline_stands, has_exclusive, has_more_time, is_last_word,
+  is_unanswered, is_waited_out, last_change, post_of, promised_until, revised_since, sale_stands,
+  status_of,
 }
 
 // Whether a rule forbids editors in these two posts to have a book at once. Two posts at one
@@ -240,18 +241,36 @@ spec fn is_suited(book: Book, editor: Editor) -> Bool {
 pub fn is_quiet(book: Book, directory: Directory, editor: Text, today: Date) -> Bool {
   claim result == has_gone_quiet(book, directory, editor, today)
 
+  // Nobody loses her place before a last call has gone out to her and been waited for, or during
+  // the time that she was given.
+  claim if result {
+    any entry in book.entries {
+      entry.event is :letter_sent(number)
+        and book.entries.get(number - 1)?.event is some(:drafted(:last_call(who, _)))
+        and who == editor
+        and today.day_number() - entry.on.day_number() > directory.patience
+    }
+  }
+
+  claim every at, entry in book.entries {
+    if entry.event is :extended(who, until) and who == editor and today <= until {
+      not (result and is_last_word(book.entries, editor, at))
+    }
+  }
+
   submission = book.submissions.get(editor) else return false
-  if submission.status != :reading { return false }
+  if submission.status != :reading or submission.has_until(today) is not none { return false }
   if book.exclusives.get(editor) is some(until) and today <= until { return false }
-  called = book.last_nudged(:last_call, editor, submission.sent.on) else return false
+  called = book.last_nudged(:last_call, editor, submission.chase().after) else return false
   time.days_between(called, today) > directory.patience
 }
 
 spec fn has_gone_quiet(book: Book, directory: Directory, editor: Text, today: Date) -> Bool {
   status_of(book.entries, editor) == :reading
-    and last_sent(book.entries, editor) is some(sent)
-    and is_waited_out(book.entries, :last_call, editor, sent.on, directory.patience, today)
+    and chase_of(book.entries, editor) is some(chase)
+    and is_waited_out(book.entries, :last_call, editor, chase.after, directory.patience, today)
     and not has_exclusive(book.entries, editor, today)
+    and not has_more_time(book.entries, editor, today)
 }
 
 // How many readers have a place in the round.
