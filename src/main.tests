@@ -1155,3 +1155,172 @@ test "names may have spaces and be in any script" with scenarios {
     expect rounds("run").contains("(then: rounds sent 'café noir' NUMBER)")
   })
 }
+
+const two_publishers = """
+  agent: Maya Okafor
+  publisher: Harbor House
+  rule: one per division
+  division: Tern
+  editor: ann
+  name: Ann Lee
+  replies in: 4 weeks
+  editor: ben
+  name: Ben Ortiz
+  division: Gull
+  editor: cleo
+  name: Cleo Marsh
+  publisher: Quill & Co
+  rule: no limit
+  division: Quill
+  editor: dev
+  name: Dev Rao
+  replies in: 10 days
+  editor: finn
+  name: Finn Doyle
+
+  """
+
+// Writes records as the version before last calls saved them, and goes to a day after them all.
+fn write_salt(round_size: Int, entries: [Str]) {
+  details = `{"title":"Salt","author":"Ida Frost","genres":[],"round_size":` + "{round_size}}"
+  book = `{"details":` + details + `,"entries":[` + entries.join(",") + "]}"
+  write_file("records.json", `{"books":{"salt":` + book + "}}")
+  go_to_day(365)
+}
+
+test "one reader goes quiet while another is given more time" with scenarios {
+  with_tool(() => {
+    write_file("publishers.txt", two_publishers.replace("Okafor", "Okafor\npatience: 2 weeks"))
+    write_salt(2, [
+      `{"on":"2026-06-01","event":{"submitted":["ann",{"publisher":"Harbor House","division":"Tern","rule":"one_per_division"}]}}`,
+      `{"on":"2026-06-01","event":{"submitted":["dev",{"publisher":"Quill & Co","division":"Quill","rule":"no_limit"}]}}`,
+      `{"on":"2026-07-01","event":{"drafted":{"reminder":["ann",1]}}}`,
+      `{"on":"2026-07-01","event":{"drafted":{"reminder":["dev",2]}}}`,
+      `{"on":"2026-07-01","event":{"letter_sent":3}}`,
+      `{"on":"2026-07-02","event":{"letter_sent":4}}`,
+    ])
+
+    expect rounds("run salt --on 2026-07-16") == """
+      salt: Salt, by Ida Frost
+      Out with:
+        ann  Ann Lee  has had it 45 days, usually takes 28 days, reminded 2026-07-01
+        dev  Dev Rao  has had it 45 days, usually takes 10 days, reminded 2026-07-02
+      No new round: this one is full.
+      Letters to send (then: rounds sent salt NUMBER):
+        #7  a last call to ann  new, below
+
+      --- salt, letter #7 ---
+      To: Ann Lee
+      Subject: Still considering Salt?
+
+      Dear Ann Lee,
+
+      I sent you Salt, by Ida Frost, on June 1, 2026. If you're still considering it, please let me know. Otherwise I'll assume that it isn't for you.
+
+      Best wishes,
+      Maya Okafor
+
+      """
+    expect rounds("sent salt 7 --on 2026-07-17") == "#8 2026-07-17 sent letter #7\n"
+    expect rounds("extend salt dev 2026-08-01 --on 2026-07-20")
+      == "#9 2026-07-20 dev has until 2026-08-01\n"
+    expect rounds("run salt --on 2026-08-01") == """
+      salt: Salt, by Ida Frost
+      Out with:
+        dev  Dev Rao  has had it 61 days, usually takes 10 days, has until 2026-08-01
+      Gone quiet (to close: rounds withdraw salt EDITOR):
+        ann  Ann Lee  has had it 61 days, usually takes 28 days, reminded 2026-07-01, last call 2026-07-17
+      Next round:
+        cleo  Cleo Marsh  Gull (Harbor House)  hasn't seen it
+
+      """
+    expect rounds("run --on 2026-08-02") == """
+      salt: Salt, by Ida Frost
+      Out with:
+        dev  Dev Rao  has had it 62 days, usually takes 10 days
+      Gone quiet (to close: rounds withdraw salt EDITOR):
+        ann  Ann Lee  has had it 62 days, usually takes 28 days, reminded 2026-07-01, last call 2026-07-17
+      Next round:
+        cleo  Cleo Marsh  Gull (Harbor House)  hasn't seen it
+      Letters to send (then: rounds sent salt NUMBER):
+        #10  a reminder to dev  new, below
+
+      --- salt, letter #10 ---
+      To: Dev Rao
+      Subject: Following up on Salt
+
+      Dear Dev Rao,
+
+      I sent you Salt, by Ida Frost, on June 1, 2026. Have you had a chance to read it? I'd be glad to hear what you think.
+
+      Best wishes,
+      Maya Okafor
+
+      """
+    expect rounds("offered salt dev --on 2026-08-03")
+      == "#11 2026-08-03 dev made an offer\n`rounds run` will draft a notice for each editor who is still reading.\n"
+    expect rounds("run salt --on 2026-08-03") == """
+      salt: Salt, by Ida Frost
+      Offers:
+        dev  Dev Rao  offered 2026-08-03
+      Gone quiet (to close: rounds withdraw salt EDITOR):
+        ann  Ann Lee  has had it 63 days, usually takes 28 days, reminded 2026-07-01, last call 2026-07-17
+      No new round: an offer is open.
+      Letters to send (then: rounds sent salt NUMBER):
+        #12  a notice to ann of offer #11  new, below
+
+      --- salt, letter #12 ---
+      To: Ann Lee
+      Subject: An offer for Salt
+
+      Dear Ann Lee,
+
+      I sent you Salt, by Ida Frost, on June 1, 2026. We have now received an offer for it. If you're interested, please let me know as soon as you can.
+
+      Best wishes,
+      Maya Okafor
+
+      """
+  })
+}
+
+test "with no patience in the file, a last call comes 22 days after a reminder is sent"
+    with scenarios {
+  with_tool(() => {
+    write_file("publishers.txt", two_publishers)
+    write_salt(3, [
+      `{"on":"2026-06-01","event":{"submitted":["ann",{"publisher":"Harbor House","division":"Tern","rule":"one_per_division"}]}}`,
+      `{"on":"2026-06-01","event":{"submitted":["cleo",{"publisher":"Harbor House","division":"Gull","rule":"one_per_division"}]}}`,
+      `{"on":"2026-06-01","event":{"submitted":["dev",{"publisher":"Quill & Co","division":"Quill","rule":"no_limit"}]}}`,
+      `{"on":"2026-07-15","event":{"drafted":{"reminder":["ann",1]}}}`,
+      `{"on":"2026-07-15","event":{"drafted":{"reminder":["cleo",2]}}}`,
+      `{"on":"2026-07-15","event":{"drafted":{"reminder":["dev",3]}}}`,
+      `{"on":"2026-08-10","event":{"letter_sent":6}}`,
+      `{"on":"2026-08-11","event":{"letter_sent":5}}`,
+    ])
+
+    expect rounds("run salt --on 2026-09-01") == """
+      salt: Salt, by Ida Frost
+      Out with:
+        ann   Ann Lee     has had it 92 days, usually takes 28 days
+        cleo  Cleo Marsh  has had it 92 days, usually takes 42 days, reminded 2026-08-11
+        dev   Dev Rao     has had it 92 days, usually takes 10 days, reminded 2026-08-10
+      No new round: this one is full.
+      Letters to send (then: rounds sent salt NUMBER):
+        #4  a reminder to ann   see: rounds letters salt
+        #9  a last call to dev  new, below
+
+      --- salt, letter #9 ---
+      To: Dev Rao
+      Subject: Still considering Salt?
+
+      Dear Dev Rao,
+
+      I sent you Salt, by Ida Frost, on June 1, 2026. If you're still considering it, please let me know. Otherwise I'll assume that it isn't for you.
+
+      Best wishes,
+      Maya Okafor
+
+      """
+  })
+}
