@@ -67,3 +67,28 @@ assert " yes: " not in rounds("editors", "b1")
 for count in range(READERS):
     rounds("follow", "b1", f"e{1 + count * 3}")
 assert "Next round:" in rounds("run", "b1")
+
+
+# Every reader is chased, on past days, until she goes quiet. Marking the letters sent would take a
+# command for each book, so all but one book's are marked in the file.
+def mark_sent(day, letter):
+    first_draft = 2 * SUBMISSIONS - READERS + 1 + letter * 2 * READERS
+    numbers = range(first_draft, first_draft + READERS)
+    with open("records.json") as file:
+        records = json.load(file)
+    for book in range(1, BOOKS):
+        records["books"][f"b{book}"]["entries"] += [{"on": day, "event": {"letter_sent": n}} for n in numbers]
+    with open("records.json", "w") as file:
+        json.dump(records, file)
+    rounds("sent", "b0", *map(str, numbers), "--on", day)
+
+
+write_publishers()
+write_records()
+assert rounds("run", "--on", "2020-03-01").count("Subject: Following up") == BOOKS * READERS
+mark_sent("2020-03-01", 0)
+assert rounds("run", "--on", "2020-04-01").count("Subject: Still considering") == BOOKS * READERS
+mark_sent("2020-04-01", 1)
+assert rounds("run").count("Gone quiet") == BOOKS
+rounds("extend", "b0", "e0", "2999-01-01")
+assert rounds("run").count("Out with:") == 1
