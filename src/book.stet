@@ -287,6 +287,23 @@ pub fn Book.nudges(self, nudge: Nudge, editor: Text, day: Date) -> List<Sent> {
 
   var found = List<Sent>()
   for letter, draft in @drafts {
+    invariant every sent: Sent {
+      found.has(sent)
+        == (history.was_nudged(@entries, nudge, editor, day, sent)
+          and @entries[sent.number - 1].event is :drafted(seen)
+          and not _rest.has(seen))
+    }
+
+    invariant if found.is_empty() {
+      every seen, other in @drafts {
+        _rest.has(seen)
+          or seen.nudge() != nudge
+          or seen.editor() != editor
+          or @entries[other.number - 1].on <= day
+          or other.sent is none
+      }
+    }
+
     if letter.nudge() == nudge
         and letter.editor() == editor
         and @entries[draft.number - 1].on > day

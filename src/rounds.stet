@@ -280,9 +280,12 @@ pub fn places_taken(book: Book, directory: Directory, today: Date) -> Size {
       and not has_gone_quiet(book, directory, editor, today)
   })
 
-  book.submissions.count((editor, submission) => {
-    submission.status == :reading and not is_quiet(book, directory, editor, today)
-  })
+  var taken = 0
+  for editor, submission in book.submissions {
+    if submission.status == :reading and not is_quiet(book, directory, editor, today) { taken += 1 }
+  }
+
+  taken
 }
 
 // Proposes editors to fill the places in the book's round.
