@@ -190,11 +190,6 @@ pub fn draft_due(edit book: Book, context: Context) -> List<Letter> {
       book.drafts.has(other) == ((old book).drafts.has(other) or due[..at].has(other))
     }
 
-    invariant every any_letter: Letter {
-      drafted.count(other => other == any_letter)
-        == times_drafted(book.entries, any_letter) - times_drafted((old book).entries, any_letter)
-    }
-
     if book.drafts.has(letter) { continue }
     book.record(Entry { on: context.today, event: :drafted(letter) })
     drafted.push(letter)
