@@ -1,7 +1,8 @@
 # rounds
 
 A command for a literary agent. It remembers which editors have seen each book, proposes whom to
-approach next, and drafts the reminders and offer notices that are newly due. It sends nothing.
+approach next, and drafts the reminders, last calls and offer notices that are newly due. It sends
+nothing.
 
 ## Running it
 Build it with `stet release -o out/rounds`, and put out/ on your PATH. Run it in a folder that has
@@ -63,7 +64,8 @@ You edit this file by hand. [The example](example/publishers.txt) has every kind
 
 ## What's proved
 These hold for every history and every set of publishers. Who's reading, where and since when, and
-which offers, sales, exclusives and revisions stand, are all proved to be what the history says.
+which offers, sales, exclusives, extensions and revisions stand, are all proved to be what the
+history says.
 
 Rounds and submissions
 - No round is proposed while an offer or a sale stands, or during a recorded exclusive period,
@@ -76,18 +78,23 @@ Rounds and submissions
 - While a book is being read at a division that publishers.txt doesn't list under that publisher, no
   round is proposed for it, and nobody is free for it.
 - A round has only editors who are free and suit the book, each just once, and doesn't take the
-  readers past the round size. If places are left, and no offer or exclusive holds it back, each
-  such editor is in it, or a publisher's rule bars her beside someone who is. So it isn't empty
-  while one is free.
+  readers who have a place past the round size. If places are left, and no offer or exclusive holds
+  it back, each such editor is in it, or a publisher's rule bars her beside someone who is. So it
+  isn't empty while one is free.
+- A reader goes quiet, and so loses her place, just when a last call that counts is marked sent, more
+  than your patience has passed since, and no exclusive or extension of hers is running. Here and
+  below, a letter counts if it was drafted after her extension's last day, or if she has none, after
+  the date of her submission. Wherever else this section speaks of a reader, it includes a quiet one.
 - Without `--anyway`, a submission is refused during another editor's exclusive, and whenever else
   its editor isn't free. A plain one to a free editor is accepted, if its date is neither in the
   future nor before another entry's.
 
-Sales, exclusives and changes of job
+Sales, exclusives, extensions and changes of job
 - Without `--anyway`, an `accept` that succeeds leaves the book with that one buyer. A standing
   offer is accepted unless that would be a second sale without `--anyway`, if its date is neither in
   the future nor before another entry's.
-- Without `--anyway`, an exclusive that's recorded isn't over on the day of its promise.
+- Without `--anyway`, an exclusive that's recorded isn't over on the day of its promise. An
+  extension is never over on the day that it's given.
 - The editors that a `follow` warns of are just the others who would, by a publisher's rule, bar a
   submission to her.
 
@@ -95,14 +102,18 @@ Letters
 - Once a book's letters have been drafted, its history has exactly one notice of each standing offer
   for each editor who's still reading it and has a job. No other notice is added. An offer that's
   struck out and recorded again is a new one, with notices of its own.
-- A reminder is drafted just when an editor is still reading, at the same job, past her usual time
-  and any exclusive of hers, and the book has no offer, unless that submission has one already.
-- Once a reminder is marked sent, she gets no other for a submission that's dated before it was
-  drafted, even one that's struck out and recorded again.
+- A reminder is due just when an editor is still reading, at the same job, past her usual time and
+  any exclusive or extension of hers, the book has no offer, and no reminder that counts is marked
+  sent.
+- A last call is due on the same terms, except that a reminder that counts is marked sent, more than
+  your patience has passed since each that is, and no last call that counts is marked sent.
+- Each is drafted just once for a submission or an extension. One that's sent still counts after
+  that entry is struck out and recorded again, if its draft is late enough.
 - No letter is due to an editor who has answered her latest submission, or had it withdrawn.
 - A draft that's still due is waiting just until it's marked sent. A book that has a reader never
   counts as finished.
-- `sent` never dates a letter before the entry that it's about.
+- `sent` never dates a letter before the entry that it's about, or a last call before a sent
+  reminder that was drafted ahead of it and counts for that entry.
 - While a book is sold, a letter that's due has just one thing to say after its opening sentence:
   that an offer has been accepted, with thanks. No letter about an unsold book has that wording.
 
@@ -114,21 +125,23 @@ Records
 ## What's only tested
 The proofs stop at the functions that decide. These are compared with a separate model, on generated
 histories of two books with backdated and struck-out entries, sent letters, genres, and changes of
-job, of rule, of name and of capitals:
+job, of rule, of name, of capitals and of patience:
 - That each command passes the right book, editor and date to those functions, and records the right
   entry, including which publisher's rule goes with a submission or a `follow`.
-- Beyond what's proved above, whether a reply, sale, withdrawal, follow, exclusive, `sent` or
-  `strike` is accepted, and a submission that has `--anyway` or `--exclusive-until`.
+- Beyond what's proved above, whether a reply, sale, withdrawal, follow, exclusive, extension,
+  `sent` or `strike` is accepted, and a submission that has `--anyway` or `--exclusive-until`.
+- Whether a `run --on` is accepted, and that it works as if that day were today.
 - That a round breaks no rule of a publisher that has been renamed, and that a `follow` prints its
   warnings, for her new job and in order.
 - That a round has the best of the free editors, in order.
-- Each editor's usual reply time, which the proof about reminders takes as given.
-- Which books a run covers, that `run`, `letters` and `editors` show what was decided, and the words
-  of the letters, including that an unsold book's never mention a sale.
+- Each editor's usual reply time, which the proofs about reminders and last calls take as given.
+- Which books a run covers, that `run`, `letters` and `editors` show what was decided, each
+  reader's row and its section, and the words of the letters, including that an unsold book's never
+  mention a sale.
 - That the records read back as they were saved.
 
 These have tests of their own:
-- Reading publishers.txt, including which divisions it lists.
+- Reading publishers.txt, including your patience and which divisions it lists.
 - All else that's printed, including which reason, reader or buyer a message names.
 - That records still load if they have two sales, or a letter that was sent too early.
 - That a command is saved whole or not at all, through crashes, power cuts and other commands that
