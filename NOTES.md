@@ -15,8 +15,8 @@
    she works now.
 3. An offer produces exactly one notice for every other editor still reading.
 4. A proposed round never breaks a publisher's rule about simultaneous approaches.
-5. Nobody is reminded before her usual reply time is up, or after she has answered. For each submission
-   or extension she gets at most one reminder and one last call.
+5. Nobody is reminded before her usual reply time is up, or after she has answered. For each
+   submission or extension she gets at most one reminder and one last call.
 6. Nothing that I've recorded is lost, and no letter goes missing, even if the computer stops or two
    commands run at once.
 7. No letter about a sold book asks an editor to read it, answer or bid.

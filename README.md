@@ -81,10 +81,11 @@ Rounds and submissions
   readers who have a place past the round size. If places are left, and no offer or exclusive holds
   it back, each such editor is in it, or a publisher's rule bars her beside someone who is. So it
   isn't empty while one is free.
-- A reader goes quiet, and so loses her place, just when a last call that counts is marked sent, more
-  than your patience has passed since, and no exclusive or extension of hers is running. Here and
-  below, a letter counts if it was drafted after her extension's last day, or if she has none, after
-  the date of her submission. Wherever else this section speaks of a reader, it includes a quiet one.
+- A reader goes quiet, and so loses her place, just when a last call that counts is marked sent,
+  more than your patience has passed since, and no exclusive or extension of hers is running. Here
+  and below, a letter counts if it was drafted after her extension's last day, or if she has none,
+  after the date of her submission. Wherever else this section speaks of a reader, it includes a
+  quiet one.
 - Without `--anyway`, a submission is refused during another editor's exclusive, and whenever else
   its editor isn't free. A plain one to a free editor is accepted, if its date is neither in the
   future nor before another entry's.
