@@ -1,13 +1,10 @@
 # Notes
 
 ## Open questions about the spec
-- **Which reminder should her row show, if two count?** That happens when an extension is struck
-  out, or a reminder about a struck submission is marked sent late. The row shows the first one
-  drafted, as it always has, but her last call waits for the one that was sent last.
-- **Should a last call that counts stop a reminder?** Here it doesn't. If a corrected submission's
-  date, or a backdated extension's last day, falls between the two drafts, only the last call
-  counts. So she gets a new reminder, even if she has gone quiet, and no second last call.
-- **May a reader with no job be given more time?** Here she may, since she still has a place.
+- **Should a notice of an offer wait while its editor is away?** Here it doesn't, though the ticket
+  says that her letters wait. Rule 3, which is in SPEC.md, outranks that: if the offer fell through
+  before she was back, she'd get no notice, and if it was accepted, she'd hear only of the sale. So
+  her notices are drafted, listed and shown as usual, and only her reminders and last calls wait.
 
 ## Rules that must always hold
 1. No new submission is proposed during an exclusive period.
@@ -30,6 +27,8 @@
     out since, and any time I gave her is over.
 13. A quiet editor still counts against publishers' rules, and still gets exactly one notice of each
     offer.
+14. An editor is never proposed while she's away.
+15. Once she's back, a run gives the same answer with her `away until` line as without it.
 
 ## Other rules
 Rounds
@@ -72,6 +71,16 @@ Changes of job
 - Every command stops if an editor who has been sent a book is missing from publishers.txt.
 - No two editors may have the same name, and no two books the same title and author.
 
+Editors who are away
+- An editor is away on every day through her `away until` date, which has no first day. So she's
+  also away for a `run --on` of any earlier day. A former editor may have the line too.
+- She isn't proposed, and keeps no colleague out of the round. If only she is free, a run says that
+  nobody suitable is. `editors BOOK` still says yes to her, and adds that she's away.
+- Her reminders and last calls aren't drafted, listed or shown until the next day, and a draft keeps
+  its number. Her usual time and my patience keep running, so she may go quiet while she's away.
+- If she's reading, even quietly, her row ends by saying until when she's away.
+- Being away stops nothing from being recorded, even a submission or that a waiting draft was sent.
+
 Letters
 - An editor's usual time is what the file says, or else the median of her first replies to three
   submissions or more (at least 7 days), or else 6 weeks. Of two middle times the longer counts, and
@@ -79,6 +88,8 @@ Letters
 - A last call is due once more than my patience has passed since her latest reminder was sent, going
   by the dates of sending. Whatever else holds back or overtakes a reminder does the same to it,
   including a usual time that has grown.
+- Once a last call that counts is marked sent, no reminder is due to her, even if none counts.
+- If two sent reminders count, her row shows the latest date of sending.
 - A reminder or a last call that has been sent counts for any submission to her that's dated before
   it was drafted, as when one is struck out and recorded again. One that's waiting is drafted anew.
 - Through an extension's last day she has her place, even if that overfills the round, and gets no
@@ -116,7 +127,8 @@ Recording
   has declined, or had the book withdrawn, can't have it withdrawn or be promised an exclusive.
 - An exclusive needs `--anyway` while another editor has the book, or an exclusive of her own.
   So does one whose last day is before the day of the promise, which is how to end one early.
-- Only a reader can be given an extension, and its last day can't be before its date.
+- Only a reader can be given an extension, though she needn't have a job, and its last day can't be
+  before its date.
 - While a sale stands, accepting another offer needs `--anyway`, as for separate territories. Of
   several buyers, the refusal names the one who was first sent the book.
 - A second sale, a last day that has passed or a letter that's sent too early is given as the reason
