@@ -46,10 +46,7 @@ fn progress(book: Book, context: Context, editor: Editor, submission: Submission
   waited = time.days_between(submission.sent.on, context.today).with_noun("day", "days")
   since = submission.chase().after
   var row = "has had it {waited}, {reports.usual_time(editor, context.times)}"
-  if book.nudges(:reminder, editor.id, since).first() is some(sent) {
-    row += ", reminded {sent.on}"
-  }
-
+  if book.last_nudged(:reminder, editor.id, since) is some(on) { row += ", reminded {on}" }
   if book.last_nudged(:last_call, editor.id, since) is some(on) { row += ", last call {on}" }
   if submission.has_until(context.today) is some(until) { row += ", has until {until}" }
   row

@@ -278,7 +278,7 @@ pub fn Book.is_revised_since(self, stamp: Stamp) -> Bool {
 // The letters of this kind that she was sent, of those drafted after this day, in the order of
 // their drafts. They needn't be about the entry that stands now, since a submission is corrected by
 // striking it out and recording it again.
-pub fn Book.nudges(self, nudge: Nudge, editor: Text, day: Date) -> List<Sent> {
+fn Book.nudges(self, nudge: Nudge, editor: Text, day: Date) -> List<Sent> {
   claim every sent: Sent {
     result.has(sent) == history.was_nudged(@entries, nudge, editor, day, sent)
   }

@@ -684,6 +684,21 @@ test "correcting a submission's date doesn't get its editor reminded again" with
   })
 }
 
+test "of two reminders that count, her row shows the one that was sent last" with scenarios {
+  with_tool(() => {
+    _ = rounds("submit salt dev")
+    go_to_day(30)
+    _ = rounds("run --on 2026-01-12")
+    _ = rounds("extend salt dev 2026-01-15 --on 2026-01-13")
+    _ = rounds("run --on 2026-01-16")
+    (earlier, later) = each((2, 4), (4, 2))
+    _ = rounds("sent salt {later} --on 2026-01-20")
+    _ = rounds("sent salt {earlier} --on 2026-01-17")
+    _ = rounds("strike salt 3")
+    expect rounds("run").contains("usually takes 10 days, reminded 2026-01-20\n")
+  })
+}
+
 // Leaves Dev's last call waiting as #4, on day 36. Her reminder was sent on day 14.
 fn with_last_call(scene: fn()) {
   with_tool(() => {

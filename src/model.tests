@@ -493,7 +493,7 @@ pub fn Trade.draft_due(edit self, title: Title) -> List<Note> {
 // What a reader's row says after her usual time.
 pub fn Trade.row_ending(self, book: Manuscript, person: Person) -> Text {
   file = book.file(person)
-  reminder = book.days_sent(:reminder, person, file.fresh_start()).first()
+  reminder = book.days_sent(:reminder, person, file.fresh_start()).max()
   last_call = book.days_sent(:last_call, person, file.fresh_start()).max()
   (reminder.map(on => ", reminded {day(on)}") else "")
     + (last_call.map(on => ", last call {day(on)}") else "")
