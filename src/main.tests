@@ -763,6 +763,23 @@ test "correcting a date doesn't bring a second last call" with scenarios {
   })
 }
 
+test "no reminder follows a last call that counts, even if no reminder counts" with scenarios {
+  with_last_call(() => {
+    _ = rounds("sent salt 4")
+    for command in each(
+      ["strike salt 3"],
+      ["strike salt 1", "submit salt dev --on 2026-01-20"],
+      ["extend salt dev 2026-01-25 --on 2026-01-20"],
+    ) {
+      _ = rounds(command)
+    }
+
+    output = rounds("run")
+    expect output.contains("usually takes 10 days, last call 2026-02-05\n")
+    expect not output.contains("Letters to send")
+  })
+}
+
 // Dev had the round's only place, and has just gone quiet, on day 58.
 fn with_quiet_reader(scene: fn()) {
   with_last_call(() => {

@@ -470,13 +470,10 @@ fn Trade.due(self, book: Manuscript) -> List<Note> {
     cause = max(file.submission, file.extension)
     is_late = @today > file.sent_on + @usual_days(person) and @today > file.exclusive_until
     if is_late and bidders.is_empty() and @seat(person)?.place() == file.sent_to.place() {
+      if not book.days_sent(:last_call, person, file.fresh_start()).is_empty() { continue }
       reminders = book.days_sent(:reminder, person, file.fresh_start())
-      last_calls = book.days_sent(:last_call, person, file.fresh_start())
       if reminders.is_empty() { notes.push(Note { to: person, kind: :reminder, cause }) }
-
-      if @is_out_of_patience(reminders) and last_calls.is_empty() {
-        notes.push(Note { to: person, kind: :last_call, cause })
-      }
+      if @is_out_of_patience(reminders) { notes.push(Note { to: person, kind: :last_call, cause }) }
     }
   }
 
