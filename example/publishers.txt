@@ -13,6 +13,7 @@ rule: one per division
     editor: ben
       name: Ben Ortiz
       email: ben@tern.example
+      away until: 2025-08-01
   division: Gull Press
     editor: cleo
       name: Cleo Marsh

@@ -1,4 +1,5 @@
 // Who works where today, and on what terms each publisher reads.
+import time { Date }
 import unicode
 
 // A publisher's rule about how many editors may have the same book at once.
@@ -35,6 +36,7 @@ pub data Editor {
   email: Text? = none,
   genres: List<Text> = [],
   reply_days: Days? = none,
+  away_until: Date? = none,  // the last day of her leave, which may have passed
 }
 
 // Whether she's still in this division. A change to its publisher's rule isn't a change of job.

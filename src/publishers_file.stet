@@ -1,5 +1,6 @@
 // Reads the file of publishers that the agent keeps by hand. Each line is `key: value`, and belongs
 // to the nearest publisher, division or editor above it. Indentation is only for the eye.
+import time { Date }
 import unicode
 import ./directory { Days, Directory, Editor, Post, Rule }
 
@@ -85,7 +86,9 @@ fn split_lines(text: Str) -> List<Line> {
   lines
 }
 
-fn is_editor_detail(line: Line) -> Bool { line.key is "name" | "email" | "wants" | "replies in" }
+fn is_editor_detail(line: Line) -> Bool {
+  line.key is "name" | "email" | "wants" | "replies in" | "away until"
+}
 
 fn Parser.require_rule(self) {
   if @section is :unruled(line) { fail line.mistake("{line.value} needs a `rule:` line next") }
@@ -177,6 +180,7 @@ fn parse_editor(heading: Line, details: [Line], post: Post?) -> Editor {
   if given.get("email") is some(line) { editor.email = line.value }
   if given.get("wants") is some(line) { editor.genres = parse_genres(line.value) }
   if given.get("replies in") is some(line) { editor.reply_days = parse_time(line) }
+  if given.get("away until") is some(line) { editor.away_until = parse_date(line) }
   editor
 }
 
@@ -189,6 +193,10 @@ fn parse_rule(line: Line) -> Rule {
 // Reads a list such as "Crime, literary".
 pub fn parse_genres(text: Str) -> List<Text> {
   text.split(',').map(genre => unicode.name_key(genre)).filter(genre => not genre.is_empty())
+}
+
+fn parse_date(line: Line) -> Date {
+  Date.parse(line.value) else fail line.mistake("expected a date such as `2026-08-01`")
 }
 
 fn parse_time(line: Line) -> Days {

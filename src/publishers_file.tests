@@ -71,6 +71,21 @@ test "the patience is 21 days, unless one line gives it where the agent's may go
   expect mistake_in("publisher: P\n{line}") == "1: P needs a `rule:` line next"
 }
 
+test "an editor may have one `away until` line, among her others" {
+  line = "Away Until: 2026-08-01\n"
+  heading = "{start}{each("", "former editors:\n")}editor: a\n"
+  found = parse(heading + each("{line}name: A\n", "name: A\n{line}") + "editor: b\nname: B")
+  expect found.editors.values().map(editor => editor.away_until) == [Date.of(2026, 8, 1), none]
+  expect mistake_in("{start}{line}") == "5: `away until:` goes below an editor"
+  expect mistake_in("{start}editor: a\nname: A\n{line}{line}") == "8: a has two `away until:` lines"
+}
+
+test "an `away until` line needs a real date" {
+  date = each("2026-02-30", "2026-8-1", "August", "2026-08-01 or so", "2 weeks")
+  expect mistake_in("{start}editor: a\nname: A\naway until: {date}")
+    == "7: expected a date such as `2026-08-01`"
+}
+
 test "nothing can be listed twice, however it's capitalized" {
   expect mistake_in("{start}publisher: p") == "5: p is listed twice"
   expect mistake_in("{start}division: d") == "5: d is listed twice"
