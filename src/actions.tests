@@ -44,6 +44,7 @@ type Step =
   | wait(days: Span)
   | state_time(Person, days: StatedDays?)
   | state_patience(days: StatedDays?)
+  | state_leave(Person, Deadline?)
   | turn_to(Title)
   | run
   | run_all
@@ -253,6 +254,14 @@ fn World.check_editors(edit self) {
   output = @command("editors {@title.name}") else panic("`editors` is never refused")
   expect output.lines()[1..].map(line => line.contains(" yes: "))
     == @trade.in_order().map(person => @trade.may_send(@book(), person, @trade.today))
+  for at, person in @trade.in_order() {
+    line = output.lines()[at + 1]
+    if line.contains(" yes: ") and @trade.is_away(person) {
+      expect line.ends_with(", but away until {day(@trade.away_until[person])}")
+    } else {
+      expect not line.contains("away")
+    }
+  }
 }
 
 fn World.check_letters(edit self) {
@@ -318,6 +327,8 @@ fn World.take_step(edit self, step: Step, ago: Ago? = none) {
     :state_time(person, some(days)) => @trade.stated[person] = days
     :state_time(person, none) => _ = @trade.stated.swap_remove(person)
     :state_patience(days) => @trade.patience = days
+    :state_leave(person, some(days)) => @trade.away_until[person] = today + days
+    :state_leave(person, none) => _ = @trade.away_until.swap_remove(person)
     :turn_to(title) => @title = title
     :run_all => @check_run_of_all()
     :run_on(days, is_of_all) => @check_run_on(today - days, is_of_all)
@@ -556,6 +567,15 @@ test "a round is chosen as in the model, for each genre and size" {
     world.take_step(step)
     world.check_run()
   }
+}
+
+test "a round is filled as in the model, whoever is away" {
+  set_time_limit(120s)
+  var world = World()
+  for person in Person.all { world.take_step(:state_leave(person, each(-1, 0))) }
+  world.take_step(:run_on(1, is_of_all: false))
+  world.take_step(:run)
+  world.take_step(:submit(:ann, anyway: false))
 }
 
 // Each of these is a submission to Ann, how long she has it and how that ends.

@@ -44,6 +44,16 @@ pub fn Editor.works_at(self, post: Post) -> Bool {
   @post is some(now) and now.shares_division(post)
 }
 
+// The last day of her leave, unless she's back by this day.
+pub fn Editor.leave_on(self, day: Date) -> Date? {
+  until = try @away_until
+  if day <= until { until } else { none }
+}
+
+pub spec fn is_away(editor: Editor, day: Date) -> Bool {
+  editor.away_until is some(until) and day.day_number() <= until.day_number()
+}
+
 pub data Directory {
   agent: Text,
   patience: Days,                // how long she waits after a reminder, and again after a last call

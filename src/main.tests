@@ -960,6 +960,45 @@ test "a run can't be before an unstruck entry of its book, or of any if none is 
   })
 }
 
+// Rewrites the example so that this editor is away through this day.
+fn send_away(editor: Str, until: Int) {
+  heading = "editor: {editor}\n"
+  write_file("publishers.txt", example_file.replace(heading, "{heading}away until: {day(until)}\n"))
+}
+
+test "an editor isn't proposed through her last day away, and keeps no colleague out"
+    with scenarios {
+  with_tool(() => {
+    usual = rounds("run")
+    send_away("ann", 10)
+    go_to_day(10)
+    away = rounds("run")
+    expect away == """
+      salt: Salt, by Ida
+      Next round:
+        cleo  Cleo Marsh  Gull Press (Harbor House)  wants this genre
+        ben   Ben Ortiz   Tern Books (Harbor House)  hasn't seen it
+        dev   Dev Rao     Aurora (Northlight)        hasn't seen it
+
+      """
+    go_to_day(11)
+    expect rounds("run") == usual
+    expect rounds("run --on 2026-01-10") == away
+  })
+}
+
+test "an editor who's away can still be sent a book by hand" with scenarios {
+  with_tool(() => {
+    _ = rounds("submit salt ann cleo dev")
+    _ = rounds("amend salt --round-size 4")
+    send_away("finn", 10)
+    expect rounds("run").ends_with("No new round: nobody suitable is free.\n")
+    expect rounds("editors salt").contains(" yes: hasn't seen it, but away until 2026-01-10\ngus ")
+    _ = rounds("submit salt finn")
+    expect not rounds("editors salt").contains("away")
+  })
+}
+
 test "a book's details can be changed" with scenarios {
   with_tool(() => {
     expect rounds("amend salt --title Brine --genres Cookery, --round-size 1")

@@ -259,6 +259,7 @@ fn Manuscript.waits(self, person: Person) -> List<Int> {
 pub data Trade {
   books: Map<Title, Manuscript> = Map.of(Title.all, title => (title, Manuscript { title })),
   stated: Map<Person, Int> = Map.of(Person.all, person => (person, person.stated_days)),
+  away_until: Map<Person, Int> = Map(),
   desks: Map<Person, Desk?>,
   rules: Map<House, Rule> = Map.of(House.all, house => (house, house.first_rule)),
   house_names: Map<House, Text> = Map.of(House.all, house => (house, "{house.name}")),
@@ -282,6 +283,10 @@ fn Trade.lists(self, seat: Seat) -> Bool {
 }
 
 pub fn Trade.seat(self, person: Person) -> Seat? { @seat_at(try @desks[person]) }
+
+pub fn Trade.is_away(self, person: Person) -> Bool {
+  @away_until.get(person) is some(last) and @today <= last
+}
 
 // The editors as the publishers file lists them, which is by desk.
 pub fn Trade.in_order(self) -> List<Person> {
@@ -310,6 +315,7 @@ fn Trade.editors_text(self, desk: Desk?) -> Text {
   for person in Person.all.filter(person => @desks[person] == desk) {
     text += "editor: {person.name}\nname: {person.name}\n"
     if @stated.get(person) is some(days) { text += "replies in: {days} days\n" }
+    if @away_until.get(person) is some(last) { text += "away until: {day(last)}\n" }
     if person.wants != :open { text += "wants: {person.wants.genres}\n" }
   }
 
@@ -431,6 +437,7 @@ pub fn Trade.next_round(self, book: Manuscript) -> List<Person> {
     for person in @in_order() {
       seat = @seat(person) else continue
       if book.rank(person) == rank
+          and not @is_away(person)
           and readers + round.size < book.round_size
           and @may_send(book, person, @today)
           and seats.all(other => can_both_read(seat, other)) {

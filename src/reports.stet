@@ -29,6 +29,7 @@ pub fn editors_for(book: Book, directory: Directory, today: Date) -> Text {
     verdict = match rounds.obstacle(book, directory, editor, today) {
       some(obstacle) => "no: {obstacle.reason()}"
       none => "yes: {rounds.fit(book, editor).words}"
+        + (editor.leave_on(today).map(until => ", but away until {until}") else "")
     }
 
     [id, editor.name, workplace(editor), verdict]

@@ -2,7 +2,7 @@
 import time { Date }
 import unicode { name_key }
 import ./book { Book, Exclusive, Status }
-import ./directory { Directory, Editor, Post }
+import ./directory { Directory, Editor, Post, is_away }
 import ./history {
   any_offer_stands, chase_of, decline_stands, has_exclusive, has_more_time, is_last_word,
   is_unanswered, is_waited_out, last_change, post_of, promised_until, revised_since, sale_stands,
@@ -307,7 +307,12 @@ pub fn next_round(book: Book, directory: Directory, today: Date) -> List<Editor>
 
   claim if any_offer_stands(book.entries) or sale_stands(book.entries) { result.is_empty() }
   claim every editor in result {
-    is_suited(book, editor) and may_approach(book, directory, editor, today)
+    is_suited(book, editor) and is_available(book, directory, editor, today)
+  }
+
+  // Nobody is proposed before she's back at her desk.
+  claim every editor in result {
+    if editor.away_until is some(until) { until < today }
   }
 
   // No place is wasted on an editor who's in it already, or isn't in the directory.
@@ -320,21 +325,22 @@ pub fn next_round(book: Book, directory: Directory, today: Date) -> List<Editor>
   claim result.is_empty()
     or result.size + places_taken(book, directory, today) <= book.details.round_size
 
-  // If places are left, each free and suitable editor is in the round or barred by someone who is.
+  // If places are left, each suitable editor who's available is in the round or barred by someone
+  // who is.
   claim if not is_on_hold(book, today)
       and result.size + places_taken(book, directory, today) < book.details.round_size {
     every _, editor in directory.editors {
-      if is_suited(book, editor) and may_approach(book, directory, editor, today) {
+      if is_suited(book, editor) and is_available(book, directory, editor, today) {
         is_in_or_barred(result, editor)
       }
     }
   }
 
-  // So a book with room for a reader is never left idle while such an editor is free.
+  // So a book with room for a reader is never left idle while there's such an editor.
   claim if not is_on_hold(book, today)
       and places_taken(book, directory, today) < book.details.round_size {
     every _, editor in directory.editors {
-      if is_suited(book, editor) and may_approach(book, directory, editor, today) {
+      if is_suited(book, editor) and is_available(book, directory, editor, today) {
         not result.is_empty()
       }
     }
@@ -348,7 +354,7 @@ pub fn next_round(book: Book, directory: Directory, today: Date) -> List<Editor>
   suited = candidates(book, directory)
   for at, editor in suited {
     invariant every earlier in suited[..at] {
-      if may_approach(book, directory, earlier, today) { is_in_or_barred(round, earlier) }
+      if is_available(book, directory, earlier, today) { is_in_or_barred(round, earlier) }
     }
 
     invariant every chosen: Editor {
@@ -356,12 +362,18 @@ pub fn next_round(book: Book, directory: Directory, today: Date) -> List<Editor>
     }
 
     if round.size >= vacancies { break }
+    if editor.leave_on(today) is not none { continue }
     post = editor.post else continue
     if round.any(other => other.post is some(taken) and clash(post, taken)) { continue }
     if obstacle(book, directory, editor, today) is none { round.push(editor) }
   }
 
   round
+}
+
+// Being away isn't an obstacle, since a submission to her can still be recorded.
+spec fn is_available(book: Book, directory: Directory, editor: Editor, today: Date) -> Bool {
+  may_approach(book, directory, editor, today) and not is_away(editor, today)
 }
 
 spec fn is_on_hold(book: Book, today: Date) -> Bool {
