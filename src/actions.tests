@@ -492,6 +492,7 @@ type Twist =
   | move(Desk?)
   | state_time(StatedDays?)
   | state_patience(StatedDays?)
+  | state_leave(Deadline?)
 
 data Spell { days: Span, is_sent: Bool, twist: Twist, ago: Ago? }
 
@@ -517,6 +518,7 @@ fn World.take_twist(edit self, twist: Twist, ago: Ago?) {
     :move(desk) => @take_step(:move(:ann, desk))
     :state_time(days) => @take_step(:state_time(:ann, days))
     :state_patience(days) => @take_step(:state_patience(days))
+    :state_leave(days) => @take_step(:state_leave(:ann, days))
   }
 }
 
@@ -553,6 +555,17 @@ test "an extension restarts the chase as in the model, at each stage and until i
   world.strike(world.book().file(:ann).extension)
   world.check_run()
   world.chase(5)
+}
+
+test "a leave holds up the chase as in the model, at each stage and with or without an offer" {
+  set_time_limit(120s)
+  var world = World()
+  for person in [Person.ann, :dev] { world.take_step(:submit(person, anyway: false), ago: 8) }
+  world.chase(each(0..=5))
+  world.take_step(:state_leave(:ann, each(-1, 0, 4, 5, 12)))
+  if each(false, true) { world.take_step(:answer(:dev, :offered)) }
+  world.check_run()
+  world.chase(7)
 }
 
 test "a round is chosen as in the model, for each genre and size" {

@@ -49,6 +49,7 @@ fn progress(book: Book, context: Context, editor: Editor, submission: Submission
   if book.last_nudged(:reminder, editor.id, since) is some(on) { row += ", reminded {on}" }
   if book.last_nudged(:last_call, editor.id, since) is some(on) { row += ", last call {on}" }
   if submission.has_until(context.today) is some(until) { row += ", has until {until}" }
+  if editor.leave_on(context.today) is some(until) { row += ", away until {until}" }
   row
 }
 

@@ -2,7 +2,7 @@
 import time { Date }
 import unicode { name_key }
 import ./book { Book, Entry, Letter, Submission }
-import ./directory { Directory }
+import ./directory { Directory, is_away }
 import ./history {
   any_offer_stands, chase_of, extends, has_more_time, is_last_word, is_live_offer, is_marked_sent,
   is_unanswered, is_waited_out, last_sent, nudged_since, offer_stands, post_of, promised_until,
@@ -48,7 +48,15 @@ pub fn called_for(book: Book, context: Context) -> List<Letter> {
     }
   }
 
-  // Nobody with a job is left reading in ignorance of an offer.
+  // Nor at an empty desk.
+  claim every letter in result {
+    if context.directory.editors.get(letter.editor())?.away_until is some(until) {
+      until < context.today or letter is :notice(_, _)
+    }
+  }
+
+  // Nobody with a job is left reading in ignorance of an offer. That goes for one who's away too,
+  // since the offer may be gone by the time that she's back.
   claim every id: Text, number: Int, bidder: Text, offer: Int {
     if is_unanswered(book.entries, id, number)
         and is_live_offer(book.entries, bidder, offer)
@@ -145,6 +153,7 @@ fn is_late(book: Book, context: Context, id: Text, submission: Submission) -> Bo
   if submission.status != :reading or not editor.works_at(submission.post) { return false }
   if book.exclusives.get(id) is some(until) and context.today <= until { return false }
   if submission.has_until(context.today) is not none { return false }
+  if editor.leave_on(context.today) is not none { return false }
   time.days_between(submission.sent.on, context.today) > context.times.usual_days(editor)
 }
 
@@ -159,6 +168,7 @@ spec fn is_overdue(book: Book, context: Context, id: Text) -> Bool {
     and context.today.day_number() > sent.on.day_number() + context.times.usual_days(editor)
     and not (promised_until(book.entries, id) is some(until) and context.today <= until)
     and not has_more_time(book.entries, id, context.today)
+    and not is_away(editor, context.today)
 }
 
 // Records a draft of each letter that's newly due, and returns those letters.

@@ -999,6 +999,47 @@ test "an editor who's away can still be sent a book by hand" with scenarios {
   })
 }
 
+test "a last call waits in every book until she's back, and keeps its number" with scenarios {
+  with_last_call(() => {
+    _ = rounds("add moss --title Moss --author Ida")
+    _ = rounds("submit moss dev --on 2026-01-01")
+    send_away("dev", 40)
+    go_to_day(40)
+    output = rounds("run")
+    expect output.count(", away until 2026-02-09\n") == 2 and not output.contains("Letters to send")
+    expect rounds("letters").starts_with("No drafts are waiting.")
+
+    go_to_day(41)
+    back = rounds("run")
+    expect back.contains("  #4  a last call to dev  see: rounds letters salt\n")
+    expect back.contains("  #2  a reminder to dev  new, below\n") and not back.contains("away")
+  })
+}
+
+test "a reader goes quiet while she's away, and her row says last that she's away" with scenarios {
+  with_quiet_reader(() => {
+    send_away("dev", 70)
+    expect rounds("run").contains("EDITOR):\n  dev  Dev Rao  has had it 57 days")
+    expect rounds("run").contains(", last call 2026-02-05, away until 2026-03-11\nNext round:")
+    _ = rounds("extend salt dev 2026-03-01")
+    expect rounds("run").contains(", has until 2026-03-01, away until 2026-03-11\nNo new round:")
+  })
+}
+
+test "a reader who's away gets her one notice of an offer without waiting" with scenarios {
+  with_tool(() => {
+    _ = rounds("submit salt ann finn")
+    _ = rounds("offered salt ann")
+    send_away("finn", 10)
+    letter = notices_to_finn("Salt", [(4, bid_soon)])
+    expect rounds("run").ends_with("  #4  a notice to finn of offer #3  new, below\n\n{letter}")
+    expect rounds("letters") == letter
+    _ = rounds("sent salt 4")
+    go_to_day(11)
+    expect not rounds("run").contains("notice")
+  })
+}
+
 test "a book's details can be changed" with scenarios {
   with_tool(() => {
     expect rounds("amend salt --title Brine --genres Cookery, --round-size 1")

@@ -473,7 +473,7 @@ fn Trade.due(self, book: Manuscript) -> List<Note> {
       notes.push(Note { to: person, kind: :notice, cause: bidder.offer })
     }
 
-    if @today <= file.has_until { continue }
+    if @today <= file.has_until or @is_away(person) { continue }
     cause = max(file.submission, file.extension)
     is_late = @today > file.sent_on + @usual_days(person) and @today > file.exclusive_until
     if is_late and bidders.is_empty() and @seat(person)?.place() == file.sent_to.place() {
@@ -501,7 +501,8 @@ pub fn Trade.row_ending(self, book: Manuscript, person: Person) -> Text {
   last_call = book.days_sent(:last_call, person, file.fresh_start()).max()
   (reminder.map(on => ", reminded {day(on)}") else "")
     + (last_call.map(on => ", last call {day(on)}") else "")
-    + if @today <= file.has_until { ", has until {day(file.has_until)}" } else { "" }
+    + (if @today <= file.has_until { ", has until {day(file.has_until)}" } else { "" })
+    + (if @is_away(person) { ", away until {day(@away_until[person])}" } else { "" })
 }
 
 // The readers who have a place in the round.
