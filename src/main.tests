@@ -1436,3 +1436,126 @@ test "with no patience in the file, a last call comes 22 days after a reminder i
       """
   })
 }
+
+// Writes those publishers with a patience of 2 weeks, and a line below each of these names.
+fn write_leaves(leaves: [(Str, Str)]) {
+  var text = two_publishers.replace("Okafor", "Okafor\npatience: 2 weeks")
+  for (name, until) in leaves { text = text.replace(name, "{name}\naway until: {until}") }
+  write_file("publishers.txt", text)
+}
+
+// Ann and Dev are reading, and a reminder to Dev is waiting as #3.
+const two_readers: [Str] = [
+  `{"on":"2026-06-01","event":{"submitted":["ann",{"publisher":"Harbor House","division":"Tern","rule":"one_per_division"}]}}`,
+  `{"on":"2026-06-01","event":{"submitted":["dev",{"publisher":"Quill & Co","division":"Quill","rule":"no_limit"}]}}`,
+  `{"on":"2026-06-15","event":{"drafted":{"reminder":["dev",2]}}}`,
+]
+
+test "editors who are away are left in peace until the day after" with scenarios {
+  with_tool(() => {
+    write_leaves([("Lee", "2026-08-01"), ("Marsh", "2026-07-20"), ("Rao", "2026-08-01")])
+    write_salt(3, two_readers)
+    expect rounds("run salt --on 2026-07-20") == """
+      salt: Salt, by Ida Frost
+      Out with:
+        ann  Ann Lee  has had it 49 days, usually takes 28 days, away until 2026-08-01
+        dev  Dev Rao  has had it 49 days, usually takes 10 days, away until 2026-08-01
+      Next round:
+        finn  Finn Doyle  Quill (Quill & Co)  hasn't seen it
+
+      """
+    expect rounds("run salt --on 2026-08-01") == """
+      salt: Salt, by Ida Frost
+      Out with:
+        ann  Ann Lee  has had it 61 days, usually takes 28 days, away until 2026-08-01
+        dev  Dev Rao  has had it 61 days, usually takes 10 days, away until 2026-08-01
+      Next round:
+        cleo  Cleo Marsh  Gull (Harbor House)  hasn't seen it
+
+      """
+    expect rounds("run salt --on 2026-08-02") == """
+      salt: Salt, by Ida Frost
+      Out with:
+        ann  Ann Lee  has had it 62 days, usually takes 28 days
+        dev  Dev Rao  has had it 62 days, usually takes 10 days
+      Next round:
+        cleo  Cleo Marsh  Gull (Harbor House)  hasn't seen it
+      Letters to send (then: rounds sent salt NUMBER):
+        #4  a reminder to ann  new, below
+        #3  a reminder to dev  see: rounds letters salt
+
+      --- salt, letter #4 ---
+      To: Ann Lee
+      Subject: Following up on Salt
+
+      Dear Ann Lee,
+
+      I sent you Salt, by Ida Frost, on June 1, 2026. Have you had a chance to read it? I'd be glad to hear what you think.
+
+      Best wishes,
+      Maya Okafor
+
+      """
+  })
+}
+
+test "`editors` says who's away, `letters` hides her draft, and `submit` takes her" with scenarios {
+  with_tool(() => {
+    write_leaves([("Ortiz", "2099-03-01"), ("Marsh", "2099-03-01"), ("Rao", "2099-03-01")])
+    write_salt(3, two_readers)
+    expect rounds("editors salt") == """
+      Who may be sent Salt?
+      ann   Ann Lee     Tern (Harbor House)  no: is reading it
+      ben   Ben Ortiz   Tern (Harbor House)  no: can't have it while ann does, by a publisher's rule
+      cleo  Cleo Marsh  Gull (Harbor House)  yes: hasn't seen it, but away until 2099-03-01
+      dev   Dev Rao     Quill (Quill & Co)   no: is reading it
+      finn  Finn Doyle  Quill (Quill & Co)   yes: hasn't seen it
+
+      """
+    expect rounds("letters salt")
+      == "No drafts are waiting. `rounds run` drafts any that are due.\n"
+    expect rounds("submit salt cleo --on 2026-08-03")
+      == "#4 2026-08-03 sent to cleo at Gull (Harbor House)\n"
+  })
+}
+
+test "a leave that ends on no real day stops the command" with scenarios {
+  with_tool(() => {
+    write_leaves([("Lee", "2026-02-30")])
+    expect run_command("editors") == CommandResult {
+      exit_code: 2,
+      stderr: "rounds: publishers.txt, line 8: expected a date such as `2026-08-01`\n",
+    }
+  })
+}
+
+test "one reader has two reminders that count, and another has only a last call" with scenarios {
+  with_tool(() => {
+    write_leaves([])
+    write_salt(
+      2,
+      two_readers + [
+        `{"on":"2026-06-15","event":{"letter_sent":3}}`,
+        `{"on":"2026-07-01","event":{"drafted":{"reminder":["ann",1]}}}`,
+        `{"on":"2026-07-01","event":{"drafted":{"last_call":["dev",2]}}}`,
+        `{"on":"2026-07-01","event":{"letter_sent":5}}`,
+        `{"on":"2026-07-01","event":{"letter_sent":6}}`,
+        `{"on":"2026-07-02","event":{"struck":"ann has until 2026-07-10"}}`,
+        `{"on":"2026-07-11","event":{"drafted":{"reminder":["ann",9]}}}`,
+        `{"on":"2026-07-12","event":{"letter_sent":10}}`,
+        `{"on":"2026-06-20","event":{"extended":["dev","2026-06-25"]}}`,
+      ],
+    )
+
+    expect rounds("run salt --on 2026-07-20") == """
+      salt: Salt, by Ida Frost
+      Out with:
+        ann  Ann Lee  has had it 49 days, usually takes 28 days, reminded 2026-07-12
+      Gone quiet (to close: rounds withdraw salt EDITOR):
+        dev  Dev Rao  has had it 49 days, usually takes 10 days, last call 2026-07-01
+      Next round:
+        cleo  Cleo Marsh  Gull (Harbor House)  hasn't seen it
+
+      """
+  })
+}
