@@ -219,10 +219,23 @@ fn World.reader_row(self, book: Manuscript, person: Person) -> Text {
     + @trade.row_ending(book, person)
 }
 
+// A run has to print and save the same, with or without the lines of those who are back by its day.
+fn World.run_both_ways(edit self, line: Str, on: Int) -> Text {
+  var tidied = copy self
+  tidied.trade.away_until.retain((_, last) => on <= last)
+  output = @command(line) else panic("the model allows this run")
+  if tidied.trade.away_until != @trade.away_until {
+    expect tidied.command(line) == output
+    expect tidied.saved == @saved
+  }
+
+  output
+}
+
 // Checks a run that has to cover these books, and returns what it printed.
 fn World.check_run_of(edit self, titles: [Title], line: Str, on: Int?) -> Text {
   option = on.map(number => "--on {day(number)}") else ""
-  output = @command("{line} {option}") else panic("the model allows this run")
+  output = @run_both_ways("{line} {option}", on else @trade.today)
   today = @trade.today
   @trade.today = on else today
   var proposed = List<Text>(), printed = List<Text>(), listed = List<Text>()

@@ -92,3 +92,20 @@ mark_sent("2020-04-01", 1)
 assert rounds("run").count("Gone quiet") == BOOKS
 rounds("extend", "b0", "e0", "2999-01-01")
 assert rounds("run").count("Out with:") == 1
+
+# Every editor is away, and then she's back.
+write_publishers()
+write_records()
+with open("publishers.txt") as file:
+    away = file.read().replace("\nname:", "\naway until: 2999-01-01\nname:")
+with open("publishers.txt", "w") as file:
+    file.write(away)
+output = rounds("run")
+assert output.count(", away until 2999-01-01") == BOOKS * READERS
+assert output.count("nobody suitable is free") == BOOKS and "Dear " not in output
+output = rounds("editors", "b0")
+assert output.count(", but away until 2999-01-01") == output.count(" yes: ") > 0
+assert rounds("letters").startswith("No drafts")
+with open("publishers.txt", "w") as file:
+    file.write(away.replace("2999-01-01", "2020-03-01"))
+assert rounds("run") == first
