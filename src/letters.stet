@@ -2,7 +2,7 @@
 import time { Date }
 import unicode { name_key }
 import ./book { Book, Entry, Letter, Submission }
-import ./directory { Directory, is_away }
+import ./directory { Directory, Editor, is_away }
 import ./history {
   any_offer_stands, chase_of, extends, has_more_time, is_last_word, is_live_offer, is_marked_sent,
   is_unanswered, is_waited_out, last_sent, nudged_since, offer_stands, post_of, promised_until,
@@ -75,6 +75,22 @@ pub spec fn is_called_for(book: Book, context: Context, letter: Letter) -> Bool 
       is_still_reading(book, context.directory, id) and offer_stands(book.entries, offer)
     :reminder(_, _) | :last_call(_, _) =>
       is_next_nudge(book, context, letter) and not any_offer_stands(book.entries)
+  }
+}
+
+// Once she's back, the same letters are due with her `away until` line as without it.
+pub proof fn past_leave_is_ignored(book: Book, context: Context, without: Context, back: Text) {
+  require context.directory.editors.get(back)?.away_until is some(until) and until < context.today
+  require without.today == context.today and identical(without.times, context.times)
+  require without.directory.patience == context.directory.patience
+  require every id: Text {
+    without.directory.editors.get(id)
+      == context.directory.editors.get(id)
+        .map(editor => if id == back { Editor { ..editor, away_until: none } } else { editor })
+  }
+
+  claim every letter: Letter {
+    is_called_for(book, context, letter) == is_called_for(book, without, letter)
   }
 }
 
