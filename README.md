@@ -31,6 +31,11 @@ against publishers' rules, and is told of offers, until she replies or you `with
 If she asks for more time, `rounds extend salt dev 2027-08-01` keeps her place through that day, and
 the chase then starts afresh.
 
+If an editor is on leave, give her an `away until` line in publishers.txt. Through that day she isn't
+proposed for any book, and her reminders and last calls wait, even those already drafted. Notices of
+offers don't wait, since the offer may be gone before she's back. You can still record anything
+about her, even a submission.
+
 To enter old history, record it in order with `--on DATE`. `rounds run salt --on DATE` drafts the
 letters that were due on that day.
 
@@ -48,11 +53,12 @@ You edit this file by hand. [The example](example/publishers.txt) has every kind
           email: ann@tern.example
           wants: literary, crime
           replies in: 4 weeks
+          away until: 2026-08-01
 
 - A `rule` says how many editors may have a book at once: `no limit`, `one per division`,
   `one per publisher`, or `exclusive only` for a publisher that won't read beside anyone else.
-- `email`, `wants` and `replies in` are optional. Without `replies in`, an editor's usual time is
-  learned from her replies.
+- `email`, `wants`, `replies in` and `away until` are optional. Without `replies in`, an editor's
+  usual time is learned from her replies. `away until` has no effect after its day, so it can stay.
 - `patience` is how long you wait after a reminder, and again after a last call. Without it, that's
   21 days.
 - A line that starts with `#` is a comment. Later in a line, `#` is just part of the text.
@@ -77,10 +83,12 @@ Rounds and submissions
   and divisions are known by name, so one that's renamed, beyond its capitals, counts as another.
 - While a book is being read at a division that publishers.txt doesn't list under that publisher, no
   round is proposed for it, and nobody is free for it.
-- A round has only editors who are free and suit the book, each just once, and doesn't take the
-  readers who have a place past the round size. If places are left, and no offer or exclusive holds
-  it back, each such editor is in it, or a publisher's rule bars her beside someone who is. So it
-  isn't empty while one is free.
+- An editor is never proposed while she's away. That doesn't keep her from being free for a
+  submission by hand.
+- A round has only editors who are free, aren't away and suit the book, each just once, and doesn't
+  take the readers who have a place past the round size. If places are left, and no offer or
+  exclusive holds it back, each such editor is in it, or a publisher's rule bars her beside someone
+  who is. So it isn't empty while there's one.
 - A reader goes quiet, and so loses her place, just when a last call that counts is marked sent,
   more than your patience has passed since, and no exclusive or extension of hers is running. Here
   and below, a letter counts if it was drafted after her extension's last day, or if she has none,
@@ -101,15 +109,17 @@ Sales, exclusives, extensions and changes of job
 
 Letters
 - Once a book's letters have been drafted, its history has exactly one notice of each standing offer
-  for each editor who's still reading it and has a job. No other notice is added. An offer that's
-  struck out and recorded again is a new one, with notices of its own.
-- A reminder is due just when an editor is still reading, at the same job, past her usual time and
-  any exclusive or extension of hers, the book has no offer, and no reminder that counts is marked
-  sent.
+  for each editor who's still reading it and has a job, even if she's away. No other notice is
+  added. An offer that's struck out and recorded again is a new one, with notices of its own.
+- A reminder is due just when an editor is still reading, at the same job, not away, past her usual
+  time and any exclusive or extension of hers, the book has no offer, and no reminder or last call
+  that counts is marked sent.
 - A last call is due on the same terms, except that a reminder that counts is marked sent, more than
   your patience has passed since each that is, and no last call that counts is marked sent.
 - Each is drafted just once for a submission or an extension. One that's sent still counts after
   that entry is struck out and recorded again, if its draft is late enough.
+- Once an editor is back, the same letters are due with her `away until` line as without it. That
+  the rest of a run is the same is only tested.
 - No letter is due to an editor who has answered her latest submission, or had it withdrawn.
 - A draft that's still due is waiting just until it's marked sent. A book that has a reader never
   counts as finished.
@@ -126,7 +136,7 @@ Records
 ## What's only tested
 The proofs stop at the functions that decide. These are compared with a separate model, on generated
 histories of two books with backdated and struck-out entries, sent letters, genres, and changes of
-job, of rule, of name, of capitals and of patience:
+job, of rule, of name, of capitals, of patience and of who's away:
 - That each command passes the right book, editor and date to those functions, and records the right
   entry, including which publisher's rule goes with a submission or a `follow`.
 - Beyond what's proved above, whether a reply, sale, withdrawal, follow, exclusive, extension,
@@ -134,7 +144,8 @@ job, of rule, of name, of capitals and of patience:
 - Whether a `run --on` is accepted, and that it works as if that day were today.
 - That a round breaks no rule of a publisher that has been renamed, and that a `follow` prints its
   warnings, for her new job and in order.
-- That a round has the best of the free editors, in order.
+- That a round has the best of the free editors who aren't away, in order.
+- That once an editor is back, a run prints and saves the same with her line as without it.
 - Each editor's usual reply time, which the proofs about reminders and last calls take as given.
 - Which books a run covers, that `run`, `letters` and `editors` show what was decided, each
   reader's row and its section, and the words of the letters, including that an unsold book's never
@@ -142,7 +153,7 @@ job, of rule, of name, of capitals and of patience:
 - That the records read back as they were saved.
 
 These have tests of their own:
-- Reading publishers.txt, including your patience and which divisions it lists.
+- Reading publishers.txt, including your patience, who's away and which divisions it lists.
 - All else that's printed, including which reason, reader or buyer a message names.
 - That records still load if they have two sales, or a letter that was sent too early.
 - That a command is saved whole or not at all, through crashes, power cuts and other commands that
