@@ -31,10 +31,10 @@ against publishers' rules, and is told of offers, until she replies or you `with
 If she asks for more time, `rounds extend salt dev 2027-08-01` keeps her place through that day, and
 the chase then starts afresh.
 
-If an editor is on leave, give her an `away until` line in publishers.txt. Through that day she isn't
-proposed for any book, and her reminders and last calls wait, even those already drafted. Notices of
-offers don't wait, since the offer may be gone before she's back. You can still record anything
-about her, even a submission.
+If an editor is on leave, give her an `away until` line in publishers.txt. Through that day she
+isn't proposed for any book, and her reminders and last calls wait: none is drafted, listed or
+shown. Notices of offers don't wait, since the offer may be gone before she's back. You can still
+record anything about her, even a submission.
 
 To enter old history, record it in order with `--on DATE`. `rounds run salt --on DATE` drafts the
 letters that were due on that day.
