@@ -69,64 +69,77 @@ You edit this file by hand. [The example](example/publishers.txt) has every kind
   A rename goes unnoticed if the old name stays in the file.
 
 ## What's proved
-These hold for every history and every set of publishers. Who's reading, where and since when, and
-which offers, sales, exclusives, extensions and revisions stand, are all proved to be what the
-history says.
+These rules hold for every history and every set of publishers. It's also proved that the program
+goes by what the history says: who's reading, where and since when, and which offers, sales,
+exclusives, extensions and revisions stand.
+
+The rules share two limits:
+- The proofs cover what the program decides. Reading your files and commands, working out usual
+  reply times, and printing and saving the answers are only tested.
+- An editor is known by her id, and a publisher or a division by its name, in any capitals. Under a
+  new id or name, each counts as another.
+
+Some words have a set meaning here:
+- A *reader* has been sent the book, and hasn't answered or had it withdrawn. She may be quiet.
+- An *exclusive* runs through the last day that you most recently promised. It's gone once its
+  editor declines or has the book withdrawn, even for a submission that's backdated into it.
+- An editor is *free* for a book if she has a job, doesn't have the book, and isn't waiting for a
+  revision, and no decline, sale, publisher's rule, unlisted division or other editor's exclusive
+  bars her. She can be free while she's away.
+- A reminder or a last call *counts* if it was drafted after the date of her submission, or after
+  her extension's last day if she has one.
 
 Rounds and submissions
-- No round is proposed while an offer or a sale stands, or during a recorded exclusive period,
-  unless its editor has since declined the book or had it withdrawn.
+- No round is proposed during an exclusive, or while an offer or a sale stands.
 - An editor who declined a book, and hasn't invited a revision since, is never proposed for it, and
   no submission to her can be recorded.
-- No proposed editor breaks a publisher's rule, with another who's proposed or with one who has the
-  book. That covers her old job and her new one, and both the recorded rule and today's. Publishers
-  and divisions are known by name, so one that's renamed, beyond its capitals, counts as another.
+- An editor is never proposed while she's away.
+- No proposed editor breaks a publisher's rule, beside another who's proposed or one who has the
+  book. If one who has it has moved, she counts at both jobs. If the rule has changed since she was
+  sent it, both rules hold.
 - While a book is being read at a division that publishers.txt doesn't list under that publisher, no
   round is proposed for it, and nobody is free for it.
-- An editor is never proposed while she's away. That doesn't keep her from being free for a
-  submission by hand.
-- A round has only editors who are free, aren't away and suit the book, each just once, and doesn't
-  take the readers who have a place past the round size. If places are left, and no offer or
-  exclusive holds it back, each such editor is in it, or a publisher's rule bars her beside someone
-  who is. So it isn't empty while there's one.
-- A reader goes quiet, and so loses her place, just when a last call that counts is marked sent,
-  more than your patience has passed since, and no exclusive or extension of hers is running. Here
-  and below, a letter counts if it was drafted after her extension's last day, or if she has none,
-  after the date of her submission. Wherever else this section speaks of a reader, it includes a
-  quiet one.
-- Without `--anyway`, a submission is refused during another editor's exclusive, and whenever else
-  its editor isn't free. A plain one to a free editor is accepted, if its date is neither in the
-  future nor before another entry's.
+- A round has only editors who are free and suit the book, each just once. It fills no more places
+  than are left in the round size.
+- A place stays empty only if an offer or an exclusive holds the round back, or if every other
+  editor who's free and suits the book is away, or is barred by someone in the round.
+- A reader goes quiet, and loses her place, just when a last call that counts is marked sent, more
+  than your patience has passed since, and no exclusive or extension of hers is running.
+- Without `--anyway`, a submission to an editor who isn't free is refused. One to a free editor is
+  accepted, if it promises no exclusive and its date is neither in the future nor before another
+  entry's.
 
 Sales, exclusives, extensions and changes of job
-- Without `--anyway`, an `accept` that succeeds leaves the book with that one buyer. A standing
-  offer is accepted unless that would be a second sale without `--anyway`, if its date is neither in
-  the future nor before another entry's.
-- Without `--anyway`, an exclusive that's recorded isn't over on the day of its promise. An
-  extension is never over on the day that it's given.
+- Without `--anyway`, an `accept` that succeeds leaves the book with that one buyer. That doesn't
+  cover `strike`, which can bring an earlier sale back beside it.
+- A standing offer can always be accepted on a date that's neither in the future nor before another
+  entry's, though a second sale needs `--anyway`.
+- An extension can't end before the day on which it's given. Without `--anyway`, nor can an
+  exclusive.
 - The editors that a `follow` warns of are just the others who would, by a publisher's rule, bar a
   submission to her.
 
 Letters
-- Once a book's letters have been drafted, its history has exactly one notice of each standing offer
-  for each editor who's still reading it and has a job, even if she's away. No other notice is
-  added. An offer that's struck out and recorded again is a new one, with notices of its own.
-- A reminder is due just when an editor is still reading, at the same job, not away, past her usual
-  time and any exclusive or extension of hers, the book has no offer, and no reminder or last call
-  that counts is marked sent.
-- A last call is due on the same terms, except that a reminder that counts is marked sent, more than
-  your patience has passed since each that is, and no last call that counts is marked sent.
-- Each is drafted just once for a submission or an extension. One that's sent still counts after
-  that entry is struck out and recorded again, if its draft is late enough.
+- Once a run has drafted a book's letters, each reader who has a job has exactly one notice of each
+  standing offer, even if she's away. No other notice is added. An offer that's struck out and
+  recorded again is a new one, with notices of its own.
+- A reader is chased only if she's at the same job, isn't away, is past her usual time and any
+  exclusive or extension of hers, and the book has no offer. Then, of the letters that count:
+  - If none is marked sent, a reminder is due.
+  - If only reminders are, a last call is due once more than your patience has passed since the
+    latest.
+  - If a last call is, nothing more is due.
+- A reminder and a last call are each drafted just once for a submission or an extension. If that
+  entry is struck out and recorded again, a sent letter that still counts isn't repeated.
 - Once an editor is back, the same letters are due with her `away until` line as without it. That
   the rest of a run is the same is only tested.
 - No letter is due to an editor who has answered her latest submission, or had it withdrawn.
-- A draft that's still due is waiting just until it's marked sent. A book that has a reader never
-  counts as finished.
-- `sent` never dates a letter before the entry that it's about, or a last call before a sent
-  reminder that was drafted ahead of it and counts for that entry.
-- While a book is sold, a letter that's due has just one thing to say after its opening sentence:
-  that an offer has been accepted, with thanks. No letter about an unsold book has that wording.
+- While a draft is still due, it stays on the list to send until it's marked sent.
+- A sold or shelved book isn't set aside as finished while it has a reader.
+- `sent` never dates a letter before the entry that it's about, or a last call before the sending of
+  a reminder that it follows.
+- Every letter that's due for a sold book gets the wording for a sale, and no other letter does.
+  That this wording thanks her and asks for nothing is only tested.
 
 Records
 - No command drops a book or an entry from the records that it loaded. Only `strike` changes an
@@ -134,10 +147,10 @@ Records
 - A command updates records.json at most once, and prints only errors or help until that's done.
 
 ## What's only tested
-The proofs stop at the functions that decide. These are compared with a separate model, on generated
-histories of two books with backdated and struck-out entries, sent letters, genres, and changes of
-job, of rule, of name, of capitals, of patience and of who's away:
-- That each command passes the right book, editor and date to those functions, and records the right
+These are compared with a separate model, on generated histories of two books with backdated and
+struck-out entries, sent letters, genres, and changes of job, of rule, of name, of capitals, of
+patience and of who's away:
+- That each command passes the right book, editor and date to the proved code, and records the right
   entry, including which publisher's rule goes with a submission or a `follow`.
 - Beyond what's proved above, whether a reply, sale, withdrawal, follow, exclusive, extension,
   `sent` or `strike` is accepted, and a submission that has `--anyway` or `--exclusive-until`.
