@@ -1559,3 +1559,60 @@ test "one reader has two reminders that count, and another has only a last call"
       """
   })
 }
+
+const sent_to_ann =
+  `{"submitted":["ann",{"publisher":"Harbor House","division":"Tern","rule":"one_per_division"}]}`
+
+const sent_to_dev =
+  `{"submitted":["dev",{"publisher":"Quill & Co","division":"Quill","rule":"no_limit"}]}`
+
+// Writes those publishers with a patience of 2 weeks, and records with these dates and events.
+fn write_history(events: [(Str, Str)]) {
+  write_leaves([])
+  entries = events.map(((on, event)) => `{"on":"` + on + `","event":` + event + "}")
+  write_salt(3, entries.map(entry => entry[..]))
+}
+
+test "letters about a submission that was answered or withdrawn don't count for the next"
+    with scenarios {
+  with_tool(() => {
+    write_history([
+      ("2026-03-02", sent_to_ann),
+      ("2026-03-02", sent_to_dev),
+      ("2026-04-01", `{"drafted":{"reminder":["ann",1]}}`),
+      ("2026-04-01", `{"letter_sent":3}`),
+      ("2026-07-20", `{"drafted":{"last_call":["ann",1]}}`),
+      ("2026-07-20", `{"drafted":{"reminder":["dev",2]}}`),
+      ("2026-05-02", `{"letter_sent":5}`),
+      ("2026-04-01", `{"letter_sent":6}`),
+      ("2026-05-05", `{"invited":"ann"}`),
+      ("2026-05-05", `{"withdrawn":"dev"}`),
+      ("2026-06-30", `"revised"`),
+      ("2026-07-19", sent_to_ann),
+      ("2026-07-01", sent_to_dev),
+    ])
+
+    expect rounds("run salt --on 2026-07-20") == """
+      salt: Salt, by Ida Frost
+      Out with:
+        ann  Ann Lee  has had it 1 day, usually takes 28 days
+        dev  Dev Rao  has had it 19 days, usually takes 10 days
+      Next round:
+        cleo  Cleo Marsh  Gull (Harbor House)  hasn't seen it
+      Letters to send (then: rounds sent salt NUMBER):
+        #14  a reminder to dev  new, below
+
+      --- salt, letter #14 ---
+      To: Dev Rao
+      Subject: Following up on Salt
+
+      Dear Dev Rao,
+
+      I sent you Salt, by Ida Frost, on July 1, 2026. Have you had a chance to read it? I'd be glad to hear what you think.
+
+      Best wishes,
+      Maya Okafor
+
+      """
+  })
+}
