@@ -535,18 +535,45 @@ fn World.take_twist(edit self, twist: Twist, ago: Ago?) {
   }
 }
 
+fn World.take_spell(edit self, spell: Spell) {
+  @take_step(:wait(spell.days))
+  @check_run()
+  if spell.is_sent { @take_step(:send_waiting, spell.ago) }
+  @take_twist(spell.twist, spell.ago)
+  @take_step(:run)
+}
+
 // Steps alone seldom get as far as a last call, so here time passes and letters go out.
 test "silent readers are chased as in the model" (spells: [Spell; 16]) {
   set_time_limit(120s)
   var world = World()
   world.take_step(:amend(:open, 2))
   for person in [Person.ann, :dev] { world.take_step(:submit(person, anyway: false), ago: 8) }
+  for spell in spells { world.take_spell(spell) }
+}
+
+// Ends Ann's reading and sends her the book again, both on the earliest day that's allowed.
+fn check_fresh_start(take world: World, ending: Answer) {
+  on = world.book().file(:ann).latest
+  world.take_step(:move(:ann, :tern))
+  for answer in [ending, :invited] { world.answer(:ann, answer, on) }
+  world.submit([:ann], none, true, on)
+  world.take_step(:state_time(:ann, 1))
+  world.trade.today += 13  // Any leave or exclusive is over by then.
+  output = world.command("run salt") else panic("a plain run is never refused")
+  waited = world.trade.today - on
+  expect rows_in(output, "Out with:") == ["ann ann has had it {waited} days, usually takes 1 day"]
+  expect output.contains("a reminder to ann  new, below")
+}
+
+// This one doesn't ask the model which letters count, since that could share the program's mistake.
+test "however a submission went, the next is chased afresh" (spells: [Spell; 8], ending: Answer) {
+  set_time_limit(120s)
+  var world = World()
+  world.take_step(:submit(:ann, anyway: false), ago: 8)
   for spell in spells {
-    world.take_step(:wait(spell.days))
-    world.check_run()
-    if spell.is_sent { world.take_step(:send_waiting, spell.ago) }
-    world.take_twist(spell.twist, spell.ago)
-    world.take_step(:run)
+    world.take_spell(spell)
+    if world.book().file(:ann).stage == :reading { check_fresh_start(world, ending) }
   }
 }
 

@@ -91,7 +91,7 @@ pub spec fn sale_stands(entries: [Entry]) -> Bool {
   any editor: Text { status_of(entries, editor) == :accepted }
 }
 
-// These three point at an entry and look only at what came after it. They share nothing with the
+// These four point at an entry and look only at what came after it. They share nothing with the
 // definitions above, so the claims that use them check those too.
 
 // This entry sent her the book, and she hasn't replied or had it withdrawn since.
@@ -105,6 +105,18 @@ pub spec fn is_unanswered(entries: [Entry], editor: Text, number: Int) -> Bool {
           | :offered(who, _)
           | :withdrawn(who)
         and who == editor)
+    }
+}
+
+// This entry sent her the book or gave her more time, and she has replied or had it withdrawn
+// since.
+pub spec fn is_answered(entries: [Entry], editor: Text, number: Int) -> Bool {
+  1 <= number <= entries.size
+    and entries[number - 1].event is :submitted(reader, _) | :extended(reader, _)
+    and reader == editor
+    and any later in number..entries.size {
+      entries[later].event is :declined(who) | :invited(who) | :offered(who, _) | :withdrawn(who)
+        and who == editor
     }
 }
 

@@ -4,9 +4,9 @@ import unicode { name_key }
 import ./book { Book, Entry, Letter, Submission }
 import ./directory { Directory, Editor, is_away }
 import ./history {
-  any_offer_stands, chase_of, extends, has_more_time, is_last_word, is_live_offer, is_marked_sent,
-  is_unanswered, is_waited_out, last_sent, nudged_since, offer_stands, post_of, promised_until,
-  status_of, times_drafted,
+  any_offer_stands, chase_of, extends, has_more_time, is_answered, is_last_word, is_live_offer,
+  is_marked_sent, is_unanswered, is_waited_out, last_sent, nudged_since, offer_stands, post_of,
+  promised_until, status_of, times_drafted,
 }
 import ./reply_times { ReplyTimes }
 
@@ -36,6 +36,18 @@ pub fn called_for(book: Book, context: Context) -> List<Letter> {
       :last_call(id, cause) =>
         cause == chase.cause and not nudged_since(book.entries, :last_call, id, chase.after)
       :notice(_, _) => true
+    }
+  }
+
+  // Nobody gets a last call for ignoring a reminder that she has answered.
+  claim every letter in result {
+    if letter is :last_call(id, _) {
+      any entry in book.entries {
+        entry.event is :letter_sent(number)
+          and book.entries.get(number - 1)?.event is some(:drafted(:reminder(who, cause)))
+          and who == id
+          and not is_answered(book.entries, id, cause)
+      }
     }
   }
 

@@ -4,9 +4,9 @@ import unicode { name_key }
 import ./book { Book, Exclusive, Status }
 import ./directory { Directory, Editor, Post, is_away }
 import ./history {
-  any_offer_stands, chase_of, decline_stands, has_exclusive, has_more_time, is_last_word,
-  is_unanswered, is_waited_out, last_change, post_of, promised_until, revised_since, sale_stands,
-  status_of,
+  any_offer_stands, chase_of, decline_stands, has_exclusive, has_more_time, is_answered,
+  is_last_word, is_unanswered, is_waited_out, last_change, post_of, promised_until, revised_since,
+  sale_stands, status_of,
 }
 
 // Whether a rule forbids editors in these two posts to have a book at once. Two posts at one
@@ -242,12 +242,13 @@ pub fn is_quiet(book: Book, directory: Directory, editor: Text, today: Date) -> 
   claim result == has_gone_quiet(book, directory, editor, today)
 
   // Nobody loses her place before a last call has gone out to her and been waited for, or during
-  // the time that she was given.
+  // the time that she was given. A last call that she has answered won't do.
   claim if result {
     any entry in book.entries {
       entry.event is :letter_sent(number)
-        and book.entries.get(number - 1)?.event is some(:drafted(:last_call(who, _)))
+        and book.entries.get(number - 1)?.event is some(:drafted(:last_call(who, cause)))
         and who == editor
+        and not is_answered(book.entries, editor, cause)
         and today.day_number() - entry.on.day_number() > directory.patience
     }
   }
