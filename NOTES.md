@@ -29,6 +29,7 @@
     offer.
 14. An editor is never proposed while she's away.
 15. Once she's back, a run gives the same answer with her `away until` line as without it.
+16. A letter about a submission that was answered or withdrawn never counts for a later one.
 
 ## Other rules
 Rounds
@@ -90,8 +91,11 @@ Letters
   including a usual time that has grown.
 - Once a last call that counts is marked sent, no reminder is due to her, even if none counts.
 - If two sent reminders count, her row shows the latest date of sending.
-- A reminder or a last call that has been sent counts for any submission to her that's dated before
-  it was drafted, as when one is struck out and recorded again. One that's waiting is drafted anew.
+- A reminder or a last call that has been sent counts for a submission to her that's dated before it
+  was drafted, as when one is struck out and recorded again. One that's waiting is drafted anew.
+- Once she answers a submission or has it withdrawn, its letters, and those of its extensions, count
+  for no later one and don't show in its row, whatever the dates. A struck submission's letters
+  belong to the next one that's recorded for her, even if an earlier reply is corrected in between.
 - Through an extension's last day she has her place, even if that overfills the round, and gets no
   reminder or last call. A waiting one is dropped, and a sent one counts, or shows in her row, only
   if it was drafted after that day. A new reminder is due once that day and her usual time, counted

@@ -44,10 +44,10 @@ fn standing(book_id: Str, book: Book, context: Context) -> Text {
 
 fn progress(book: Book, context: Context, editor: Editor, submission: Submission) -> Text {
   waited = time.days_between(submission.sent.on, context.today).with_noun("day", "days")
-  since = submission.chase().after
+  chase = submission.chase()
   var row = "has had it {waited}, {reports.usual_time(editor, context.times)}"
-  if book.last_nudged(:reminder, editor.id, since) is some(on) { row += ", reminded {on}" }
-  if book.last_nudged(:last_call, editor.id, since) is some(on) { row += ", last call {on}" }
+  if book.last_nudged(:reminder, editor.id, chase) is some(on) { row += ", reminded {on}" }
+  if book.last_nudged(:last_call, editor.id, chase) is some(on) { row += ", last call {on}" }
   if submission.has_until(context.today) is some(until) { row += ", has until {until}" }
   if editor.leave_on(context.today) is some(until) { row += ", away until {until}" }
   row

@@ -22,7 +22,7 @@ pub fn Letter.editor(self) -> Text {
   }
 }
 
-fn Letter.cause(self) -> Int {
+pub fn Letter.cause(self) -> Int {
   match self {
     :reminder(_, number) | :notice(_, number) | :last_call(_, number) => number
   }
@@ -54,6 +54,11 @@ pub type Event =
   | letter_sent(draft: Int)
   | struck(said: Text)  // This stands in for a mistake, so that later entries keep their numbers.
   | extended(editor: Text, until: Date)  // She asked for more time.
+
+// A struck entry keeps only what `reports.describe` said of it, so saved records have these words.
+pub fn Event.is_struck_submission(self) -> Bool {
+  self is :struck(said) and said.starts_with("sent to ")
+}
 
 pub data Entry { on: Date, event: Event, note: Text? = none }
 
@@ -275,21 +280,44 @@ pub fn Book.is_revised_since(self, stamp: Stamp) -> Bool {
   @revisions.any(revision => revision.is_after(stamp))
 }
 
-// The letters of this kind that she was sent, of those drafted after this day, in the order of
-// their drafts. They needn't be about the entry that stands now, since a submission is corrected by
-// striking it out and recording it again.
-fn Book.nudges(self, nudge: Nudge, editor: Text, day: Date) -> List<Sent> {
-  claim every sent: Sent {
-    result.has(sent) == history.was_nudged(@entries, nudge, editor, day, sent)
+// Whether the submission that a letter is about was answered or withdrawn before this chase began.
+fn Book.is_closed(self, editor: Text, cause: Int, chase: Chase) -> Bool {
+  claim result == history.is_closed(@entries, editor, cause, chase)
+
+  // A struck submission's letters pass to the next one. Until then, a reply is to an earlier one.
+  var is_pending = false
+  for at, entry in @entries {
+    number = at + 1
+    if number < cause or number >= chase.cause { continue }
+    match entry.event {
+      :struck(_) if number == cause => is_pending = entry.event.is_struck_submission()
+      :submitted(who, _) if who == editor => is_pending = false
+      :declined(who) | :invited(who) | :offered(who, _) | :withdrawn(who) => if who == editor
+          and not is_pending {
+        return true
+      }
+      else => {}
+    }
   }
 
-  claim result.is_empty() == not history.nudged_since(@entries, nudge, editor, day)
+  false
+}
+
+// The letters of this kind that she was sent and that count in this chase, in the order of their
+// drafts. They needn't be about the entry that stands now, since a submission is corrected by
+// striking it out and recording it again.
+fn Book.nudges(self, nudge: Nudge, editor: Text, chase: Chase) -> List<Sent> {
+  claim every sent: Sent {
+    result.has(sent) == history.was_nudged(@entries, nudge, editor, chase, sent)
+  }
+
+  claim result.is_empty() == not history.nudged_since(@entries, nudge, editor, chase)
 
   var found = List<Sent>()
   for letter, draft in @drafts {
     invariant every sent: Sent {
       found.has(sent)
-        == (history.was_nudged(@entries, nudge, editor, day, sent)
+        == (history.was_nudged(@entries, nudge, editor, chase, sent)
           and @entries[sent.number - 1].event is :drafted(seen)
           and not _rest.has(seen))
     }
@@ -299,14 +327,16 @@ fn Book.nudges(self, nudge: Nudge, editor: Text, day: Date) -> List<Sent> {
         _rest.has(seen)
           or seen.nudge() != nudge
           or seen.editor() != editor
-          or @entries[other.number - 1].on <= day
+          or @entries[other.number - 1].on <= chase.after
+          or history.is_closed(@entries, editor, seen.cause(), chase)
           or other.sent is none
       }
     }
 
     if letter.nudge() == nudge
         and letter.editor() == editor
-        and @entries[draft.number - 1].on > day
+        and @entries[draft.number - 1].on > chase.after
+        and not @is_closed(editor, letter.cause(), chase)
         and draft.sent is some(on) {
       found.push(Sent { number: draft.number, on })
     }
@@ -316,18 +346,18 @@ fn Book.nudges(self, nudge: Nudge, editor: Text, day: Date) -> List<Sent> {
 }
 
 // When the latest of those was sent.
-pub fn Book.last_nudged(self, nudge: Nudge, editor: Text, day: Date) -> Date? {
-  claim (result is not none) == history.nudged_since(@entries, nudge, editor, day)
+pub fn Book.last_nudged(self, nudge: Nudge, editor: Text, chase: Chase) -> Date? {
+  claim (result is not none) == history.nudged_since(@entries, nudge, editor, chase)
   claim if result is some(on) {
     (any sent: Sent {
-      history.was_nudged(@entries, nudge, editor, day, sent) and sent.on == on
+      history.was_nudged(@entries, nudge, editor, chase, sent) and sent.on == on
     })
       and every sent: Sent {
-        if history.was_nudged(@entries, nudge, editor, day, sent) { sent.on <= on }
+        if history.was_nudged(@entries, nudge, editor, chase, sent) { sent.on <= on }
       }
   }
 
-  @nudges(nudge, editor, day).map(sent => sent.on).max()
+  @nudges(nudge, editor, chase).map(sent => sent.on).max()
 }
 
 // The editors whose submissions are open, in the order in which they were first sent the book. That
@@ -475,7 +505,8 @@ pub fn Book.earliest_sending(self, number: Int) -> Date? {
   cause = try @cause_date(number)
   some(:last_call(editor, start)) = @letter_numbered(number) else return cause
   after = if @entries[start - 1].event is :extended(_, until) { until } else { cause }
-  reminders = @nudges(:reminder, editor, after).filter(sent => sent.number < number)
+  reminders =
+    @nudges(:reminder, editor, Chase { cause: start, after }).filter(sent => sent.number < number)
   (reminders.map(sent => sent.on) + [cause]).max()
 }
 

@@ -173,12 +173,26 @@ spec fn is_nudge(letter: Letter, nudge: Nudge, editor: Text) -> Bool {
   }
 }
 
-// Whether she was sent such a letter that was drafted after this day, whichever entry it was about.
-pub spec fn nudged_since(entries: [Entry], nudge: Nudge, editor: Text, day: Date) -> Bool {
+// Whether the submission that a letter with this cause is about was answered or withdrawn before
+// this chase began. If it's struck out, that goes by the next one to be recorded.
+pub spec fn is_closed(entries: [Entry], editor: Text, cause: Int, chase: Chase) -> Bool {
+  any end, entry in entries {
+    cause <= end + 1 < chase.cause
+      and entry.event is :declined(who) | :invited(who) | :offered(who, _) | :withdrawn(who)
+      and who == editor
+      and if entries.get(cause - 1) is some(start) and start.event.is_struck_submission() {
+        any again in cause..end { entries[again].event is :submitted(to, _) and to == editor }
+      }
+  }
+}
+
+// Whether she was sent such a letter that counts in this chase.
+pub spec fn nudged_since(entries: [Entry], nudge: Nudge, editor: Text, chase: Chase) -> Bool {
   any entry in entries {
     entry.event is :drafted(letter)
       and is_nudge(letter, nudge, editor)
-      and entry.on > day
+      and entry.on > chase.after
+      and not is_closed(entries, editor, letter.cause(), chase)
       and is_marked_sent(entries, letter)
   }
 }
@@ -188,13 +202,14 @@ pub spec fn was_nudged(
   entries: [Entry],
   nudge: Nudge,
   editor: Text,
-  day: Date,
+  chase: Chase,
   sent: Sent,
 ) -> Bool {
   entries.get(sent.number - 1) is some(draft)
     and draft.event is :drafted(letter)
     and is_nudge(letter, nudge, editor)
-    and draft.on > day
+    and draft.on > chase.after
+    and not is_closed(entries, editor, letter.cause(), chase)
     and any entry in entries {
       entry.event == :letter_sent(sent.number) and entry.on == sent.on
     }
@@ -206,11 +221,11 @@ pub spec fn follows_reminder(entries: [Entry], number: Int, reminder: Sent) -> B
   entries.get(number - 1)?.event is some(:drafted(:last_call(editor, cause)))
     and entries.get(cause - 1) is some(start)
     and reminder.number < number
-    and was_nudged(entries, :reminder, editor, chased_after(start), reminder)
+    and was_nudged(entries, :reminder, editor, chase_from(start, cause), reminder)
 }
 
-spec fn chased_after(start: Entry) -> Date {
-  if start.event is :extended(_, until) { until } else { start.on }
+spec fn chase_from(start: Entry, cause: Int) -> Chase {
+  Chase { cause, after: if start.event is :extended(_, until) { until } else { start.on } }
 }
 
 // Whether she was sent such a letter, and more than this many days have passed since each one.
@@ -218,12 +233,12 @@ pub spec fn is_waited_out(
   entries: [Entry],
   nudge: Nudge,
   editor: Text,
-  day: Date,
+  chase: Chase,
   days: Int,
   today: Date,
 ) -> Bool {
-  nudged_since(entries, nudge, editor, day) and every sent: Sent {
-    if was_nudged(entries, nudge, editor, day, sent) {
+  nudged_since(entries, nudge, editor, chase) and every sent: Sent {
+    if was_nudged(entries, nudge, editor, chase, sent) {
       today.day_number() > sent.on.day_number() + days
     }
   }

@@ -31,10 +31,10 @@ pub fn called_for(book: Book, context: Context) -> List<Letter> {
   claim every letter in result {
     chase_of(book.entries, letter.editor()) is some(chase) and match letter {
       :reminder(id, cause) => cause == chase.cause
-        and not nudged_since(book.entries, :reminder, id, chase.after)
-        and not nudged_since(book.entries, :last_call, id, chase.after)
+        and not nudged_since(book.entries, :reminder, id, chase)
+        and not nudged_since(book.entries, :last_call, id, chase)
       :last_call(id, cause) =>
-        cause == chase.cause and not nudged_since(book.entries, :last_call, id, chase.after)
+        cause == chase.cause and not nudged_since(book.entries, :last_call, id, chase)
       :notice(_, _) => true
     }
   }
@@ -157,21 +157,21 @@ fn nudges(book: Book, context: Context) -> List<Letter> {
 fn next_nudge(book: Book, context: Context, id: Text, submission: Submission) -> Letter? {
   if not is_late(book, context, id, submission) { return none }
   chase = submission.chase()
-  if book.last_nudged(:last_call, id, chase.after) is not none { return none }
-  reminded = book.last_nudged(:reminder, id, chase.after) else return :reminder(id, chase.cause)
+  if book.last_nudged(:last_call, id, chase) is not none { return none }
+  reminded = book.last_nudged(:reminder, id, chase) else return :reminder(id, chase.cause)
   if time.days_between(reminded, context.today) <= context.directory.patience { return none }
   :last_call(id, chase.cause)
 }
 
 spec fn is_next_nudge(book: Book, context: Context, letter: Letter) -> Bool {
   chase = chase_of(book.entries, letter.editor()) else return false
-  if nudged_since(book.entries, :last_call, letter.editor(), chase.after) { return false }
+  if nudged_since(book.entries, :last_call, letter.editor(), chase) { return false }
   patience = context.directory.patience
   is_overdue(book, context, letter.editor()) and match letter {
     :reminder(id, cause) =>
-      cause == chase.cause and not nudged_since(book.entries, :reminder, id, chase.after)
+      cause == chase.cause and not nudged_since(book.entries, :reminder, id, chase)
     :last_call(id, cause) => cause == chase.cause
-      and is_waited_out(book.entries, :reminder, id, chase.after, patience, context.today)
+      and is_waited_out(book.entries, :reminder, id, chase, patience, context.today)
     :notice(_, _) => false
   }
 }

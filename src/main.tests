@@ -684,6 +684,74 @@ test "correcting a submission's date doesn't get its editor reminded again" with
   })
 }
 
+test "a letter about a struck entry is spent once she has answered what it stood for"
+    with scenarios {
+  with_tool(() => {
+    _ = rounds("submit salt dev")
+    _ = rounds("extend salt dev 2026-01-02")
+    go_to_day(20)
+    _ = rounds("run")
+    _ = rounds("sent salt 3")
+    _ = rounds("strike salt 2")
+    if each(false, true) {
+      _ = rounds("strike salt 1")
+      _ = rounds("submit salt dev --on 2026-01-02")
+    }
+
+    _ = rounds("invited salt dev --on 2026-01-03")
+    _ = rounds("submit salt dev --on 2026-01-04 --anyway")
+    output = rounds("run")
+    expect output.contains("a reminder to dev") and not output.contains("reminded")
+  })
+}
+
+// Dev was reminded of the revision, by #5, on day 30. She was sent it by #4, and invited it by #3.
+fn with_reminder_of_revision(scene: fn()) {
+  with_tool(() => {
+    _ = rounds("submit salt dev")
+    go_to_day(30)
+    _ = rounds("revised salt --on 2026-01-10")
+    _ = rounds("invited salt dev --on 2026-01-05")
+    _ = rounds("submit salt dev --on 2026-01-10")
+    _ = rounds("run")
+    _ = rounds("sent salt 5")
+    scene()
+  })
+}
+
+test "a resubmission that's recorded again keeps its letters, even if the reply before it is too"
+    with scenarios {
+  with_reminder_of_revision(() => {
+    _ = rounds("strike salt 4")
+    if each(false, true) {
+      _ = rounds("strike salt 3")
+      _ = rounds("invited salt dev --on 2026-01-06")
+    }
+
+    _ = rounds("submit salt dev --on 2026-01-11")
+    output = rounds("run")
+    expect output.contains(", reminded 2026-01-30\n") and not output.contains("Letters to send")
+
+    _ = rounds("withdraw salt dev --on 2026-01-12")
+    _ = rounds("submit salt dev --on 2026-01-13")
+    expect not rounds("run").contains("reminded")
+  })
+}
+
+test "a spent reminder doesn't limit the date of a later last call" with scenarios {
+  with_reminder_of_revision(() => {
+    _ = rounds("withdraw salt dev --on 2026-01-11")
+    _ = rounds("submit salt dev --on 2026-01-12")
+    _ = rounds("run")
+    _ = rounds("sent salt 9 --on 2026-01-23")
+    go_to_day(50)
+    expect rounds("run").contains("  #11  a last call to dev  new, below\n")
+    expect refusal("sent salt 11 --on 2026-01-22")
+      == "letter #11 can't have been sent before 2026-01-23"
+    _ = rounds("sent salt 11 --on 2026-01-23")
+  })
+}
+
 test "of two reminders that count, her row shows the one that was sent last" with scenarios {
   with_tool(() => {
     _ = rounds("submit salt dev")

@@ -61,7 +61,7 @@ pub data Note { to: Person, kind: Kind, cause: Int }
 
 pub type Act = about(Person, Move) | revise | draft(Note) | send(number: Int) | struck
 
-pub data Fact { on: Int, act: Act }
+pub data Fact { on: Int, act: Act, was: Act? = none }  // `was` is what has been struck out.
 
 pub table Title | words: Str {
   salt          | "Salt"
@@ -153,8 +153,8 @@ fn Manuscript.files(self) -> Map<Person, File> {
 
 fn File.has_it(self) -> Bool { @stage is :reading | :offered | :bought }
 
-// Letters that were drafted by this day don't count.
-fn File.fresh_start(self) -> Int { max(@sent_on, @has_until) }
+// The entry that her chase starts from.
+fn File.start(self) -> Int { max(@submission, @extension) }
 
 fn File.can_take(self, move: Move) -> Bool {
   match move {
@@ -190,7 +190,9 @@ pub fn Manuscript.without(self, number: Int) -> Manuscript? {
   if (try @facts.get(number - 1)).act is :draft(_) | :struck { return none }
   var rest = Manuscript { ..self, facts: [] }
   for at, fact in @facts {
-    rest = try rest.plus(if at == number - 1 { Fact { ..fact, act: :struck } } else { fact })
+    rest = try rest.plus(
+      if at == number - 1 { Fact { ..fact, act: :struck, was: fact.act } } else { fact }
+    )
   }
 
   rest
@@ -202,12 +204,32 @@ pub fn Manuscript.number_of(self, note: Note) -> Int? {
   (try @facts.find_where(fact => fact.act == :draft(note))) + 1
 }
 
-// The days on which she was sent such letters, of those that were drafted after this day.
-fn Manuscript.days_sent(self, kind: Kind, person: Person, after: Int) -> List<Int> {
+// Whether a letter's submission had been answered or withdrawn by the entry with this number. One
+// that's struck out leaves its letters to the next.
+fn Manuscript.is_spent(self, note: Note, start: Int) -> Bool {
+  if note.cause >= start { return false }
+  var moves = List<Move>()
+  for fact in @facts[note.cause..start - 1] {
+    if fact.act is :about(who, move) and who == note.to { moves.push(move) }
+  }
+
+  if @facts[note.cause - 1].was is some(:about(_, :submit(_))) {
+    moves = moves.split_off(moves.find_where(move => move is :submit(_)) else return false)
+  }
+
+  moves.any(move => move is :decline | :invite | :offer(_) | :withdraw)
+}
+
+// The days on which she was sent such letters, of those that count in the chase that starts from
+// the entry with this number.
+fn Manuscript.days_sent(self, kind: Kind, person: Person, start: Int) -> List<Int> {
+  first = @facts[start - 1]
+  after = if first.act is :about(_, :extend(until)) { until } else { first.on }
   var days = List<Int>()
   for at, fact in @facts {
     :draft(note) = fact.act else continue
     if note.kind != kind or note.to != person or fact.on <= after { continue }
+    if @is_spent(note, start) { continue }
     days += @facts.filter(other => other.act == :send(at + 1)).map(other => other.on)
   }
 
@@ -223,9 +245,7 @@ pub fn Manuscript.is_before_reminder(self, number: Int, on: Int) -> Bool {
     if fact.act is :draft(_) { fact.act = :struck }
   }
 
-  cause = @facts[note.cause - 1]
-  start = if cause.act is :about(_, :extend(until)) { until } else { cause.on }
-  note.kind == :last_call and then.days_sent(:reminder, note.to, start).any(sent => sent > on)
+  note.kind == :last_call and then.days_sent(:reminder, note.to, note.cause).any(sent => sent > on)
 }
 
 pub fn Manuscript.is_sold(self) -> Bool { @files().any((_, file) => file.stage == :bought) }
@@ -474,11 +494,11 @@ fn Trade.due(self, book: Manuscript) -> List<Note> {
     }
 
     if @today <= file.has_until or @is_away(person) { continue }
-    cause = max(file.submission, file.extension)
+    cause = file.start()
     is_late = @today > file.sent_on + @usual_days(person) and @today > file.exclusive_until
     if is_late and bidders.is_empty() and @seat(person)?.place() == file.sent_to.place() {
-      if not book.days_sent(:last_call, person, file.fresh_start()).is_empty() { continue }
-      reminders = book.days_sent(:reminder, person, file.fresh_start())
+      if not book.days_sent(:last_call, person, file.start()).is_empty() { continue }
+      reminders = book.days_sent(:reminder, person, file.start())
       if reminders.is_empty() { notes.push(Note { to: person, kind: :reminder, cause }) }
       if @is_out_of_patience(reminders) { notes.push(Note { to: person, kind: :last_call, cause }) }
     }
@@ -497,8 +517,8 @@ pub fn Trade.draft_due(edit self, title: Title) -> List<Note> {
 // What a reader's row says after her usual time.
 pub fn Trade.row_ending(self, book: Manuscript, person: Person) -> Text {
   file = book.file(person)
-  reminder = book.days_sent(:reminder, person, file.fresh_start()).max()
-  last_call = book.days_sent(:last_call, person, file.fresh_start()).max()
+  reminder = book.days_sent(:reminder, person, file.start()).max()
+  last_call = book.days_sent(:last_call, person, file.start()).max()
   (reminder.map(on => ", reminded {day(on)}") else "")
     + (last_call.map(on => ", last call {day(on)}") else "")
     + (if @today <= file.has_until { ", has until {day(file.has_until)}" } else { "" })
@@ -515,7 +535,7 @@ pub fn Trade.gone_quiet(self, book: Manuscript) -> List<Person> {
   book.files()
     .filter(
       (person, file) => file.stage == :reading
-        and @is_out_of_patience(book.days_sent(:last_call, person, file.fresh_start()))
+        and @is_out_of_patience(book.days_sent(:last_call, person, file.start()))
         and @today > max(file.exclusive_until, file.has_until)
     )
     .keys()

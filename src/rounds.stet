@@ -262,14 +262,14 @@ pub fn is_quiet(book: Book, directory: Directory, editor: Text, today: Date) -> 
   submission = book.submissions.get(editor) else return false
   if submission.status != :reading or submission.has_until(today) is not none { return false }
   if book.exclusives.get(editor) is some(until) and today <= until { return false }
-  called = book.last_nudged(:last_call, editor, submission.chase().after) else return false
+  called = book.last_nudged(:last_call, editor, submission.chase()) else return false
   time.days_between(called, today) > directory.patience
 }
 
 spec fn has_gone_quiet(book: Book, directory: Directory, editor: Text, today: Date) -> Bool {
   status_of(book.entries, editor) == :reading
     and chase_of(book.entries, editor) is some(chase)
-    and is_waited_out(book.entries, :last_call, editor, chase.after, directory.patience, today)
+    and is_waited_out(book.entries, :last_call, editor, chase, directory.patience, today)
     and not has_exclusive(book.entries, editor, today)
     and not has_more_time(book.entries, editor, today)
 }
