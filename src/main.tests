@@ -1684,3 +1684,43 @@ test "letters about a submission that was answered or withdrawn don't count for 
       """
   })
 }
+
+test "letters that were sent before she was given more time don't count after it" with scenarios {
+  with_tool(() => {
+    write_history([
+      ("2026-03-02", sent_to_ann),
+      ("2026-06-01", `{"struck":"sent to dev at Quill (Quill & Co)"}`),
+      ("2026-07-20", `{"drafted":{"reminder":["ann",1]}}`),
+      ("2026-07-10", `{"drafted":{"reminder":["dev",2]}}`),
+      ("2026-04-01", `{"letter_sent":3}`),
+      ("2026-07-10", `{"letter_sent":4}`),
+      ("2026-07-20", `{"drafted":{"last_call":["ann",1]}}`),
+      ("2026-05-01", `{"letter_sent":7}`),
+      ("2026-05-02", `{"extended":["ann","2026-07-19"]}`),
+      ("2026-06-02", sent_to_dev),
+    ])
+
+    expect rounds("run salt --on 2026-07-20") == """
+      salt: Salt, by Ida Frost
+      Out with:
+        ann  Ann Lee  has had it 140 days, usually takes 28 days
+        dev  Dev Rao  has had it 48 days, usually takes 10 days, reminded 2026-07-10
+      Next round:
+        cleo  Cleo Marsh  Gull (Harbor House)  hasn't seen it
+      Letters to send (then: rounds sent salt NUMBER):
+        #11  a reminder to ann  new, below
+
+      --- salt, letter #11 ---
+      To: Ann Lee
+      Subject: Following up on Salt
+
+      Dear Ann Lee,
+
+      I sent you Salt, by Ida Frost, on March 2, 2026. Have you had a chance to read it? I'd be glad to hear what you think.
+
+      Best wishes,
+      Maya Okafor
+
+      """
+  })
+}
