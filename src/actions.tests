@@ -553,27 +553,46 @@ test "silent readers are chased as in the model" (spells: [Spell; 16]) {
 }
 
 // Ends Ann's reading and sends her the book again, both on the earliest day that's allowed.
-fn check_fresh_start(take world: World, ending: Answer) {
+fn check_resubmission(take world: World, ending: Answer) {
   on = world.book().file(:ann).latest
   world.take_step(:move(:ann, :tern))
   for answer in [ending, :invited] { world.answer(:ann, answer, on) }
   world.submit([:ann], none, true, on)
+  check_fresh_start(world)
+}
+
+// Gives her more time, which ends as early as it can once all of her letters have gone out.
+fn check_extension(take world: World) {
+  world.take_step(:move(:ann, world.book().file(:ann).sent_to.desk))
+  on = world.book().file(:ann).latest
+  var until = on
+  for fact in world.book().facts {
+    if fact.act is :send(_) { until = max(until, fact.on) }
+  }
+
+  world.enter("extend salt ann {day(until)}", on, :about(:ann, :extend(until)))
+  check_fresh_start(world)
+}
+
+fn check_fresh_start(take world: World) {
   world.take_step(:state_time(:ann, 1))
   world.trade.today += 13  // Any leave or exclusive is over by then.
   output = world.command("run salt") else panic("a plain run is never refused")
-  waited = world.trade.today - on
+  waited = world.trade.today - world.book().file(:ann).sent_on
   expect rows_in(output, "Out with:") == ["ann ann has had it {waited} days, usually takes 1 day"]
   expect output.contains("a reminder to ann  new, below")
 }
 
 // This one doesn't ask the model which letters count, since that could share the program's mistake.
-test "however a submission went, the next is chased afresh" (spells: [Spell; 8], ending: Answer) {
+test "after a resubmission or more time, she's chased afresh" (spells: [Spell; 8], ending: Answer) {
   set_time_limit(120s)
   var world = World()
   world.take_step(:submit(:ann, anyway: false), ago: 8)
   for spell in spells {
     world.take_spell(spell)
-    if world.book().file(:ann).stage == :reading { check_fresh_start(world, ending) }
+    if world.book().file(:ann).stage != :reading { continue }
+    check_resubmission(world, ending)
+    check_extension(world)
   }
 }
 

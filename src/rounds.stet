@@ -4,9 +4,9 @@ import unicode { name_key }
 import ./book { Book, Exclusive, Status }
 import ./directory { Directory, Editor, Post, is_away }
 import ./history {
-  any_offer_stands, chase_of, decline_stands, has_exclusive, has_more_time, is_answered,
-  is_last_word, is_unanswered, is_waited_out, last_change, post_of, promised_until, revised_since,
-  sale_stands, status_of,
+  any_offer_stands, chase_of, decline_stands, extension_of, has_exclusive, has_more_time,
+  is_answered, is_last_word, is_unanswered, is_waited_out, last_change, post_of, promised_until,
+  revised_since, sale_stands, status_of,
 }
 
 // Whether a rule forbids editors in these two posts to have a book at once. Two posts at one
@@ -256,6 +256,16 @@ pub fn is_quiet(book: Book, directory: Directory, editor: Text, today: Date) -> 
   claim every at, entry in book.entries {
     if entry.event is :extended(who, until) and who == editor and today <= until {
       not (result and is_last_word(book.entries, editor, at))
+    }
+  }
+
+  // After more time, it takes a new last call, or one that went out once that time was up.
+  claim if result and extension_of(book.entries, editor) is some(extension) {
+    any entry in book.entries {
+      entry.event is :letter_sent(number)
+        and book.entries.get(number - 1)?.event is some(:drafted(:last_call(who, _)))
+        and who == editor
+        and (number > extension.number or entry.on > extension.until)
     }
   }
 
