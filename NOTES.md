@@ -98,7 +98,8 @@ Letters
   belong to the next one that's recorded for her, even if an earlier reply is corrected in between.
 - Through an extension's last day she has her place, even if that overfills the round, and gets no
   reminder or last call. A waiting one is dropped, and a sent one counts, or shows in her row, only
-  if it was drafted after that day. A new reminder is due once that day and her usual time, counted
+  if it was drafted after that day. One that was drafted before the extension was recorded also has
+  to have been sent after that day. A new reminder is due once that day and her usual time, counted
   from the submission, have both passed.
 - A later extension replaces an earlier one, even if it's shorter, and a new submission ends it. It
   isn't a reply or an exclusive, and delays no notice.

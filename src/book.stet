@@ -97,11 +97,11 @@ pub data Submission {
 }
 
 // The entry that her reminder and last call are about. Only those drafted after this day count.
-pub data Chase { cause: Int, after: Date }
+pub data Chase { cause: Int, after: Date, is_extension: Bool = false }
 
 pub fn Submission.chase(self) -> Chase {
   match @extension {
-    some(extension) => Chase { cause: extension.number, after: extension.until }
+    some(extension) => Chase { cause: extension.number, after: extension.until, is_extension: true }
     none => Chase { cause: @sent.number, after: @sent.on }
   }
 }
@@ -322,22 +322,13 @@ fn Book.nudges(self, nudge: Nudge, editor: Text, chase: Chase) -> List<Sent> {
           and not _rest.has(seen))
     }
 
-    invariant if found.is_empty() {
-      every seen, other in @drafts {
-        _rest.has(seen)
-          or seen.nudge() != nudge
-          or seen.editor() != editor
-          or @entries[other.number - 1].on <= chase.after
-          or history.is_closed(@entries, editor, seen.cause(), chase)
-          or other.sent is none
-      }
-    }
+    on = draft.sent else continue
+    if letter.nudge() != nudge or letter.editor() != editor { continue }
+    if @entries[draft.number - 1].on <= chase.after { continue }
 
-    if letter.nudge() == nudge
-        and letter.editor() == editor
-        and @entries[draft.number - 1].on > chase.after
-        and not @is_closed(editor, letter.cause(), chase)
-        and draft.sent is some(on) {
+    // A letter can be marked sent before its draft, so an older one has to pass by both its dates.
+    if chase.is_extension and draft.number < chase.cause and on <= chase.after { continue }
+    if not @is_closed(editor, letter.cause(), chase) {
       found.push(Sent { number: draft.number, on })
     }
   }
@@ -504,9 +495,12 @@ pub fn Book.earliest_sending(self, number: Int) -> Date? {
 
   cause = try @cause_date(number)
   some(:last_call(editor, start)) = @letter_numbered(number) else return cause
-  after = if @entries[start - 1].event is :extended(_, until) { until } else { cause }
-  reminders =
-    @nudges(:reminder, editor, Chase { cause: start, after }).filter(sent => sent.number < number)
+  chase = match @entries[start - 1].event {
+    :extended(_, until) => Chase { cause: start, after: until, is_extension: true }
+    else => Chase { cause: start, after: cause }
+  }
+
+  reminders = @nudges(:reminder, editor, chase).filter(sent => sent.number < number)
   (reminders.map(sent => sent.on) + [cause]).max()
 }
 

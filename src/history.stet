@@ -48,7 +48,11 @@ pub spec fn has_more_time(entries: [Entry], editor: Text, day: Date) -> Bool {
 pub spec fn chase_of(entries: [Entry], editor: Text) -> Chase? {
   sent = last_sent(entries, editor) else return none
   extension = extension_of(entries, editor)
-  Chase { cause: extension?.number else sent.number, after: extension?.until else sent.on }
+  Chase {
+    cause: extension?.number else sent.number,
+    after: extension?.until else sent.on,
+    is_extension: extension is not none,
+  }
 }
 
 // The entry that gave her the status that she has.
@@ -188,13 +192,7 @@ pub spec fn is_closed(entries: [Entry], editor: Text, cause: Int, chase: Chase) 
 
 // Whether she was sent such a letter that counts in this chase.
 pub spec fn nudged_since(entries: [Entry], nudge: Nudge, editor: Text, chase: Chase) -> Bool {
-  any entry in entries {
-    entry.event is :drafted(letter)
-      and is_nudge(letter, nudge, editor)
-      and entry.on > chase.after
-      and not is_closed(entries, editor, letter.cause(), chase)
-      and is_marked_sent(entries, letter)
-  }
+  any sent: Sent { was_nudged(entries, nudge, editor, chase, sent) }
 }
 
 // Whether this is one of those letters, with the date on which it's marked sent.
@@ -209,6 +207,7 @@ pub spec fn was_nudged(
     and draft.event is :drafted(letter)
     and is_nudge(letter, nudge, editor)
     and draft.on > chase.after
+    and (if chase.is_extension and sent.number < chase.cause { sent.on > chase.after })
     and not is_closed(entries, editor, letter.cause(), chase)
     and any entry in entries {
       entry.event == :letter_sent(sent.number) and entry.on == sent.on
@@ -225,7 +224,8 @@ pub spec fn follows_reminder(entries: [Entry], number: Int, reminder: Sent) -> B
 }
 
 spec fn chase_from(start: Entry, cause: Int) -> Chase {
-  Chase { cause, after: if start.event is :extended(_, until) { until } else { start.on } }
+  after = if start.event is :extended(_, until) { until } else { start.on }
+  Chase { cause, after, is_extension: start.event is :extended(_, _) }
 }
 
 // Whether she was sent such a letter, and more than this many days have passed since each one.

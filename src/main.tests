@@ -956,6 +956,27 @@ test "after an extension the chase starts afresh, and its letters can't be dated
   })
 }
 
+test "a letter that was drafted before an extension counts only if it's sent after its last day"
+    with scenarios {
+  with_last_call(() => {
+    (sent, counts) = each(("2026-01-25", false), ("2026-01-26", true))
+    steps = ["sent salt 4 --on {sent}", "extend salt dev 2026-01-25 --on 2026-01-20"]
+    for command in each(steps, [steps[1], steps[0]]) { _ = rounds(command) }
+    output = rounds("run")
+    expect output.contains(", last call {sent}\n") == counts
+    expect output.contains("a reminder to dev") == not counts
+  })
+}
+
+test "an extension's own reminder counts, even if it's marked sent by the last day" with scenarios {
+  with_last_call(() => {
+    _ = rounds("extend salt dev 2026-01-25 --on 2026-01-20")
+    _ = rounds("run")
+    _ = rounds("sent salt 6 --on 2026-01-25")
+    expect rounds("run").contains("usually takes 10 days, reminded 2026-01-25\n")
+  })
+}
+
 test "an extension holds back neither a round nor a notice, and ends with a new submission"
     with scenarios {
   with_tool(() => {

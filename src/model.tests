@@ -230,7 +230,9 @@ fn Manuscript.days_sent(self, kind: Kind, person: Person, start: Int) -> List<In
     :draft(note) = fact.act else continue
     if note.kind != kind or note.to != person or fact.on <= after { continue }
     if @is_spent(note, start) { continue }
-    days += @facts.filter(other => other.act == :send(at + 1)).map(other => other.on)
+    sent = @facts.first_where(other => other.act == :send(at + 1))?.on else continue
+    is_before_extension = at + 1 < start and first.act is :about(_, :extend(_))
+    if sent > after or not is_before_extension { days.push(sent) }
   }
 
   days
