@@ -1745,3 +1745,23 @@ test "letters that were sent before she was given more time don't count after it
       """
   })
 }
+
+test "a reply or a withdrawal for the buyer needs --anyway" with scenarios {
+  with_tool(() => {
+    write_history([
+      ("2026-06-01", sent_to_ann),
+      ("2026-06-01", sent_to_dev),
+      ("2026-07-01", `{"offered":["ann",null]}`),
+      ("2026-07-05", `{"accepted":"ann"}`),
+    ])
+
+    (command, said) = each(
+      ("withdraw", "withdrawn from ann"),
+      ("declined", "ann declined"),
+      ("invited", "ann invited a revision"),
+    )
+    expect refusal("{command} salt ann --on 2026-07-10")
+      == "it's sold to ann. To record it all the same, add --anyway"
+    expect rounds("{command} salt ann --on 2026-07-10 --anyway") == "#5 2026-07-10 {said}\n"
+  })
+}
