@@ -7,9 +7,11 @@ import time { Date }
 import unicode
 import ./agenda
 import ./book { Book, Details, Entry, Event, Refusal, Sent }
-import ./commands { Amendment, Command, NewBook, Occasion, Promise, Sale, Sending, Terms }
+import ./commands { Amendment, Closing, Command, NewBook, Occasion, Promise, Sale, Sending, Terms }
 import ./directory { Directory, Editor, Post }
-import ./history { cause_date, extends, follows_reminder, has_exclusive, sale_stands, status_of }
+import ./history {
+  cause_date, extends, follows_reminder, has_exclusive, keeps_buyers, sale_stands, status_of,
+}
 import ./letters { Context }
 import ./publishers_file
 import ./records { Records }
@@ -40,6 +42,9 @@ pub fn perform(edit records: Records, directory: Directory, today: Date, command
     }
   }
 
+  // No slip undoes a sale. That takes a `strike`, or a reply or a withdrawal with --anyway.
+  claim if succeeds and not may_undo_sale(command) { keeps_sales(records, old records) }
+
   match command {
     :run(name, day) => {
       if day.on is some(on) { check_run_day(records, name, on, today) }
@@ -54,22 +59,24 @@ pub fn perform(edit records: Records, directory: Directory, today: Date, command
     :submit(name, editors, sending) => {
       var output = ""
       for editor in editors {
+        invariant keeps_sales(records, old records)
+
         output += submit(edit records.book(name), directory, editor, sending, today)
       }
 
       output
     }
-    :declined(name, editor, occasion) =>
-      record(edit records.book(name), :declined(directory.editor(editor).id), occasion, today)
-    :invited(name, editor, occasion) =>
-      record(edit records.book(name), :invited(directory.editor(editor).id), occasion, today)
+    :declined(name, editor, closing) =>
+      close(edit records.book(name), :declined(directory.editor(editor).id), closing, today)
+    :invited(name, editor, closing) =>
+      close(edit records.book(name), :invited(directory.editor(editor).id), closing, today)
     :offered(name, editor, terms) =>
       record_offer(edit records.book(name), directory.editor(editor).id, terms, today)
     :accept(name, editor, sale) =>
       accept(edit records.book(name), directory.editor(editor).id, sale, today)
     :revised(name, occasion) => record(edit records.book(name), :revised, occasion, today)
-    :withdraw(name, editor, occasion) =>
-      record(edit records.book(name), :withdrawn(directory.editor(editor).id), occasion, today)
+    :withdraw(name, editor, closing) =>
+      close(edit records.book(name), :withdrawn(directory.editor(editor).id), closing, today)
     :exclusive(name, editor, until, promise) =>
       grant_exclusive(edit records.book(name), directory.editor(editor).id, until, promise, today)
     :extend(name, editor, until, occasion) => record(
@@ -90,6 +97,20 @@ pub fn perform(edit records: Records, directory: Directory, today: Date, command
 spec fn keeps_all(records: Records, earlier: Records) -> Bool {
   every id, before in earlier.books {
     records.books.get(id) is some(after) and extends(after.entries, before.entries)
+  }
+}
+
+spec fn may_undo_sale(command: Command) -> Bool {
+  match command {
+    :strike(_, _) => true
+    :declined(_, _, closing) | :invited(_, _, closing) | :withdraw(_, _, closing) => closing.anyway
+    else => false
+  }
+}
+
+spec fn keeps_sales(records: Records, earlier: Records) -> Bool {
+  every id, before in earlier.books {
+    records.books.get(id) is some(after) and keeps_buyers(after.entries, before.entries)
   }
 }
 
@@ -122,11 +143,13 @@ fn check_run_day(records: Records, name: Text?, on: Date, today: Date) {
 }
 
 fn run(edit records: Records, context: Context, name: Text?) -> Text {
-  claim if succeeds { keeps_all(records, old records) }
+  claim if succeeds {
+    keeps_all(records, old records) and keeps_sales(records, old records)
+  }
 
   var sections = List<Text>(), finished = List<Text>()
   for id in chosen_books(records, name) {
-    invariant keeps_all(records, old records)
+    invariant keeps_all(records, old records) and keeps_sales(records, old records)
 
     edit book = records.book(id)
     if name is none and book.is_finished() {
@@ -181,8 +204,12 @@ fn mark_sent(edit book: Book, numbers: [Int], occasion: Occasion, today: Date) -
     }
   }
 
+  claim if succeeds { keeps_buyers(book.entries, (old book).entries) }
+
   var output = ""
   for number in numbers {
+    invariant keeps_buyers(book.entries, (old book).entries)
+
     output += record(edit book, :letter_sent(number), occasion, today)
   }
 
@@ -264,6 +291,8 @@ fn submit(edit book: Book, directory: Directory, id: Str, sending: Sending, toda
       and (every entry in (old book).entries { entry.on <= on }) {
     succeeds and status_of(book.entries, editor.id) == :reading
   }
+
+  claim if succeeds { keeps_buyers(book.entries, (old book).entries) }
 
   editor = directory.editor(id)
   post = current_post(editor)
@@ -370,6 +399,13 @@ fn accept(edit book: Book, editor: Text, sale: Sale, today: Date) -> Text {
   output
 }
 
+// Records a decline, an invitation or a withdrawal.
+fn close(edit book: Book, event: Event, closing: Closing, today: Date) -> Text {
+  claim if succeeds and not closing.anyway { keeps_buyers(book.entries, (old book).entries) }
+
+  record(edit book, event, Occasion { on: closing.on, note: closing.note }, today)
+}
+
 fn strike(edit book: Book, number: Int) -> Text {
   claim if succeeds { is_struck(book.entries, (old book).entries, number) }
 
@@ -398,6 +434,10 @@ fn strike(edit book: Book, number: Int) -> Text {
 }
 
 fn record(edit book: Book, event: Event, occasion: Occasion, today: Date) -> Text {
+  claim if succeeds and event is not :declined(_) | :invited(_) | :withdrawn(_) {
+    keeps_buyers(book.entries, (old book).entries)
+  }
+
   on = occasion.on else today
   refuse_future(on, today)
   entry = Entry { on, event, note: occasion.note }

@@ -22,10 +22,18 @@ type Places = Int where 0 <= it <= 5
 
 type Answer = declined | invited | offered | accept | withdraw | follow
 
+// The answers that can undo a sale.
+table Ending | move: Move {
+  declined   | :decline
+  invited    | :invite
+  withdraw   | :withdraw
+}
+
 type Step =
   | submit(Person, anyway: Bool)
   | submit_several(Person, second: Person?, exclusive: Deadline?, anyway: Bool)
   | answer(Person, Answer)
+  | close_anyway(Person, Ending)
   | offer_with_date(Person, Deadline)
   | accept_anyway(Person)
   | strike_sale(Person)
@@ -128,7 +136,9 @@ fn World.answer(edit self, person: Person, answer: Answer, on: Int) {
     :follow => return @follow(person, on)
   }
 
-  @enter(line, on, :about(person, move), not (move == :accept and @book().is_sold()))
+  is_buyer = @book().file(person).stage == :bought
+  needs_anyway = if move == :accept { @book().is_sold() } else { is_buyer }
+  @enter(line, on, :about(person, move), not needs_anyway)
 }
 
 fn World.follow(edit self, person: Person, on: Int) {
@@ -301,6 +311,8 @@ fn World.take_step(edit self, step: Step, ago: Ago? = none) {
       @submit(people, exclusive.map(days => today + days), anyway, on)
     }
     :answer(person, answer) => @answer(person, answer, on)
+    :close_anyway(person, ending) =>
+      @enter("{ending.name} {@title.name} {person.name} --anyway", on, :about(person, ending.move))
     :offer_with_date(person, days) => @enter(
       "offered {@title.name} {person.name} --answer-by {day(today + days)}",
       on,
@@ -390,6 +402,18 @@ test "each short history of one editor is accepted and struck out as in the mode
   world.take_step(:submit(:ann, anyway: false))
   for _ in 0..3 { world.take_step(each_step_for_ann()) }
   world.strike(each(0..=4))
+  world.check_run()
+}
+
+test "a sale is undone, and brought back, just as in the model" {
+  set_time_limit(120s)
+  var world = World()
+  world.take_step(:submit(:ann, anyway: false), ago: 3)
+  for answer in [Answer.offered, :accept] { world.take_step(:answer(:ann, answer), ago: 1) }
+  step = if each(false, true) { :close_anyway(:ann, each(Ending.all)) } else { each_step_for_ann() }
+  world.take_step(step, ago: each(-1..=2))
+  world.take_step(each_step_for_ann())
+  world.strike(each(0..=5))
   world.check_run()
 }
 

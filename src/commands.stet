@@ -16,12 +16,12 @@ pub type Command =
   | add(book: Phrase, NewBook)  // add a book, under a short name
   | amend(book: Text, Amendment)  // change its details, or shelve it
   | submit(book: Text, editors: Editors, Sending)  // record that you sent it to these editors
-  | declined(book: Text, editor: Text, Occasion)  // record that an editor declined it
-  | invited(book: Text, editor: Text, Occasion)  // record that she'd like to see a revision
+  | declined(book: Text, editor: Text, Closing)  // record that an editor declined it
+  | invited(book: Text, editor: Text, Closing)  // record that she'd like to see a revision
   | offered(book: Text, editor: Text, Terms)  // record her offer
   | accept(book: Text, editor: Text, Sale)  // record that you accepted her offer
   | revised(book: Text, Occasion)  // record that the author has revised it
-  | withdraw(book: Text, editor: Text, Occasion)  // take it back from her, or turn down her offer
+  | withdraw(book: Text, editor: Text, Closing)  // take it back from her, or turn down her offer
   // promise her an exclusive, or move its end
   | exclusive(book: Text, editor: Text, until: Date, Promise)
   // record that she asked for more time
@@ -82,6 +82,14 @@ pub data Sending {
 pub Sending is cli.Cli {
   on as "--on DATE", exclusive_until as "--exclusive-until DATE"
 }
+
+pub data Closing {
+  on: Date?,      // when it happened, as YYYY-MM-DD, if that wasn't today
+  note: Phrase?,  // anything to keep in the history
+  anyway: Bool,   // record it even though she has bought the book, which undoes the sale
+}
+
+pub Closing is cli.Cli { on as "--on DATE" }
 
 pub data Promise {
   on: Date?,      // when you promised it, as YYYY-MM-DD, if that wasn't today

@@ -268,3 +268,10 @@ pub spec fn decline_stands(entries: [Entry], editor: Text) -> Bool {
 pub spec fn extends(entries: [Entry], earlier: [Entry]) -> Bool {
   earlier.size <= entries.size and every at, entry in earlier { entries[at] == entry }
 }
+
+// Whether each buyer in an earlier history is still one.
+pub spec fn keeps_buyers(entries: [Entry], earlier: [Entry]) -> Bool {
+  every editor: Text {
+    if status_of(earlier, editor) == :accepted { status_of(entries, editor) == :accepted }
+  }
+}

@@ -5,8 +5,8 @@ import ./book { Book, Entry, Letter, Submission }
 import ./directory { Directory, Editor, is_away }
 import ./history {
   any_offer_stands, chase_of, extends, has_more_time, is_answered, is_last_word, is_live_offer,
-  is_marked_sent, is_unanswered, is_waited_out, last_sent, nudged_since, offer_stands, post_of,
-  promised_until, status_of, times_drafted,
+  is_marked_sent, is_unanswered, is_waited_out, keeps_buyers, last_sent, nudged_since, offer_stands,
+  post_of, promised_until, status_of, times_drafted,
 }
 import ./reply_times { ReplyTimes }
 
@@ -203,6 +203,7 @@ spec fn is_overdue(book: Book, context: Context, id: Text) -> Bool {
 pub fn draft_due(edit book: Book, context: Context) -> List<Letter> {
   claim succeeds
   claim extends(book.entries, (old book).entries)
+  claim keeps_buyers(book.entries, (old book).entries)
   claim every letter: Letter {
     book.drafts.has(letter)
       == ((old book).drafts.has(letter) or is_called_for(old book, context, letter))
