@@ -30,6 +30,7 @@
 14. An editor is never proposed while she's away.
 15. Once she's back, a run gives the same answer with her `away until` line as without it.
 16. A letter about a submission that was answered or withdrawn never counts for a later one.
+17. Without `--anyway`, no reply or withdrawal undoes a sale.
 
 ## Other rules
 Rounds
@@ -127,7 +128,8 @@ Recording
   before an invited revision, after a sale, or while the book is read at an unlisted place. Nothing
   overrules a decline.
 - A reply can be recorded after a withdrawal or a different reply. Declining, or inviting a
-  revision, takes back that editor's offer, even once it's accepted.
+  revision, takes back that editor's offer. For a buyer, either of those or a withdrawal undoes the
+  sale, and needs `--anyway`, which overrules nothing else there.
 - Only a standing offer can be accepted, and only a reader with a job can be followed. An editor who
   has declined, or had the book withdrawn, can't have it withdrawn or be promised an exclusive.
 - An exclusive needs `--anyway` while another editor has the book, or an exclusive of her own.
@@ -136,8 +138,8 @@ Recording
   before its date.
 - While a sale stands, accepting another offer needs `--anyway`, as for separate territories. Of
   several buyers, the refusal names the one who was first sent the book.
-- A second sale, a last day that has passed or a letter that's sent too early is given as the reason
-  for a refusal only if there's no other.
+- A second sale, undoing a sale, a last day that has passed or a letter that's sent too early is
+  given as the reason for a refusal only if there's no other.
 - A struck-out entry stays in the history and has no effect. A draft can't be struck out, nor can an
   entry that a later one needs. An offer that's struck out and recorded again counts as a new one.
   Striking out the entry that ended a sale brings that sale back, even beside another.

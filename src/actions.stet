@@ -390,7 +390,7 @@ fn accept(edit book: Book, editor: Text, sale: Sale, today: Date) -> Text {
     succeeds
   }
 
-  buyers = book.holders().filter(holder => book.submissions[holder].status == :accepted)
+  buyers = book.buyers()
   output = record(edit book, :accepted(editor), Occasion { on: sale.on, note: sale.note }, today)
   if not sale.anyway and buyers.first() is some(buyer) {
     fail Refused { message: "it's already sold to {buyer}{anyway_advice}" }
@@ -403,7 +403,13 @@ fn accept(edit book: Book, editor: Text, sale: Sale, today: Date) -> Text {
 fn close(edit book: Book, event: Event, closing: Closing, today: Date) -> Text {
   claim if succeeds and not closing.anyway { keeps_buyers(book.entries, (old book).entries) }
 
-  record(edit book, event, Occasion { on: closing.on, note: closing.note }, today)
+  buyers = book.buyers()
+  output = record(edit book, event, Occasion { on: closing.on, note: closing.note }, today)
+  if not closing.anyway and buyers.first_where(id => not book.buyers().has(id)) is some(buyer) {
+    fail Refused { message: "it's sold to {buyer}{anyway_advice}" }
+  }
+
+  output
 }
 
 fn strike(edit book: Book, number: Int) -> Text {

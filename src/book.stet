@@ -364,6 +364,15 @@ pub fn Book.holders(self) -> List<Text> {
   editors
 }
 
+// Those of them who have bought it, in the same order.
+pub fn Book.buyers(self) -> List<Text> {
+  claim every editor: Text {
+    result.has(editor) == (history.status_of(@entries, editor) == :accepted)
+  }
+
+  @holders().filter(holder => @submissions[holder].status == :accepted)
+}
+
 pub data Exclusive { editor: Text, until: Date }
 
 // The exclusive periods that aren't over by this day. A period's start isn't looked at, so a clock

@@ -1240,7 +1240,7 @@ test "waiting notices tell of a sale until it falls through" with scenarios {
   with_rival_offers(() => {
     expect rounds("accept salt ann") == "#8 2026-01-01 accepted the offer from ann\n"
     expect rounds("letters salt") == notices_to_finn("Salt", [(6, sale_news), (7, sale_news)])
-    _ = rounds("{each("withdraw", "declined", "invited")} salt ann")
+    _ = rounds("{each("withdraw", "declined", "invited")} salt ann --anyway")
     expect rounds("letters salt") == notices_to_finn("Salt", [(7, bid_by_date)])
   })
 }
@@ -1268,9 +1268,31 @@ test "a second sale needs --anyway, while the first stands" with scenarios {
       == "#9 2026-01-01 accepted the offer from dev: Canada\n"
 
     _ = rounds("strike salt 9")
-    _ = rounds(each("strike salt 8", "withdraw salt ann"))
+    _ = rounds(each("strike salt 8", "withdraw salt ann --anyway"))
     _ = rounds("accept salt dev")
   })
+}
+
+test "undoing a sale is the last reason to refuse, and all that --anyway overrules" with scenarios {
+  with_rival_offers(() => {
+    _ = rounds("accept salt ann")
+    _ = rounds("accept salt dev --anyway")
+    command = each("declined", "invited", "withdraw")
+    expect refusal("{command} salt DEV").starts_with("it's sold to dev.")
+    for option in ["", "--anyway"] {
+      expect refusal("{command} salt dev --on 2026-01-02 {option}") == "2026-01-02 is in the future"
+      expect refusal("{command} salt dev --on 2025-12-31 {option}")
+        == "that's before the entry for dev on 2026-01-01"
+      expect refusal("{command} salt ben {option}") == "it hasn't been sent to ben"
+    }
+
+    expect rounds("{command} salt finn --note sorry").ends_with(": sorry\n")
+  })
+}
+
+test "a sale can't be undone by a withdrawal that's recorded at the same time" with scenarios {
+  set_time_limit(120s)
+  with_offer(() => check_concurrent("accept salt ann", "withdraw salt ann"))
 }
 
 test "of several buyers, the one who was first sent the book is named" with scenarios {
@@ -1286,7 +1308,7 @@ test "of several buyers, the one who was first sent the book is named" with scen
 test "a history with two sales loads, and a strike may bring a sale back" with scenarios {
   with_rival_offers(() => {
     _ = rounds("accept salt ann")
-    _ = rounds("withdraw salt ann")
+    _ = rounds("withdraw salt ann --anyway")
     _ = rounds("accept salt dev")
     _ = rounds("strike salt 9")
     expect rounds("run").count("accepted 2026-01-01") == 2
