@@ -1787,3 +1787,45 @@ test "a reply or a withdrawal for the buyer needs --anyway" with scenarios {
     expect rounds("{command} salt ann --on 2026-07-10 --anyway") == "#5 2026-07-10 {said}\n"
   })
 }
+
+const sent_to_ben =
+  `{"submitted":["ben",{"publisher":"Harbor House","division":"Tern","rule":"one_per_division"}]}`
+
+test "a round leaves room for an editor who invited a revision" with scenarios {
+  with_tool(() => {
+    write_history([("2026-06-01", sent_to_ann), ("2026-07-01", `{"invited":"ann"}`)])
+    expect rounds("run salt --on 2026-07-20") == """
+      salt: Salt, by Ida Frost
+      Invited a revision:
+        ann  Ann Lee  invited 2026-07-01
+      Next round:
+        cleo  Cleo Marsh  Gull (Harbor House)  hasn't seen it
+        dev   Dev Rao     Quill (Quill & Co)   hasn't seen it
+        finn  Finn Doyle  Quill (Quill & Co)   hasn't seen it
+
+      """
+  })
+}
+
+test "a run says who keeps the revision from an editor who invited it" with scenarios {
+  with_tool(() => {
+    write_history([
+      ("2026-06-01", sent_to_ann),
+      ("2026-07-01", `{"invited":"ann"}`),
+      ("2026-07-02", sent_to_ben),
+      ("2026-07-15", `"revised"`),
+    ])
+
+    expect rounds("run salt --on 2026-07-20") == """
+      salt: Salt, by Ida Frost
+      Out with:
+        ben  Ben Ortiz  has had it 18 days, usually takes 42 days
+      Invited a revision:
+        ann  Ann Lee  invited 2026-07-01, can't have it while ben does, by a publisher's rule
+      Next round:
+        cleo  Cleo Marsh  Gull (Harbor House)  hasn't seen it
+        dev   Dev Rao     Quill (Quill & Co)   hasn't seen it
+
+      """
+  })
+}
