@@ -199,8 +199,8 @@ fn rows_in(output: Str, title: Str) -> List<Text> {
   found
 }
 
-fn World.check_run(edit self, on: Int? = none) {
-  _ = @check_run_of([@title], "run {@title.name}", on)
+fn World.check_run(edit self, on: Int? = none) -> ignorable Text {
+  @check_run_of([@title], "run {@title.name}", on)
 }
 
 fn World.check_run_of_all(edit self, on: Int? = none) {
@@ -273,7 +273,8 @@ fn World.check_run_of(edit self, titles: [Title], line: Str, on: Int?) -> Text {
 }
 
 // `editors` gives its verdict on everyone at once, so it reaches cases that `submit` seldom does.
-fn World.check_editors(edit self) {
+// A run has to repeat it for one who invited a revision, if a publisher's rule keeps her out.
+fn World.check_editors(edit self, agenda: Str) {
   output = @command("editors {@title.name}") else panic("`editors` is never refused")
   expect output.lines()[1..].map(line => line.contains(" yes: "))
     == @trade.in_order().map(person => @trade.may_send(@book(), person, @trade.today))
@@ -285,6 +286,14 @@ fn World.check_editors(edit self) {
       expect not line.contains("away")
     }
   }
+
+  expect rows_in(agenda, "Invited a revision:") == @book().inviters().map(person => {
+    line = output.lines().first_where(line => line.starts_with("{person.name} "))
+      else panic("she's listed")
+    reason = line.cut_text(" no: ").1 else ""
+    "{person.name} {person.name} invited {day(@book().file(person).invited_on)}"
+      + if reason.ends_with("by a publisher's rule") { ", {reason}" } else { "" }
+  })
 }
 
 fn World.check_letters(edit self) {
@@ -358,8 +367,8 @@ fn World.take_step(edit self, step: Step, ago: Ago? = none) {
     :run_all => @check_run_of_all()
     :run_on(days, is_of_all) => @check_run_on(today - days, is_of_all)
     :run => {
-      @check_run()
-      @check_editors()
+      agenda = @check_run()
+      @check_editors(agenda)
     }
   }
 }
@@ -663,6 +672,26 @@ test "a round is chosen as in the model, for each genre and size" {
     world.take_step(step)
     world.check_run()
   }
+}
+
+test "a round leaves room for those who invited a revision as in the model, wherever they are" {
+  set_time_limit(120s)
+  var world = World()
+  world.take_step(:amend(:open, 5))
+  for person in Person.all[..each(1, 2)] {
+    world.take_step(:submit(person, anyway: true))
+    world.take_step(:answer(person, :invited))
+  }
+
+  world.take_step(:change_rule(:harbor, each(Rule.all)))
+  world.take_step(:move(:ann, each(some(Desk.tern), some(Desk.gull), some(Desk.polar), none)))
+  world.take_step(:state_leave(:ann, each(-1, 0)))
+  if each(false, true) { world.take_step(:revise) }
+  world.take_step(:run)
+  world.take_step(:submit(each(Person.ben, Person.cleo, Person.dev), anyway: false))
+  world.take_step(:run)
+  world.take_step(:answer(:ann, each(Answer.withdraw, Answer.declined)))
+  world.take_step(:run)
 }
 
 test "a round is filled as in the model, whoever is away" {

@@ -86,6 +86,7 @@ pub data File {
   sent_on: Int = 0,
   said_no: Bool = false,
   latest: Int = 0,  // the day of her latest entry that isn't a `follow`
+  invited_on: Int = 0,
   has_revision: Bool = false,
   exclusive_until: Int = 0,
   extension: Int = 0,
@@ -115,6 +116,7 @@ pub fn Manuscript.file(self, person: Person) -> File {
         ..file,
         stage: :invited,
         said_no: false,
+        invited_on: fact.on,
         has_revision: @is_revised_after(at),
       }
       :offer(_) => file = File { ..file, stage: :offered, offer: at + 1 }
@@ -447,6 +449,21 @@ fn Manuscript.rank(self, person: Person) -> Int? {
   }
 }
 
+// Those whom a run lists under "Invited a revision".
+pub fn Manuscript.inviters(self) -> List<Person> {
+  @files().filter((_, file) => file.stage == :invited).keys()
+}
+
+// Whether she's passed over for the sake of a colleague who's listed there.
+fn Trade.must_leave_room(self, book: Manuscript, person: Person, seat: Seat) -> Bool {
+  inviters = book.inviters()
+  not inviters.has(person) and inviters.any(other => {
+    @seat(other) is some(hers)
+      and hers.desk.house == seat.desk.house
+      and not can_both_read(seat, hers)
+  })
+}
+
 pub fn Trade.next_round(self, book: Manuscript) -> List<Person> {
   var round = List<Person>(), seats = List<Seat>()
   files = book.files()
@@ -460,6 +477,7 @@ pub fn Trade.next_round(self, book: Manuscript) -> List<Person> {
       seat = @seat(person) else continue
       if book.rank(person) == rank
           and not @is_away(person)
+          and not @must_leave_room(book, person, seat)
           and readers + round.size < book.round_size
           and @may_send(book, person, @today)
           and seats.all(other => can_both_read(seat, other)) {

@@ -326,6 +326,18 @@ pub fn next_round(book: Book, directory: Directory, today: Date) -> List<Editor>
     if editor.away_until is some(until) { until < today }
   }
 
+  // A newcomer never takes the place of a colleague who has invited a revision.
+  claim every editor in result {
+    every keen: Text {
+      if status_of(book.entries, keen) == :invited
+          and directory.editors.get(keen)?.post is some(hers)
+          and editor.post is some(post)
+          and name_key(post.publisher) == name_key(hers.publisher) {
+        can_share(post, hers) or status_of(book.entries, editor.id) == :invited
+      }
+    }
+  }
+
   // No place is wasted on an editor who's in it already, or isn't in the directory.
   claim every editor: Editor {
     result.count(other => other == editor)
