@@ -44,6 +44,12 @@ Rounds
   the book withdrawn, isn't proposed, but may be sent it by hand.
 - A revision answers an invitation only if it came after it. A withdrawal ends the wait for an
   invited revision. A decline binds that editor alone.
+- While an editor is listed under "Invited a revision", even if she's away or the revision isn't
+  ready, nobody at her present publisher is proposed whom its present rule wouldn't let read beside
+  her, unless he's listed there too. He's still free, so `editors` says yes and `submit` takes him.
+  If only he is free, a run says that nobody suitable is.
+- Her row there ends with the reason that `editors` gives her, if that's a publisher's rule. So it
+  doesn't while she's still waiting for the revision.
 - An exclusive runs through its last day, but ends when its editor declines or has the book
   withdrawn.
 - Nothing is proposed while there's an offer, or after a sale.
@@ -76,8 +82,9 @@ Changes of job
 Editors who are away
 - An editor is away on every day through her `away until` date, which has no first day. So she's
   also away for a `run --on` of any earlier day. A former editor may have the line too.
-- She isn't proposed, and keeps no colleague out of the round. If only she is free, a run says that
-  nobody suitable is. `editors BOOK` still says yes to her, and adds that she's away.
+- She isn't proposed, and keeps no colleague out of the round unless she has invited a revision. If
+  only she is free, a run says that nobody suitable is. `editors BOOK` still says yes to her, and
+  adds that she's away.
 - Her reminders and last calls aren't drafted, listed or shown until the next day, and a draft keeps
   its number. Her usual time and my patience keep running, so she may go quiet while she's away.
 - If she's reading, even quietly, her row ends by saying until when she's away.

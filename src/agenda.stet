@@ -31,7 +31,8 @@ fn standing(book_id: Str, book: Book, context: Context) -> Text {
       :reading => out.push([id, editor.name, progress(book, context, editor, submission)])
       :offered => offers.push([id, editor.name, "offered {since}"])
       :accepted => offers.push([id, editor.name, "accepted {since}"])
-      :invited => waiting.push([id, editor.name, "invited {since}"])
+      :invited =>
+        waiting.push([id, editor.name, "invited {since}{kept_out(book, context, editor)}"])
       :declined | :withdrawn => {}
     }
   }
@@ -51,6 +52,12 @@ fn progress(book: Book, context: Context, editor: Editor, submission: Submission
   if submission.has_until(context.today) is some(until) { row += ", has until {until}" }
   if editor.leave_on(context.today) is some(until) { row += ", away until {until}" }
   row
+}
+
+// How her row ends, if it's a publisher's rule that keeps the revision from her.
+fn kept_out(book: Book, context: Context, editor: Editor) -> Text {
+  obstacle = rounds.obstacle(book, context.directory, editor, context.today) else return ""
+  if obstacle is :publisher_rule(_) { ", {obstacle.reason()}" } else { "" }
 }
 
 // Older drafts are listed until they're sent, so that none is lost with the output of a run.

@@ -299,6 +299,27 @@ pub fn places_taken(book: Book, directory: Directory, today: Date) -> Size {
   taken
 }
 
+// Whether she has to leave room for a colleague who has invited a revision.
+fn must_leave_room(book: Book, directory: Directory, editor: Text, post: Post) -> Bool {
+  claim result == gives_way(book, directory, editor, post)
+
+  book.submissions.get(editor)?.status != :invited and book.submissions.any((other, submission) => {
+    submission.status == :invited
+      and directory.editors.get(other)?.post is some(hers)
+      and post.shares_publisher(hers)
+      and clash(post, hers)
+  })
+}
+
+spec fn gives_way(book: Book, directory: Directory, editor: Text, post: Post) -> Bool {
+  status_of(book.entries, editor) != :invited and any other: Text {
+    status_of(book.entries, other) == :invited
+      and directory.editors.get(other)?.post is some(hers)
+      and name_key(post.publisher) == name_key(hers.publisher)
+      and not can_share(post, hers)
+  }
+}
+
 // Proposes editors to fill the places in the book's round.
 pub fn next_round(book: Book, directory: Directory, today: Date) -> List<Editor> {
   // No new submission is proposed during an exclusive period.
@@ -387,6 +408,7 @@ pub fn next_round(book: Book, directory: Directory, today: Date) -> List<Editor>
     if round.size >= vacancies { break }
     if editor.leave_on(today) is not none { continue }
     post = editor.post else continue
+    if must_leave_room(book, directory, editor.id, post) { continue }
     if round.any(other => other.post is some(taken) and clash(post, taken)) { continue }
     if obstacle(book, directory, editor, today) is none { round.push(editor) }
   }
@@ -394,9 +416,11 @@ pub fn next_round(book: Book, directory: Directory, today: Date) -> List<Editor>
   round
 }
 
-// Being away isn't an obstacle, since a submission to her can still be recorded.
+// Being away or giving way isn't an obstacle, since a submission to her can still be recorded.
 spec fn is_available(book: Book, directory: Directory, editor: Editor, today: Date) -> Bool {
-  may_approach(book, directory, editor, today) and not is_away(editor, today)
+  may_approach(book, directory, editor, today)
+    and not is_away(editor, today)
+    and not (editor.post is some(post) and gives_way(book, directory, editor.id, post))
 }
 
 spec fn is_on_hold(book: Book, today: Date) -> Bool {
