@@ -1829,3 +1829,41 @@ test "a run says who keeps the revision from an editor who invited it" with scen
       """
   })
 }
+
+test "a strike that gives the book back to a reader names the colleague who has it" with scenarios {
+  with_tool(() => {
+    write_history([
+      ("2026-06-01", sent_to_ann),
+      ("2026-06-10", `{"declined":"ann"}`),
+      ("2026-06-11", sent_to_ben),
+    ])
+
+    expect rounds("strike salt 2") == """
+      #2 2026-06-10 [struck out: ann declined]
+      ben has it too, against a publisher's rule.
+
+      """
+  })
+}
+
+test "a strike that gives the book back to a buyer names the other buyers first" with scenarios {
+  with_tool(() => {
+    write_history([
+      ("2026-06-01", sent_to_ann),
+      ("2026-06-01", sent_to_dev),
+      ("2026-06-10", `{"offered":["ann",null]}`),
+      ("2026-06-12", `{"accepted":"ann"}`),
+      ("2026-06-20", `{"declined":"ann"}`),
+      ("2026-06-21", sent_to_ben),
+      ("2026-07-01", `{"offered":["dev",null]}`),
+      ("2026-07-02", `{"accepted":"dev"}`),
+    ])
+
+    expect rounds("strike salt 5") == """
+      #5 2026-06-20 [struck out: ann declined]
+      dev has bought it too.
+      ben has it too, against a publisher's rule.
+
+      """
+  })
+}
