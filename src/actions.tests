@@ -155,7 +155,10 @@ fn World.follow(edit self, person: Person, on: Int) {
 }
 
 fn World.strike(edit self, number: Int) {
-  @attempt("strike {@title.name} {number}", @book().without(number))
+  before = copy @book()
+  output = @attempt("strike {@title.name} {number}", before.without(number)) else return
+  warnings = output.lines()[1..].filter(line => not line.starts_with("Notices of it"))
+  expect warnings.join("\n") == @trade.strike_warnings(before, @book()).join("\n")
 }
 
 fn World.mark_sent(edit self, number: Int, on: Int) {
@@ -468,6 +471,37 @@ test "a follow warns of the same editors as the model, in the same order" (
 
   for house in House.all { world.take_step(:change_rule(house, rules[Int(house)])) }
   for person in Person.all { world.take_step(:answer(person, :follow)) }
+}
+
+// An editor is sent the book, takes this many steps toward buying it, and may lose it and move.
+data Holder { ago: Ago, rule: Rule, steps: Progress, ending: Ending?, desk: Desk? }
+
+type Progress = Int where 0 <= it <= 2
+
+test "a strike warns of the same buyers and rivals as the model, in the same order" (
+  holders: [Holder; 5],
+  rules: [Rule; 4],
+) {
+  set_time_limit(120s)
+  var world = World()
+  for person in Person.all {
+    holder = holders[Int(person)]
+    desk = world.trade.desks[person] else panic("everyone starts with a job")
+    world.take_step(:change_rule(desk.house, holder.rule))
+    world.take_step(:submit(person, anyway: true), holder.ago)
+    for step in [Step.answer(person, :offered), :accept_anyway(person)][..holder.steps] {
+      world.take_step(step)
+    }
+
+    if holder.ending is some(ending) { world.take_step(:close_anyway(person, ending)) }
+    world.take_step(:move(person, holder.desk))
+  }
+
+  for house in House.all { world.take_step(:change_rule(house, rules[Int(house)])) }
+  for number in 1..=world.book().facts.size {
+    var trial = copy world
+    trial.strike(number)
+  }
 }
 
 test "a new name holds a book back just as long as in the model" {

@@ -353,31 +353,54 @@ fn can_both_read(a: Seat, b: Seat) -> Bool {
     or (rules.has(:one_per_division) and a.place() == b.place()))
 }
 
+// Where a book was sent, under the rule of that time and under today's.
+fn Trade.under_both_rules(self, sent_to: Seat) -> List<Seat> {
+  var seats: List<Seat> = [sent_to]
+  for house, name in @house_names {
+    if name == sent_to.publisher { seats.push(Seat { ..sent_to, rule: @rules[house] }) }
+  }
+
+  seats
+}
+
 // Whether another editor keeps the book from this seat, by a publisher's rule.
 fn Trade.bars(self, book: Manuscript, other: Person, seat: Seat) -> Bool {
   theirs = book.file(other)
-  var seats: List<Seat> = [theirs.sent_to]
-  for house, name in @house_names {
-    if name == theirs.sent_to.publisher {
-      seats.push(Seat { ..theirs.sent_to, rule: @rules[house] })
-    }
-  }
-
+  var seats = @under_both_rules(theirs.sent_to)
   if @seat(other) is some(now) { seats.push(now) }
   theirs.has_it() and not seats.all(taken => can_both_read(seat, taken))
 }
 
-// The others who would bar a submission to her, by the day on which each was first sent the book.
-pub fn Trade.rivals(self, book: Manuscript, person: Person) -> List<Person> {
-  seat = @seat(person) else return []
-  var rivals = List<Person>()
-  for fact in book.facts.sorted_by(fact => fact.on) {
-    if fact.act is :about(other, :submit(_)) and other != person and @bars(book, other, seat) {
-      rivals.push_unique(other)
-    }
+// The others who have been sent it, by the day on which each first was.
+fn Manuscript.others(self, person: Person) -> List<Person> {
+  var others = List<Person>()
+  for fact in @facts.sorted_by(fact => fact.on) {
+    if fact.act is :about(other, :submit(_)) and other != person { others.push_unique(other) }
   }
 
-  rivals
+  others
+}
+
+// The others who would bar a submission to her.
+pub fn Trade.rivals(self, book: Manuscript, person: Person) -> List<Person> {
+  seat = @seat(person) else return []
+  book.others(person).filter(other => @bars(book, other, seat))
+}
+
+// The lines that a strike ends with, if it turns one of these histories into the other.
+pub fn Trade.strike_warnings(self, before: Manuscript, book: Manuscript) -> List<Text> {
+  var lines = List<Text>()
+  for person, file in book.files() {
+    if before.file(person).has_it() or not file.has_it() { continue }
+    lines += book.others(person)
+      .filter(other => file.stage == :bought and book.file(other).stage == :bought)
+      .map(other => "{other.name} has bought it too.")
+    lines += book.others(person)
+      .filter(other => @under_both_rules(file.sent_to).any(seat => @bars(book, other, seat)))
+      .map(other => "{other.name} has it too, against a publisher's rule.")
+  }
+
+  lines
 }
 
 // Whether sending it to her would really break a rule, whatever anything is called now.
