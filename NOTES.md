@@ -150,4 +150,8 @@ Recording
 - A struck-out entry stays in the history and has no effect. A draft can't be struck out, nor can an
   entry that a later one needs. An offer that's struck out and recorded again counts as a new one.
   Striking out the entry that ended a sale brings that sale back, even beside another.
+- A strike that gives the book back to a reader, a bidder or a buyer is still recorded. If she's a
+  buyer, it names the other buyers. It then names each editor whom a publisher's rule counts against
+  her where the book was sent or followed her, by the old rule or today's. Both lists go by who was
+  first sent the book. If she had the book already, as when a `follow` is struck out, it names nobody.
 - Ids, short names, genres, publishers and divisions ignore case.

@@ -87,7 +87,7 @@ pub fn perform(edit records: Records, directory: Directory, today: Date, command
     )
     :follow(name, editor, occasion) =>
       follow(edit records.book(name), directory, directory.editor(editor), occasion, today)
-    :strike(name, number) => strike(edit records.book(name), number)
+    :strike(name, number) => strike(edit records.book(name), directory, number)
     :history(name) => reports.history(records.book(name))
     :editors(none) => reports.editors(directory, ReplyTimes(records))
     :editors(some(name)) => reports.editors_for(records.book(name), directory, today)
@@ -329,8 +329,7 @@ fn follow(
     if post.shares_publisher(submission.post) { post.rule = submission.post.rule }
   }
 
-  record(edit book, :followed(editor.id, post), occasion, today)
-    + rivals.map(rival => "{rival} has it too, against a publisher's rule.\n").join("")
+  record(edit book, :followed(editor.id, post), occasion, today) + reports.breaches(rivals)
 }
 
 fn current_post(editor: Editor) -> Post {
@@ -412,7 +411,7 @@ fn close(edit book: Book, event: Event, closing: Closing, today: Date) -> Text {
   output
 }
 
-fn strike(edit book: Book, number: Int) -> Text {
+fn strike(edit book: Book, directory: Directory, number: Int) -> Text {
   claim if succeeds { is_struck(book.entries, (old book).entries, number) }
 
   if not (1 <= number <= book.entries.size) {
@@ -425,18 +424,23 @@ fn strike(edit book: Book, number: Int) -> Text {
   // The draft may have been sent, and forgetting it would get it drafted again.
   if mistake.event is :drafted(_) { fail Refused { message: "a draft can't be struck out" } }
 
+  had_it = Set.of(book.holders())
   var entries = copy book.entries
   entries[number - 1].event = :struck(reports.describe(mistake.event))
   book = Book.replay(copy book.details, entries) catch bad {
     fail Refused { message: "#{bad.number} depends on #{number}, so strike that out first" }
   }
 
-  line = reports.entry_line(number, entries[number - 1])
+  var output = reports.entry_line(number, entries[number - 1])
   if book.drafts.any((letter, _) => letter is :notice(_, offer) and offer == number) {
-    return line + "Notices of it were drafted. If you record it again, it will get new ones.\n"
+    output += "Notices of it were drafted. If you record it again, it will get new ones.\n"
   }
 
-  line
+  for editor in book.holders() {
+    if not had_it.has(editor) { output += reports.conflicts(book, directory, editor) }
+  }
+
+  output
 }
 
 fn record(edit book: Book, event: Event, occasion: Occasion, today: Date) -> Text {

@@ -38,6 +38,18 @@ pub fn editors_for(book: Book, directory: Directory, today: Date) -> Text {
   "Who may be sent {book.details.title}?\n{unicode.format_table(rows, [])}"
 }
 
+pub fn breaches(rivals: [Text]) -> Text {
+  rivals.map(rival => "{rival} has it too, against a publisher's rule.\n").join("")
+}
+
+// What the agent has to be told when this editor turns out to have the book after all.
+pub fn conflicts(book: Book, directory: Directory, editor: Text) -> Text {
+  buyers = book.buyers()
+  others = buyers.filter(buyer => buyers.has(editor) and buyer != editor)
+  others.map(buyer => "{buyer} has bought it too.\n").join("")
+    + breaches(rounds.rivals_of_holder(book, directory, editor))
+}
+
 pub fn heading(details: Details) -> Text { "{details.title}, by {details.author}" }
 
 pub fn particulars(details: Details) -> Text {

@@ -62,6 +62,28 @@ pub fn rivals(book: Book, directory: Directory, editor: Text, post: Post) -> Lis
     .filter(other => other != editor and bars(directory, other, book.submissions[other].post, post))
 }
 
+// The same for one who has the book, at the place where it was sent or followed her. Both the old
+// rule and today's hold there.
+pub fn rivals_of_holder(book: Book, directory: Directory, editor: Text) -> List<Text> {
+  claim every other: Text {
+    result.has(other)
+      == (other != editor
+        and post_of(book.entries, editor) is some(sent_to)
+        and not (leaves_room(book, directory, other, sent_to)
+          and if directory.rules.get(name_key(sent_to.publisher)) is some(rule) {
+            leaves_room(book, directory, other, Post { ..sent_to, rule })
+          }))
+  }
+
+  post = book.submissions.get(editor)?.post else return []
+  var found = rivals(book, directory, editor, post)
+  if directory.rules.get(name_key(post.publisher)) is some(rule) {
+    found += rivals(book, directory, editor, Post { ..post, rule })
+  }
+
+  book.holders().filter(other => found.has(other))
+}
+
 // If the holder has changed jobs, the book may be at either place, so it counts at both. Where it
 // was sent, both the old rule and today's hold, whether or not she's still there.
 fn bars(directory: Directory, holder: Text, sent_to: Post, post: Post) -> Bool {
