@@ -285,12 +285,13 @@ fn Book.is_closed(self, editor: Text, cause: Int, chase: Chase) -> Bool {
   claim result == history.is_closed(@entries, editor, cause, chase)
 
   // A struck submission's letters pass to the next one. Until then, a reply is to an earlier one.
-  var is_pending = false
+  var is_pending = 1 <= cause <= @entries.size and @entries[cause - 1].event.is_struck_submission()
   for at, entry in @entries {
-    number = at + 1
-    if number < cause or number >= chase.cause { continue }
+    invariant is_pending == history.awaits_correction(@entries, editor, cause, at)
+
+    if at + 1 < cause { continue }
+    if at + 1 >= chase.cause { break }
     match entry.event {
-      :struck(_) if number == cause => is_pending = entry.event.is_struck_submission()
       :submitted(who, _) if who == editor => is_pending = false
       :declined(who) | :invited(who) | :offered(who, _) | :withdrawn(who) => if who == editor
           and not is_pending {

@@ -25,6 +25,8 @@ pub spec fn status_of(entries: [Entry], editor: Text) -> Status? {
 
 // The latest submission to her.
 pub spec fn last_sent(entries: [Entry], editor: Text) -> Stamp? {
+  claim if result is some(sent) { sent.number <= entries.size }
+
   last = entries.last() else return none
   if last.event is :submitted(who, _) and who == editor { return stamp_of_last(entries, last) }
   last_sent(entries[..entries.size - 1], editor)
@@ -32,6 +34,11 @@ pub spec fn last_sent(entries: [Entry], editor: Text) -> Stamp? {
 
 // Her latest extension, unless she has been sent the book again since.
 pub spec fn extension_of(entries: [Entry], editor: Text) -> Extension? {
+  claim if result is some(extension) {
+    extension.number <= entries.size
+      and if last_sent(entries, editor) is some(sent) { sent.number < extension.number }
+  }
+
   last = entries.last() else return none
   match last.event {
     :extended(who, until) if who == editor => Extension { number: entries.size, until }
@@ -184,10 +191,17 @@ pub spec fn is_closed(entries: [Entry], editor: Text, cause: Int, chase: Chase) 
     cause <= end + 1 < chase.cause
       and entry.event is :declined(who) | :invited(who) | :offered(who, _) | :withdrawn(who)
       and who == editor
-      and if entries.get(cause - 1) is some(start) and start.event.is_struck_submission() {
-        any again in cause..end { entries[again].event is :submitted(to, _) and to == editor }
-      }
+      and not awaits_correction(entries, editor, cause, end)
   }
+}
+
+// Whether this entry is a struck submission, and she wasn't sent the book again before this index.
+pub spec fn awaits_correction(entries: [Entry], editor: Text, number: Int, end: Int) -> Bool {
+  entries.get(number - 1) is some(struck)
+    and struck.event.is_struck_submission()
+    and every at, entry in entries {
+      not (number <= at < end and entry.event is :submitted(who, _) and who == editor)
+    }
 }
 
 // Whether she was sent such a letter that counts in this chase.

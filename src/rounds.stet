@@ -5,8 +5,8 @@ import ./book { Book, Exclusive, Status }
 import ./directory { Directory, Editor, Post, is_away }
 import ./history {
   any_offer_stands, chase_of, decline_stands, extension_of, has_exclusive, has_more_time,
-  is_answered, is_last_word, is_unanswered, is_waited_out, last_change, post_of, promised_until,
-  revised_since, sale_stands, status_of,
+  is_answered, is_closed, is_last_word, is_unanswered, is_waited_out, last_change, post_of,
+  promised_until, revised_since, sale_stands, status_of,
 }
 
 // Whether a rule forbids editors in these two posts to have a book at once. Two posts at one
@@ -295,6 +295,14 @@ pub fn is_quiet(book: Book, directory: Directory, editor: Text, today: Date) -> 
   if submission.status != :reading or submission.has_until(today) is not none { return false }
   if book.exclusives.get(editor) is some(until) and today <= until { return false }
   called = book.last_nudged(:last_call, editor, submission.chase()) else return false
+  prove chase_of(book.entries, editor) == submission.chase()
+  prove is_unanswered(book.entries, editor, submission.sent.number)
+  prove every cause: Int {
+    if is_answered(book.entries, editor, cause) {
+      is_closed(book.entries, editor, cause, submission.chase())
+    }
+  }
+
   time.days_between(called, today) > directory.patience
 }
 
