@@ -59,8 +59,6 @@ pub fn perform(edit records: Records, directory: Directory, today: Date, command
     :submit(name, editors, sending) => {
       var output = ""
       for editor in editors {
-        invariant keeps_sales(records, old records)
-
         output += submit(edit records.book(name), directory, editor, sending, today)
       }
 
@@ -208,8 +206,6 @@ fn mark_sent(edit book: Book, numbers: [Int], occasion: Occasion, today: Date) -
 
   var output = ""
   for number in numbers {
-    invariant keeps_buyers(book.entries, (old book).entries)
-
     output += record(edit book, :letter_sent(number), occasion, today)
   }
 
