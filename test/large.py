@@ -93,6 +93,36 @@ assert rounds("run").count("Gone quiet") == BOOKS
 rounds("extend", "b0", "e0", "2999-01-01")
 assert rounds("run").count("Out with:") == 1
 
+# Every quiet reader invites a revision and is sent it, both backdated to before her letters.
+with open("records.json") as file:
+    records = json.load(file)
+for book in range(1, BOOKS):
+    for editor in range(book, book + READERS * 3, 3):
+        events = [{"invited": f"e{editor}"}, {"submitted": [f"e{editor}", post(editor)]}]
+        records["books"][f"b{book}"]["entries"] += [{"on": "2020-02-01", "event": event} for event in events]
+with open("records.json", "w") as file:
+    json.dump(records, file)
+output = rounds("run")
+assert output.count("Subject: Following up") == (BOOKS - 1) * READERS
+assert output.count("Gone quiet") == 1  # That's b0.
+
+# Everyone who declined has invited a revision, so no round has anyone from their divisions.
+write_records()
+with open("records.json") as file:
+    invited = file.read().replace('"declined"', '"invited"')
+with open("records.json", "w") as file:
+    file.write(invited)
+output = rounds("run")
+assert output.count("Invited a revision:") == output.count("Next round:") == BOOKS
+assert f"Next round:\n  e{SUBMISSIONS * 3} " in output.split("\nb1: ")[0]
+
+# A sale is undone, and a strike brings it back beside a colleague.
+rounds("offered", "b0", "e0")
+rounds("accept", "b0", "e0")
+number = rounds("withdraw", "b0", "e0", "--anyway").split()[0].lstrip("#")
+rounds("submit", "b0", "e1")
+assert rounds("strike", "b0", number).endswith("\ne1 has it too, against a publisher's rule.\n")
+
 # Every editor is away, and then she's back.
 write_publishers()
 write_records()
