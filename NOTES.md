@@ -1,10 +1,13 @@
 # Notes
 
 ## Open questions about the spec
-- **Should a notice of an offer wait while its editor is away?** Here it doesn't, though the ticket
-  says that her letters wait. Rule 3, which is in SPEC.md, outranks that: if the offer fell through
-  before she was back, she'd get no notice, and if it was accepted, she'd hear only of the sale. So
-  her notices are drafted, listed and shown as usual, and only her reminders and last calls wait.
+- **Which submission corrects a struck one?** Here it's the next one that's recorded for that
+  editor, whatever its date, and it takes over the struck one's letters. So if you strike out a
+  reply and the resubmission after it, and record both again, she keeps her reminder. If you strike
+  out the first submission as well, she gets a new one, since the records can't tell that from a
+  letter that she answered, and rule 16 comes first.
+- **Should striking out a `follow` warn of a breach?** Here it doesn't, since the ticket asks for a
+  warning only if she didn't have the book before. It can put the book back beside a colleague's.
 
 ## Rules that must always hold
 1. No new submission is proposed during an exclusive period.
@@ -102,8 +105,7 @@ Letters
 - A reminder or a last call that has been sent counts for a submission to her that's dated before it
   was drafted, as when one is struck out and recorded again. One that's waiting is drafted anew.
 - Once she answers a submission or has it withdrawn, its letters, and those of its extensions, count
-  for no later one and don't show in its row, whatever the dates. A struck submission's letters
-  belong to the next one that's recorded for her, even if an earlier reply is corrected in between.
+  for no later one and don't show in its row, whatever the dates.
 - Through an extension's last day she has her place, even if that overfills the round, and gets no
   reminder or last call. A waiting one is dropped, and a sent one counts, or shows in her row, only
   if it was drafted after that day. One that was drafted before the extension was recorded also has
@@ -153,5 +155,5 @@ Recording
 - A strike that gives the book back to a reader, a bidder or a buyer is still recorded. If she's a
   buyer, it names the other buyers. It then names each editor whom a publisher's rule counts against
   her where the book was sent or followed her, by the old rule or today's. Both lists go by who was
-  first sent the book. If she had the book already, as when a `follow` is struck out, it names nobody.
+  first sent the book.
 - Ids, short names, genres, publishers and divisions ignore case.

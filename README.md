@@ -29,7 +29,16 @@ If a reader stays silent after her reminder is sent, she gets one last call. If 
 after that's sent, she has gone quiet, and a run may propose someone in her place. She still counts
 against publishers' rules, and is told of offers, until she replies or you `withdraw` the book.
 If she asks for more time, `rounds extend salt dev 2027-08-01` keeps her place through that day, and
-the chase then starts afresh.
+the chase then starts afresh. So it does when you send her the book again, after a reply or a
+withdrawal.
+
+While an editor is listed under "Invited a revision", a run proposes no colleague whom their
+publisher's rule wouldn't let read beside her. You can still `submit` the book to him. If that then
+keeps the revision from her, her row says so.
+
+`declined`, `invited` and `withdraw` undo a sale, so for a buyer they need `--anyway`. If a `strike`
+gives the book back to an editor, it names any other buyer beside her, and anyone whom a publisher's
+rule counts against her.
 
 If an editor is on leave, give her an `away until` line in publishers.txt. Through that day she
 isn't proposed for any book, and her reminders and last calls wait: none is drafted, listed or
@@ -85,15 +94,20 @@ Some words have a set meaning here:
   editor declines or has the book withdrawn, even for a submission that's backdated into it.
 - An editor is *free* for a book if she has a job, doesn't have the book, and isn't waiting for a
   revision, and no decline, sale, publisher's rule, unlisted division or other editor's exclusive
-  bars her. She can be free while she's away.
+  bars her. She can be free while she's away, or while she gives way.
+- An editor *gives way* to a colleague who's listed under "Invited a revision", if their present
+  publisher's rule wouldn't let both read and she isn't listed there herself.
 - A reminder or a last call *counts* if it was drafted after the date of her submission, or after
-  her extension's last day if she has one.
+  her extension's last day if she has one. If it was drafted before that extension was recorded, it
+  has to have been sent after that day too. It never counts if it's about an earlier submission that
+  was answered or withdrawn. A struck submission's letters belong to the next one that's recorded.
+  Telling a struck submission from a struck extension is only tested.
 
 Rounds and submissions
 - No round is proposed during an exclusive, or while an offer or a sale stands.
 - An editor who declined a book, and hasn't invited a revision since, is never proposed for it, and
   no submission to her can be recorded.
-- An editor is never proposed while she's away.
+- An editor is never proposed while she's away, or while she gives way.
 - No proposed editor breaks a publisher's rule, beside another who's proposed or one who has the
   book. If one who has it has moved, she counts at both jobs. If the rule has changed since she was
   sent it, both rules hold.
@@ -102,7 +116,7 @@ Rounds and submissions
 - A round has only editors who are free and suit the book, each just once. It fills no more places
   than are left in the round size.
 - A place stays empty only if an offer or an exclusive holds the round back, or if every other
-  editor who's free and suits the book is away, or is barred by someone in the round.
+  editor who's free and suits the book is away, gives way, or is barred by someone in the round.
 - A reader goes quiet, and loses her place, just when a last call that counts is marked sent, more
   than your patience has passed since, and no exclusive or extension of hers is running.
 - Without `--anyway`, a submission to an editor who isn't free is refused. One to a free editor is
@@ -112,12 +126,15 @@ Rounds and submissions
 Sales, exclusives, extensions and changes of job
 - Without `--anyway`, an `accept` that succeeds leaves the book with that one buyer. That doesn't
   cover `strike`, which can bring an earlier sale back beside it.
+- No command undoes a sale, except `strike`, or `declined`, `invited` or `withdraw` with `--anyway`.
 - A standing offer can always be accepted on a date that's neither in the future nor before another
   entry's, though a second sale needs `--anyway`.
 - An extension can't end before the day on which it's given. Without `--anyway`, nor can an
   exclusive.
 - The editors that a `follow` warns of are just the others who would, by a publisher's rule, bar a
   submission to her.
+- The editors that a `strike` names for a publisher's rule are just the others whom one counts
+  against her, where the book was sent or followed her. When it names them is only tested.
 
 Letters
 - Once a run has drafted a book's letters, each reader who has a job has exactly one notice of each
@@ -157,12 +174,14 @@ patience and of who's away:
 - Whether a `run --on` is accepted, and that it works as if that day were today.
 - That a round breaks no rule of a publisher that has been renamed, and that a `follow` prints its
   warnings, for her new job and in order.
-- That a round has the best of the free editors who aren't away, in order.
+- That a `strike` warns just when it gives the book back to an editor, of which other buyers, and in
+  order.
+- That a round has the best of the free editors who aren't away and don't give way, in order.
 - That once an editor is back, a run prints and saves the same with her line as without it.
 - Each editor's usual reply time, which the proofs about reminders and last calls take as given.
 - Which books a run covers, that `run`, `letters` and `editors` show what was decided, each
-  reader's row and its section, and the words of the letters, including that an unsold book's never
-  mention a sale.
+  reader's row and its section, the rows of those who invited a revision, and the words of the
+  letters, including that an unsold book's never mention a sale.
 - That the records read back as they were saved.
 
 These have tests of their own:
