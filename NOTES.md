@@ -2,10 +2,11 @@
 
 ## Open questions about the spec
 - **Which submission corrects a struck one?** Here it's the next one that's recorded for that
-  editor, whatever its date, and it takes over the struck one's letters. So if you strike out a
-  reply and the resubmission after it, and record both again, she keeps her reminder. If you strike
-  out the first submission as well, she gets a new one, since the records can't tell that from a
-  letter that she answered, and rule 16 comes first.
+  editor, and it takes over the struck one's letters, except those that had gone out by the date of
+  a reply or a withdrawal that's recorded in between. So if you strike out a reply and the
+  resubmission after it, and record both again, she keeps her reminder. If you strike out the first
+  submission as well, or the reminder was about an extension, she gets a new one, since the records
+  can't tell that from a letter that she answered, and rule 16 comes first.
 - **Should striking out a `follow` warn of a breach?** Here it doesn't, since the ticket asks for a
   warning only if she didn't have the book before. It can put the book back beside a colleague's.
 

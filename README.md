@@ -100,8 +100,9 @@ Some words have a set meaning here:
 - A reminder or a last call *counts* if it was drafted after the date of her submission, or after
   her extension's last day if she has one. If it was drafted before that extension was recorded, it
   has to have been sent after that day too. It never counts if it's about an earlier submission that
-  was answered or withdrawn. A struck submission's letters belong to the next one that's recorded.
-  Telling a struck submission from a struck extension is only tested.
+  was answered or withdrawn. A struck submission's letters belong to the next one that's recorded,
+  unless a reply or a withdrawal in between is dated on or after their sending. Telling a struck
+  submission from a struck extension is only tested.
 
 Rounds and submissions
 - No round is proposed during an exclusive, or while an offer or a sale stands.

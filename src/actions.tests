@@ -619,9 +619,21 @@ test "silent readers are chased as in the model" (spells: [Spell; 16]) {
   for spell in spells { world.take_spell(spell) }
 }
 
-// Ends Ann's reading and sends her the book again, both on the earliest day that's allowed.
+// Ends Ann's reading and sends her the book again, both on the earliest day that's allowed. If a
+// later submission has been struck out, that waits for its letters, or this would be its
+// correction.
 fn check_resubmission(take world: World, ending: Answer) {
-  on = world.book().file(:ann).latest
+  book = copy world.book()
+  var on = book.file(:ann).latest
+  for fact in book.facts {
+    if fact.act is :send(number)
+        and book.facts[number - 1].act is :draft(note)
+        and note.cause > book.file(:ann).submission
+        and book.facts[note.cause - 1].was is some(:about(_, :submit(_))) {
+      on = max(on, fact.on)
+    }
+  }
+
   world.take_step(:move(:ann, :tern))
   for answer in [ending, :invited] { world.answer(:ann, answer, on) }
   world.submit([:ann], none, true, on)

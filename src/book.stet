@@ -281,10 +281,11 @@ pub fn Book.is_revised_since(self, stamp: Stamp) -> Bool {
 }
 
 // Whether the submission that a letter is about was answered or withdrawn before this chase began.
-fn Book.is_closed(self, editor: Text, cause: Int, chase: Chase) -> Bool {
-  claim result == history.is_closed(@entries, editor, cause, chase)
+fn Book.is_closed(self, editor: Text, cause: Int, sent: Date, chase: Chase) -> Bool {
+  claim result == history.is_closed(@entries, editor, cause, sent, chase)
 
-  // A struck submission's letters pass to the next one. Until then, a reply is to an earlier one.
+  // A struck submission's letters pass to the next one. Until that's recorded, a reply that's dated
+  // before the letter went out is to an earlier submission.
   var is_pending = 1 <= cause <= @entries.size and @entries[cause - 1].event.is_struck_submission()
   for at, entry in @entries {
     invariant is_pending == history.awaits_correction(@entries, editor, cause, at)
@@ -293,9 +294,9 @@ fn Book.is_closed(self, editor: Text, cause: Int, chase: Chase) -> Bool {
     if at + 1 >= chase.cause { break }
     match entry.event {
       :submitted(who, _) if who == editor => is_pending = false
-      :declined(who) | :invited(who) | :offered(who, _) | :withdrawn(who) => if who == editor
-          and not is_pending {
-        return true
+      :declined(who) | :invited(who) | :offered(who, _) | :withdrawn(who) => {
+        is_earlier = is_pending and entry.on < sent
+        if who == editor and not is_earlier { return true }
       }
       else => {}
     }
@@ -329,7 +330,7 @@ fn Book.nudges(self, nudge: Nudge, editor: Text, chase: Chase) -> List<Sent> {
 
     // A letter can be marked sent before its draft, so an older one has to pass by both its dates.
     if chase.is_extension and draft.number < chase.cause and on <= chase.after { continue }
-    if not @is_closed(editor, letter.cause(), chase) {
+    if not @is_closed(editor, letter.cause(), on, chase) {
       found.push(Sent { number: draft.number, on })
     }
   }

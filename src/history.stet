@@ -185,13 +185,20 @@ spec fn is_nudge(letter: Letter, nudge: Nudge, editor: Text) -> Bool {
 }
 
 // Whether the submission that a letter with this cause is about was answered or withdrawn before
-// this chase began. If it's struck out, that goes by the next one to be recorded.
-pub spec fn is_closed(entries: [Entry], editor: Text, cause: Int, chase: Chase) -> Bool {
+// this chase began. If it's struck out, that goes by the next one to be recorded, or by an answer
+// that came once the letter was sent.
+pub spec fn is_closed(
+  entries: [Entry],
+  editor: Text,
+  cause: Int,
+  sent: Date,
+  chase: Chase,
+) -> Bool {
   any end, entry in entries {
     cause <= end + 1 < chase.cause
       and entry.event is :declined(who) | :invited(who) | :offered(who, _) | :withdrawn(who)
       and who == editor
-      and not awaits_correction(entries, editor, cause, end)
+      and (sent <= entry.on or not awaits_correction(entries, editor, cause, end))
   }
 }
 
@@ -222,7 +229,7 @@ pub spec fn was_nudged(
     and is_nudge(letter, nudge, editor)
     and draft.on > chase.after
     and (if chase.is_extension and sent.number < chase.cause { sent.on > chase.after })
-    and not is_closed(entries, editor, letter.cause(), chase)
+    and not is_closed(entries, editor, letter.cause(), sent.on, chase)
     and any entry in entries {
       entry.event == :letter_sent(sent.number) and entry.on == sent.on
     }

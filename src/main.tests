@@ -738,6 +738,18 @@ test "a resubmission that's recorded again keeps its letters, even if the reply 
   })
 }
 
+test "a struck resubmission's letter is spent by a reply on or after the day that it went out"
+    with scenarios {
+  with_reminder_of_revision(() => {
+    for number in [6, 4, 3] { _ = rounds("strike salt {number}") }
+    _ = rounds("sent salt 5 --on 2026-01-22")
+    (on, is_kept) = each(("2026-01-21", true), ("2026-01-22", false))
+    _ = rounds("invited salt dev --on {on}")
+    _ = rounds("submit salt dev --on {on} --anyway")
+    expect rounds("run").contains(", reminded 2026-01-22\n") == is_kept
+  })
+}
+
 test "a spent reminder doesn't limit the date of a later last call" with scenarios {
   with_reminder_of_revision(() => {
     _ = rounds("withdraw salt dev --on 2026-01-11")

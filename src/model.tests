@@ -207,19 +207,19 @@ pub fn Manuscript.number_of(self, note: Note) -> Int? {
 }
 
 // Whether a letter's submission had been answered or withdrawn by the entry with this number. One
-// that's struck out leaves its letters to the next.
-fn Manuscript.is_spent(self, note: Note, start: Int) -> Bool {
+// that's struck out leaves its letters to the next, unless she answers once they've gone out.
+fn Manuscript.is_spent(self, note: Note, sent: Int, start: Int) -> Bool {
   if note.cause >= start { return false }
-  var moves = List<Move>()
-  for fact in @facts[note.cause..start - 1] {
-    if fact.act is :about(who, move) and who == note.to { moves.push(move) }
-  }
+  since = @facts[note.cause..start - 1]
+  next = since.find_where(fact => fact.act is :about(who, :submit(_)) and who == note.to)
+  answers = since.filter(fact => fact.is_answer_of(note.to))
+  if @facts[note.cause - 1].was is not some(:about(_, :submit(_))) { return not answers.is_empty() }
+  answers.any(answer => answer.on >= sent)
+    or (next is some(at) and since[at..].any(fact => fact.is_answer_of(note.to)))
+}
 
-  if @facts[note.cause - 1].was is some(:about(_, :submit(_))) {
-    moves = moves.split_off(moves.find_where(move => move is :submit(_)) else return false)
-  }
-
-  moves.any(move => move is :decline | :invite | :offer(_) | :withdraw)
+fn Fact.is_answer_of(self, person: Person) -> Bool {
+  @act is :about(who, :decline | :invite | :offer(_) | :withdraw) and who == person
 }
 
 // The days on which she was sent such letters, of those that count in the chase that starts from
@@ -231,8 +231,8 @@ fn Manuscript.days_sent(self, kind: Kind, person: Person, start: Int) -> List<In
   for at, fact in @facts {
     :draft(note) = fact.act else continue
     if note.kind != kind or note.to != person or fact.on <= after { continue }
-    if @is_spent(note, start) { continue }
     sent = @facts.first_where(other => other.act == :send(at + 1))?.on else continue
+    if @is_spent(note, sent, start) { continue }
     is_before_extension = at + 1 < start and first.act is :about(_, :extend(_))
     if sent > after or not is_before_extension { days.push(sent) }
   }

@@ -297,9 +297,9 @@ pub fn is_quiet(book: Book, directory: Directory, editor: Text, today: Date) -> 
   called = book.last_nudged(:last_call, editor, submission.chase()) else return false
   prove chase_of(book.entries, editor) == submission.chase()
   prove is_unanswered(book.entries, editor, submission.sent.number)
-  prove every cause: Int {
+  prove every cause: Int, sent: Date {
     if is_answered(book.entries, editor, cause) {
-      is_closed(book.entries, editor, cause, submission.chase())
+      is_closed(book.entries, editor, cause, sent, submission.chase())
     }
   }
 
