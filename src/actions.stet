@@ -298,12 +298,6 @@ fn submit(edit book: Book, directory: Directory, id: Str, sending: Sending, toda
     fail Refused { message: "{editor.id} {obstacle.reason()}{advice}" }
   }
 
-  // This spares the prover a long search for why the date can't be too early.
-  prove if book.submissions.get(editor.id) is some(previous)
-      and (every entry in book.entries { entry.on <= on }) {
-    previous.latest <= on
-  }
-
   occasion = Occasion { on: sending.on, note: sending.note }
   output = record(edit book, :submitted(editor.id, post), occasion, today)
   until = sending.exclusive_until else return output
