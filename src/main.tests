@@ -1393,6 +1393,7 @@ test "names may have spaces and be in any script" with scenarios {
 
 const two_publishers = """
   agent: Maya Okafor
+  patience: 2 weeks
   publisher: Harbor House
   rule: one per division
   division: Tern
@@ -1415,25 +1416,42 @@ const two_publishers = """
 
   """
 
-// Writes records as the version before last calls saved them, and goes to a day after them all.
-fn write_salt(round_size: Int, entries: [Str]) {
+const sent_to_ann =
+  `{"submitted":["ann",{"publisher":"Harbor House","division":"Tern","rule":"one_per_division"}]}`
+
+const sent_to_ben =
+  `{"submitted":["ben",{"publisher":"Harbor House","division":"Tern","rule":"one_per_division"}]}`
+
+const sent_to_cleo =
+  `{"submitted":["cleo",{"publisher":"Harbor House","division":"Gull","rule":"one_per_division"}]}`
+
+const sent_to_dev =
+  `{"submitted":["dev",{"publisher":"Quill & Co","division":"Quill","rule":"no_limit"}]}`
+
+// Writes those publishers, and records of salt with these dates and events, and goes to a day after
+// them all. The JSON is written by hand, so that these tests also check the saved layout.
+fn write_history(events: [(Str, Str)], round_size: Int = 3) {
   details = `{"title":"Salt","author":"Ida Frost","genres":[],"round_size":` + "{round_size}}"
+  entries = events.map(((on, event)) => `{"on":"` + on + `","event":` + event + "}")
   book = `{"details":` + details + `,"entries":[` + entries.join(",") + "]}"
   write_file("records.json", `{"books":{"salt":` + book + "}}")
+  write_file("publishers.txt", two_publishers)
   go_to_day(365)
 }
 
 test "one reader goes quiet while another is given more time" with scenarios {
   with_tool(() => {
-    write_file("publishers.txt", two_publishers.replace("Okafor", "Okafor\npatience: 2 weeks"))
-    write_salt(2, [
-      `{"on":"2026-06-01","event":{"submitted":["ann",{"publisher":"Harbor House","division":"Tern","rule":"one_per_division"}]}}`,
-      `{"on":"2026-06-01","event":{"submitted":["dev",{"publisher":"Quill & Co","division":"Quill","rule":"no_limit"}]}}`,
-      `{"on":"2026-07-01","event":{"drafted":{"reminder":["ann",1]}}}`,
-      `{"on":"2026-07-01","event":{"drafted":{"reminder":["dev",2]}}}`,
-      `{"on":"2026-07-01","event":{"letter_sent":3}}`,
-      `{"on":"2026-07-02","event":{"letter_sent":4}}`,
-    ])
+    write_history(
+      [
+        ("2026-06-01", sent_to_ann),
+        ("2026-06-01", sent_to_dev),
+        ("2026-07-01", `{"drafted":{"reminder":["ann",1]}}`),
+        ("2026-07-01", `{"drafted":{"reminder":["dev",2]}}`),
+        ("2026-07-01", `{"letter_sent":3}`),
+        ("2026-07-02", `{"letter_sent":4}`),
+      ],
+      round_size: 2,
+    )
 
     expect rounds("run salt --on 2026-07-16") == """
       salt: Salt, by Ida Frost
@@ -1522,18 +1540,18 @@ test "one reader goes quiet while another is given more time" with scenarios {
 test "with no patience in the file, a last call comes 22 days after a reminder is sent"
     with scenarios {
   with_tool(() => {
-    write_file("publishers.txt", two_publishers)
-    write_salt(3, [
-      `{"on":"2026-06-01","event":{"submitted":["ann",{"publisher":"Harbor House","division":"Tern","rule":"one_per_division"}]}}`,
-      `{"on":"2026-06-01","event":{"submitted":["cleo",{"publisher":"Harbor House","division":"Gull","rule":"one_per_division"}]}}`,
-      `{"on":"2026-06-01","event":{"submitted":["dev",{"publisher":"Quill & Co","division":"Quill","rule":"no_limit"}]}}`,
-      `{"on":"2026-07-15","event":{"drafted":{"reminder":["ann",1]}}}`,
-      `{"on":"2026-07-15","event":{"drafted":{"reminder":["cleo",2]}}}`,
-      `{"on":"2026-07-15","event":{"drafted":{"reminder":["dev",3]}}}`,
-      `{"on":"2026-08-10","event":{"letter_sent":6}}`,
-      `{"on":"2026-08-11","event":{"letter_sent":5}}`,
+    write_history([
+      ("2026-06-01", sent_to_ann),
+      ("2026-06-01", sent_to_cleo),
+      ("2026-06-01", sent_to_dev),
+      ("2026-07-15", `{"drafted":{"reminder":["ann",1]}}`),
+      ("2026-07-15", `{"drafted":{"reminder":["cleo",2]}}`),
+      ("2026-07-15", `{"drafted":{"reminder":["dev",3]}}`),
+      ("2026-08-10", `{"letter_sent":6}`),
+      ("2026-08-11", `{"letter_sent":5}`),
     ])
 
+    write_file("publishers.txt", two_publishers.replace("patience: 2 weeks\n", ""))
     expect rounds("run salt --on 2026-09-01") == """
       salt: Salt, by Ida Frost
       Out with:
@@ -1560,24 +1578,24 @@ test "with no patience in the file, a last call comes 22 days after a reminder i
   })
 }
 
-// Writes those publishers with a patience of 2 weeks, and a line below each of these names.
+// Rewrites `two_publishers` so that the editor with each of these surnames is away until that date.
 fn write_leaves(leaves: [(Str, Str)]) {
-  var text = two_publishers.replace("Okafor", "Okafor\npatience: 2 weeks")
+  var text: Text = two_publishers
   for (name, until) in leaves { text = text.replace(name, "{name}\naway until: {until}") }
   write_file("publishers.txt", text)
 }
 
 // Ann and Dev are reading, and a reminder to Dev is waiting as #3.
-const two_readers: [Str] = [
-  `{"on":"2026-06-01","event":{"submitted":["ann",{"publisher":"Harbor House","division":"Tern","rule":"one_per_division"}]}}`,
-  `{"on":"2026-06-01","event":{"submitted":["dev",{"publisher":"Quill & Co","division":"Quill","rule":"no_limit"}]}}`,
-  `{"on":"2026-06-15","event":{"drafted":{"reminder":["dev",2]}}}`,
+const two_readers: [(Str, Str)] = [
+  ("2026-06-01", sent_to_ann),
+  ("2026-06-01", sent_to_dev),
+  ("2026-06-15", `{"drafted":{"reminder":["dev",2]}}`),
 ]
 
 test "editors who are away are left in peace until the day after" with scenarios {
   with_tool(() => {
+    write_history(two_readers)
     write_leaves([("Lee", "2026-08-01"), ("Marsh", "2026-07-20"), ("Rao", "2026-08-01")])
-    write_salt(3, two_readers)
     expect rounds("run salt --on 2026-07-20") == """
       salt: Salt, by Ida Frost
       Out with:
@@ -1624,8 +1642,8 @@ test "editors who are away are left in peace until the day after" with scenarios
 
 test "`editors` says who's away, `letters` hides her draft, and `submit` takes her" with scenarios {
   with_tool(() => {
+    write_history(two_readers)
     write_leaves([("Ortiz", "2099-03-01"), ("Marsh", "2099-03-01"), ("Rao", "2099-03-01")])
-    write_salt(3, two_readers)
     expect rounds("editors salt") == """
       Who may be sent Salt?
       ann   Ann Lee     Tern (Harbor House)  no: is reading it
@@ -1654,20 +1672,22 @@ test "a leave that ends on no real day stops the command" with scenarios {
 
 test "one reader has two reminders that count, and another has only a last call" with scenarios {
   with_tool(() => {
-    write_leaves([])
-    write_salt(
-      2,
-      two_readers + [
-        `{"on":"2026-06-15","event":{"letter_sent":3}}`,
-        `{"on":"2026-07-01","event":{"drafted":{"reminder":["ann",1]}}}`,
-        `{"on":"2026-07-01","event":{"drafted":{"last_call":["dev",2]}}}`,
-        `{"on":"2026-07-01","event":{"letter_sent":5}}`,
-        `{"on":"2026-07-01","event":{"letter_sent":6}}`,
-        `{"on":"2026-07-02","event":{"struck":"ann has until 2026-07-10"}}`,
-        `{"on":"2026-07-11","event":{"drafted":{"reminder":["ann",9]}}}`,
-        `{"on":"2026-07-12","event":{"letter_sent":10}}`,
-        `{"on":"2026-06-20","event":{"extended":["dev","2026-06-25"]}}`,
+    write_history(
+      [
+        ("2026-06-01", sent_to_ann),
+        ("2026-06-01", sent_to_dev),
+        ("2026-06-15", `{"drafted":{"reminder":["dev",2]}}`),
+        ("2026-06-15", `{"letter_sent":3}`),
+        ("2026-07-01", `{"drafted":{"reminder":["ann",1]}}`),
+        ("2026-07-01", `{"drafted":{"last_call":["dev",2]}}`),
+        ("2026-07-01", `{"letter_sent":5}`),
+        ("2026-07-01", `{"letter_sent":6}`),
+        ("2026-07-02", `{"struck":"ann has until 2026-07-10"}`),
+        ("2026-07-11", `{"drafted":{"reminder":["ann",9]}}`),
+        ("2026-07-12", `{"letter_sent":10}`),
+        ("2026-06-20", `{"extended":["dev","2026-06-25"]}`),
       ],
+      round_size: 2,
     )
 
     expect rounds("run salt --on 2026-07-20") == """
@@ -1681,19 +1701,6 @@ test "one reader has two reminders that count, and another has only a last call"
 
       """
   })
-}
-
-const sent_to_ann =
-  `{"submitted":["ann",{"publisher":"Harbor House","division":"Tern","rule":"one_per_division"}]}`
-
-const sent_to_dev =
-  `{"submitted":["dev",{"publisher":"Quill & Co","division":"Quill","rule":"no_limit"}]}`
-
-// Writes those publishers with a patience of 2 weeks, and records with these dates and events.
-fn write_history(events: [(Str, Str)]) {
-  write_leaves([])
-  entries = events.map(((on, event)) => `{"on":"` + on + `","event":` + event + "}")
-  write_salt(3, entries.map(entry => entry[..]))
 }
 
 test "letters about a submission that was answered or withdrawn don't count for the next"
@@ -1799,9 +1806,6 @@ test "a reply or a withdrawal for the buyer needs --anyway" with scenarios {
     expect rounds("{command} salt ann --on 2026-07-10 --anyway") == "#5 2026-07-10 {said}\n"
   })
 }
-
-const sent_to_ben =
-  `{"submitted":["ben",{"publisher":"Harbor House","division":"Tern","rule":"one_per_division"}]}`
 
 test "a round leaves room for an editor who invited a revision" with scenarios {
   with_tool(() => {
