@@ -1,11 +1,19 @@
-// These tests run the real main on a simulated machine.
+// These tests run the real main on a simulated machine. Those here are about the command and its
+// files. The rest are in scenes/, with a file for each subject, and use the helpers below.
 import server/scenarios {
   CommandResult, check_all_or_nothing, check_concurrent, read_file, run_command, write_file,
 }
 import ./fixtures { day, example_file }
+import ./scenes/handwritten {
+  sent_to_ann, sent_to_ben, sent_to_cleo, sent_to_dev, two_publishers, write_history,
+}
+import ./scenes/setups {
+  bid_by_date, bid_soon, notices_to_finn, sale_news, with_last_call, with_offer, with_quiet_reader,
+  with_reminder_of_revision, with_rival_offers,
+}
 
 // Runs a scene on 2026-01-01, with the example's publishers and a book called salt.
-fn with_tool(scene: fn()) {
+pub fn with_tool(scene: fn()) {
   scenarios.run(main, autostart: false, files: [("publishers.txt", example_file)], () => {
     go_to_day(1)
     _ = rounds("add salt --title Salt --author Ida --genres Literary")
@@ -13,12 +21,12 @@ fn with_tool(scene: fn()) {
   })
 }
 
-fn go_to_day(number: Int) {
+pub fn go_to_day(number: Int) {
   scenarios.move_clock(day(number).start_of_day() + 12h - Clock.now())
 }
 
 // Runs a command that has to be refused and to change nothing, and returns the reason.
-fn refusal(arguments: Str) -> Text {
+pub fn refusal(arguments: Str) -> Text {
   before = read_file("records.json")
   outcome = run_command(arguments)
   expect outcome.exit_code == 1 and outcome.stdout == ""
@@ -27,7 +35,7 @@ fn refusal(arguments: Str) -> Text {
 }
 
 // Runs a command that has to succeed, and returns what it prints.
-fn rounds(arguments: Str) -> Text {
+pub fn rounds(arguments: Str) -> Text {
   outcome = run_command(arguments)
   expect outcome.stderr == ""
   expect outcome.exit_code == 0
@@ -705,20 +713,6 @@ test "a letter about a struck entry is spent once she has answered what it stood
   })
 }
 
-// Dev was reminded of the revision, by #5, on day 30. She was sent it by #4, and invited it by #3.
-fn with_reminder_of_revision(scene: fn()) {
-  with_tool(() => {
-    _ = rounds("submit salt dev")
-    go_to_day(30)
-    _ = rounds("revised salt --on 2026-01-10")
-    _ = rounds("invited salt dev --on 2026-01-05")
-    _ = rounds("submit salt dev --on 2026-01-10")
-    _ = rounds("run")
-    _ = rounds("sent salt 5")
-    scene()
-  })
-}
-
 test "a resubmission that's recorded again keeps its letters, even if the reply before it is too"
     with scenarios {
   with_reminder_of_revision(() => {
@@ -776,21 +770,6 @@ test "of two reminders that count, her row shows the one that was sent last" wit
     _ = rounds("sent salt {earlier} --on 2026-01-17")
     _ = rounds("strike salt 3")
     expect rounds("run").contains("usually takes 10 days, reminded 2026-01-20\n")
-  })
-}
-
-// Leaves Dev's last call waiting as #4, on day 36. Her reminder was sent on day 14.
-fn with_last_call(scene: fn()) {
-  with_tool(() => {
-    _ = rounds("submit salt dev")
-    go_to_day(12)
-    _ = rounds("run")
-    go_to_day(35)
-    _ = rounds("sent salt 2 --on 2026-01-14")
-    expect not rounds("run").contains("last call")
-    go_to_day(36)
-    expect rounds("run").contains("  #4  a last call to dev  new, below\n")
-    scene()
   })
 }
 
@@ -857,18 +836,6 @@ test "no reminder follows a last call that counts, even if no reminder counts" w
     output = rounds("run")
     expect output.contains("usually takes 10 days, last call 2026-02-05\n")
     expect not output.contains("Letters to send")
-  })
-}
-
-// Dev had the round's only place, and has just gone quiet, on day 58.
-fn with_quiet_reader(scene: fn()) {
-  with_last_call(() => {
-    _ = rounds("amend salt --round-size 1")
-    _ = rounds("sent salt 4")
-    go_to_day(57)
-    expect rounds("run").ends_with("No new round: this one is full.\n")
-    go_to_day(58)
-    scene()
   })
 }
 
@@ -1192,40 +1159,6 @@ test "a sold book stays in the run while another offer is open" with scenarios {
   })
 }
 
-// Leaves two notices due.
-fn with_offer(scene: fn()) {
-  with_tool(() => {
-    _ = rounds("submit salt ann dev finn")
-    _ = rounds("offered salt ann")
-    scene()
-  })
-}
-
-const sale_news =
-  "I'm writing to let you know that we have accepted an offer for it. Thank you for your time."
-
-const bid_soon = "We have now received an offer for it. If you're interested, please let me know as soon as you can."
-const bid_by_date = "We have now received an offer for it. If you're interested, please let me know by January 15, 2099."
-
-// The notices to Finn with these numbers and this news, as they're printed.
-fn notices_to_finn(title: Str, notices: [(Int, Str)]) -> Text {
-  notices
-    .map(((number, news)) => """
-      --- {title.lower_ascii()}, letter #{number} ---
-      To: Finn Doyle <finn@quill.example>
-      Subject: An offer for {title}
-
-      Dear Finn Doyle,
-
-      I sent you {title}, by Ida, on January 1, 2026. {news}
-
-      Best wishes,
-      Maya Okafor
-
-      """)
-    .join("\n")
-}
-
 test "a notice of a losing offer that's drafted after the sale doesn't ask for a bid"
     with scenarios {
   with_offer(() => {
@@ -1236,15 +1169,6 @@ test "a notice of a losing offer that's drafted after the sale doesn't ask for a
     letter = notices_to_finn("Salt", [(11, sale_news)])
     expect rounds("run").ends_with("  #11  a notice to finn of offer #9  new, below\n\n{letter}")
     expect rounds("letters salt") == letter
-  })
-}
-
-// Leaves two notices to Finn waiting: #6 of Ann's offer, and #7 of Dev's, which has a date.
-fn with_rival_offers(scene: fn()) {
-  with_offer(() => {
-    _ = rounds("offered salt dev --answer-by 2099-01-15")
-    _ = rounds("run")
-    scene()
   })
 }
 
@@ -1389,54 +1313,6 @@ test "names may have spaces and be in any script" with scenarios {
     _ = rounds("submit 'CAFÉ NOIR' dev --on 2025-01-01")
     expect rounds("run").contains("(then: rounds sent 'café noir' NUMBER)")
   })
-}
-
-const two_publishers = """
-  agent: Maya Okafor
-  patience: 2 weeks
-  publisher: Harbor House
-  rule: one per division
-  division: Tern
-  editor: ann
-  name: Ann Lee
-  replies in: 4 weeks
-  editor: ben
-  name: Ben Ortiz
-  division: Gull
-  editor: cleo
-  name: Cleo Marsh
-  publisher: Quill & Co
-  rule: no limit
-  division: Quill
-  editor: dev
-  name: Dev Rao
-  replies in: 10 days
-  editor: finn
-  name: Finn Doyle
-
-  """
-
-const sent_to_ann =
-  `{"submitted":["ann",{"publisher":"Harbor House","division":"Tern","rule":"one_per_division"}]}`
-
-const sent_to_ben =
-  `{"submitted":["ben",{"publisher":"Harbor House","division":"Tern","rule":"one_per_division"}]}`
-
-const sent_to_cleo =
-  `{"submitted":["cleo",{"publisher":"Harbor House","division":"Gull","rule":"one_per_division"}]}`
-
-const sent_to_dev =
-  `{"submitted":["dev",{"publisher":"Quill & Co","division":"Quill","rule":"no_limit"}]}`
-
-// Writes those publishers, and records of salt with these dates and events, and goes to a day after
-// them all. The JSON is written by hand, so that these tests also check the saved layout.
-fn write_history(events: [(Str, Str)], round_size: Int = 3) {
-  details = `{"title":"Salt","author":"Ida Frost","genres":[],"round_size":` + "{round_size}}"
-  entries = events.map(((on, event)) => `{"on":"` + on + `","event":` + event + "}")
-  book = `{"details":` + details + `,"entries":[` + entries.join(",") + "]}"
-  write_file("records.json", `{"books":{"salt":` + book + "}}")
-  write_file("publishers.txt", two_publishers)
-  go_to_day(365)
 }
 
 test "one reader goes quiet while another is given more time" with scenarios {
