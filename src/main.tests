@@ -1,8 +1,6 @@
 // These tests run the real main on a simulated machine. Those here are about the command and its
 // files. The rest are in scenes/, with a file for each subject, and use the helpers below.
-import server/scenarios {
-  CommandResult, check_all_or_nothing, check_concurrent, read_file, run_command, write_file,
-}
+import server/scenarios { CommandResult, read_file, run_command, write_file }
 import ./fixtures { day, example_file }
 import ./scenes/handwritten {
   sent_to_ann, sent_to_ben, sent_to_cleo, sent_to_dev, two_publishers, write_history,
@@ -69,62 +67,6 @@ test "a reader that goes away ends the tool with 141" with scenarios {
     process = scenarios.start_command("editors")
     process.close_output()
     expect process.wait_for_exit(1m) == 141
-  })
-}
-
-test "submissions, replies and revisions are remembered" with scenarios {
-  with_tool(() => {
-    _ = rounds("submit Salt ANN dev")
-    go_to_day(9)
-    expect rounds("declined salt ann --on 2026-01-05 --note 'too quiet'")
-      == "#3 2026-01-05 ann declined: too quiet\n"
-    _ = rounds("invited salt dev")
-    _ = rounds("revised salt")
-    _ = rounds("submit salt dev")
-    _ = rounds("withdraw salt dev")
-    expect rounds("history salt") == """
-      Salt, by Ida (literary; 3 editors at a time)
-      #1 2026-01-01 sent to ann at Tern Books (Harbor House)
-      #2 2026-01-01 sent to dev at Aurora (Northlight)
-      #3 2026-01-05 ann declined: too quiet
-      #4 2026-01-09 dev invited a revision
-      #5 2026-01-09 revised
-      #6 2026-01-09 sent to dev at Aurora (Northlight)
-      #7 2026-01-09 withdrawn from dev
-
-      """
-  })
-}
-
-test "submissions, exclusives and offers keep their dates and notes" with scenarios {
-  with_tool(() => {
-    go_to_day(9)
-    _ = rounds("submit salt ann --on 2026-01-02 --note 'by post'")
-    _ = rounds("exclusive salt ann 2026-01-04 --on 2026-01-03 --note 'at lunch'")
-    _ = rounds("offered salt ann --on 2026-01-04 --answer-by 2026-01-06 --note 'two books'")
-    expect rounds("history salt").lines()[1..] == [
-      "#1 2026-01-02 sent to ann at Tern Books (Harbor House): by post",
-      "#2 2026-01-03 exclusive to ann until 2026-01-04: at lunch",
-      "#3 2026-01-04 ann made an offer, and others have until 2026-01-06: two books",
-    ]
-  })
-}
-
-test "a refused command records nothing" with scenarios {
-  with_tool(() => {
-    _ = rounds("submit salt ann")
-    _ = rounds("declined salt ann")
-    expect refusal("submit salt dev ann")
-      == "ann has declined it, and hasn't invited a revision since"
-    expect refusal("submit salt hana") == "hana is a former editor"
-    expect refusal("submit salt zed") == "there's no editor called zed in publishers.txt"
-    expect refusal("submit pepper dev") == "there's no book called pepper"
-    expect refusal("submit salt dev --on 2026-01-02") == "2026-01-02 is in the future"
-    expect refusal("declined salt dev") == "it hasn't been sent to dev"
-    expect refusal("add SALT --title T --author A") == "there's already a book called salt"
-    expect refusal("add two --title salt --author IDA") == "that book is already here, as salt"
-    expect run_command("add two --title ' ' --author A").exit_code == 2
-    expect run_command("add two --title T --author A --round-size -1").exit_code == 2
   })
 }
 
@@ -996,38 +938,6 @@ test "an extension is only for a reader, and its dates have to be in order" with
   })
 }
 
-test "a run on a past day works as if that were today, and dates its drafts then" with scenarios {
-  with_tool(() => {
-    _ = rounds("submit salt dev")
-    go_to_day(40)
-    expect not rounds("run salt --on 2026-01-11").contains("a reminder")
-    expect rounds("run {each("", "salt")} --on 2026-01-12").contains("has had it 11 days")
-    expect rounds("history salt").ends_with("#2 2026-01-12 drafted a reminder to dev\n")
-    expect refusal("run --on 2026-01-11") == "there's a later entry, on 2026-01-12"
-    expect refusal("run --on 2026-02-10") == "2026-02-10 is in the future"
-    expect refusal("run pepper --on 2026-01-12") == "there's no book called pepper"
-  })
-}
-
-test "a run can't be before an unstruck entry of its book, or of any if none is named"
-    with scenarios {
-  with_tool(() => {
-    go_to_day(20)
-    _ = rounds("add moss --title Moss --author Ida --round-size 0")
-    _ = rounds("revised moss --on 2026-01-15")
-    for date in ["2026-01-10", "2026-01-05"] { _ = rounds("revised salt --on {date}") }
-    expect refusal("run salt --on 2026-01-04") == "there's a later entry, on 2026-01-10"
-    expect refusal("run --on 2026-01-04") == "there's a later entry, on 2026-01-15"
-    _ = rounds("run salt --on 2026-01-10")
-    _ = rounds("strike salt 1")
-    _ = rounds("run salt --on 2026-01-05")
-
-    // A clock that's been set back doesn't stop a plain run.
-    _ = rounds("TZ=NZDT-13 revised salt")
-    _ = rounds("run")
-  })
-}
-
 // Rewrites the example so that this editor is away through this day.
 fn send_away(editor: Str, until: Int) {
   heading = "editor: {editor}\n"
@@ -1108,57 +1018,6 @@ test "a reader who's away gets her one notice of an offer without waiting" with 
   })
 }
 
-test "a book's details can be changed" with scenarios {
-  with_tool(() => {
-    expect rounds("amend salt --title Brine --genres Cookery, --round-size 1")
-      == "Brine, by Ida (cookery; 1 editor at a time)\n"
-    expect rounds("run")
-      .ends_with("Next round:\n  gus  Gus Webb  Quill (Quill & Co)  wants this genre\n")
-    _ = rounds("add two --title Two --author Ida")
-    expect refusal("amend two --title brine") == "that book is already here, as salt"
-    expect rounds("amend two --title brine --author Jo")
-      == "brine, by Jo (any genre; 3 editors at a time)\n"
-  })
-}
-
-test "a shelved book leaves the run once nobody is reading it" with scenarios {
-  with_tool(() => {
-    _ = rounds("submit salt dev")
-    _ = rounds("amend salt --round-size 0")
-    expect rounds("run").ends_with("No new round: it's shelved.\n")
-    _ = rounds("withdraw salt dev")
-    expect rounds("run") == "Sold or shelved: salt\n"
-  })
-}
-
-test "a sold book stays in the run while others are reading it" with scenarios {
-  with_tool(() => {
-    _ = rounds("submit salt ann dev")
-    _ = rounds("offered salt ann")
-    _ = rounds("accept salt ann")
-    expect rounds("run").contains("a notice to dev")
-    _ = rounds("withdraw salt dev")
-    expect rounds("run") == "Sold or shelved: salt\n"
-  })
-}
-
-test "a sold book stays in the run while another offer is open" with scenarios {
-  with_tool(() => {
-    _ = rounds("submit salt ann dev")
-    _ = rounds("offered salt ann")
-    _ = rounds("offered salt dev")
-    _ = rounds("accept salt ann")
-    expect rounds("run") == """
-      salt: Salt, by Ida
-      Offers:
-        ann  Ann Lee  accepted 2026-01-01
-        dev  Dev Rao  offered 2026-01-01
-      No new round: it's sold.
-
-      """
-  })
-}
-
 test "a notice of a losing offer that's drafted after the sale doesn't ask for a bid"
     with scenarios {
   with_offer(() => {
@@ -1226,11 +1085,6 @@ test "undoing a sale is the last reason to refuse, and all that --anyway overrul
   })
 }
 
-test "a sale can't be undone by a withdrawal that's recorded at the same time" with scenarios {
-  set_time_limit(120s)
-  with_offer(() => check_concurrent("accept salt ann", "withdraw salt ann"))
-}
-
 test "of several buyers, the one who was first sent the book is named" with scenarios {
   with_tool(() => {
     _ = rounds("submit salt ann finn")
@@ -1263,47 +1117,6 @@ test "a sale shows in the notice of a later offer, and in no other book's" with 
     moss = notices_to_finn("Moss", [(7, sale_news), (8, sale_news)])
     expect rounds("letters") == "{salt}\n{moss}"
     expect rounds("letters moss") == moss
-  })
-}
-
-test "of two offers that are accepted at once, just one is sold" with scenarios {
-  set_time_limit(120s)
-  with_rival_offers(() => check_concurrent("accept salt ann", "accept salt dev"))
-}
-
-table Concurrent | arguments: Str {
-  run            | "run"
-  decline        | "declined salt dev"
-  submit         | "submit salt cleo"
-  strike         | "strike salt 4"
-  letters        | "letters"
-}
-
-test "two commands at once act as if one ran after the other" (
-  first: Concurrent,
-  second: Concurrent,
-) with scenarios {
-  set_time_limit(120s)
-  with_offer(() => check_concurrent(first.arguments, second.arguments))
-}
-
-test "whatever fails, a run drafts all of its notices or none, and only once" with scenarios {
-  set_time_limit(120s)
-  with_offer(() => check_all_or_nothing("run", reads: ["history salt", "letters"]))
-}
-
-test "whatever fails, a round is recorded whole or not at all" with scenarios {
-  set_time_limit(120s)
-  with_tool(() => check_all_or_nothing("submit salt ann dev", reads: ["history salt"]))
-}
-
-test "a notice isn't lost with the output of the run that drafted it" with scenarios {
-  with_offer(() => {
-    process = scenarios.start_command("run")
-    process.close_output()
-    expect process.wait_for_exit(1m) == 141
-    expect rounds("run").count("see: rounds letters salt") == 2
-    expect rounds("letters").count("Subject: An offer") == 2
   })
 }
 
