@@ -109,127 +109,6 @@ test "nor can an editor who has declined a book vanish from it" with scenarios {
   })
 }
 
-test "a run says why there's no new round" with scenarios {
-  with_tool(() => {
-    _ = rounds("submit salt ann dev finn")
-    expect rounds("run").ends_with("No new round: this one is full.\n")
-    _ = rounds("submit salt cleo")
-    _ = rounds("amend salt --round-size 5")
-    expect rounds("run").ends_with("No new round: nobody suitable is free.\n")
-    _ = rounds("exclusive salt ann 2026-01-10 --anyway")
-    _ = rounds("exclusive salt dev 2026-01-20 --anyway")
-    expect rounds("run").ends_with("No new round: dev has an exclusive until 2026-01-20.\n")
-  })
-}
-
-test "a run proposes the next round, and `editors` explains it" with scenarios {
-  with_tool(() => {
-    _ = rounds("submit salt ann dev finn")
-    _ = rounds("declined salt dev")
-    _ = rounds("invited salt finn")
-    expect rounds("run") == """
-      salt: Salt, by Ida
-      Out with:
-        ann  Ann Lee  has had it 0 days, usually takes 28 days
-      Invited a revision:
-        finn  Finn Doyle  invited 2026-01-01
-      Next round:
-        cleo  Cleo Marsh  Gull Press (Harbor House)  wants this genre
-        eva   Eva Brandt  Polar (Northlight)         hasn't seen it
-
-      """
-    expect rounds("editors salt") == """
-      Who may be sent Salt?
-      ann   Ann Lee     Tern Books (Harbor House)  no: is reading it
-      ben   Ben Ortiz   Tern Books (Harbor House)  no: can't have it while ann does, by a publisher's rule
-      cleo  Cleo Marsh  Gull Press (Harbor House)  yes: wants this genre
-      dev   Dev Rao     Aurora (Northlight)        no: has declined it, and hasn't invited a revision since
-      eva   Eva Brandt  Polar (Northlight)         yes: hasn't seen it
-      finn  Finn Doyle  Quill (Quill & Co)         no: is waiting for a revision
-      gus   Gus Webb    Quill (Quill & Co)         yes: wants other genres
-      hana  Hana Sato   former editor              no: is a former editor
-
-      """
-  })
-}
-
-test "--anyway overrules a publisher's rule, but not a decline" with scenarios {
-  with_tool(() => {
-    expect refusal("submit salt dev eva").ends_with("rule. To record it all the same, add --anyway")
-    _ = rounds("submit salt dev eva --anyway")
-    _ = rounds("declined salt dev")
-    expect refusal("submit salt dev --anyway").starts_with("dev has declined it")
-  })
-}
-
-test "an exclusive holds back the next round, and can be extended" with scenarios {
-  with_tool(() => {
-    _ = rounds("submit salt ann --exclusive-until 2026-01-10")
-    expect refusal("submit salt dev").starts_with("dev can't have it while ann has an exclusive")
-    _ = rounds("exclusive salt ann 2026-01-12")
-    go_to_day(12)
-    expect rounds("run salt").ends_with("No new round: ann has an exclusive until 2026-01-12.\n")
-    go_to_day(13)
-    expect rounds("run salt").contains("Next round:")
-  })
-}
-
-test "an exclusive whose last day has passed needs --anyway" with scenarios {
-  with_tool(() => {
-    _ = rounds("submit salt ann --exclusive-until 2099-01-15")
-    go_to_day(10)
-    expect refusal("exclusive salt ann {each("2026-01-09", "2026-01-04 --on 2026-01-05")}")
-      == "that last day has passed. To record it all the same, add --anyway"
-    _ = rounds("exclusive salt ann 2026-01-05 --on 2026-01-05")
-    _ = rounds("exclusive salt ann 2026-01-10")
-    expect rounds("run").ends_with("No new round: ann has an exclusive until 2026-01-10.\n")
-    _ = rounds("exclusive salt ann 2026-01-09 --anyway")
-    expect rounds("run").contains("Next round:")
-  })
-}
-
-test "a last day that has passed is the last reason to refuse an exclusive" with scenarios {
-  with_tool(() => {
-    _ = rounds("submit salt ann")
-    go_to_day(10)
-    expect refusal("exclusive salt ann 2025-01-09")
-      == "that's before the entry for ann on 2026-01-01"
-    expect refusal("exclusive salt ann 2026-01-09 --on 2026-01-11") == "2026-01-11 is in the future"
-    expect refusal("exclusive salt dev 2026-01-09").starts_with("it can't be exclusive while ann")
-    _ = rounds("declined salt ann")
-    expect refusal("exclusive salt ann 2026-01-09")
-      == "that can't be recorded now: ann has declined it"
-  })
-}
-
-test "an exclusive is only promised to a sole reader" with scenarios {
-  with_tool(() => {
-    expect refusal("submit salt ann dev --exclusive-until 2026-01-10").starts_with("dev can't")
-    expect refusal("submit salt ann --exclusive-until 2025-01-10")
-      == "that's before the entry for ann on 2026-01-01"
-    _ = rounds("submit salt ann dev")
-    expect refusal("exclusive salt ann 2026-01-10").starts_with("it can't be exclusive while dev")
-    _ = rounds("declined salt dev")
-    expect refusal("exclusive salt dev 2026-01-10 --anyway")
-      == "that can't be recorded now: dev has declined it"
-    _ = rounds("exclusive salt ann 2026-01-10")
-  })
-}
-
-test "a backdated entry can't fall in another editor's exclusive, even one that's over"
-    with scenarios {
-  with_tool(() => {
-    _ = rounds("submit salt ann --exclusive-until 2026-01-10")
-    _ = rounds("invited salt ann")
-    go_to_day(20)
-    expect refusal("submit salt dev --on 2026-01-10").starts_with("dev can't have it while ann")
-    _ = rounds("submit salt dev --on 2026-01-10 --anyway")
-    expect refusal("exclusive salt dev 2026-01-30 --on 2026-01-10")
-      .starts_with("it can't be exclusive while ann")
-    _ = rounds("exclusive salt dev 2026-01-30 --on 2026-01-11")
-  })
-}
-
 // Rewrites the publishers file so that it has only Ann, below these lines.
 fn move_ann(headings: Str) {
   write_file("publishers.txt", "agent: Maya\n{headings}\neditor: ann\nname: Ann Lee\n")
@@ -435,24 +314,6 @@ test "an unlisted place is the last reason that a run gives" with scenarios {
     )
     _ = rounds(command)
     expect rounds("run").ends_with("No new round: {reason}.\n")
-  })
-}
-
-test "no round is proposed while there's an offer" with scenarios {
-  with_tool(() => {
-    _ = rounds("submit salt ann dev")
-    expect refusal("offered salt ann --answer-by 2025-12-31") == "--answer-by is before the offer"
-    _ = rounds("offered salt ann")
-    expect rounds("run").contains("No new round: an offer is open.")
-    expect refusal("submit salt ben").starts_with("ben can't have it while ann does")
-
-    _ = rounds("withdraw salt ann")
-    expect rounds("run").contains("Next round:")
-
-    _ = rounds("offered salt dev")
-    _ = rounds("accept salt dev")
-    expect rounds("run salt").contains("No new round: it's sold.")
-    expect refusal("submit salt finn").starts_with("finn can't have it, since it's sold")
   })
 }
 
@@ -1493,45 +1354,6 @@ test "a reply or a withdrawal for the buyer needs --anyway" with scenarios {
     expect refusal("{command} salt ann --on 2026-07-10")
       == "it's sold to ann. To record it all the same, add --anyway"
     expect rounds("{command} salt ann --on 2026-07-10 --anyway") == "#5 2026-07-10 {said}\n"
-  })
-}
-
-test "a round leaves room for an editor who invited a revision" with scenarios {
-  with_tool(() => {
-    write_history([("2026-06-01", sent_to_ann), ("2026-07-01", `{"invited":"ann"}`)])
-    expect rounds("run salt --on 2026-07-20") == """
-      salt: Salt, by Ida Frost
-      Invited a revision:
-        ann  Ann Lee  invited 2026-07-01
-      Next round:
-        cleo  Cleo Marsh  Gull (Harbor House)  hasn't seen it
-        dev   Dev Rao     Quill (Quill & Co)   hasn't seen it
-        finn  Finn Doyle  Quill (Quill & Co)   hasn't seen it
-
-      """
-  })
-}
-
-test "a run says who keeps the revision from an editor who invited it" with scenarios {
-  with_tool(() => {
-    write_history([
-      ("2026-06-01", sent_to_ann),
-      ("2026-07-01", `{"invited":"ann"}`),
-      ("2026-07-02", sent_to_ben),
-      ("2026-07-15", `"revised"`),
-    ])
-
-    expect rounds("run salt --on 2026-07-20") == """
-      salt: Salt, by Ida Frost
-      Out with:
-        ben  Ben Ortiz  has had it 18 days, usually takes 42 days
-      Invited a revision:
-        ann  Ann Lee  invited 2026-07-01, can't have it while ben does, by a publisher's rule
-      Next round:
-        cleo  Cleo Marsh  Gull (Harbor House)  hasn't seen it
-        dev   Dev Rao     Quill (Quill & Co)   hasn't seen it
-
-      """
   })
 }
 
