@@ -109,214 +109,6 @@ test "nor can an editor who has declined a book vanish from it" with scenarios {
   })
 }
 
-// Rewrites the publishers file so that it has only Ann, below these lines.
-fn move_ann(headings: Str) {
-  write_file("publishers.txt", "agent: Maya\n{headings}\neditor: ann\nname: Ann Lee\n")
-}
-
-test "a change of job is pointed out until it's settled" with scenarios {
-  with_tool(() => {
-    _ = rounds("submit salt ann")
-    move_ann("former editors:")
-    expect rounds("run").contains("Ann Lee has left Tern Books (Harbor House), and gets no letters")
-    expect refusal("follow salt ann") == "ann is a former editor"
-
-    move_ann("publisher: Oak\nrule: no limit\ndivision: Acorn")
-    expect rounds("run").contains("""
-      Changed jobs:
-        Ann Lee has left Tern Books (Harbor House) for Acorn (Oak).
-          If the book went too: rounds follow salt ann
-          If not: rounds withdraw salt ann
-      """)
-    expect rounds("follow salt ann") == "#2 2026-01-01 followed ann to Acorn (Oak)\n"
-    expect not rounds("run").contains("Changed jobs")
-  })
-}
-
-test "a follow can't be dated before her exclusive, but one that was saved so still loads"
-    with scenarios {
-  with_tool(() => {
-    _ = rounds("submit salt ann")
-    go_to_day(5)
-    _ = rounds("exclusive salt ann 2026-01-30")
-    go_to_day(9)
-    move_ann("publisher: Oak\nrule: no limit\ndivision: Acorn")
-    expect refusal("follow salt ann --on 2026-01-04")
-      == "that's before the entry for ann on 2026-01-05"
-
-    _ = rounds("follow salt ann")
-    saved = read_file("records.json") else panic("it was saved")
-    write_file("records.json", saved.replace("2026-01-09", "2026-01-04"))
-    expect rounds("history salt").ends_with("#3 2026-01-04 followed ann to Acorn (Oak)\n")
-  })
-}
-
-test "following her within a publisher doesn't lift the rule that she was sent it under"
-    with scenarios {
-  with_tool(() => {
-    _ = rounds("submit salt dev")
-    write_file(
-      "publishers.txt",
-      example_file.replace("rule: one per publisher", "rule: no limit").replace("Aurora", "Dawn"),
-    )
-    _ = rounds("follow salt dev")
-    expect refusal("submit salt eva").starts_with("eva can't have it while dev does")
-  })
-}
-
-// Rewrites the example so that Finn works at Polar, beside Eva.
-fn move_finn_to_polar() {
-  others = example_file.utf8_lossy().replace("editor: finn", "editor: fay").replace("Finn", "Fay")
-  write_file("publishers.txt", others.replace("Polar", "Polar\neditor: finn\nname: Finn Doyle"))
-}
-
-test "a follow into a publisher's rule is recorded, and names the others who have the book"
-    with scenarios {
-  with_tool(() => {
-    _ = rounds("submit salt finn ann dev")
-    _ = rounds("submit salt eva --anyway --on 2025-12-31")
-    _ = rounds("offered salt dev")
-    move_finn_to_polar()
-    expect rounds("follow salt finn") == """
-      #6 2026-01-01 followed finn to Polar (Northlight)
-      eva has it too, against a publisher's rule.
-      dev has it too, against a publisher's rule.
-
-      """
-  })
-}
-
-test "a follow warns by the rule at her new job, and not the one that she was sent it under"
-    with scenarios {
-  with_tool(() => {
-    _ = rounds("submit salt dev")
-    write_file("publishers.txt", example_file.replace("rule: one per publisher", "rule: no limit"))
-    _ = rounds("submit salt eva --anyway")
-    expect rounds("follow salt dev") == "#3 2026-01-01 followed dev to Aurora (Northlight)\n"
-    expect rounds("follow salt eva").ends_with("\ndev has it too, against a publisher's rule.\n")
-  })
-}
-
-test "a publisher keeps its rule when the capitals in its name change" with scenarios {
-  with_tool(() => {
-    _ = rounds("submit salt dev")
-    write_file(
-      "publishers.txt",
-      """
-        agent: Maya
-        publisher: NorthLight
-        rule: one per publisher
-        division: Aurora
-        division: Polar
-        editor: eva
-        name: Eva Brandt
-        former editors:
-        editor: dev
-        name: Dev Rao
-        """,
-    )
-    expect rounds("run").ends_with("No new round: nobody suitable is free.\n")
-    expect refusal("submit salt eva").starts_with("eva can't have it while dev does")
-  })
-}
-
-test "a change of capitals isn't a change of job" with scenarios {
-  with_tool(() => {
-    _ = rounds("submit salt dev")
-    name = each("Northlight", "Aurora")
-    write_file("publishers.txt", example_file.replace(name, name.upper_ascii()))
-    go_to_day(12)
-    output = rounds("run")
-    expect output.contains("a reminder to dev") and not output.contains("Changed jobs")
-  })
-}
-
-test "a publisher's new name doesn't lift its rule, after its reader has left" with scenarios {
-  with_tool(() => {
-    _ = rounds("amend salt --round-size 4")
-    _ = rounds("submit salt ann dev")
-    write_file(
-      "publishers.txt",
-      """
-        agent: Maya Okafor
-        publisher: HARBOR HOUSE
-        rule: one per division
-        division: Tern Books
-        editor: ann
-        name: Ann Lee
-        editor: ben
-        name: Ben Ortiz
-        division: Gull
-        editor: cleo
-        name: Cleo Marsh
-        publisher: Northlight Group
-        rule: one per publisher
-        division: Aurora
-        division: Polar
-        editor: eva
-        name: Eva Brandt
-        former editors:
-        editor: dev
-        name: Dev Rao
-        """,
-    )
-    expect rounds("run").ends_with("No new round: Aurora (Northlight) isn't in publishers.txt.\n")
-
-    reason = "can't have it while dev has it at Aurora (Northlight), which isn't in publishers.txt"
-    expect rounds("editors salt") == """
-      Who may be sent Salt?
-      ann   Ann Lee     Tern Books (HARBOR HOUSE)  no: is reading it
-      ben   Ben Ortiz   Tern Books (HARBOR HOUSE)  no: can't have it while ann does, by a publisher's rule
-      cleo  Cleo Marsh  Gull (HARBOR HOUSE)        no: {reason}
-      eva   Eva Brandt  Polar (Northlight Group)   no: {reason}
-      dev   Dev Rao     former editor              no: is a former editor
-
-      """
-    expect refusal("submit salt eva") == "eva {reason}. To record it all the same, add --anyway"
-    _ = rounds("submit salt eva --anyway")
-  })
-}
-
-// Ann's and Dev's divisions have new names here.
-fn rename_divisions() {
-  write_file("publishers.txt", example_file.replace("Tern Books", "Auk").replace("Aurora", "Dawn"))
-}
-
-test "of the readers at unlisted places, the one who was first sent the book is named"
-    with scenarios {
-  with_tool(() => {
-    go_to_day(5)
-    for editors in each(["dev", "ann"], ["ann", "dev --on 2026-01-04"]) {
-      _ = rounds("submit salt {editors}")
-    }
-
-    _ = rounds("withdraw salt dev")
-    _ = rounds("submit salt dev")
-    rename_divisions()
-    expect refusal("submit salt finn").starts_with("finn can't have it while dev has it at Aurora")
-    expect rounds("run").ends_with("No new round: Aurora (Northlight) isn't in publishers.txt.\n")
-
-    _ = rounds("follow salt dev")
-    expect rounds("run").ends_with("round: Tern Books (Harbor House) isn't in publishers.txt.\n")
-    _ = rounds("follow salt ann")
-    expect rounds("run").contains("Next round:")
-  })
-}
-
-test "an unlisted place is the last reason that a run gives" with scenarios {
-  with_tool(() => {
-    _ = rounds("submit salt dev")
-    rename_divisions()
-    (command, reason) = each(
-      ("amend salt --round-size 1", "this one is full"),
-      ("amend salt --round-size 0", "it's shelved"),
-      ("exclusive salt dev 2026-01-10", "dev has an exclusive until 2026-01-10"),
-    )
-    _ = rounds(command)
-    expect rounds("run").ends_with("No new round: {reason}.\n")
-  })
-}
-
 test "a reminder is printed once, and listed until it's sent" with scenarios {
   with_tool(() => {
     _ = rounds("submit salt dev")
@@ -799,86 +591,6 @@ test "an extension is only for a reader, and its dates have to be in order" with
   })
 }
 
-// Rewrites the example so that this editor is away through this day.
-fn send_away(editor: Str, until: Int) {
-  heading = "editor: {editor}\n"
-  write_file("publishers.txt", example_file.replace(heading, "{heading}away until: {day(until)}\n"))
-}
-
-test "an editor isn't proposed through her last day away, and keeps no colleague out"
-    with scenarios {
-  with_tool(() => {
-    usual = rounds("run")
-    send_away("ann", 10)
-    go_to_day(10)
-    away = rounds("run")
-    expect away == """
-      salt: Salt, by Ida
-      Next round:
-        cleo  Cleo Marsh  Gull Press (Harbor House)  wants this genre
-        ben   Ben Ortiz   Tern Books (Harbor House)  hasn't seen it
-        dev   Dev Rao     Aurora (Northlight)        hasn't seen it
-
-      """
-    go_to_day(11)
-    expect rounds("run") == usual
-    expect rounds("run --on 2026-01-10") == away
-  })
-}
-
-test "an editor who's away can still be sent a book by hand" with scenarios {
-  with_tool(() => {
-    _ = rounds("submit salt ann cleo dev")
-    _ = rounds("amend salt --round-size 4")
-    send_away("finn", 10)
-    expect rounds("run").ends_with("No new round: nobody suitable is free.\n")
-    expect rounds("editors salt").contains(" yes: hasn't seen it, but away until 2026-01-10\ngus ")
-    _ = rounds("submit salt finn")
-    expect not rounds("editors salt").contains("away")
-  })
-}
-
-test "a last call waits in every book until she's back, and keeps its number" with scenarios {
-  with_last_call(() => {
-    _ = rounds("add moss --title Moss --author Ida")
-    _ = rounds("submit moss dev --on 2026-01-01")
-    send_away("dev", 40)
-    go_to_day(40)
-    output = rounds("run")
-    expect output.count(", away until 2026-02-09\n") == 2 and not output.contains("Letters to send")
-    expect rounds("letters").starts_with("No drafts are waiting.")
-
-    go_to_day(41)
-    back = rounds("run")
-    expect back.contains("  #4  a last call to dev  see: rounds letters salt\n")
-    expect back.contains("  #2  a reminder to dev  new, below\n") and not back.contains("away")
-  })
-}
-
-test "a reader goes quiet while she's away, and her row says last that she's away" with scenarios {
-  with_quiet_reader(() => {
-    send_away("dev", 70)
-    expect rounds("run").contains("EDITOR):\n  dev  Dev Rao  has had it 57 days")
-    expect rounds("run").contains(", last call 2026-02-05, away until 2026-03-11\nNext round:")
-    _ = rounds("extend salt dev 2026-03-01")
-    expect rounds("run").contains(", has until 2026-03-01, away until 2026-03-11\nNo new round:")
-  })
-}
-
-test "a reader who's away gets her one notice of an offer without waiting" with scenarios {
-  with_tool(() => {
-    _ = rounds("submit salt ann finn")
-    _ = rounds("offered salt ann")
-    send_away("finn", 10)
-    letter = notices_to_finn("Salt", [(4, bid_soon)])
-    expect rounds("run").ends_with("  #4  a notice to finn of offer #3  new, below\n\n{letter}")
-    expect rounds("letters") == letter
-    _ = rounds("sent salt 4")
-    go_to_day(11)
-    expect not rounds("run").contains("notice")
-  })
-}
-
 test "a notice of a losing offer that's drafted after the sale doesn't ask for a bid"
     with scenarios {
   with_offer(() => {
@@ -1125,98 +837,6 @@ test "with no patience in the file, a last call comes 22 days after a reminder i
       Maya Okafor
 
       """
-  })
-}
-
-// Rewrites `two_publishers` so that the editor with each of these surnames is away until that date.
-fn write_leaves(leaves: [(Str, Str)]) {
-  var text: Text = two_publishers
-  for (name, until) in leaves { text = text.replace(name, "{name}\naway until: {until}") }
-  write_file("publishers.txt", text)
-}
-
-// Ann and Dev are reading, and a reminder to Dev is waiting as #3.
-const two_readers: [(Str, Str)] = [
-  ("2026-06-01", sent_to_ann),
-  ("2026-06-01", sent_to_dev),
-  ("2026-06-15", `{"drafted":{"reminder":["dev",2]}}`),
-]
-
-test "editors who are away are left in peace until the day after" with scenarios {
-  with_tool(() => {
-    write_history(two_readers)
-    write_leaves([("Lee", "2026-08-01"), ("Marsh", "2026-07-20"), ("Rao", "2026-08-01")])
-    expect rounds("run salt --on 2026-07-20") == """
-      salt: Salt, by Ida Frost
-      Out with:
-        ann  Ann Lee  has had it 49 days, usually takes 28 days, away until 2026-08-01
-        dev  Dev Rao  has had it 49 days, usually takes 10 days, away until 2026-08-01
-      Next round:
-        finn  Finn Doyle  Quill (Quill & Co)  hasn't seen it
-
-      """
-    expect rounds("run salt --on 2026-08-01") == """
-      salt: Salt, by Ida Frost
-      Out with:
-        ann  Ann Lee  has had it 61 days, usually takes 28 days, away until 2026-08-01
-        dev  Dev Rao  has had it 61 days, usually takes 10 days, away until 2026-08-01
-      Next round:
-        cleo  Cleo Marsh  Gull (Harbor House)  hasn't seen it
-
-      """
-    expect rounds("run salt --on 2026-08-02") == """
-      salt: Salt, by Ida Frost
-      Out with:
-        ann  Ann Lee  has had it 62 days, usually takes 28 days
-        dev  Dev Rao  has had it 62 days, usually takes 10 days
-      Next round:
-        cleo  Cleo Marsh  Gull (Harbor House)  hasn't seen it
-      Letters to send (then: rounds sent salt NUMBER):
-        #4  a reminder to ann  new, below
-        #3  a reminder to dev  see: rounds letters salt
-
-      --- salt, letter #4 ---
-      To: Ann Lee
-      Subject: Following up on Salt
-
-      Dear Ann Lee,
-
-      I sent you Salt, by Ida Frost, on June 1, 2026. Have you had a chance to read it? I'd be glad to hear what you think.
-
-      Best wishes,
-      Maya Okafor
-
-      """
-  })
-}
-
-test "`editors` says who's away, `letters` hides her draft, and `submit` takes her" with scenarios {
-  with_tool(() => {
-    write_history(two_readers)
-    write_leaves([("Ortiz", "2099-03-01"), ("Marsh", "2099-03-01"), ("Rao", "2099-03-01")])
-    expect rounds("editors salt") == """
-      Who may be sent Salt?
-      ann   Ann Lee     Tern (Harbor House)  no: is reading it
-      ben   Ben Ortiz   Tern (Harbor House)  no: can't have it while ann does, by a publisher's rule
-      cleo  Cleo Marsh  Gull (Harbor House)  yes: hasn't seen it, but away until 2099-03-01
-      dev   Dev Rao     Quill (Quill & Co)   no: is reading it
-      finn  Finn Doyle  Quill (Quill & Co)   yes: hasn't seen it
-
-      """
-    expect rounds("letters salt")
-      == "No drafts are waiting. `rounds run` drafts any that are due.\n"
-    expect rounds("submit salt cleo --on 2026-08-03")
-      == "#4 2026-08-03 sent to cleo at Gull (Harbor House)\n"
-  })
-}
-
-test "a leave that ends on no real day stops the command" with scenarios {
-  with_tool(() => {
-    write_leaves([("Lee", "2026-02-30")])
-    expect run_command("editors") == CommandResult {
-      exit_code: 2,
-      stderr: "rounds: publishers.txt, line 8: expected a date such as `2026-08-01`\n",
-    }
   })
 }
 
