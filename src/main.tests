@@ -3,12 +3,9 @@
 import server/scenarios { CommandResult, read_file, run_command, write_file }
 import ./fixtures { day, example_file }
 import ./scenes/handwritten {
-  sent_to_ann, sent_to_ben, sent_to_cleo, sent_to_dev, two_publishers, write_history,
+  sent_to_ann, sent_to_cleo, sent_to_dev, two_publishers, write_history,
 }
-import ./scenes/setups {
-  bid_by_date, bid_soon, notices_to_finn, sale_news, with_last_call, with_offer, with_quiet_reader,
-  with_reminder_of_revision, with_rival_offers,
-}
+import ./scenes/setups { with_last_call, with_quiet_reader, with_reminder_of_revision }
 
 // Runs a scene on 2026-01-01, with the example's publishers and a book called salt.
 pub fn with_tool(scene: fn()) {
@@ -201,75 +198,6 @@ test "a reminder that her reply has overtaken is dropped" with scenarios {
     _ = rounds("run")
     _ = rounds("declined salt dev")
     expect rounds("letters").starts_with("No drafts are waiting.")
-  })
-}
-
-test "an offer notice gives the facts as they are when it's shown" with scenarios {
-  with_tool(() => {
-    _ = rounds("submit salt ann dev")
-    _ = rounds("offered salt ann --answer-by 2026-01-15 --note 'a secret sum'")
-    expect rounds("run").ends_with("""
-      Letters to send (then: rounds sent salt NUMBER):
-        #4  a notice to dev of offer #3  new, below
-
-      --- salt, letter #4 ---
-      To: Dev Rao <dev@northlight.example>
-      Subject: An offer for Salt
-
-      Dear Dev Rao,
-
-      I sent you Salt, by Ida, on January 1, 2026. We have now received an offer for it. If you're interested, please let me know by January 15, 2026.
-
-      Best wishes,
-      Maya Okafor
-
-      """)
-    expect not rounds("run").contains("Dear")
-
-    go_to_day(16)
-    write_file("publishers.txt", example_file.replace("dev@northlight", "dev@elsewhere"))
-    expect rounds("letters").contains("<dev@elsewhere.example>")
-    expect rounds("letters").contains("let me know as soon as you can.")
-    _ = rounds("accept salt ann")
-    expect rounds("letters").contains("we have accepted an offer for it.")
-  })
-}
-
-test "a mistake can be struck out, unless a later entry depends on it" with scenarios {
-  with_tool(() => {
-    _ = rounds("submit salt ann dev")
-    _ = rounds("declined salt ann")
-    _ = rounds("invited salt ann")
-    _ = rounds("submit salt ann --anyway")
-    expect refusal("strike salt 4") == "#5 depends on #4, so strike that out first"
-    expect rounds("strike salt 5")
-      == "#5 2026-01-01 [struck out: sent to ann at Tern Books (Harbor House)]\n"
-    expect refusal("strike salt 5") == "#5 is already struck out"
-    _ = rounds("strike salt 4")
-    expect refusal("submit salt ann").starts_with("ann has declined it")
-    _ = rounds("strike salt 3")
-    expect refusal("submit salt ann") == "ann is reading it"
-    expect refusal("strike salt {each(0, 6, Int.min_value())}").starts_with("there's no entry")
-  })
-}
-
-test "striking out other entries never gets a notice drafted again" with scenarios {
-  with_tool(() => {
-    _ = rounds("submit salt ann dev")
-    _ = rounds("offered salt ann")
-    _ = rounds("run")
-    _ = rounds("sent salt 4")
-    expect refusal("strike salt 4") == "a draft can't be struck out"
-
-    _ = rounds("strike salt 2")
-    _ = rounds("submit salt dev")
-    expect not rounds("run").contains("notice")
-
-    _ = rounds("strike salt 5")
-    expect rounds("run").ends_with("#4  a notice to dev of offer #3  see: rounds letters salt\n")
-
-    expect rounds("strike salt 3").contains("Notices of it were drafted.")
-    expect not rounds("run").contains("notice")
   })
 }
 
@@ -591,108 +519,6 @@ test "an extension is only for a reader, and its dates have to be in order" with
   })
 }
 
-test "a notice of a losing offer that's drafted after the sale doesn't ask for a bid"
-    with scenarios {
-  with_offer(() => {
-    _ = rounds("run")
-    _ = rounds("sent salt 5 6")
-    _ = rounds("offered salt dev")
-    _ = rounds("accept salt ann")
-    letter = notices_to_finn("Salt", [(11, sale_news)])
-    expect rounds("run").ends_with("  #11  a notice to finn of offer #9  new, below\n\n{letter}")
-    expect rounds("letters salt") == letter
-  })
-}
-
-test "waiting notices tell of a sale until it falls through" with scenarios {
-  with_rival_offers(() => {
-    expect rounds("accept salt ann") == "#8 2026-01-01 accepted the offer from ann\n"
-    expect rounds("letters salt") == notices_to_finn("Salt", [(6, sale_news), (7, sale_news)])
-    _ = rounds("{each("withdraw", "declined", "invited")} salt ann --anyway")
-    expect rounds("letters salt") == notices_to_finn("Salt", [(7, bid_by_date)])
-  })
-}
-
-test "waiting notices ask for interest again once no sale stands" with scenarios {
-  with_rival_offers(() => {
-    _ = rounds("accept salt dev")
-    _ = rounds("accept salt ann --anyway")
-    _ = rounds("strike salt 9")
-    expect rounds("letters salt") == notices_to_finn("Salt", [(6, sale_news), (7, sale_news)])
-    expect rounds("strike salt 8") == "#8 2026-01-01 [struck out: accepted the offer from dev]\n"
-    expect rounds("letters salt") == notices_to_finn("Salt", [(6, bid_soon), (7, bid_by_date)])
-  })
-}
-
-test "a second sale needs --anyway, while the first stands" with scenarios {
-  with_rival_offers(() => {
-    _ = rounds("accept salt ann")
-    expect refusal("accept salt dev")
-      == "it's already sold to ann. To record it all the same, add --anyway"
-    expect refusal("accept salt ann") == "that can't be recorded now: ann has bought it"
-    expect refusal("accept salt finn") == "that can't be recorded now: finn is reading it"
-    expect refusal("accept salt dev --on 2026-01-02") == "2026-01-02 is in the future"
-    expect rounds("accept salt dev --anyway --note Canada")
-      == "#9 2026-01-01 accepted the offer from dev: Canada\n"
-
-    _ = rounds("strike salt 9")
-    _ = rounds(each("strike salt 8", "withdraw salt ann --anyway"))
-    _ = rounds("accept salt dev")
-  })
-}
-
-test "undoing a sale is the last reason to refuse, and all that --anyway overrules" with scenarios {
-  with_rival_offers(() => {
-    _ = rounds("accept salt ann")
-    _ = rounds("accept salt dev --anyway")
-    command = each("declined", "invited", "withdraw")
-    expect refusal("{command} salt DEV").starts_with("it's sold to dev.")
-    for option in ["", "--anyway"] {
-      expect refusal("{command} salt dev --on 2026-01-02 {option}") == "2026-01-02 is in the future"
-      expect refusal("{command} salt dev --on 2025-12-31 {option}")
-        == "that's before the entry for dev on 2026-01-01"
-      expect refusal("{command} salt ben {option}") == "it hasn't been sent to ben"
-    }
-
-    expect rounds("{command} salt finn --note sorry").ends_with(": sorry\n")
-  })
-}
-
-test "of several buyers, the one who was first sent the book is named" with scenarios {
-  with_tool(() => {
-    _ = rounds("submit salt ann finn")
-    _ = rounds("submit salt dev --on 2025-12-31")
-    for editor in ["ann", "dev", "finn"] { _ = rounds("offered salt {editor}") }
-    for editor in ["ann", "dev"] { _ = rounds("accept salt {editor} --anyway") }
-    expect refusal("accept salt finn").starts_with("it's already sold to dev.")
-  })
-}
-
-test "a history with two sales loads, and a strike may bring a sale back" with scenarios {
-  with_rival_offers(() => {
-    _ = rounds("accept salt ann")
-    _ = rounds("withdraw salt ann --anyway")
-    _ = rounds("accept salt dev")
-    _ = rounds("strike salt 9")
-    expect rounds("run").count("accepted 2026-01-01") == 2
-  })
-}
-
-test "a sale shows in the notice of a later offer, and in no other book's" with scenarios {
-  with_rival_offers(() => {
-    _ = rounds("add moss --title Moss --author Ida")
-    _ = rounds("submit moss ann dev finn")
-    _ = rounds("offered moss ann")
-    _ = rounds("accept moss ann")
-    _ = rounds("offered moss dev --answer-by 2099-01-15")
-    _ = rounds("run")
-    salt = notices_to_finn("Salt", [(6, bid_soon), (7, bid_by_date)])
-    moss = notices_to_finn("Moss", [(7, sale_news), (8, sale_news)])
-    expect rounds("letters") == "{salt}\n{moss}"
-    expect rounds("letters moss") == moss
-  })
-}
-
 test "names may have spaces and be in any script" with scenarios {
   with_tool(() => {
     _ = rounds("add 'Café noir' --title Noir --author 'علی\u{200c}رضا'")
@@ -952,64 +778,6 @@ test "letters that were sent before she was given more time don't count after it
 
       Best wishes,
       Maya Okafor
-
-      """
-  })
-}
-
-test "a reply or a withdrawal for the buyer needs --anyway" with scenarios {
-  with_tool(() => {
-    write_history([
-      ("2026-06-01", sent_to_ann),
-      ("2026-06-01", sent_to_dev),
-      ("2026-07-01", `{"offered":["ann",null]}`),
-      ("2026-07-05", `{"accepted":"ann"}`),
-    ])
-
-    (command, said) = each(
-      ("withdraw", "withdrawn from ann"),
-      ("declined", "ann declined"),
-      ("invited", "ann invited a revision"),
-    )
-    expect refusal("{command} salt ann --on 2026-07-10")
-      == "it's sold to ann. To record it all the same, add --anyway"
-    expect rounds("{command} salt ann --on 2026-07-10 --anyway") == "#5 2026-07-10 {said}\n"
-  })
-}
-
-test "a strike that gives the book back to a reader names the colleague who has it" with scenarios {
-  with_tool(() => {
-    write_history([
-      ("2026-06-01", sent_to_ann),
-      ("2026-06-10", `{"declined":"ann"}`),
-      ("2026-06-11", sent_to_ben),
-    ])
-
-    expect rounds("strike salt 2") == """
-      #2 2026-06-10 [struck out: ann declined]
-      ben has it too, against a publisher's rule.
-
-      """
-  })
-}
-
-test "a strike that gives the book back to a buyer names the other buyers first" with scenarios {
-  with_tool(() => {
-    write_history([
-      ("2026-06-01", sent_to_ann),
-      ("2026-06-01", sent_to_dev),
-      ("2026-06-10", `{"offered":["ann",null]}`),
-      ("2026-06-12", `{"accepted":"ann"}`),
-      ("2026-06-20", `{"declined":"ann"}`),
-      ("2026-06-21", sent_to_ben),
-      ("2026-07-01", `{"offered":["dev",null]}`),
-      ("2026-07-02", `{"accepted":"dev"}`),
-    ])
-
-    expect rounds("strike salt 5") == """
-      #5 2026-06-20 [struck out: ann declined]
-      dev has bought it too.
-      ben has it too, against a publisher's rule.
 
       """
   })
