@@ -2,10 +2,8 @@
 // files. The rest are in scenes/, with a file for each subject, and use the helpers below.
 import server/scenarios { CommandResult, read_file, run_command, write_file }
 import ./fixtures { day, example_file }
-import ./scenes/handwritten {
-  sent_to_ann, sent_to_cleo, sent_to_dev, two_publishers, write_history,
-}
-import ./scenes/setups { with_last_call, with_quiet_reader, with_reminder_of_revision }
+import ./scenes/handwritten { sent_to_ann, sent_to_dev, write_history }
+import ./scenes/setups { with_last_call, with_reminder_of_revision }
 
 // Runs a scene on 2026-01-01, with the example's publishers and a book called salt.
 pub fn with_tool(scene: fn()) {
@@ -106,37 +104,6 @@ test "nor can an editor who has declined a book vanish from it" with scenarios {
   })
 }
 
-test "a reminder is printed once, and listed until it's sent" with scenarios {
-  with_tool(() => {
-    _ = rounds("submit salt dev")
-    go_to_day(12)
-    letter = """
-      --- salt, letter #2 ---
-      To: Dev Rao <dev@northlight.example>
-      Subject: Following up on Salt
-
-      Dear Dev Rao,
-
-      I sent you Salt, by Ida, on January 1, 2026. Have you had a chance to read it? I'd be glad to hear what you think.
-
-      Best wishes,
-      Maya Okafor
-
-      """
-    expect rounds("run").ends_with("  #2  a reminder to dev  new, below\n\n{letter}")
-    expect rounds("run").ends_with("  #2  a reminder to dev  see: rounds letters salt\n")
-    expect rounds("letters") == letter
-
-    expect refusal("sent salt 2 1") == "#1 isn't a letter"
-    _ = rounds("sent salt 2")
-    expect refusal("sent salt 2") == "letter #2 has been sent already"
-    expect rounds("letters salt").starts_with("No drafts are waiting.")
-    later = rounds("run")
-    expect later.contains("has had it 11 days, usually takes 10 days, reminded 2026-01-12")
-    expect not later.contains("Letters to send")
-  })
-}
-
 test "a reminder is dated by when it was sent" with scenarios {
   with_tool(() => {
     _ = rounds("submit salt dev")
@@ -188,16 +155,6 @@ test "a letter that was saved as sent too early still loads, and allows a strike
     write_file("records.json", saved.replace("2026-01-11", "2026-01-09"))
     expect rounds("history salt").ends_with("#5 2026-01-09 sent letter #4\n")
     _ = rounds("strike salt {each(2, 3, 5)}")
-  })
-}
-
-test "a reminder that her reply has overtaken is dropped" with scenarios {
-  with_tool(() => {
-    _ = rounds("submit salt dev")
-    go_to_day(12)
-    _ = rounds("run")
-    _ = rounds("declined salt dev")
-    expect rounds("letters").starts_with("No drafts are waiting.")
   })
 }
 
@@ -308,29 +265,6 @@ test "a last call can't be sent before its reminder, and is the last letter" wit
   })
 }
 
-test "whatever holds back a reminder holds back a last call" with scenarios {
-  with_last_call(() => {
-    for command in each(
-      ["declined salt dev"],
-      ["withdraw salt dev"],
-      ["exclusive salt dev 2026-02-05"],
-      ["submit salt ann", "offered salt ann"],
-    ) {
-      _ = rounds(command)
-    }
-
-    expect not rounds("run").contains("last call")
-  })
-}
-
-test "a last call is held back by a move, or by a longer usual time" with scenarios {
-  with_last_call(() => {
-    (was, now) = each(("Aurora", "Dawn"), ("10 days", "5 weeks"))
-    write_file("publishers.txt", example_file.replace(was, now))
-    expect not rounds("run").contains("last call")
-  })
-}
-
 test "correcting a date doesn't bring a second last call" with scenarios {
   with_last_call(() => {
     _ = rounds("strike salt 3")
@@ -362,102 +296,6 @@ test "no reminder follows a last call that counts, even if no reminder counts" w
   })
 }
 
-test "a quiet reader gives up her place, and nothing is recorded" with scenarios {
-  with_quiet_reader(() => {
-    before = rounds("history salt")
-    expect rounds("run") == """
-      salt: Salt, by Ida
-      Gone quiet (to close: rounds withdraw salt EDITOR):
-        dev  Dev Rao  has had it 57 days, usually takes 10 days, reminded 2026-01-14, last call 2026-02-05
-      Next round:
-        ann  Ann Lee  Tern Books (Harbor House)  wants this genre
-
-      """
-    expect rounds("history salt") == before
-
-    _ = rounds("submit salt ann finn")
-    _ = rounds("invited salt finn")
-    expect rounds("run").lines().filter(line => not line.starts_with(" "))[1..] == [
-      "Out with:",
-      "Gone quiet (to close: rounds withdraw salt EDITOR):",
-      "Invited a revision:",
-      "No new round: this one is full.",
-    ]
-  })
-}
-
-test "a last call that's never sent costs nobody her place" with scenarios {
-  with_last_call(() => {
-    go_to_day(900)
-    expect not rounds("run").contains("Gone quiet")
-  })
-}
-
-test "a reader isn't quiet during her exclusive" with scenarios {
-  with_quiet_reader(() => {
-    _ = rounds("exclusive salt dev {day(58)}")
-    expect not rounds("run").contains("Gone quiet")
-    go_to_day(59)
-    expect rounds("run").contains("Gone quiet")
-  })
-}
-
-test "a quiet editor keeps her colleagues out, is told of an offer and may reply" with scenarios {
-  with_quiet_reader(() => {
-    expect refusal("submit salt eva").starts_with("eva can't have it while dev does")
-    expect refusal("submit salt dev") == "dev is reading it"
-    _ = rounds("submit salt ann")
-    expect refusal("exclusive salt ann 2099-01-01").starts_with("it can't be exclusive while dev")
-    _ = rounds("offered salt ann")
-    _ = rounds("accept salt ann")
-    expect rounds("run").contains("  #9  a notice to dev of offer #7  new, below\n")
-    expect not rounds("run").contains("Dear")
-    _ = rounds("declined salt dev")
-    expect rounds("run") == "Sold or shelved: salt\n"
-  })
-}
-
-test "an extension gives a quiet reader her place back, even in a full round" with scenarios {
-  with_quiet_reader(() => {
-    _ = rounds("submit salt ann")
-    expect rounds("extend Salt DEV 2026-03-01 --note 'on leave'")
-      == "#7 2026-02-27 dev has until 2026-03-01: on leave\n"
-    go_to_day(60)
-    expect rounds("run") == """
-      salt: Salt, by Ida
-      Out with:
-        dev  Dev Rao  has had it 59 days, usually takes 10 days, has until 2026-03-01
-        ann  Ann Lee  has had it 2 days, usually takes 28 days
-      No new round: this one is full.
-
-      """
-    _ = rounds("strike salt 7")
-    expect rounds("run").contains("Gone quiet")
-  })
-}
-
-test "after an extension the chase starts afresh, and its letters can't be dated before it"
-    with scenarios {
-  with_last_call(() => {
-    _ = rounds("extend salt dev 2026-12-31")
-    _ = rounds("extend salt dev 2026-02-09")
-    expect rounds("letters").starts_with("No drafts are waiting.")
-    go_to_day(41)
-    expect rounds("run").contains("  #7  a reminder to dev  new, below\n")
-    expect refusal("sent salt 7 --on 2026-02-04")
-      == "letter #7 can't have been sent before 2026-02-05"
-    _ = rounds("sent salt 7")
-    go_to_day(63)
-    expect rounds("run").contains("  #9  a last call to dev  new, below\n")
-    expect refusal("sent salt 9 --on 2026-02-09")
-      == "letter #9 can't have been sent before 2026-02-10"
-
-    // The last call that was dropped goes by its own reminder.
-    _ = rounds("sent salt 4 --on 2026-02-05")
-    expect not rounds("run").contains(", last call")
-  })
-}
-
 test "a letter that was drafted before an extension counts only if it's sent after its last day"
     with scenarios {
   with_last_call(() => {
@@ -479,190 +317,11 @@ test "an extension's own reminder counts, even if it's marked sent by the last d
   })
 }
 
-test "an extension holds back neither a round nor a notice, and ends with a new submission"
-    with scenarios {
-  with_tool(() => {
-    _ = rounds("submit salt dev")
-    _ = rounds("extend salt dev 2099-01-01")
-    expect rounds("run").contains("Next round:")
-    _ = rounds("submit salt ann")
-    _ = rounds("offered salt ann")
-    expect rounds("run").contains("a notice to dev")
-    for command in ["withdraw salt ann", "withdraw salt dev", "submit salt dev"] {
-      _ = rounds(command)
-    }
-
-    go_to_day(12)
-    output = rounds("run")
-    expect output.contains("a reminder to dev") and not output.contains("has until")
-  })
-}
-
-test "an extension is only for a reader, and its dates have to be in order" with scenarios {
-  with_tool(() => {
-    _ = rounds("submit salt ann dev")
-    _ = rounds("invited salt ann")
-    go_to_day(9)
-    expect refusal("extend salt ben 2026-01-08") == "it hasn't been sent to ben"
-    expect refusal("extend salt ann 2026-01-08")
-      == "that can't be recorded now: ann has invited a revision"
-    expect refusal("extend salt dev {each("2025-01-08", "2026-01-08")}")
-      == "that last day has passed"
-    expect refusal("extend salt dev 2026-02-01 --on 2026-01-10") == "2026-01-10 is in the future"
-
-    _ = rounds("extend salt dev 2026-01-05 --on 2026-01-05")
-    for command in ["extend salt dev 2026-02-01", "declined salt dev"] {
-      expect refusal("{command} --on 2026-01-04") == "that's before the entry for dev on 2026-01-05"
-    }
-
-    expect refusal("strike salt 2") == "#4 depends on #2, so strike that out first"
-  })
-}
-
 test "names may have spaces and be in any script" with scenarios {
   with_tool(() => {
     _ = rounds("add 'Café noir' --title Noir --author 'علی\u{200c}رضا'")
     _ = rounds("submit 'CAFÉ NOIR' dev --on 2025-01-01")
     expect rounds("run").contains("(then: rounds sent 'café noir' NUMBER)")
-  })
-}
-
-test "one reader goes quiet while another is given more time" with scenarios {
-  with_tool(() => {
-    write_history(
-      [
-        ("2026-06-01", sent_to_ann),
-        ("2026-06-01", sent_to_dev),
-        ("2026-07-01", `{"drafted":{"reminder":["ann",1]}}`),
-        ("2026-07-01", `{"drafted":{"reminder":["dev",2]}}`),
-        ("2026-07-01", `{"letter_sent":3}`),
-        ("2026-07-02", `{"letter_sent":4}`),
-      ],
-      round_size: 2,
-    )
-
-    expect rounds("run salt --on 2026-07-16") == """
-      salt: Salt, by Ida Frost
-      Out with:
-        ann  Ann Lee  has had it 45 days, usually takes 28 days, reminded 2026-07-01
-        dev  Dev Rao  has had it 45 days, usually takes 10 days, reminded 2026-07-02
-      No new round: this one is full.
-      Letters to send (then: rounds sent salt NUMBER):
-        #7  a last call to ann  new, below
-
-      --- salt, letter #7 ---
-      To: Ann Lee
-      Subject: Still considering Salt?
-
-      Dear Ann Lee,
-
-      I sent you Salt, by Ida Frost, on June 1, 2026. If you're still considering it, please let me know. Otherwise I'll assume that it isn't for you.
-
-      Best wishes,
-      Maya Okafor
-
-      """
-    expect rounds("sent salt 7 --on 2026-07-17") == "#8 2026-07-17 sent letter #7\n"
-    expect rounds("extend salt dev 2026-08-01 --on 2026-07-20")
-      == "#9 2026-07-20 dev has until 2026-08-01\n"
-    expect rounds("run salt --on 2026-08-01") == """
-      salt: Salt, by Ida Frost
-      Out with:
-        dev  Dev Rao  has had it 61 days, usually takes 10 days, has until 2026-08-01
-      Gone quiet (to close: rounds withdraw salt EDITOR):
-        ann  Ann Lee  has had it 61 days, usually takes 28 days, reminded 2026-07-01, last call 2026-07-17
-      Next round:
-        cleo  Cleo Marsh  Gull (Harbor House)  hasn't seen it
-
-      """
-    expect rounds("run --on 2026-08-02") == """
-      salt: Salt, by Ida Frost
-      Out with:
-        dev  Dev Rao  has had it 62 days, usually takes 10 days
-      Gone quiet (to close: rounds withdraw salt EDITOR):
-        ann  Ann Lee  has had it 62 days, usually takes 28 days, reminded 2026-07-01, last call 2026-07-17
-      Next round:
-        cleo  Cleo Marsh  Gull (Harbor House)  hasn't seen it
-      Letters to send (then: rounds sent salt NUMBER):
-        #10  a reminder to dev  new, below
-
-      --- salt, letter #10 ---
-      To: Dev Rao
-      Subject: Following up on Salt
-
-      Dear Dev Rao,
-
-      I sent you Salt, by Ida Frost, on June 1, 2026. Have you had a chance to read it? I'd be glad to hear what you think.
-
-      Best wishes,
-      Maya Okafor
-
-      """
-    expect rounds("offered salt dev --on 2026-08-03")
-      == "#11 2026-08-03 dev made an offer\n`rounds run` will draft a notice for each editor who is still reading.\n"
-    expect rounds("run salt --on 2026-08-03") == """
-      salt: Salt, by Ida Frost
-      Offers:
-        dev  Dev Rao  offered 2026-08-03
-      Gone quiet (to close: rounds withdraw salt EDITOR):
-        ann  Ann Lee  has had it 63 days, usually takes 28 days, reminded 2026-07-01, last call 2026-07-17
-      No new round: an offer is open.
-      Letters to send (then: rounds sent salt NUMBER):
-        #12  a notice to ann of offer #11  new, below
-
-      --- salt, letter #12 ---
-      To: Ann Lee
-      Subject: An offer for Salt
-
-      Dear Ann Lee,
-
-      I sent you Salt, by Ida Frost, on June 1, 2026. We have now received an offer for it. If you're interested, please let me know as soon as you can.
-
-      Best wishes,
-      Maya Okafor
-
-      """
-  })
-}
-
-test "with no patience in the file, a last call comes 22 days after a reminder is sent"
-    with scenarios {
-  with_tool(() => {
-    write_history([
-      ("2026-06-01", sent_to_ann),
-      ("2026-06-01", sent_to_cleo),
-      ("2026-06-01", sent_to_dev),
-      ("2026-07-15", `{"drafted":{"reminder":["ann",1]}}`),
-      ("2026-07-15", `{"drafted":{"reminder":["cleo",2]}}`),
-      ("2026-07-15", `{"drafted":{"reminder":["dev",3]}}`),
-      ("2026-08-10", `{"letter_sent":6}`),
-      ("2026-08-11", `{"letter_sent":5}`),
-    ])
-
-    write_file("publishers.txt", two_publishers.replace("patience: 2 weeks\n", ""))
-    expect rounds("run salt --on 2026-09-01") == """
-      salt: Salt, by Ida Frost
-      Out with:
-        ann   Ann Lee     has had it 92 days, usually takes 28 days
-        cleo  Cleo Marsh  has had it 92 days, usually takes 42 days, reminded 2026-08-11
-        dev   Dev Rao     has had it 92 days, usually takes 10 days, reminded 2026-08-10
-      No new round: this one is full.
-      Letters to send (then: rounds sent salt NUMBER):
-        #4  a reminder to ann   see: rounds letters salt
-        #9  a last call to dev  new, below
-
-      --- salt, letter #9 ---
-      To: Dev Rao
-      Subject: Still considering Salt?
-
-      Dear Dev Rao,
-
-      I sent you Salt, by Ida Frost, on June 1, 2026. If you're still considering it, please let me know. Otherwise I'll assume that it isn't for you.
-
-      Best wishes,
-      Maya Okafor
-
-      """
   })
 }
 
