@@ -253,3 +253,55 @@ test "letters that were sent before she was given more time don't count after it
       """
   })
 }
+
+test "a struck submission is known by its saved words, and its letters pass to the next"
+    with scenarios {
+  with_tool(() => {
+    write_history([
+      ("2026-03-02", sent_to_dev),
+      ("2026-03-20", `{"struck":"dev invited a revision"}`),
+      ("2026-04-01", `"revised"`),
+      ("2026-04-02", `{"struck":"sent to dev at Quill (Quill & Co)"}`),
+      ("2026-04-20", `{"drafted":{"reminder":["dev",4]}}`),
+      ("2026-04-21", `{"letter_sent":5}`),
+      ("2026-03-21", `{"invited":"dev"},"note":"a shorter middle"`),
+      ("2026-04-03", sent_to_dev),
+    ])
+
+    expect rounds("run salt --on 2026-05-06") == """
+      salt: Salt, by Ida Frost
+      Out with:
+        dev  Dev Rao  has had it 33 days, usually takes 10 days, reminded 2026-04-21
+      Next round:
+        ann   Ann Lee     Tern (Harbor House)  hasn't seen it
+        cleo  Cleo Marsh  Gull (Harbor House)  hasn't seen it
+      Letters to send (then: rounds sent salt NUMBER):
+        #9  a last call to dev  new, below
+
+      --- salt, letter #9 ---
+      To: Dev Rao
+      Subject: Still considering Salt?
+
+      Dear Dev Rao,
+
+      I sent you Salt, by Ida Frost, on April 3, 2026. If you're still considering it, please let me know. Otherwise I'll assume that it isn't for you.
+
+      Best wishes,
+      Maya Okafor
+
+      """
+    expect rounds("history salt") == """
+      Salt, by Ida Frost (any genre; 3 editors at a time)
+      #1 2026-03-02 sent to dev at Quill (Quill & Co)
+      #2 2026-03-20 [struck out: dev invited a revision]
+      #3 2026-04-01 revised
+      #4 2026-04-02 [struck out: sent to dev at Quill (Quill & Co)]
+      #5 2026-04-20 drafted a reminder to dev
+      #6 2026-04-21 sent letter #5
+      #7 2026-03-21 dev invited a revision: a shorter middle
+      #8 2026-04-03 sent to dev at Quill (Quill & Co)
+      #9 2026-05-06 drafted a last call to dev
+
+      """
+  })
+}

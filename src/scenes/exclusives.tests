@@ -1,6 +1,7 @@
 // Promising an exclusive, and what one holds back.
 import server/scenarios
 import ../main { go_to_day, refusal, rounds, with_tool }
+import ./handwritten { write_history }
 
 test "an exclusive holds back the next round, and can be extended" with scenarios {
   with_tool(() => {
@@ -67,5 +68,27 @@ test "a backdated entry can't fall in another editor's exclusive, even one that'
     expect refusal("exclusive salt dev 2026-01-30 --on 2026-01-10")
       .starts_with("it can't be exclusive while ann")
     _ = rounds("exclusive salt dev 2026-01-30 --on 2026-01-11")
+  })
+}
+
+test "an exclusive that comes with a submission has its date but not its note" with scenarios {
+  with_tool(() => {
+    write_history([])
+    expect rounds(
+      `add Moss --title Moss --author 'Ida Frost' --genres 'Crime, literary' --round-size 2`
+    ) == "Moss, by Ida Frost (crime, literary; 2 editors at a time)\n"
+    expect rounds("submit moss ann --on 2026-06-01 --exclusive-until 2026-06-30 --note 'by post'")
+      == """
+        #1 2026-06-01 sent to ann at Tern (Harbor House): by post
+        #2 2026-06-01 exclusive to ann until 2026-06-30
+
+        """
+    expect rounds("run moss --on 2026-06-30") == """
+      moss: Moss, by Ida Frost
+      Out with:
+        ann  Ann Lee  has had it 29 days, usually takes 28 days
+      No new round: ann has an exclusive until 2026-06-30.
+
+      """
   })
 }

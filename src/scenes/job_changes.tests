@@ -2,6 +2,7 @@
 import server/scenarios { read_file, write_file }
 import ../fixtures { example_file }
 import ../main { go_to_day, refusal, rounds, with_tool }
+import ./handwritten { sent_to_ann, write_history }
 
 // Rewrites the publishers file so that it has only Ann, below these lines.
 fn move_ann(headings: Str) {
@@ -88,5 +89,20 @@ test "a follow warns by the rule at her new job, and not the one that she was se
     _ = rounds("submit salt eva --anyway")
     expect rounds("follow salt dev") == "#3 2026-01-01 followed dev to Aurora (Northlight)\n"
     expect rounds("follow salt eva").ends_with("\ndev has it too, against a publisher's rule.\n")
+  })
+}
+
+test "a decline goes with her to a new job, even after a revision and with --anyway"
+    with scenarios {
+  with_tool(() => {
+    write_history([
+      ("2026-03-02", sent_to_ann),
+      ("2026-04-01", `{"declined":"ann"}`),
+      ("2026-06-01", `"revised"`),
+    ])
+
+    move_ann("publisher: Quill & Co\nrule: no limit\ndivision: Quill")
+    expect refusal("submit salt ann --on 2026-07-01 --anyway")
+      == "ann has declined it, and hasn't invited a revision since"
   })
 }

@@ -1,8 +1,8 @@
 // Striking out a mistake, and the warnings that follow. What becomes of a struck entry's letters is
 // in counted_letters.tests and notices.tests.
-import server/scenarios
+import server/scenarios { write_file }
 import ../main { refusal, rounds, with_tool }
-import ./handwritten { sent_to_ann, sent_to_ben, sent_to_dev, write_history }
+import ./handwritten { sent_to_ann, sent_to_ben, sent_to_dev, two_publishers, write_history }
 import ./setups { with_rival_offers }
 
 test "a mistake can be struck out, unless a later entry depends on it" with scenarios {
@@ -68,5 +68,56 @@ test "a strike that gives the book back to a buyer names the other buyers first"
       ben has it too, against a publisher's rule.
 
       """
+  })
+}
+
+fn sent_to_quill(editor: Str) -> Text {
+  post = `{"publisher":"Quill & Co","division":"Quill","rule":"one_per_publisher"}`
+  `{"submitted":["` + editor + `",` + post + "]}"
+}
+
+test "a strike names rivals by date, though `editors` names the first to be recorded"
+    with scenarios {
+  with_tool(() => {
+    write_history([
+      ("2026-05-01", sent_to_quill("gus")),
+      ("2026-05-10", `{"withdrawn":"gus"}`),
+      ("2026-06-10", sent_to_quill("dev")),
+      ("2026-06-01", sent_to_quill("finn")),
+    ])
+
+    stricter = two_publishers.replace("no limit", "one per publisher")
+    write_file("publishers.txt", "{stricter}editor: gus\nname: Gus Webb\n")
+    expect rounds("editors salt") == """
+      Who may be sent Salt?
+      ann   Ann Lee     Tern (Harbor House)  yes: hasn't seen it
+      ben   Ben Ortiz   Tern (Harbor House)  yes: hasn't seen it
+      cleo  Cleo Marsh  Gull (Harbor House)  yes: hasn't seen it
+      dev   Dev Rao     Quill (Quill & Co)   no: is reading it
+      finn  Finn Doyle  Quill (Quill & Co)   no: is reading it
+      gus   Gus Webb    Quill (Quill & Co)   no: can't have it while dev does, by a publisher's rule
+
+      """
+    expect rounds("strike salt 2") == """
+      #2 2026-05-10 [struck out: withdrawn from gus]
+      finn has it too, against a publisher's rule.
+      dev has it too, against a publisher's rule.
+
+      """
+  })
+}
+
+test "striking out a follow gives no warning, even if it leaves a breach" with scenarios {
+  with_tool(() => {
+    write_history([
+      ("2026-06-01", sent_to_ann),
+      (
+        "2026-06-10",
+        `{"followed":["ann",{"publisher":"Oak","division":"Acorn","rule":"no_limit"}]}`,
+      ),
+      ("2026-06-11", sent_to_ben),
+    ])
+
+    expect rounds("strike salt 2") == "#2 2026-06-10 [struck out: followed ann to Acorn (Oak)]\n"
   })
 }
