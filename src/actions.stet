@@ -6,7 +6,8 @@
 import time { Date }
 import unicode
 import ./agenda
-import ./book { Book, Details, Entry, Event, Refusal, Sent }
+import ./book { Book, Details, Entry, Event, Refusal }
+import ./chases { Sent }
 import ./commands { Amendment, Closing, Command, NewBook, Occasion, Promise, Sale, Sending, Terms }
 import ./directory { Directory, Editor, Post }
 import ./history {
@@ -210,7 +211,8 @@ fn mark_sent(edit book: Book, numbers: [Int], occasion: Occasion, today: Date) -
   }
 
   for number in numbers {
-    if book.earliest_sending(number) is some(earliest) and (occasion.on else today) < earliest {
+    if chases.earliest_sending(book, number) is some(earliest)
+        and (occasion.on else today) < earliest {
       fail Refused { message: "letter #{number} can't have been sent before {earliest}" }
     }
   }

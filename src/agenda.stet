@@ -3,6 +3,7 @@ import shlex
 import time { Date }
 import unicode
 import ./book { Book, Letter, Submission }
+import ./chases
 import ./directory { Directory, Editor }
 import ./letters { Context }
 import ./reports
@@ -45,10 +46,13 @@ fn standing(book_id: Str, book: Book, context: Context) -> Text {
 
 fn progress(book: Book, context: Context, editor: Editor, submission: Submission) -> Text {
   waited = time.days_between(submission.sent.on, context.today).with_noun("day", "days")
-  chase = submission.chase()
+  chase = chases.current(book, submission)
   var row = "has had it {waited}, {reports.usual_time(editor, context.times)}"
-  if book.last_nudged(:reminder, editor.id, chase) is some(on) { row += ", reminded {on}" }
-  if book.last_nudged(:last_call, editor.id, chase) is some(on) { row += ", last call {on}" }
+  if chases.last_nudged(book, :reminder, editor.id, chase) is some(on) { row += ", reminded {on}" }
+  if chases.last_nudged(book, :last_call, editor.id, chase) is some(on) {
+    row += ", last call {on}"
+  }
+
   if submission.has_until(context.today) is some(until) { row += ", has until {until}" }
   if editor.leave_on(context.today) is some(until) { row += ", away until {until}" }
   row

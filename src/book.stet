@@ -28,17 +28,6 @@ pub fn Letter.cause(self) -> Int {
   }
 }
 
-// The letters that chase a silent reader.
-pub type Nudge = reminder | last_call
-
-fn Letter.nudge(self) -> Nudge? {
-  match self {
-    :reminder(_, _) => :reminder
-    :last_call(_, _) => :last_call
-    :notice(_, _) => none
-  }
-}
-
 // Editors are named by their ids.
 pub type Event =
   | submitted(editor: Text, post: Post)
@@ -96,16 +85,6 @@ pub data Submission {
   extension: Extension? = none,  // the latest, which may be over
 }
 
-// The entry that her reminder and last call are about. Only those drafted after this day count.
-pub data Chase { cause: Int, after: Date, is_extension: Bool = false }
-
-pub fn Submission.chase(self) -> Chase {
-  match @extension {
-    some(extension) => Chase { cause: extension.number, after: extension.until, is_extension: true }
-    none => Chase { cause: @sent.number, after: @sent.on }
-  }
-}
-
 // The last day of her extension, unless that's over by this day.
 pub fn Submission.has_until(self, day: Date) -> Date? {
   until = (try @extension).until
@@ -116,9 +95,6 @@ pub fn Submission.has_until(self, day: Date) -> Date? {
 pub data Reply { editor: Text, days: Int }
 
 pub data Draft { number: Int, sent: Date? = none }
-
-// The number of a letter's draft, and the day on which it went out.
-pub data Sent { number: Int, on: Date }
 
 pub type Refusal =
   | never_sent(editor: Text)
@@ -280,79 +256,6 @@ pub fn Book.is_revised_since(self, stamp: Stamp) -> Bool {
   @revisions.any(revision => revision.is_after(stamp))
 }
 
-// Whether the submission that a letter is about was answered or withdrawn before this chase began.
-fn Book.is_closed(self, editor: Text, cause: Int, sent: Date, chase: Chase) -> Bool {
-  claim result == history.is_closed(@entries, editor, cause, sent, chase)
-
-  // A struck submission's letters pass to the next one. Until that's recorded, a reply that's dated
-  // before the letter went out is to an earlier submission.
-  var is_pending = 1 <= cause <= @entries.size and @entries[cause - 1].event.is_struck_submission()
-  for at, entry in @entries {
-    invariant is_pending == history.awaits_correction(@entries, editor, cause, at)
-
-    if at + 1 < cause { continue }
-    if at + 1 >= chase.cause { break }
-    match entry.event {
-      :submitted(who, _) if who == editor => is_pending = false
-      :declined(who) | :invited(who) | :offered(who, _) | :withdrawn(who) => {
-        is_earlier = is_pending and entry.on < sent
-        if who == editor and not is_earlier { return true }
-      }
-      else => {}
-    }
-  }
-
-  false
-}
-
-// The letters of this kind that she was sent and that count in this chase, in the order of their
-// drafts. They needn't be about the entry that stands now, since a submission is corrected by
-// striking it out and recording it again.
-fn Book.nudges(self, nudge: Nudge, editor: Text, chase: Chase) -> List<Sent> {
-  claim every sent: Sent {
-    result.has(sent) == history.was_nudged(@entries, nudge, editor, chase, sent)
-  }
-
-  claim result.is_empty() == not history.nudged_since(@entries, nudge, editor, chase)
-
-  var found = List<Sent>()
-  for letter, draft in @drafts {
-    invariant every sent: Sent {
-      found.has(sent)
-        == (history.was_nudged(@entries, nudge, editor, chase, sent)
-          and @entries[sent.number - 1].event is :drafted(seen)
-          and not _rest.has(seen))
-    }
-
-    on = draft.sent else continue
-    if letter.nudge() != nudge or letter.editor() != editor { continue }
-    if @entries[draft.number - 1].on <= chase.after { continue }
-
-    // A letter can be marked sent before its draft, so an older one has to pass by both its dates.
-    if chase.is_extension and draft.number < chase.cause and on <= chase.after { continue }
-    if not @is_closed(editor, letter.cause(), on, chase) {
-      found.push(Sent { number: draft.number, on })
-    }
-  }
-
-  found
-}
-
-// When the latest of those was sent.
-pub fn Book.last_nudged(self, nudge: Nudge, editor: Text, chase: Chase) -> Date? {
-  claim (result is not none) == history.nudged_since(@entries, nudge, editor, chase)
-  claim if result is some(on) {
-    (any sent: Sent {
-      history.was_nudged(@entries, nudge, editor, chase, sent) and sent.on == on
-    })
-      and every sent: Sent {
-        if history.was_nudged(@entries, nudge, editor, chase, sent) { sent.on <= on }
-      }
-  }
-
-  @nudges(nudge, editor, chase).map(sent => sent.on).max()
-}
-
 // The editors whose submissions are open, in the order in which they were first sent the book. That
 // goes by the date, and within a day by the order of the entries.
 pub fn Book.holders(self) -> List<Text> {
@@ -491,39 +394,7 @@ pub fn Book.record(edit self, take entry: Entry) {
   @entries.push(entry)
 }
 
-// The first day on which this letter can have been sent.
-pub fn Book.earliest_sending(self, number: Int) -> Date? {
-  claim (result is none) == (history.cause_date(@entries, number) is none)
-  claim if result is some(earliest) and history.cause_date(@entries, number) is some(cause) {
-    cause <= earliest
-  }
-
-  claim every reminder: Sent {
-    if history.follows_reminder(@entries, number, reminder) {
-      result is some(earliest) and reminder.on <= earliest
-    }
-  }
-
-  cause = try @cause_date(number)
-  some(:last_call(editor, start)) = @letter_numbered(number) else return cause
-  chase = match @entries[start - 1].event {
-    :extended(_, until) => Chase { cause: start, after: until, is_extension: true }
-    else => Chase { cause: start, after: cause }
-  }
-
-  reminders = @nudges(:reminder, editor, chase).filter(sent => sent.number < number)
-  (reminders.map(sent => sent.on) + [cause]).max()
-}
-
-// The date of the entry that this letter is about, even if that has been struck out.
-fn Book.cause_date(self, number: Int) -> Date? {
-  claim result == history.cause_date(@entries, number)
-
-  cause = (try @letter_numbered(number)).cause()
-  if 1 <= cause <= @entries.size { @entries[cause - 1].on } else { none }
-}
-
-fn Book.letter_numbered(self, number: Int) -> Letter? {
+pub fn Book.letter_numbered(self, number: Int) -> Letter? {
   for letter, draft in @drafts {
     if draft.number == number { return letter }
   }

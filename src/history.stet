@@ -1,7 +1,8 @@
 // What a book's history says, in the terms that the claims use. Each of these reads the entries
 // alone. `Book` claims that what it keeps for speed agrees with them.
 import time { Date }
-import ./book { Chase, Entry, Event, Extension, Letter, Nudge, Offer, Sent, Stamp, Status }
+import ./book { Entry, Event, Extension, Letter, Offer, Stamp, Status }
+import ./chases { Chase, Nudge, Sent }
 import ./directory { Post }
 
 // The status that an event gives this editor, if it gives her one.
@@ -187,13 +188,7 @@ spec fn is_nudge(letter: Letter, nudge: Nudge, editor: Text) -> Bool {
 // Whether the submission that a letter with this cause is about was answered or withdrawn before
 // this chase began. If it's struck out, that goes by the next one to be recorded, or by an answer
 // that came once the letter was sent.
-pub spec fn is_closed(
-  entries: [Entry],
-  editor: Text,
-  cause: Int,
-  sent: Date,
-  chase: Chase,
-) -> Bool {
+pub spec fn is_spent(entries: [Entry], editor: Text, cause: Int, sent: Date, chase: Chase) -> Bool {
   any end, entry in entries {
     cause <= end + 1 < chase.cause
       and entry.event is :declined(who) | :invited(who) | :offered(who, _) | :withdrawn(who)
@@ -212,24 +207,18 @@ pub spec fn awaits_correction(entries: [Entry], editor: Text, number: Int, end: 
 }
 
 // Whether she was sent such a letter that counts in this chase.
-pub spec fn nudged_since(entries: [Entry], nudge: Nudge, editor: Text, chase: Chase) -> Bool {
-  any sent: Sent { was_nudged(entries, nudge, editor, chase, sent) }
+pub spec fn is_nudged(entries: [Entry], nudge: Nudge, editor: Text, chase: Chase) -> Bool {
+  any sent: Sent { counts(entries, nudge, editor, chase, sent) }
 }
 
 // Whether this is one of those letters, with the date on which it's marked sent.
-pub spec fn was_nudged(
-  entries: [Entry],
-  nudge: Nudge,
-  editor: Text,
-  chase: Chase,
-  sent: Sent,
-) -> Bool {
+pub spec fn counts(entries: [Entry], nudge: Nudge, editor: Text, chase: Chase, sent: Sent) -> Bool {
   entries.get(sent.number - 1) is some(draft)
     and draft.event is :drafted(letter)
     and is_nudge(letter, nudge, editor)
     and draft.on > chase.after
     and (if chase.is_extension and sent.number < chase.cause { sent.on > chase.after })
-    and not is_closed(entries, editor, letter.cause(), sent.on, chase)
+    and not is_spent(entries, editor, letter.cause(), sent.on, chase)
     and any entry in entries {
       entry.event == :letter_sent(sent.number) and entry.on == sent.on
     }
@@ -241,7 +230,7 @@ pub spec fn follows_reminder(entries: [Entry], number: Int, reminder: Sent) -> B
   entries.get(number - 1)?.event is some(:drafted(:last_call(editor, cause)))
     and entries.get(cause - 1) is some(start)
     and reminder.number < number
-    and was_nudged(entries, :reminder, editor, chase_from(start, cause), reminder)
+    and counts(entries, :reminder, editor, chase_from(start, cause), reminder)
 }
 
 spec fn chase_from(start: Entry, cause: Int) -> Chase {
@@ -258,8 +247,8 @@ pub spec fn is_waited_out(
   days: Int,
   today: Date,
 ) -> Bool {
-  nudged_since(entries, nudge, editor, chase) and every sent: Sent {
-    if was_nudged(entries, nudge, editor, chase, sent) {
+  is_nudged(entries, nudge, editor, chase) and every sent: Sent {
+    if counts(entries, nudge, editor, chase, sent) {
       today.day_number() > sent.on.day_number() + days
     }
   }

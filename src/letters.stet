@@ -2,10 +2,11 @@
 import time { Date }
 import unicode { name_key }
 import ./book { Book, Entry, Letter, Submission }
+import ./chases
 import ./directory { Directory, Editor, is_away }
 import ./history {
   any_offer_stands, chase_of, extends, has_more_time, is_answered, is_last_word, is_live_offer,
-  is_marked_sent, is_unanswered, is_waited_out, keeps_buyers, last_sent, nudged_since, offer_stands,
+  is_marked_sent, is_nudged, is_unanswered, is_waited_out, keeps_buyers, last_sent, offer_stands,
   post_of, promised_until, status_of, times_drafted,
 }
 import ./reply_times { ReplyTimes }
@@ -31,10 +32,10 @@ pub fn called_for(book: Book, context: Context) -> List<Letter> {
   claim every letter in result {
     chase_of(book.entries, letter.editor()) is some(chase) and match letter {
       :reminder(id, cause) => cause == chase.cause
-        and not nudged_since(book.entries, :reminder, id, chase)
-        and not nudged_since(book.entries, :last_call, id, chase)
+        and not is_nudged(book.entries, :reminder, id, chase)
+        and not is_nudged(book.entries, :last_call, id, chase)
       :last_call(id, cause) =>
-        cause == chase.cause and not nudged_since(book.entries, :last_call, id, chase)
+        cause == chase.cause and not is_nudged(book.entries, :last_call, id, chase)
       :notice(_, _) => true
     }
   }
@@ -78,7 +79,7 @@ pub fn called_for(book: Book, context: Context) -> List<Letter> {
   }
 
   // Nobody is chased while there's an offer, since its notice does that job.
-  if book.has_offer() { notices(book, context.directory) } else { nudges(book, context) }
+  if book.has_offer() { due_notices(book, context.directory) } else { due_nudges(book, context) }
 }
 
 pub spec fn is_called_for(book: Book, context: Context, letter: Letter) -> Bool {
@@ -106,7 +107,7 @@ pub proof fn past_leave_is_ignored(book: Book, context: Context, without: Contex
   }
 }
 
-fn notices(book: Book, directory: Directory) -> List<Letter> {
+fn due_notices(book: Book, directory: Directory) -> List<Letter> {
   claim every letter: Letter {
     result.has(letter)
       == (letter is :notice(id, offer)
@@ -137,7 +138,7 @@ spec fn is_still_reading(book: Book, directory: Directory, id: Text) -> Bool {
   status_of(book.entries, id) == :reading and directory.editors.get(id)?.post is not none
 }
 
-fn nudges(book: Book, context: Context) -> List<Letter> {
+fn due_nudges(book: Book, context: Context) -> List<Letter> {
   claim every letter: Letter { result.has(letter) == is_next_nudge(book, context, letter) }
 
   var letters = List<Letter>()
@@ -156,20 +157,20 @@ fn nudges(book: Book, context: Context) -> List<Letter> {
 // A late reader gets a reminder, then a last call when the agent's patience runs out, and no more.
 fn next_nudge(book: Book, context: Context, id: Text, submission: Submission) -> Letter? {
   if not is_late(book, context, id, submission) { return none }
-  chase = submission.chase()
-  if book.last_nudged(:last_call, id, chase) is not none { return none }
-  reminded = book.last_nudged(:reminder, id, chase) else return :reminder(id, chase.cause)
+  chase = chases.current(book, submission)
+  if chases.last_nudged(book, :last_call, id, chase) is not none { return none }
+  reminded = chases.last_nudged(book, :reminder, id, chase) else return :reminder(id, chase.cause)
   if time.days_between(reminded, context.today) <= context.directory.patience { return none }
   :last_call(id, chase.cause)
 }
 
 spec fn is_next_nudge(book: Book, context: Context, letter: Letter) -> Bool {
   chase = chase_of(book.entries, letter.editor()) else return false
-  if nudged_since(book.entries, :last_call, letter.editor(), chase) { return false }
+  if is_nudged(book.entries, :last_call, letter.editor(), chase) { return false }
   patience = context.directory.patience
   is_overdue(book, context, letter.editor()) and match letter {
     :reminder(id, cause) =>
-      cause == chase.cause and not nudged_since(book.entries, :reminder, id, chase)
+      cause == chase.cause and not is_nudged(book.entries, :reminder, id, chase)
     :last_call(id, cause) => cause == chase.cause
       and is_waited_out(book.entries, :reminder, id, chase, patience, context.today)
     :notice(_, _) => false

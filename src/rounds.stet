@@ -2,10 +2,11 @@
 import time { Date }
 import unicode { name_key }
 import ./book { Book, Exclusive, Status }
+import ./chases
 import ./directory { Directory, Editor, Post, is_away }
 import ./history {
   any_offer_stands, chase_of, decline_stands, extension_of, has_exclusive, has_more_time,
-  is_answered, is_closed, is_last_word, is_unanswered, is_waited_out, last_change, post_of,
+  is_answered, is_spent, is_last_word, is_unanswered, is_waited_out, last_change, post_of,
   promised_until, revised_since, sale_stands, status_of,
 }
 
@@ -294,12 +295,13 @@ pub fn is_quiet(book: Book, directory: Directory, editor: Text, today: Date) -> 
   submission = book.submissions.get(editor) else return false
   if submission.status != :reading or submission.has_until(today) is not none { return false }
   if book.exclusives.get(editor) is some(until) and today <= until { return false }
-  called = book.last_nudged(:last_call, editor, submission.chase()) else return false
-  prove chase_of(book.entries, editor) == submission.chase()
+  called =
+    chases.last_nudged(book, :last_call, editor, chases.current(book, submission)) else return false
+  prove chase_of(book.entries, editor) == chases.current(book, submission)
   prove is_unanswered(book.entries, editor, submission.sent.number)
   prove every cause: Int, sent: Date {
     if is_answered(book.entries, editor, cause) {
-      is_closed(book.entries, editor, cause, sent, submission.chase())
+      is_spent(book.entries, editor, cause, sent, chases.current(book, submission))
     }
   }
 
