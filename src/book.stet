@@ -44,9 +44,12 @@ pub type Event =
   | struck(said: Text)  // This stands in for a mistake, so that later entries keep their numbers.
   | extended(editor: Text, until: Date)  // She asked for more time.
 
-// A struck entry keeps only what `reports.describe` said of it, so saved records have these words.
+// How the description of a submission begins. Don't reword it: a struck entry is saved with only
+// its description, and this is all that tells a struck submission from a struck extension.
+pub const submission_words = "sent to "
+
 pub fn Event.is_struck_submission(self) -> Bool {
-  self is :struck(said) and said.starts_with("sent to ")
+  self is :struck(said) and said.starts_with(submission_words)
 }
 
 pub data Entry { on: Date, event: Event, note: Text? = none }

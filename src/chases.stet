@@ -21,7 +21,7 @@ pub data Sent { number: Int, on: Date }
 // A nudge that's marked sent counts in it if:
 // 1. It was drafted later than `after`.
 // 2. It also went out later than that, if it was drafted before the extension was recorded.
-// 3. It isn't spent, as it is once she has answered the submission that it's about.
+// 3. The submission that it's about wasn't answered or withdrawn before this chase began.
 //
 // It needn't be about this chase's own entry, since a submission is corrected by striking it out
 // and recording it again.

@@ -1,7 +1,7 @@
 // What the commands print.
 import time { Date }
 import unicode
-import ./book { Book, Details, Entry, Event, Letter }
+import ./book { Book, Details, Entry, Event, Letter, submission_words }
 import ./directory { Directory, Editor }
 import ./reply_times { ReplyTimes }
 import ./rounds
@@ -71,9 +71,11 @@ pub fn describe_letter(letter: Letter) -> Text {
   }
 }
 
+// `strike` saves these words in place of the event, and `Event.is_struck_submission` reads them
+// back. So a submission's have to begin with `submission_words`, and an extension's mustn't.
 pub fn describe(event: Event) -> Text {
   match event {
-    :submitted(editor, post) => "sent to {editor} at {post.label()}"
+    :submitted(editor, post) => "{submission_words}{editor} at {post.label()}"
     :declined(editor) => "{editor} declined"
     :invited(editor) => "{editor} invited a revision"
     :offered(editor, none) => "{editor} made an offer"
