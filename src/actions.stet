@@ -14,6 +14,7 @@ import ./history {
   cause_date, extends, follows_reminder, has_exclusive, keeps_buyers, sale_stands, status_of,
 }
 import ./letters { Context }
+import ./publisher_rules
 import ./publishers_file
 import ./records { Records }
 import ./reply_times { ReplyTimes }
@@ -315,7 +316,7 @@ fn follow(
   today: Date,
 ) -> Text {
   var post = current_post(editor)
-  rivals = rounds.rivals(book, directory, editor.id, post)
+  rivals = publisher_rules.rivals(book, directory, editor.id, post)
   if book.submissions.get(editor.id) is some(submission) and submission.status == :reading {
     // `Book.record` can't refuse this, since earlier versions saved such entries and they must
     // load.

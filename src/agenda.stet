@@ -6,6 +6,8 @@ import ./book { Book, Letter, Submission }
 import ./chases
 import ./directory { Directory, Editor }
 import ./letters { Context }
+import ./publisher_rules
+import ./quiet_readers
 import ./reports
 import ./rounds
 import ./wording
@@ -27,7 +29,7 @@ fn standing(book_id: Str, book: Book, context: Context) -> Text {
     editor = context.directory.editors[id]
     since = submission.changed.on
     match submission.status {
-      :reading if rounds.is_quiet(book, context.directory, id, context.today) =>
+      :reading if quiet_readers.is_quiet(book, context.directory, id, context.today) =>
         quiet.push([id, editor.name, progress(book, context, editor, submission)])
       :reading => out.push([id, editor.name, progress(book, context, editor, submission)])
       :offered => offers.push([id, editor.name, "offered {since}"])
@@ -120,7 +122,7 @@ fn why_no_round(book: Book, directory: Directory, today: Date) -> Text {
 
   if rounds.places_taken(book, directory, today) >= book.details.round_size {
     "this one is full"
-  } else if rounds.find_unlisted(book, directory) is some(reader) {
+  } else if publisher_rules.find_unlisted(book, directory) is some(reader) {
     "{reader.post.label()} isn't in publishers.txt"
   } else {
     "nobody suitable is free"

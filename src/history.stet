@@ -24,6 +24,10 @@ pub spec fn status_of(entries: [Entry], editor: Text) -> Status? {
   status_from(last.event, editor) else status_of(entries[..entries.size - 1], editor)
 }
 
+pub spec fn has_it(entries: [Entry], editor: Text) -> Bool {
+  status_of(entries, editor) is some(:reading | :offered | :accepted)
+}
+
 // The latest submission to her.
 pub spec fn last_sent(entries: [Entry], editor: Text) -> Stamp? {
   claim if result is some(sent) { sent.number <= entries.size }

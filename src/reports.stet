@@ -3,6 +3,7 @@ import time { Date }
 import unicode
 import ./book { Book, Details, Entry, Event, Letter, submission_words }
 import ./directory { Directory, Editor }
+import ./publisher_rules
 import ./reply_times { ReplyTimes }
 import ./rounds
 
@@ -47,7 +48,7 @@ pub fn conflicts(book: Book, directory: Directory, editor: Text) -> Text {
   buyers = book.buyers()
   others = buyers.filter(buyer => buyers.has(editor) and buyer != editor)
   others.map(buyer => "{buyer} has bought it too.\n").join("")
-    + breaches(rounds.rivals_of_holder(book, directory, editor))
+    + breaches(publisher_rules.rivals_of_holder(book, directory, editor))
 }
 
 pub fn heading(details: Details) -> Text { "{details.title}, by {details.author}" }

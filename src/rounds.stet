@@ -2,143 +2,15 @@
 import time { Date }
 import unicode { name_key }
 import ./book { Book, Exclusive, Status }
-import ./chases
 import ./directory { Directory, Editor, Post, is_away }
 import ./history {
-  any_offer_stands, chase_of, decline_stands, extension_of, has_exclusive, has_more_time,
-  is_answered, is_spent, is_last_word, is_unanswered, is_waited_out, last_change, post_of,
+  any_offer_stands, decline_stands, has_exclusive, has_it, is_unanswered, last_change, post_of,
   promised_until, revised_since, sale_stands, status_of,
 }
-
-// Whether a rule forbids editors in these two posts to have a book at once. Two posts at one
-// publisher differ in their rule if it has changed since a submission, and then both rules hold.
-fn clash(a: Post, b: Post) -> Bool {
-  claim result == not can_share(a, b)
-
-  forbids(a, b) or forbids(b, a)
+import ./publisher_rules {
+  Reader, allows, can_share, clash, find_rival, find_unlisted, has_room, is_listed, reads_unlisted,
 }
-
-fn forbids(post: Post, other: Post) -> Bool {
-  match post.rule {
-    :no_limit => false
-    :one_per_division => post.shares_division(other)
-    :one_per_publisher => post.shares_publisher(other)
-    :exclusive_only => true
-  }
-}
-
-spec fn can_share(a: Post, b: Post) -> Bool { allows(a, b) and allows(b, a) }
-
-// A rule binds its publisher however the name was capitalized at the time.
-spec fn allows(post: Post, other: Post) -> Bool {
-  post.rule != :exclusive_only
-    and if name_key(post.publisher) == name_key(other.publisher) {
-      post.rule == :no_limit
-        or (post.rule == :one_per_division and name_key(post.division) != name_key(other.division))
-    } else {
-      true
-    }
-}
-
-// Finds someone who has the book now, and keeps it from an editor in this post.
-fn find_rival(book: Book, directory: Directory, post: Post) -> Text? {
-  claim (result is none) == has_room(book, directory, post)
-
-  for editor, submission in book.submissions {
-    if submission.status.is_open and bars(directory, editor, submission.post, post) {
-      return editor
-    }
-  }
-
-  none
-}
-
-// All the others who would keep it from her in this post, starting with the first to be sent it.
-pub fn rivals(book: Book, directory: Directory, editor: Text, post: Post) -> List<Text> {
-  claim every other: Text {
-    result.has(other) == (other != editor and not leaves_room(book, directory, other, post))
-  }
-
-  book.holders()
-    .filter(other => other != editor and bars(directory, other, book.submissions[other].post, post))
-}
-
-// The same for one who has the book, at the place where it was sent or followed her. Both the old
-// rule and today's hold there.
-pub fn rivals_of_holder(book: Book, directory: Directory, editor: Text) -> List<Text> {
-  claim every other: Text {
-    result.has(other)
-      == (other != editor
-        and post_of(book.entries, editor) is some(sent_to)
-        and not (leaves_room(book, directory, other, sent_to)
-          and if directory.rules.get(name_key(sent_to.publisher)) is some(rule) {
-            leaves_room(book, directory, other, Post { ..sent_to, rule })
-          }))
-  }
-
-  post = book.submissions.get(editor)?.post else return []
-  var found = rivals(book, directory, editor, post)
-  if directory.rules.get(name_key(post.publisher)) is some(rule) {
-    found += rivals(book, directory, editor, Post { ..post, rule })
-  }
-
-  book.holders().filter(other => found.has(other))
-}
-
-// If the holder has changed jobs, the book may be at either place, so it counts at both. Where it
-// was sent, both the old rule and today's hold, whether or not she's still there.
-fn bars(directory: Directory, holder: Text, sent_to: Post, post: Post) -> Bool {
-  clash(post, sent_to)
-    or (directory.rules.get(name_key(sent_to.publisher)) is some(rule)
-      and clash(post, Post { ..sent_to, rule }))
-    or (directory.editors.get(holder)?.post is some(now) and clash(post, now))
-}
-
-spec fn has_room(book: Book, directory: Directory, post: Post) -> Bool {
-  every holder: Text { leaves_room(book, directory, holder, post) }
-}
-
-spec fn leaves_room(book: Book, directory: Directory, holder: Text, post: Post) -> Bool {
-  if has_it(book, holder) and post_of(book.entries, holder) is some(sent_to) {
-    can_share(post, sent_to)
-      and (if directory.rules.get(name_key(sent_to.publisher)) is some(rule) {
-        can_share(post, Post { ..sent_to, rule })
-      })
-      and (if directory.editors.get(holder)?.post is some(now) { can_share(post, now) })
-  }
-}
-
-spec fn has_it(book: Book, editor: Text) -> Bool {
-  status_of(book.entries, editor) is some(:reading | :offered | :accepted)
-}
-
-pub data Reader { editor: Text, post: Post }
-
-// Finds the first reader whose place isn't listed. If it was renamed, there's no telling which
-// editors its rule binds now.
-pub fn find_unlisted(book: Book, directory: Directory) -> Reader? {
-  claim (result is none) == every reader: Text { not reads_unlisted(book, directory, reader) }
-
-  for editor in book.holders() {
-    submission = book.submissions[editor]
-    if submission.status == :reading and not directory.divisions.has(submission.post.key()) {
-      return Reader { editor, post: submission.post }
-    }
-  }
-
-  none
-}
-
-// She's reading it at a division that isn't in the directory under that publisher.
-spec fn reads_unlisted(book: Book, directory: Directory, reader: Text) -> Bool {
-  status_of(book.entries, reader) == :reading
-    and post_of(book.entries, reader) is some(post)
-    and not is_listed(directory, post)
-}
-
-spec fn is_listed(directory: Directory, post: Post) -> Bool {
-  directory.divisions.has((name_key(post.publisher), name_key(post.division)))
-}
+import ./quiet_readers { has_gone_quiet, is_quiet }
 
 pub type Obstacle =
   | former_editor
@@ -198,7 +70,7 @@ pub fn obstacle(book: Book, directory: Directory, editor: Editor, day: Date) -> 
 
 pub spec fn may_approach(book: Book, directory: Directory, editor: Editor, day: Date) -> Bool {
   not decline_stands(book.entries, editor.id)
-    and not has_it(book, editor.id)
+    and not has_it(book.entries, editor.id)
     and not awaits_revision(book, editor.id)
     and not sale_stands(book.entries)
     and (every holder: Text {
@@ -218,7 +90,7 @@ spec fn awaits_revision(book: Book, editor: Text) -> Bool {
 // Finds someone else who has the book or a promise of it, so that this editor can't have it alone.
 pub fn other_holder(book: Book, editor: Text, day: Date) -> Text? {
   claim (result is none) == every other: Text {
-    other == editor or not (has_it(book, other) or has_exclusive(book.entries, other, day))
+    other == editor or not (has_it(book.entries, other) or has_exclusive(book.entries, other, day))
   }
 
   for other, submission in book.submissions {
@@ -258,62 +130,6 @@ spec fn is_suited(book: Book, editor: Editor) -> Bool {
       or editor.genres.size == 0
       or any genre in genres { editor.genres.has(genre) }
   }
-}
-
-// Whether she's reading the book, but has left her last call unanswered for too long.
-pub fn is_quiet(book: Book, directory: Directory, editor: Text, today: Date) -> Bool {
-  claim result == has_gone_quiet(book, directory, editor, today)
-
-  // Nobody loses her place before a last call has gone out to her and been waited for, or during
-  // the time that she was given. A last call that she has answered won't do.
-  claim if result {
-    any entry in book.entries {
-      entry.event is :letter_sent(number)
-        and book.entries.get(number - 1)?.event is some(:drafted(:last_call(who, cause)))
-        and who == editor
-        and not is_answered(book.entries, editor, cause)
-        and today.day_number() - entry.on.day_number() > directory.patience
-    }
-  }
-
-  claim every at, entry in book.entries {
-    if entry.event is :extended(who, until) and who == editor and today <= until {
-      not (result and is_last_word(book.entries, editor, at))
-    }
-  }
-
-  // After more time, it takes a new last call, or one that went out once that time was up.
-  claim if result and extension_of(book.entries, editor) is some(extension) {
-    any entry in book.entries {
-      entry.event is :letter_sent(number)
-        and book.entries.get(number - 1)?.event is some(:drafted(:last_call(who, _)))
-        and who == editor
-        and (number > extension.number or entry.on > extension.until)
-    }
-  }
-
-  submission = book.submissions.get(editor) else return false
-  if submission.status != :reading or submission.has_until(today) is not none { return false }
-  if book.exclusives.get(editor) is some(until) and today <= until { return false }
-  called =
-    chases.last_nudged(book, :last_call, editor, chases.current(book, submission)) else return false
-  prove chase_of(book.entries, editor) == chases.current(book, submission)
-  prove is_unanswered(book.entries, editor, submission.sent.number)
-  prove every cause: Int, sent: Date {
-    if is_answered(book.entries, editor, cause) {
-      is_spent(book.entries, editor, cause, sent, chases.current(book, submission))
-    }
-  }
-
-  time.days_between(called, today) > directory.patience
-}
-
-spec fn has_gone_quiet(book: Book, directory: Directory, editor: Text, today: Date) -> Bool {
-  status_of(book.entries, editor) == :reading
-    and chase_of(book.entries, editor) is some(chase)
-    and is_waited_out(book.entries, :last_call, editor, chase, directory.patience, today)
-    and not has_exclusive(book.entries, editor, today)
-    and not has_more_time(book.entries, editor, today)
 }
 
 // How many readers have a place in the round.
