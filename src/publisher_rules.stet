@@ -34,8 +34,11 @@ pub spec fn allows(post: Post, other: Post) -> Bool {
     }
 }
 
-// Finds someone who has the book now, and keeps it from an editor in this post.
-pub fn find_rival(book: Book, directory: Directory, post: Post) -> Text? {
+// Finds someone who has the book now, and keeps it from an editor in this post. Of several, it's
+// the one whose submission was recorded first. `rivals` goes by their dates instead, so this
+// needn't be the first of those. It also sorts nothing, which matters since it's asked about every
+// candidate.
+pub fn first_recorded_rival(book: Book, directory: Directory, post: Post) -> Text? {
   claim (result is none) == has_room(book, directory, post)
 
   for editor, submission in book.submissions {
@@ -47,7 +50,8 @@ pub fn find_rival(book: Book, directory: Directory, post: Post) -> Text? {
   none
 }
 
-// All the others who would keep it from her in this post, starting with the first to be sent it.
+// All the others who would keep it from her in this post, by the date on which each was first sent
+// it.
 pub fn rivals(book: Book, directory: Directory, editor: Text, post: Post) -> List<Text> {
   claim every other: Text {
     result.has(other) == (other != editor and not leaves_room(book, directory, other, post))
@@ -57,8 +61,7 @@ pub fn rivals(book: Book, directory: Directory, editor: Text, post: Post) -> Lis
     .filter(other => other != editor and bars(directory, other, book.submissions[other].post, post))
 }
 
-// The same for one who has the book, at the place where it was sent or followed her. Both the old
-// rule and today's hold there.
+// The same for one who has the book, at the place where it was sent or followed her.
 pub fn rivals_of_holder(book: Book, directory: Directory, editor: Text) -> List<Text> {
   claim every other: Text {
     result.has(other)
@@ -70,22 +73,26 @@ pub fn rivals_of_holder(book: Book, directory: Directory, editor: Text) -> List<
           }))
   }
 
-  post = book.submissions.get(editor)?.post else return []
-  var found = rivals(book, directory, editor, post)
-  if directory.rules.get(name_key(post.publisher)) is some(rule) {
-    found += rivals(book, directory, editor, Post { ..post, rule })
-  }
-
-  book.holders().filter(other => found.has(other))
+  sent_to = book.submissions.get(editor)?.post else return []
+  book.holders().filter(other => {
+    theirs = book.submissions[other].post
+    other != editor
+      and under_either_rule(directory, sent_to, post => bars(directory, other, theirs, post))
+  })
 }
 
-// If the holder has changed jobs, the book may be at either place, so it counts at both. Where it
-// was sent, both the old rule and today's hold, whether or not she's still there.
+// If the holder has changed jobs, the book may be at either place, so it counts at both.
 fn bars(directory: Directory, holder: Text, sent_to: Post, post: Post) -> Bool {
-  clash(post, sent_to)
-    or (directory.rules.get(name_key(sent_to.publisher)) is some(rule)
-      and clash(post, Post { ..sent_to, rule }))
+  under_either_rule(directory, sent_to, held => clash(post, held))
     or (directory.editors.get(holder)?.post is some(now) and clash(post, now))
+}
+
+// Where a book was sent, both the rule of that time and today's hold, whether or not its editor is
+// still there.
+fn under_either_rule(directory: Directory, sent_to: Post, is_breach: fn(Post) -> Bool) -> Bool {
+  is_breach(sent_to)
+    or (directory.rules.get(name_key(sent_to.publisher)) is some(rule)
+      and is_breach(Post { ..sent_to, rule }))
 }
 
 pub spec fn has_room(book: Book, directory: Directory, post: Post) -> Bool {

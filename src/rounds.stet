@@ -8,7 +8,8 @@ import ./history {
   promised_until, revised_since, sale_stands, status_of,
 }
 import ./publisher_rules {
-  Reader, allows, can_share, clash, find_rival, find_unlisted, has_room, is_listed, reads_unlisted,
+  Reader, allows, can_share, clash, find_unlisted, first_recorded_rival, has_room, is_listed,
+  reads_unlisted,
 }
 import ./quiet_readers { has_gone_quiet, is_quiet }
 
@@ -63,7 +64,7 @@ pub fn obstacle(book: Book, directory: Directory, editor: Editor, day: Date) -> 
     if period.editor != editor.id { return :exclusive(period) }
   }
 
-  if find_rival(book, directory, post) is some(rival) { return :publisher_rule(rival) }
+  if first_recorded_rival(book, directory, post) is some(rival) { return :publisher_rule(rival) }
   if find_unlisted(book, directory) is some(reader) { return :unlisted(reader) }
   none
 }
