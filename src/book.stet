@@ -293,6 +293,13 @@ pub fn Book.exclusives_on(self, day: Date) -> List<Exclusive> {
   })
 }
 
+// Whether her own is one of those.
+pub fn Book.is_exclusive_to(self, editor: Text, day: Date) -> Bool {
+  claim result == history.has_exclusive(@entries, editor, day)
+
+  @exclusives.get(editor) is some(until) and day <= until
+}
+
 pub fn Book.has_offer(self) -> Bool {
   claim result == history.any_offer_stands(@entries)
 

@@ -180,7 +180,7 @@ spec fn is_next_nudge(book: Book, context: Context, letter: Letter) -> Bool {
 fn is_late(book: Book, context: Context, id: Text, submission: Submission) -> Bool {
   editor = context.directory.editors.get(id) else return false
   if submission.status != :reading or not editor.works_at(submission.post) { return false }
-  if book.exclusives.get(id) is some(until) and context.today <= until { return false }
+  if book.is_exclusive_to(id, context.today) { return false }
   if submission.has_until(context.today) is not none { return false }
   if editor.leave_on(context.today) is not none { return false }
   time.days_between(submission.sent.on, context.today) > context.times.usual_days(editor)

@@ -42,14 +42,17 @@ pub fn is_quiet(book: Book, directory: Directory, editor: Text, today: Date) -> 
 
   submission = book.submissions.get(editor) else return false
   if submission.status != :reading or submission.has_until(today) is not none { return false }
-  if book.exclusives.get(editor) is some(until) and today <= until { return false }
-  called =
-    chases.last_nudged(book, :last_call, editor, chases.current(book, submission)) else return false
-  prove chase_of(book.entries, editor) == chases.current(book, submission)
+  if book.is_exclusive_to(editor, today) { return false }
+  chase = chases.current(book, submission)
+  called = chases.last_nudged(book, :last_call, editor, chase) else return false
+
+  // These steps are for the claim that she hasn't answered her last call. The submission that she
+  // has now is unanswered, so any answer came before this chase began, and spent its letters.
+  prove chase_of(book.entries, editor) == chase
   prove is_unanswered(book.entries, editor, submission.sent.number)
   prove every cause: Int, sent: Date {
     if is_answered(book.entries, editor, cause) {
-      is_spent(book.entries, editor, cause, sent, chases.current(book, submission))
+      is_spent(book.entries, editor, cause, sent, chase)
     }
   }
 
