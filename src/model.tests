@@ -478,7 +478,7 @@ pub fn Manuscript.inviters(self) -> List<Person> {
 }
 
 // Whether she's passed over for the sake of a colleague who's listed there.
-fn Trade.must_leave_room(self, book: Manuscript, person: Person, seat: Seat) -> Bool {
+fn Trade.must_give_way(self, book: Manuscript, person: Person, seat: Seat) -> Bool {
   inviters = book.inviters()
   not inviters.has(person) and inviters.any(other => {
     @seat(other) is some(hers)
@@ -500,7 +500,7 @@ pub fn Trade.next_round(self, book: Manuscript) -> List<Person> {
       seat = @seat(person) else continue
       if book.rank(person) == rank
           and not @is_away(person)
-          and not @must_leave_room(book, person, seat)
+          and not @must_give_way(book, person, seat)
           and readers + round.size < book.round_size
           and @may_send(book, person, @today)
           and seats.all(other => can_both_read(seat, other)) {

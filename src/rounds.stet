@@ -148,8 +148,8 @@ pub fn places_taken(book: Book, directory: Directory, today: Date) -> Size {
   taken
 }
 
-// Whether she has to leave room for a colleague who has invited a revision.
-fn must_leave_room(book: Book, directory: Directory, editor: Text, post: Post) -> Bool {
+// Whether she's passed over for a colleague who has invited a revision.
+fn must_give_way(book: Book, directory: Directory, editor: Text, post: Post) -> Bool {
   claim result == gives_way(book, directory, editor, post)
 
   book.submissions.get(editor)?.status != :invited and book.submissions.any((other, submission) => {
@@ -219,22 +219,12 @@ pub fn next_round(book: Book, directory: Directory, today: Date) -> List<Editor>
     or result.size + places_taken(book, directory, today) <= book.details.round_size
 
   // If places are left, each suitable editor who's available is in the round or barred by someone
-  // who is.
+  // who is. So the round is never empty while there's room for such an editor.
   claim if not is_on_hold(book, today)
       and result.size + places_taken(book, directory, today) < book.details.round_size {
     every _, editor in directory.editors {
       if is_suited(book, editor) and is_available(book, directory, editor, today) {
         is_in_or_barred(result, editor)
-      }
-    }
-  }
-
-  // So a book with room for a reader is never left idle while there's such an editor.
-  claim if not is_on_hold(book, today)
-      and places_taken(book, directory, today) < book.details.round_size {
-    every _, editor in directory.editors {
-      if is_suited(book, editor) and is_available(book, directory, editor, today) {
-        not result.is_empty()
       }
     }
   }
@@ -257,7 +247,7 @@ pub fn next_round(book: Book, directory: Directory, today: Date) -> List<Editor>
     if round.size >= vacancies { break }
     if editor.leave_on(today) is not none { continue }
     post = editor.post else continue
-    if must_leave_room(book, directory, editor.id, post) { continue }
+    if must_give_way(book, directory, editor.id, post) { continue }
     if round.any(other => other.post is some(taken) and clash(post, taken)) { continue }
     if obstacle(book, directory, editor, today) is none { round.push(editor) }
   }
