@@ -8,7 +8,7 @@ import unicode
 import ./agenda
 import ./book { Book, Details, Entry, Event, Refusal }
 import ./chases { Sent }
-import ./commands { Amendment, Closing, Command, NewBook, Occasion, Promise, Sale, Sending, Terms }
+import ./commands { Amendment, Command, NewBook, Occasion }
 import ./directory { Directory, Editor, Post }
 import ./history {
   cause_date, extends, follows_reminder, has_exclusive, keeps_buyers, sale_stands, status_of,
@@ -47,46 +47,49 @@ pub fn perform(edit records: Records, directory: Directory, today: Date, command
   // No slip undoes a sale. That takes a `strike`, or a reply or a withdrawal with --anyway.
   claim if succeeds and not may_undo_sale(command) { keeps_sales(records, old records) }
 
+  occasion = command.occasion(today)
   match command {
     :run(name, day) => {
-      if day.on is some(on) { check_run_day(records, name, on, today) }
-      context = Context { directory, times: ReplyTimes(records), today: day.on else today }
+      if day.on is not none { check_run_day(records, name, occasion) }
+      context = Context { directory, times: ReplyTimes(records), today: occasion.on }
       run(edit records, context, name)
     }
     :letters(name) =>
       unsent_letters(records, Context { directory, times: ReplyTimes(records), today }, name)
-    :sent(name, numbers, occasion) => mark_sent(edit records.book(name), numbers, occasion, today)
+    :sent(name, numbers, _) => mark_sent(edit records.book(name), numbers, occasion)
     :add(name, details) => add(edit records, name, details)
     :amend(name, changes) => amend(edit records, name, changes)
     :submit(name, editors, sending) => {
+      until = sending.exclusive_until
       var output = ""
-      for editor in editors {
-        output += submit(edit records.book(name), directory, editor, sending, today)
+      for id in editors {
+        output += submit(edit records.book(name), directory, id, until, occasion, sending.anyway)
       }
 
       output
     }
-    :declined(name, editor, closing) =>
-      close(edit records.book(name), :declined(directory.editor(editor).id), closing, today)
-    :invited(name, editor, closing) =>
-      close(edit records.book(name), :invited(directory.editor(editor).id), closing, today)
-    :offered(name, editor, terms) =>
-      record_offer(edit records.book(name), directory.editor(editor).id, terms, today)
-    :accept(name, editor, sale) =>
-      accept(edit records.book(name), directory.editor(editor).id, sale, today)
-    :revised(name, occasion) => record(edit records.book(name), :revised, occasion, today)
-    :withdraw(name, editor, closing) =>
-      close(edit records.book(name), :withdrawn(directory.editor(editor).id), closing, today)
-    :exclusive(name, editor, until, promise) =>
-      grant_exclusive(edit records.book(name), directory.editor(editor).id, until, promise, today)
-    :extend(name, editor, until, occasion) => record(
+    :declined(name, id, closing) =>
+      close(edit records.book(name), :declined(directory.editor(id).id), occasion, closing.anyway)
+    :invited(name, id, closing) =>
+      close(edit records.book(name), :invited(directory.editor(id).id), occasion, closing.anyway)
+    :offered(name, id, terms) =>
+      record_offer(edit records.book(name), directory.editor(id).id, terms.answer_by, occasion)
+    :accept(name, id, sale) =>
+      accept(edit records.book(name), directory.editor(id).id, occasion, sale.anyway)
+    :revised(name, _) => record(edit records.book(name), :revised, occasion)
+    :withdraw(name, id, closing) =>
+      close(edit records.book(name), :withdrawn(directory.editor(id).id), occasion, closing.anyway)
+    :exclusive(name, id, until, promise) => grant_exclusive(
       edit records.book(name),
-      :extended(directory.editor(editor).id, until),
+      directory.editor(id).id,
+      until,
       occasion,
-      today,
+      promise.anyway,
     )
-    :follow(name, editor, occasion) =>
-      follow(edit records.book(name), directory, directory.editor(editor), occasion, today)
+    :extend(name, id, until, _) =>
+      record(edit records.book(name), :extended(directory.editor(id).id, until), occasion)
+    :follow(name, id, _) =>
+      follow(edit records.book(name), directory, directory.editor(id), occasion)
     :strike(name, number) => strike(edit records.book(name), directory, number)
     :history(name) => reports.history(records.book(name))
     :editors(none) => reports.editors(directory, ReplyTimes(records))
@@ -134,10 +137,10 @@ fn chosen_books(records: Records, name: Text?) -> List<Text> {
 }
 
 // A run decides by all of a book's entries, so it can't be for a day before one of them.
-fn check_run_day(records: Records, name: Text?, on: Date, today: Date) {
+fn check_run_day(records: Records, name: Text?, occasion: Occasion) {
   dates = chosen_books(records, name).filter_map(id => records.book(id).latest_date())
-  refuse_future(on, today)
-  if dates.max() is some(latest) and on < latest {
+  refuse_future(occasion)
+  if dates.max() is some(latest) and occasion.on < latest {
     fail Refused { message: "there's a later entry, on {latest}" }
   }
 }
@@ -185,11 +188,11 @@ fn unsent_letters(records: Records, context: Context, name: Text?) -> Text {
   }
 }
 
-fn mark_sent(edit book: Book, numbers: [Int], occasion: Occasion, today: Date) -> Text {
+fn mark_sent(edit book: Book, numbers: [Int], occasion: Occasion) -> Text {
   // No letter is marked sent before the submission, extension or offer that it's about.
   claim if succeeds {
     every number in numbers {
-      if cause_date(book.entries, number) is some(cause) { cause <= (occasion.on else today) }
+      if cause_date(book.entries, number) is some(cause) { cause <= occasion.on }
     }
   }
 
@@ -197,9 +200,7 @@ fn mark_sent(edit book: Book, numbers: [Int], occasion: Occasion, today: Date) -
   claim if succeeds {
     every number in numbers {
       every reminder: Sent {
-        if follows_reminder(book.entries, number, reminder) {
-          reminder.on <= (occasion.on else today)
-        }
+        if follows_reminder(book.entries, number, reminder) { reminder.on <= occasion.on }
       }
     }
   }
@@ -207,13 +208,10 @@ fn mark_sent(edit book: Book, numbers: [Int], occasion: Occasion, today: Date) -
   claim if succeeds { keeps_buyers(book.entries, (old book).entries) }
 
   var output = ""
-  for number in numbers {
-    output += record(edit book, :letter_sent(number), occasion, today)
-  }
+  for number in numbers { output += record(edit book, :letter_sent(number), occasion) }
 
   for number in numbers {
-    if chases.earliest_sending(book, number) is some(earliest)
-        and (occasion.on else today) < earliest {
+    if chases.earliest_sending(book, number) is some(earliest) and occasion.on < earliest {
       fail Refused { message: "letter #{number} can't have been sent before {earliest}" }
     }
   }
@@ -264,29 +262,34 @@ fn refuse_duplicate(records: Records, id: Str, details: Details) {
   }
 }
 
-fn submit(edit book: Book, directory: Directory, id: Str, sending: Sending, today: Date) -> Text {
-  spec on = sending.on else today
+fn submit(
+  edit book: Book,
+  directory: Directory,
+  id: Str,
+  exclusive_until: Date?,
+  occasion: Occasion,
+  anyway: Bool,
+) -> Text {
+  spec on = occasion.on
   spec named = directory.editors.get(unicode.name_key(id))
 
   // Without --anyway, it's refused during another editor's exclusive, or if any other rule forbids
   // it.
   claim every holder: Text {
-    if not sending.anyway
-        and holder != named?.id
-        and has_exclusive((old book).entries, holder, on) {
+    if not anyway and holder != named?.id and has_exclusive((old book).entries, holder, on) {
       fails
     }
   }
 
-  claim if succeeds and not sending.anyway {
+  claim if succeeds and not anyway {
     named is some(editor) and rounds.may_approach(old book, directory, editor, on)
   }
 
   // A submission that no rule forbids is recorded, unless its date is out of order.
   claim if named is some(editor)
       and rounds.may_approach(old book, directory, editor, on)
-      and sending.exclusive_until is none
-      and on <= today
+      and exclusive_until is none
+      and on <= occasion.today
       and (every entry in (old book).entries { entry.on <= on }) {
     succeeds and status_of(book.entries, editor.id) == :reading
   }
@@ -295,40 +298,29 @@ fn submit(edit book: Book, directory: Directory, id: Str, sending: Sending, toda
 
   editor = directory.editor(id)
   post = current_post(editor)
-  if not sending.anyway
-      and rounds.obstacle(book, directory, editor, sending.on else today) is some(obstacle) {
+  if not anyway and rounds.obstacle(book, directory, editor, occasion.on) is some(obstacle) {
     advice = if obstacle.can_be_overruled() { anyway_advice } else { "" }
     fail Refused { message: "{editor.id} {obstacle.reason()}{advice}" }
   }
 
-  occasion = Occasion { on: sending.on, note: sending.note }
-  output = record(edit book, :submitted(editor.id, post), occasion, today)
-  until = sending.exclusive_until else return output
-  promise = Promise { on: sending.on, note: none, anyway: sending.anyway }
-  output + grant_exclusive(edit book, editor.id, until, promise, today)
+  output = record(edit book, :submitted(editor.id, post), occasion)
+  until = exclusive_until else return output
+  output + grant_exclusive(edit book, editor.id, until, Occasion { ..occasion, note: none }, anyway)
 }
 
-fn follow(
-  edit book: Book,
-  directory: Directory,
-  editor: Editor,
-  occasion: Occasion,
-  today: Date,
-) -> Text {
+fn follow(edit book: Book, directory: Directory, editor: Editor, occasion: Occasion) -> Text {
   var post = current_post(editor)
   rivals = publisher_rules.rivals(book, directory, editor.id, post)
   if book.submissions.get(editor.id) is some(submission) and submission.status == :reading {
     // `Book.record` can't refuse this, since earlier versions saved such entries and they must
     // load.
-    if (occasion.on else today) < submission.latest {
-      fail Refusal.too_early(editor.id, submission.latest)
-    }
+    if occasion.on < submission.latest { fail Refusal.too_early(editor.id, submission.latest) }
 
     // A move within a publisher doesn't lift the rule under which the book was sent there.
     if post.shares_publisher(submission.post) { post.rule = submission.post.rule }
   }
 
-  record(edit book, :followed(editor.id, post), occasion, today) + reports.breaches(rivals)
+  record(edit book, :followed(editor.id, post), occasion) + reports.breaches(rivals)
 }
 
 fn current_post(editor: Editor) -> Post {
@@ -339,42 +331,36 @@ fn grant_exclusive(
   edit book: Book,
   editor: Text,
   until: Date,
-  promise: Promise,
-  today: Date,
+  occasion: Occasion,
+  anyway: Bool,
 ) -> Text {
   // Without --anyway, a promise never leaves her with no exclusive on the day that it's made.
-  claim if succeeds and not promise.anyway {
-    has_exclusive(book.entries, editor, promise.on else today)
-  }
+  claim if succeeds and not anyway { has_exclusive(book.entries, editor, occasion.on) }
 
-  on = promise.on else today
-  if not promise.anyway and rounds.other_holder(book, editor, on) is some(other) {
+  if not anyway and rounds.other_holder(book, editor, occasion.on) is some(other) {
     fail Refused { message: "it can't be exclusive while {other} has it{anyway_advice}" }
   }
 
-  output = record(edit book, :exclusive(editor, until), Occasion { on, note: promise.note }, today)
-  if not promise.anyway and until < on {
+  output = record(edit book, :exclusive(editor, until), occasion)
+  if not anyway and until < occasion.on {
     fail Refused { message: "that last day has passed{anyway_advice}" }
   }
 
   output
 }
 
-fn record_offer(edit book: Book, editor: Text, terms: Terms, today: Date) -> Text {
-  if terms.answer_by is some(deadline) and deadline < (terms.on else today) {
+fn record_offer(edit book: Book, editor: Text, answer_by: Date?, occasion: Occasion) -> Text {
+  if answer_by is some(deadline) and deadline < occasion.on {
     fail Refused { message: "--answer-by is before the offer" }
   }
 
-  occasion = Occasion { on: terms.on, note: terms.note }
-  record(edit book, :offered(editor, terms.answer_by), occasion, today)
+  record(edit book, :offered(editor, answer_by), occasion)
     + "`rounds run` will draft a notice for each editor who is still reading.\n"
 }
 
-fn accept(edit book: Book, editor: Text, sale: Sale, today: Date) -> Text {
-  spec on = sale.on else today
-
+fn accept(edit book: Book, editor: Text, occasion: Occasion, anyway: Bool) -> Text {
   // Without --anyway, it never leaves the book with a second buyer.
-  claim if succeeds and not sale.anyway {
+  claim if succeeds and not anyway {
     every other: Text {
       (status_of(book.entries, other) == :accepted) == (other == editor)
     }
@@ -382,15 +368,15 @@ fn accept(edit book: Book, editor: Text, sale: Sale, today: Date) -> Text {
 
   // Nothing else keeps a standing offer from being accepted, unless its date is out of order.
   claim if status_of((old book).entries, editor) == :offered
-      and (sale.anyway or not sale_stands((old book).entries))
-      and on <= today
-      and (every entry in (old book).entries { entry.on <= on }) {
+      and (anyway or not sale_stands((old book).entries))
+      and occasion.on <= occasion.today
+      and (every entry in (old book).entries { entry.on <= occasion.on }) {
     succeeds
   }
 
   buyers = book.buyers()
-  output = record(edit book, :accepted(editor), Occasion { on: sale.on, note: sale.note }, today)
-  if not sale.anyway and buyers.first() is some(buyer) {
+  output = record(edit book, :accepted(editor), occasion)
+  if not anyway and buyers.first() is some(buyer) {
     fail Refused { message: "it's already sold to {buyer}{anyway_advice}" }
   }
 
@@ -398,12 +384,12 @@ fn accept(edit book: Book, editor: Text, sale: Sale, today: Date) -> Text {
 }
 
 // Records a decline, an invitation or a withdrawal.
-fn close(edit book: Book, event: Event, closing: Closing, today: Date) -> Text {
-  claim if succeeds and not closing.anyway { keeps_buyers(book.entries, (old book).entries) }
+fn close(edit book: Book, event: Event, occasion: Occasion, anyway: Bool) -> Text {
+  claim if succeeds and not anyway { keeps_buyers(book.entries, (old book).entries) }
 
   buyers = book.buyers()
-  output = record(edit book, event, Occasion { on: closing.on, note: closing.note }, today)
-  if not closing.anyway and buyers.first_where(id => not book.buyers().has(id)) is some(buyer) {
+  output = record(edit book, event, occasion)
+  if not anyway and buyers.first_where(id => not book.buyers().has(id)) is some(buyer) {
     fail Refused { message: "it's sold to {buyer}{anyway_advice}" }
   }
 
@@ -442,18 +428,17 @@ fn strike(edit book: Book, directory: Directory, number: Int) -> Text {
   output
 }
 
-fn record(edit book: Book, event: Event, occasion: Occasion, today: Date) -> Text {
+fn record(edit book: Book, event: Event, occasion: Occasion) -> Text {
   claim if succeeds and event is not :declined(_) | :invited(_) | :withdrawn(_) {
     keeps_buyers(book.entries, (old book).entries)
   }
 
-  on = occasion.on else today
-  refuse_future(on, today)
-  entry = Entry { on, event, note: occasion.note }
+  refuse_future(occasion)
+  entry = Entry { on: occasion.on, event, note: occasion.note }
   book.record(entry)
   reports.entry_line(book.entries.size, entry)
 }
 
-fn refuse_future(on: Date, today: Date) {
-  if on > today { fail Refused { message: "{on} is in the future" } }
+fn refuse_future(occasion: Occasion) {
+  if occasion.on > occasion.today { fail Refused { message: "{occasion.on} is in the future" } }
 }

@@ -12,7 +12,7 @@ pub Options is cli.Cli { command as "COMMAND" }
 pub type Command =
   | run(book: Text?, RunDay)  // propose the next round, and draft the letters due
   | letters(book: Text?)  // show the drafts that you have yet to send
-  | sent(book: Text, letters: Numbers, Occasion)  // record that you sent these letters
+  | sent(book: Text, letters: Numbers, EntryOptions)  // record that you sent these letters
   | add(book: Phrase, NewBook)  // add a book, under a short name
   | amend(book: Text, Amendment)  // change its details, or shelve it
   | submit(book: Text, editors: Editors, Sending)  // record that you sent it to these editors
@@ -20,13 +20,13 @@ pub type Command =
   | invited(book: Text, editor: Text, Closing)  // record that she'd like to see a revision
   | offered(book: Text, editor: Text, Terms)  // record her offer
   | accept(book: Text, editor: Text, Sale)  // record that you accepted her offer
-  | revised(book: Text, Occasion)  // record that the author has revised it
+  | revised(book: Text, EntryOptions)  // record that the author has revised it
   | withdraw(book: Text, editor: Text, Closing)  // take it back from her, or turn down her offer
   // promise her an exclusive, or move its end
   | exclusive(book: Text, editor: Text, until: Date, Promise)
   // record that she asked for more time
-  | extend(book: Text, editor: Text, until: Date, Occasion)
-  | follow(book: Text, editor: Text, Occasion)  // record that she took it to her new job
+  | extend(book: Text, editor: Text, until: Date, EntryOptions)
+  | follow(book: Text, editor: Text, EntryOptions)  // record that she took it to her new job
   | history(book: Text)  // list all that's recorded about a book
   | strike(book: Text, entry: Int)  // strike out a mistake, by its number in the history
   | editors(book: Text?)  // list the editors, and who may be sent a book
@@ -65,12 +65,12 @@ pub data Amendment {
 
 pub Amendment is cli.Cli
 
-pub data Occasion {
+pub data EntryOptions {
   on: Date?,      // when it happened, as YYYY-MM-DD, if that wasn't today
   note: Phrase?,  // anything to keep in the history
 }
 
-pub Occasion is cli.Cli { on as "--on DATE" }
+pub EntryOptions is cli.Cli { on as "--on DATE" }
 
 pub data Sending {
   on: Date?,               // when you sent it, as YYYY-MM-DD, if that wasn't today
@@ -114,3 +114,35 @@ pub data Sale {
 }
 
 pub Sale is cli.Cli { on as "--on DATE" }
+
+// An entry's date and note. It can't be recorded if that date is after today.
+pub data Occasion { on: Date, note: Text?, today: Date }
+
+// The records above each have their own `on` and `note` only so that each has its own help. This is
+// the one place that reads them.
+pub fn Command.occasion(self, today: Date) -> Occasion {
+  // What's proved about the dates of these entries is about --on, or else today.
+  claim result.today == today and match self {
+    :sent(_, _, given) => result.on == (given.on else today)
+    :submit(_, _, given) => result.on == (given.on else today)
+    :accept(_, _, given) => result.on == (given.on else today)
+    :exclusive(_, _, _, given) => result.on == (given.on else today)
+    else => true
+  }
+
+  (on, note): (Date?, Text?) = match self {
+    :sent(_, _, given) | :revised(_, given) | :extend(_, _, _, given) | :follow(_, _, given) =>
+      (given.on, given.note)
+    :declined(_, _, given) | :invited(_, _, given) | :withdraw(_, _, given) =>
+      (given.on, given.note)
+    :submit(_, _, given) => (given.on, given.note)
+    :offered(_, _, given) => (given.on, given.note)
+    :accept(_, _, given) => (given.on, given.note)
+    :exclusive(_, _, _, given) => (given.on, given.note)
+    :run(_, day) => (day.on, none)
+    :letters(_) | :add(_, _) | :amend(_, _) | :history(_) | :strike(_, _) | :editors(_) =>
+      (none, none)
+  }
+
+  Occasion { on: on else today, note, today }
+}
