@@ -387,13 +387,19 @@ fn accept(edit book: Book, editor: Text, occasion: Occasion, anyway: Bool) -> Te
 fn close(edit book: Book, event: Event, occasion: Occasion, anyway: Bool) -> Text {
   claim if succeeds and not anyway { keeps_buyers(book.entries, (old book).entries) }
 
-  buyers = book.buyers()
+  losing = losing_buyer(book, event)
   output = record(edit book, event, occasion)
-  if not anyway and buyers.first_where(id => not book.buyers().has(id)) is some(buyer) {
+  if not anyway and losing is some(buyer) {
     fail Refused { message: "it's sold to {buyer}{anyway_advice}" }
   }
 
   output
+}
+
+// The buyer whose sale this event would undo.
+fn losing_buyer(book: Book, event: Event) -> Text? {
+  (:declined(editor) | :invited(editor) | :withdrawn(editor)) = event else return none
+  if book.is_bought_by(editor) { editor } else { none }
 }
 
 fn strike(edit book: Book, directory: Directory, number: Int) -> Text {

@@ -278,7 +278,13 @@ pub fn Book.buyers(self) -> List<Text> {
     result.has(editor) == (history.status_of(@entries, editor) == :accepted)
   }
 
-  @holders().filter(holder => @submissions[holder].status == :accepted)
+  @holders().filter(holder => @is_bought_by(holder))
+}
+
+pub fn Book.is_bought_by(self, editor: Text) -> Bool {
+  claim result == (history.status_of(@entries, editor) == :accepted)
+
+  @submissions.get(editor)?.status == :accepted
 }
 
 pub data Exclusive { editor: Text, until: Date }

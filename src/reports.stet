@@ -45,10 +45,14 @@ pub fn breaches(rivals: [Text]) -> Text {
 
 // What the agent has to be told when this editor turns out to have the book after all.
 pub fn conflicts(book: Book, directory: Directory, editor: Text) -> Text {
-  buyers = book.buyers()
-  others = buyers.filter(buyer => buyers.has(editor) and buyer != editor)
-  others.map(buyer => "{buyer} has bought it too.\n").join("")
-    + breaches(publisher_rules.rivals_of_holder(book, directory, editor))
+  var output = ""
+  if book.is_bought_by(editor) {
+    for buyer in book.buyers() {
+      if buyer != editor { output += "{buyer} has bought it too.\n" }
+    }
+  }
+
+  output + breaches(publisher_rules.rivals_of_holder(book, directory, editor))
 }
 
 pub fn heading(details: Details) -> Text { "{details.title}, by {details.author}" }
