@@ -1,6 +1,7 @@
 // Compares what the commands accept and print with the model. The records are saved and loaded
 // again between commands.
 import cli
+import sim
 import ./directory { Rule }
 import ./fixtures { day }
 import ./model { Act, Desk, Fact, House, Manuscript, Move, Person, Taste, Title, Trade }
@@ -12,6 +13,9 @@ type Deadline = Int where -3 <= it <= 12
 
 // How many days ago something happened. -1 is tomorrow.
 type Ago = Int where -1 <= it <= 8
+
+// How many days ago, when that may be before several rounds of letters.
+type LongAgo = Int where 2 <= it <= 40
 
 // An entry, counted back from the end. 0 is just past the last one.
 type Recent = Int where 0 <= it <= 12
@@ -37,6 +41,8 @@ type Step =
   | offer_with_date(Person, Deadline)
   | accept_anyway(Person)
   | strike_sale(Person)
+  | strike_extension(Person)
+  | correct_submission(Person, LongAgo)
   | strike(Recent)
   | mark_sent(Recent)
   | send_waiting
@@ -334,6 +340,11 @@ fn World.take_step(edit self, step: Step, ago: Ago? = none) {
     :accept_anyway(person) =>
       @enter("accept {@title.name} {person.name} --anyway", on, :about(person, :accept))
     :strike_sale(person) => @strike(@book().file(person).sale)
+    :strike_extension(person) => @strike(@book().file(person).extension)
+    :correct_submission(person, days) => {
+      @strike(@book().file(person).submission)
+      @submit([person], none, true, max(today - days, 1))
+    }
     :strike(back) => @strike(@book().facts.size + 1 - back)
     :mark_sent(back) => @mark_sent(@book().facts.size + 1 - back, on)
     :send_waiting => if @trade.waiting(@book()).first() is some(note) {
@@ -556,57 +567,48 @@ test "a reminder or a notice can be marked sent just as early as in the model" {
   world.check_run()
 }
 
-// What may happen between the letters to a silent reader.
-type Twist =
-  | nothing
-  | correct_submission(days_ago: StatedDays)
-  | resubmit
-  | strike(Recent)
-  | mark_sent(Recent)
-  | exclusive(Deadline)
-  | extend(Deadline)
-  | strike_extension
-  | answer(Answer)
-  | rival_offer
-  | rival_withdrawn
-  | move(Desk?)
-  | state_time(StatedDays?)
-  | state_patience(StatedDays?)
-  | state_leave(Deadline?)
+// Some days pass, a waiting letter may go out, and then one of `twists` happens.
+data Spell {
+  days: Span,
+  is_sent: Bool,
+  ago: Ago?,
 
-data Spell { days: Span, is_sent: Bool, twist: Twist, ago: Ago? }
+  // The twist takes what it needs from these.
+  answer: Answer,
+  entry: Recent,
+  last_day: Deadline,
+  leave: Deadline?,
+  desk: Desk?,
+  stated: StatedDays?,
+  long_ago: LongAgo,
+}
 
-fn World.take_twist(edit self, twist: Twist, ago: Ago?) {
-  match twist {
-    :nothing => {}
-    :correct_submission(days) => {
-      @strike(@book().file(:ann).submission)
-      @submit([:ann], none, true, max(@trade.today - 2 * days, 1))
-    }
-    :resubmit => {
-      @take_step(:answer(:ann, :invited), ago)
-      @take_step(:submit(:ann, anyway: true), ago)
-    }
-    :strike(back) => @take_step(:strike(back))
-    :mark_sent(back) => @take_step(:mark_sent(back), ago)
-    :exclusive(days) => @take_step(:exclusive(:ann, days, anyway: true), ago)
-    :extend(days) => @take_step(:extend(:ann, days), ago)
-    :strike_extension => @strike(@book().file(:ann).extension)
-    :answer(answer) => @take_step(:answer(:ann, answer), ago)
-    :rival_offer => @take_step(:answer(:dev, :offered), ago)
-    :rival_withdrawn => @take_step(:answer(:dev, :withdraw), ago)
-    :move(desk) => @take_step(:move(:ann, desk))
-    :state_time(days) => @take_step(:state_time(:ann, days))
-    :state_patience(days) => @take_step(:state_patience(days))
-    :state_leave(days) => @take_step(:state_leave(:ann, days))
-  }
+// What may happen between the letters to Ann.
+fn Spell.twists(self) -> List<List<Step>> {
+  [
+    [],
+    [:correct_submission(:ann, @long_ago)],
+    [:answer(:ann, :invited), :submit(:ann, anyway: true)],
+    [:strike(@entry)],
+    [:mark_sent(@entry)],
+    [:exclusive(:ann, @last_day, anyway: true)],
+    [:extend(:ann, @last_day)],
+    [:strike_extension(:ann)],
+    [:answer(:ann, @answer)],
+    [:answer(:dev, :offered)],
+    [:answer(:dev, :withdraw)],
+    [:move(:ann, @desk)],
+    [:state_time(:ann, @stated)],
+    [:state_patience(@stated)],
+    [:state_leave(:ann, @leave)],
+  ]
 }
 
 fn World.take_spell(edit self, spell: Spell) {
   @take_step(:wait(spell.days))
   @check_run()
   if spell.is_sent { @take_step(:send_waiting, spell.ago) }
-  @take_twist(spell.twist, spell.ago)
+  for step in sim.one_of(spell.twists()) { @take_step(step, spell.ago) }
   @take_step(:run)
 }
 
