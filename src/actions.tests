@@ -24,14 +24,18 @@ type StatedDays = Int where 1 <= it <= 20
 
 type Places = Int where 0 <= it <= 5
 
-type Answer = declined | invited | offered | accept | withdraw | follow
-
-// The answers that can undo a sale.
-table Ending | move: Move {
+// The commands that name a book and an editor. What a `follow` records depends on her job.
+table Answer | move: Move? {
   declined   | :decline
   invited    | :invite
+  offered    | :offer(none)
+  accept     | :accept
   withdraw   | :withdraw
+  follow     | none
 }
+
+// The answers that can undo a sale.
+type Ending = Answer where it is :declined | :invited | :withdraw
 
 type Step =
   | submit(Person, anyway: Bool)
@@ -131,20 +135,12 @@ fn World.submit(edit self, people: [Person], until: Int?, anyway: Bool, on: Int)
   @attempt(@dated(line, on), @trade.after_sending(@book(), people, until, anyway, on))
 }
 
-fn World.answer(edit self, person: Person, answer: Answer, on: Int) {
-  line = "{answer.name} {@title.name} {person.name}"
-  move: Move = match answer {
-    :declined => :decline
-    :invited => :invite
-    :offered => :offer(none)
-    :accept => :accept
-    :withdraw => :withdraw
-    :follow => return @follow(person, on)
-  }
-
+fn World.answer(edit self, person: Person, answer: Answer, on: Int, anyway: Bool = false) {
+  move = answer.move else return @follow(person, on)
+  line = "{answer.name} {@title.name} {person.name} {anyway_flag(anyway)}"
   is_buyer = @book().file(person).stage == :bought
   needs_anyway = if move == :accept { @book().is_sold() } else { is_buyer }
-  @enter(line, on, :about(person, move), not needs_anyway)
+  @enter(line, on, :about(person, move), anyway or not needs_anyway)
 }
 
 fn World.follow(edit self, person: Person, on: Int) {
@@ -329,16 +325,14 @@ fn World.take_step(edit self, step: Step, ago: Ago? = none) {
       @submit(people, exclusive.map(days => today + days), anyway, on)
     }
     :answer(person, answer) => @answer(person, answer, on)
-    :close_anyway(person, ending) =>
-      @enter("{ending.name} {@title.name} {person.name} --anyway", on, :about(person, ending.move))
+    :close_anyway(person, ending) => @answer(person, ending, on, anyway: true)
     :offer_with_date(person, days) => @enter(
       "offered {@title.name} {person.name} --answer-by {day(today + days)}",
       on,
       :about(person, :offer(today + days)),
       today + days >= on,
     )
-    :accept_anyway(person) =>
-      @enter("accept {@title.name} {person.name} --anyway", on, :about(person, :accept))
+    :accept_anyway(person) => @answer(person, :accept, on, anyway: true)
     :strike_sale(person) => @strike(@book().file(person).sale)
     :strike_extension(person) => @strike(@book().file(person).extension)
     :correct_submission(person, days) => {
@@ -433,7 +427,12 @@ test "a sale is undone, and brought back, just as in the model" {
   var world = World()
   world.take_step(:submit(:ann, anyway: false), ago: 3)
   for answer in [Answer.offered, :accept] { world.take_step(:answer(:ann, answer), ago: 1) }
-  step = if each(false, true) { :close_anyway(:ann, each(Ending.all)) } else { each_step_for_ann() }
+  step = if each(false, true) {
+    :close_anyway(:ann, each(Answer.all.filter_map(answer => Ending.of(answer))))
+  } else {
+    each_step_for_ann()
+  }
+
   world.take_step(step, ago: each(-1..=2))
   world.take_step(each_step_for_ann())
   world.strike(each(0..=5))
@@ -624,7 +623,7 @@ test "silent readers are chased as in the model" (spells: [Spell; 16]) {
 // Ends Ann's reading and sends her the book again, both on the earliest day that's allowed. If a
 // later submission has been struck out, that waits for its letters, or this would be its
 // correction.
-fn check_resubmission(take world: World, ending: Answer) {
+fn check_resubmission(take world: World, answer: Answer) {
   book = copy world.book()
   var on = book.file(:ann).latest
   for fact in book.facts {
@@ -637,7 +636,8 @@ fn check_resubmission(take world: World, ending: Answer) {
   }
 
   world.take_step(:move(:ann, :tern))
-  for answer in [ending, :invited] { world.answer(:ann, answer, on) }
+  world.answer(:ann, answer, on)
+  world.answer(:ann, :invited, on)
   world.submit([:ann], none, true, on)
   check_fresh_start(world)
 }
@@ -665,14 +665,14 @@ fn check_fresh_start(take world: World) {
 }
 
 // This one doesn't ask the model which letters count, since that could share the program's mistake.
-test "after a resubmission or more time, she's chased afresh" (spells: [Spell; 8], ending: Answer) {
+test "after a resubmission or more time, she's chased afresh" (spells: [Spell; 8], answer: Answer) {
   set_time_limit(120s)
   var world = World()
   world.take_step(:submit(:ann, anyway: false), ago: 8)
   for spell in spells {
     world.take_spell(spell)
     if world.book().file(:ann).stage != :reading { continue }
-    check_resubmission(world, ending)
+    check_resubmission(world, answer)
     check_extension(world)
   }
 }
@@ -751,8 +751,8 @@ test "a round is filled as in the model, whoever is away" {
   world.take_step(:submit(:ann, anyway: false))
 }
 
-// Each of these is a submission to Ann, how long she has it and how that ends.
-data Reading { title: Title, days: Span, ending: Answer }
+// Each of these is a submission to Ann, how long she has it and what is recorded then.
+data Reading { title: Title, days: Span, answer: Answer }
 
 test "reminders wait for the time that the model learns from both books" (readings: [Reading; 8]) {
   set_time_limit(120s)
@@ -762,7 +762,7 @@ test "reminders wait for the time that the model learns from both books" (readin
     world.take_step(:turn_to(reading.title))
     world.take_step(:submit(:ann, anyway: true))
     world.take_step(:wait(reading.days))
-    world.take_step(:answer(:ann, reading.ending))
+    world.take_step(:answer(:ann, reading.answer))
     world.take_step(:answer(:ann, :invited))
   }
 
