@@ -461,53 +461,56 @@ test "a reader keeps out the same editors as in the model, as rules, names and j
   world.take_step(:run)
 }
 
-// An editor is sent the book on some day and under some rule, and may then answer and move.
-data Rival { ago: Ago, rule: Rule, answer: Answer?, desk: Desk? }
+// An editor is sent the book on some day and under some rule, and later moves to some desk.
+data Holder { ago: Ago, rule: Rule, desk: Desk? }
 
-test "a follow warns of the same editors as the model, in the same order" (
-  rivals: [Rival; 5],
-  rules: [Rule; 4],
-) {
-  set_time_limit(120s)
+// A holder for each person, and the rule that each publisher has in the end.
+data Crowd { holders: [Holder; 5], rules: [Rule; 4] }
+
+// Each person takes her own steps between being sent the book and moving.
+fn Crowd.world(self, steps_of: fn(Person) -> List<Step>) -> World {
   var world = World()
   for person in Person.all {
-    rival = rivals[Int(person)]
-    desk = world.trade.desks[person] else panic("everyone starts with a job")
-    world.take_step(:change_rule(desk.house, rival.rule))
-    world.take_step(:submit(person, anyway: true), rival.ago)
-    if rival.answer is some(answer) { world.take_step(:answer(person, answer)) }
-    world.take_step(:move(person, rival.desk))
-  }
-
-  for house in House.all { world.take_step(:change_rule(house, rules[Int(house)])) }
-  for person in Person.all { world.take_step(:answer(person, :follow)) }
-}
-
-// An editor is sent the book, takes this many steps toward buying it, and may lose it and move.
-data Holder { ago: Ago, rule: Rule, steps: Progress, ending: Ending?, desk: Desk? }
-
-type Progress = Int where 0 <= it <= 2
-
-test "a strike warns of the same buyers and rivals as the model, in the same order" (
-  holders: [Holder; 5],
-  rules: [Rule; 4],
-) {
-  set_time_limit(120s)
-  var world = World()
-  for person in Person.all {
-    holder = holders[Int(person)]
+    holder = @holders[Int(person)]
     desk = world.trade.desks[person] else panic("everyone starts with a job")
     world.take_step(:change_rule(desk.house, holder.rule))
     world.take_step(:submit(person, anyway: true), holder.ago)
-    for step in [Step.answer(person, :offered), :accept_anyway(person)][..holder.steps] {
-      world.take_step(step)
-    }
-
-    if holder.ending is some(ending) { world.take_step(:close_anyway(person, ending)) }
+    for step in steps_of(person) { world.take_step(step) }
     world.take_step(:move(person, holder.desk))
   }
 
-  for house in House.all { world.take_step(:change_rule(house, rules[Int(house)])) }
+  for house in House.all { world.take_step(:change_rule(house, @rules[Int(house)])) }
+  world
+}
+
+test "a follow warns of the same editors as the model, in the same order" (
+  crowd: Crowd,
+  answers: [Answer?; 5],
+) {
+  set_time_limit(120s)
+  var world = crowd.world(person => {
+    if answers[Int(person)] is some(answer) { [:answer(person, answer)] } else { [] }
+  })
+
+  for person in Person.all { world.take_step(:answer(person, :follow)) }
+}
+
+// How many steps an editor takes toward buying the book.
+type Progress = Int where 0 <= it <= 2
+
+test "a strike warns of the same buyers and rivals as the model, in the same order" (
+  crowd: Crowd,
+  progress: [Progress; 5],
+  endings: [Ending?; 5],
+) {
+  set_time_limit(120s)
+  world = crowd.world(person => {
+    var steps: List<Step> = [:answer(person, :offered), :accept_anyway(person)]
+    steps.truncate(progress[Int(person)])
+    if endings[Int(person)] is some(ending) { steps.push(:close_anyway(person, ending)) }
+    steps
+  })
+
   for number in 1..=world.book().facts.size {
     var trial = copy world
     trial.strike(number)
