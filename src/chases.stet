@@ -42,6 +42,12 @@ fn starting_from(book: Book, cause: Int) -> Chase {
 
 // The chase that the reader of this submission is in now.
 pub fn current(book: Book, submission: Submission) -> Chase {
+  claim every editor: Text {
+    if book.submissions.get(editor) == submission {
+      history.chase_of(book.entries, editor) == result
+    }
+  }
+
   starting_from(book, submission.extension?.number else submission.sent.number)
 }
 
