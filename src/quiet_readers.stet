@@ -48,7 +48,6 @@ pub fn is_quiet(book: Book, directory: Directory, editor: Text, today: Date) -> 
 
   // These steps are for the claim that she hasn't answered her last call. The submission that she
   // has now is unanswered, so any answer came before this chase began, and spent its letters.
-  prove chase_of(book.entries, editor) == chase
   prove is_unanswered(book.entries, editor, submission.sent.number)
   prove every cause: Int, sent: Date {
     if is_answered(book.entries, editor, cause) {
