@@ -181,7 +181,7 @@ pub spec fn cause_date(entries: [Entry], number: Int) -> Date? {
   }
 }
 
-spec fn is_nudge(letter: Letter, nudge: Nudge, editor: Text) -> Bool {
+spec fn is_such_letter(letter: Letter, nudge: Nudge, editor: Text) -> Bool {
   match letter {
     :reminder(who, _) => nudge == :reminder and who == editor
     :last_call(who, _) => nudge == :last_call and who == editor
@@ -219,7 +219,7 @@ pub spec fn is_nudged(entries: [Entry], nudge: Nudge, editor: Text, chase: Chase
 pub spec fn counts(entries: [Entry], nudge: Nudge, editor: Text, chase: Chase, sent: Sent) -> Bool {
   entries.get(sent.number - 1) is some(draft)
     and draft.event is :drafted(letter)
-    and is_nudge(letter, nudge, editor)
+    and is_such_letter(letter, nudge, editor)
     and draft.on > chase.after
     and (if chase.is_extension and sent.number < chase.cause { sent.on > chase.after })
     and not is_spent(entries, editor, letter.cause(), sent.on, chase)
